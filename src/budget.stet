@@ -1,4 +1,6 @@
 // The budget, which is always balanced and never has a figure below zero.
+part amending
+
 import unicode
 import ./money { Cents }
 
