@@ -37,6 +37,38 @@ pub type Rejection =
 
 // Makes all of an amendment's changes or none, and returns what moved to and from reserves.
 pub fn Budget.amend(edit self, number: Int, amendment: Amendment) -> Transfer {
+  spec before = old self
+  spec changes = amendment.changes
+
+  // A rejected amendment changes nothing.
+  claim if fails { identical(self, before) }
+
+  // It's superseded just when a quote is stale, and the rejection shows that line as it stands.
+  claim (fails Rejection.superseded(..)) == any change in changes { is_stale(before.lines, change) }
+  claim if fails Rejection.superseded(change, line) {
+    changes.has(change) and before.lines.get(change.key) == line and line.amount != change.quoted
+  }
+
+  // It's accepted if, and only if, it breaks no rule.
+  spec moved = before.transfer_for(amendment)
+  claim succeeds
+    == (every change in changes { fits(before.lines, change) }
+      and net(before.lines, changes, :revenue) + moved.from_reserves
+        == net(before.lines, changes, :spending) + moved.to_reserves
+      and moved.from_reserves <= before.reserves.balance + moved.to_reserves)
+
+  // Each line that it names changes as it asks, and no other line changes.
+  claim if succeeds { is_applied(before.lines, @lines, number, changes) }
+
+  // Reserves pay for what's drawn and gain what's saved. Nothing is drawn without being asked for.
+  claim if succeeds {
+    result == moved
+      and result.from_reserves == amendment.transfer.from_reserves
+      and @reserves.balance == before.reserves.balance - result.from_reserves + result.to_reserves
+      and @reserves.drawn == before.reserves.drawn + result.from_reserves
+      and @reserves.saved == before.reserves.saved + result.to_reserves
+  }
+
   if @quote_refusal(amendment.changes) is some(rejection) { fail rejection }
   if @change_refusal(amendment.changes) is some(rejection) { fail rejection }
 
@@ -63,6 +95,44 @@ pub fn Budget.amend(edit self, number: Int, amendment: Amendment) -> Transfer {
   transfer
 }
 
+spec fn is_stale(lines: Map<Text, Line>, change: Change) -> Bool {
+  lines.get(change.key) is some(line) and line.amount != change.quoted
+}
+
+spec fn fits(lines: Map<Text, Line>, change: Change) -> Bool {
+  lines.get(change.key) is some(line)
+    and line.amount == change.quoted
+    and line.amount + change.by >= 0
+}
+
+spec fn net(lines: Map<Text, Line>, changes: [Change], side: Side) -> Int {
+  changes.sum(change => if lines.get(change.key) is some(line) and line.side == side {
+    change.by
+  } else {
+    0
+  })
+}
+
+spec fn is_applied(
+  before: Map<Text, Line>,
+  after: Map<Text, Line>,
+  number: Int,
+  changes: [Change],
+) -> Bool {
+  every change in changes {
+    before.get(change.key) is some(was)
+      and after.get(change.key) is some(now)
+      and now.amount == was.amount + change.by
+      and now.changed_by == (if change.by == 0 { was.changed_by } else { some(number) })
+      and now.name == was.name
+      and now.side == was.side
+      and now.adopted == was.adopted
+  }
+    and every other: Text {
+      changes.any(change => change.key == other) or after.get(other) == before.get(other)
+    }
+}
+
 // This is asked first, so a stale quote is always reported, whatever else is wrong.
 fn Budget.quote_refusal(self, changes: [Change]) -> Rejection? {
   for change in changes {
@@ -85,6 +155,14 @@ fn Budget.change_refusal(self, changes: [Change]) -> Rejection? {
 
 // An amendment that only cuts spending, and doesn't mention reserves, saves all that it cuts.
 fn Budget.transfer_for(self, amendment: Amendment) -> Transfer {
+  claim if result != amendment.transfer {
+    amendment.transfer == Transfer {}
+      and result.from_reserves == 0
+      and every change in amendment.changes {
+        change.by < 0 and @lines.has(change.key) and @lines[change.key].side == :spending
+      }
+  }
+
   only_cuts_spending =
     amendment.changes.all(change => change.by < 0 and @lines.get(change.key)?.side == :spending)
   if only_cuts_spending and amendment.transfer == Transfer {} {
@@ -95,11 +173,28 @@ fn Budget.transfer_for(self, amendment: Amendment) -> Transfer {
 }
 
 fn Budget.rise(self, changes: [Change], side: Side) -> Cents {
+  claim result == net(@lines, changes, side)
+
   changes.sum(change => if @lines.get(change.key)?.side == side { change.by } else { 0 })
 }
 
 fn change_lines(edit lines: Map<Text, Line>, number: Int, changes: [Change]) {
-  for change in changes {
+  proved require every change in changes { lines.has(change.key) }
+  proved require every i in 0..changes.size {
+    every j in 0..i { changes[i].key != changes[j].key }
+  }
+
+  claim is_applied(old lines, lines, number, changes)
+  claim total(lines, :revenue) == total(old lines, :revenue) + net(old lines, changes, :revenue)
+  claim total(lines, :spending) == total(old lines, :spending) + net(old lines, changes, :spending)
+
+  for at, change in changes {
+    invariant is_applied(old lines, lines, number, changes[..at])
+    invariant total(lines, :revenue)
+      == total(old lines, :revenue) + net(old lines, changes[..at], :revenue)
+    invariant total(lines, :spending)
+      == total(old lines, :spending) + net(old lines, changes[..at], :spending)
+
     edit line = lines[change.key]
     line.amount += change.by
     if change.by != 0 { line.changed_by = number }
