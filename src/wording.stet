@@ -1,0 +1,172 @@
+// Finds the instructions in what a councillor wrote, and makes one amendment of them all:
+//
+//     Move 5,000 from Parks (currently 120,000) to Library (currently 80,000)
+//     Cut 5,000 from Parks (currently 120,000) [to reserves]
+//     Add 5,000 to Library (currently 80,000) [from reserves]
+//
+// The rest is prose, and is passed over. But whatever looks like a mistyped instruction fails the
+// whole message, so that an amendment isn't applied in part.
+import unicode
+import ./budget { Amendment, Change }
+import ./money { Cents }
+
+pub type Problem =
+  | no_instruction
+  | bad_amount(Text)
+  | no_quote(name: Text)
+  | two_quotes(name: Text)
+  | stray_quote(figure: Text)
+  | missing_word(Text)
+  | extra_word(Text)
+  | moves_nothing
+
+pub fn parse(text: Str) -> Amendment {
+  var words = Words { all: split(text) }, amendment = Amendment.new(), may_start = true
+  while words.all.get(words.at) is some(word) {
+    if word.starts is not :nothing { may_start = true }
+    if may_start and words.is_at_instruction() {
+      words.instruction(edit amendment)
+    } else if words.quoted_figure() is some(figure) {
+      fail Problem.stray_quote(figure)
+    } else {
+      may_start = may_start and is_bullet(word.text)
+      words.at += 1
+    }
+  }
+
+  if amendment.changes.is_empty() { fail Problem.no_instruction }
+  amendment
+}
+
+// Mail programs wrap long lines, so an instruction is read by words, and may run over line breaks.
+data Word { text: Text, starts: Start }
+type Start = nothing | line | paragraph
+type Words { all: List<Word>, at: Size = 0 }
+
+fn split(text: Str) -> List<Word> {
+  var words = List<Word>(), starts = Start.paragraph
+  for line in text.lines() {
+    // Stars around a line are how plain text shows that it was bold.
+    for word in unicode.words(unicode.trim(line).trim_chars("*")) {
+      words.push(Word { text: word, starts })
+      starts = :nothing
+    }
+
+    starts = if starts is :nothing { :line } else { :paragraph }
+  }
+
+  words
+}
+
+const punctuation = ascii_set(".,;")
+const digits = ascii_set("0123456789")
+const list_marks = ascii_set("0123456789.()-")
+
+fn is_bullet(word: Str) -> Bool { word == "•" or word.trim_chars(list_marks).is_empty() }
+
+fn has_digit(word: Str) -> Bool { word.find_in(digits) is not none }
+
+// Returns a coming word, or "" past the end.
+fn Words.peek(self, ahead: Size = 0) -> Str {
+  if @all.get(@at + ahead) is some(word) { word.text } else { "" }
+}
+
+fn Words.sees(self, keyword: Str, ahead: Size = 0) -> Bool {
+  @peek(ahead).trim_chars(punctuation).equals_no_case_ascii(keyword)
+}
+
+// It takes three words to tell, since a wrapped line of prose may well begin "add 20 hours".
+fn Words.is_at_instruction(self) -> Bool {
+  (@sees("move") or @sees("cut") or @sees("add"))
+    and has_digit(@peek(1))
+    and (@sees("from", 2) or @sees("to", 2))
+}
+
+// Returns the figure if the next two words are a quote, such as "(currently 1,200)".
+fn Words.quoted_figure(self) -> Text? {
+  if not @peek().lower_ascii().ends_with("(currently") { return none }
+  (figure, rest) = @peek(1).cut(')')
+  if rest is none or not has_digit(figure) { return none }
+  figure
+}
+
+fn Words.instruction(edit self, edit amendment: Amendment) {
+  verb = @peek().trim_chars(punctuation).lower_ascii()
+  amount = money.parse(@peek(1)) else fail Problem.bad_amount(@peek(1))
+  if amount == 0 { fail Problem.moves_nothing }
+  @at += 2
+  if verb == "move" {
+    source = @place("from", -amount, edit amendment)
+    if @place("to", amount, edit amendment) == source { fail Problem.moves_nothing }
+  } else {
+    _ = if verb == "cut" {
+      @line("from", -amount, edit amendment)
+    } else {
+      @line("to", amount, edit amendment)
+    }
+
+    if not @is_after_stop() {
+      if @sees("funded") and @sees("from", 1) and @sees("reserves", 2) { @at += 1 }
+      _ = @reserves(amount, edit amendment)
+    }
+  }
+
+  @end_of_instruction()
+}
+
+// Reads one end of a move. Returns its line's key, or none for reserves.
+fn Words.place(edit self, preposition: Str, by: Cents, edit amendment: Amendment) -> Text? {
+  if @sees(preposition) and @reserves(by.abs(), edit amendment) { return none }
+  @line(preposition, by, edit amendment)
+}
+
+// Reads "from reserves" or "to reserves", and returns false if neither is next.
+fn Words.reserves(edit self, amount: Cents, edit amendment: Amendment) -> Bool {
+  if not @sees("reserves", 1) { return false }
+  if @sees("from") {
+    amendment.transfer.from_reserves += amount
+  } else if @sees("to") {
+    amendment.transfer.to_reserves += amount
+  } else {
+    return false
+  }
+
+  @at += 2
+  true
+}
+
+// Reads words such as "from Parks (currently 1,200)", and returns the line's key.
+fn Words.line(edit self, preposition: Str, by: Cents, edit amendment: Amendment) -> Text {
+  if not @sees(preposition) { fail Problem.missing_word(preposition) }
+  @at += 1
+  name = @name()
+  if not @sees("(currently") { fail Problem.no_quote(name) }
+  figure = @quoted_figure() else fail Problem.no_quote(name)
+  quoted = money.parse(figure) else fail Problem.bad_amount(figure)
+  if not @peek(1).trim_chars(punctuation).ends_with(")") { fail Problem.extra_word(@peek(1)) }
+  @at += 2
+
+  key = budget.key(name)
+  if not amendment.add(Change { key, name, quoted, by }) { fail Problem.two_quotes(name) }
+  key
+}
+
+fn Words.name(edit self) -> Text {
+  first = @at
+  while @all.get(@at) is some(word) and word.starts is not :paragraph {
+    if @sees("(currently") or @is_at_instruction() { break }
+    @at += 1
+  }
+
+  @all[first..@at].map(word => word.text).join(" ")
+}
+
+fn Words.is_after_stop(self) -> Bool { @all[@at - 1].text.ends_with(".") }
+
+// A sentence that goes on, as with "unless the grant arrives", may not mean what's been read. One
+// that was wrapped just there goes on in lower case.
+fn Words.end_of_instruction(self) {
+  next = @all.get(@at) else return
+  if @is_after_stop() or @is_at_instruction() or next.starts is :paragraph { return }
+  if next.starts is :nothing or next.text[0] is 'a'..='z' { fail Problem.extra_word(next.text) }
+}

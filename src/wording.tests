@@ -1,0 +1,80 @@
+import ./budget { Transfer }
+
+const parks_to_library = "Move 5 from Parks (currently 120) to Library (currently 80)"
+
+fn changes(text: Str) -> Text {
+  parse(text).changes.map(change => "{change.key} {change.quoted} {change.by}").join(", ")
+}
+
+test "move, cut and add" {
+  expect changes(parks_to_library) == "parks 12000 -500, library 8000 500"
+  expect changes("CUT $1,000.50 FROM Aid to  Schools (East) (Currently $2,000).")
+    == "aid to schools (east) 200000 -100050"
+  expect changes("add 5 to Café (currently 0)") == "café 0 500"
+  expect parse(each(parks_to_library, "Add 5 to Parks (currently 1)")).transfer == Transfer {}
+}
+
+test "reserves can be named in several ways" {
+  drawing = each(
+    "Add 5 to Parks (currently 1) from reserves",
+    "Add 5 to Parks (currently 1), funded from reserves.",
+    "Move 5 from reserves to Parks (currently 1)",
+  )
+  expect changes(drawing) == "parks 100 500"
+  expect parse(drawing).transfer == Transfer { from_reserves: 500 }
+
+  saving = "{each("Cut", "Move")} 5 from Parks (currently 9) to Reserves"
+  expect changes(saving) == "parks 900 -500"
+  expect parse(saving).transfer == Transfer { to_reserves: 500 }
+}
+
+test "an instruction may be wrapped at any space" {
+  words = parks_to_library.split(' ').list()
+  at = each(1..11)
+  expect changes("{words[..at].join(" ")}\r\n{words[at..].join(" ")}") == changes(parks_to_library)
+}
+
+test "prose is passed over" {
+  before = "Dear Clerk,\nThe library (currently shut) could\nadd 20 hours a week.\n"
+  after = each("\nThanks,\nAnn", ". It's overdue.", "\n\nthanks")
+  expect changes("{before}{parks_to_library}{after}") == changes(parks_to_library)
+}
+
+test "several instructions make one amendment" {
+  text = each(
+    "1. Cut 2 from A (currently 9)\n2. Cut 3 from a (currently 9)\n3) Add 5 to B (currently 1)",
+    "- Cut 5 from A (currently 9);\n• Add 5 to B (currently 1)",
+    "Cut 5 from A (currently 9). Add 5 to B (currently 1).",
+    "*Cut 5 from A (currently 9)*\nadd 5 to B (currently 1)",
+  )
+  expect changes(text) == "a 900 -500, b 100 500"
+}
+
+test "a mistake anywhere fails the whole message" {
+  cut = "Cut 5 from A (currently 9)"
+  expect parse("{cut}\nAd 5 to B (currently 1)") fails :stray_quote("1")
+  expect parse("{cut}\nAdd 5 to B\nAdd 5 to C (currently 1)") fails :no_quote("B")
+  expect parse("{cut}\nAdd 5,00 to B (currently 1)") fails :bad_amount("5,00")
+  expect parse("{cut}\nAdd 5 to B (currently 1.000)") fails :bad_amount("1.000")
+  expect parse("{cut}\nCut 1 from A (currently 4)") fails :two_quotes("A")
+  expect parse("{cut}{each(" ", "\n")}unless the grant arrives") fails :extra_word("unless")
+  expect parse("{cut} funded") fails :extra_word("funded")
+  expect parse("{cut}?") fails :extra_word("9)?")
+  expect parse("Do not {cut}") fails :stray_quote("9")
+  expect parse("Move 5 from A (currently 9)") fails :missing_word("to")
+}
+
+test "a message has to change something" {
+  expect parse(each("", "See you on Tuesday.")) fails :no_instruction
+  expect parse("Cut 0 from A (currently 9)") fails :moves_nothing
+  expect parse("Move 5 from A (currently 9) to a (currently 9)") fails :moves_nothing
+  expect parse("Move 5 from reserves to reserves") fails :moves_nothing
+}
+
+test "no order of words makes it panic" (picks: List<u8>) {
+  pieces =
+    "move|cut|add 5 to|5|from|to|reserves|funded|A|(currently 9)|(currently|.|\n|\n\n|é".split('|')
+      .list()
+  text = picks.map(pick => pieces[Int(pick) % pieces.size]).join(" ")
+  _ = parse(text) catch _ { return }
+}
