@@ -3,9 +3,7 @@ import csv
 import unicode
 import ./budget { Budget, Line, Reserves, Side }
 import ./money { Cents }
-
-// What's wrong with a file that the clerk gave.
-pub data Invalid { reason: Text }
+import ./sheet { Invalid }
 
 data Row { line: Text, kind: Text, adopted: Text }
 
@@ -23,7 +21,8 @@ data Entry { name: Text, kind: Kind, amount: Cents }
 
 pub fn parse(text: Str) -> Budget {
   var lines = Map<Text, Line>(), reserves = Reserves {}, seen = Set<Kind>()
-  for entry in entries(text) {
+  for (number, row) in sheet.rows<Row>(text) {
+    entry = read_entry(row, number)
     if not seen.add(entry.kind) and entry.kind is not :revenue | :spending {
       fail Invalid { reason: "only one row can be of the kind \"{entry.kind.label}\"" }
     }
@@ -56,32 +55,7 @@ fn add_line(edit lines: Map<Text, Line>, entry: Entry, side: Side) {
   lines[key] = Line { name: entry.name, side, adopted: entry.amount, amount: entry.amount }
 }
 
-fn entries(text: Str) -> List<Entry> {
-  var found = List<Entry>()
-  {
-    var reader = csv.named_reader(text, ',')
-    reader.rename_columns(name => name.trim().lower_ascii())
-    if not csv.column_names<Row>().all(name => reader.names.has(name)) {
-      fail Invalid { reason: "its first row has to name the columns line, kind and adopted" }
-    }
-
-    while reader.next() {
-      if reader.row.all(cell => cell.is_blank()) { continue }
-      row = reader.decode<Row>(csv.RecordOptions { trim_cells: true, unescape_formulas: true })
-      found.push(entry(row, reader.row_number))
-    }
-  } catch e {
-    match e {
-      csv.ParseError(problem) => fail Invalid { reason: "{problem}" }
-      csv.RecordError(problem) => fail Invalid { reason: "{problem}" }
-      Invalid(problem) => fail problem
-    }
-  }
-
-  found
-}
-
-fn entry(row: Row, number: Int) -> Entry {
+fn read_entry(row: Row, number: Int) -> Entry {
   name = unicode.words(row.line).join(" ")
   if name.is_empty() {
     fail Invalid { reason: "row {number}: the line has no name" }

@@ -30,6 +30,6 @@ test "each mistake in the file is explained" {
   expect problem("Tax,revenue,1,000")
     == "a row has a different number of cells than the header, on line 2"
   expect parse(each("", "line,kind\nTax,revenue")) fails Invalid {
-    reason: "its first row has to name the columns line, kind and adopted",
+    reason: "its first row has to name the columns line, kind, adopted",
   }
 }
