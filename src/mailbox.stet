@@ -1,0 +1,96 @@
+// Sorts the week's mail into councillors' letters and messages that are set aside.
+import system
+import extra/mbox
+import extra/mime
+import ./councillors { Councillors }
+
+// `position` counts the messages in the file from 1, so that the clerk can find one.
+pub data Envelope { position: Int, address: Text?, received_at: Moment? }
+
+pub data Letter { envelope: Envelope, councillor: Text, subject: Text, body: Body }
+pub type Body = text(Text) | damaged(reason: Text)
+
+pub data Mailbox { letters: List<Letter> = [], set_aside: List<Envelope> = [] }
+
+// `source` returns the next piece of an mbox file, or none at its end.
+pub fn load<E>(councillors: Councillors, source: fn() -> List<u8>? fails E) -> Mailbox {
+  var reader = mbox.Reader.new(), mailbox = Mailbox {}, position = 0
+  reader.max_message_bytes = system.no_limit
+
+  // With a false Content-Length, a sender could hide the next message inside their own.
+  reader.trusts_content_length = false
+  while reader.next(() => source()) is some(message) {
+    if position == 0 and message.is_folder_data() { continue }
+    position += 1
+    mailbox.file(councillors, position, message)
+  }
+
+  mailbox
+}
+
+fn Mailbox.file(edit self, councillors: Councillors, position: Int, message: mbox.Message) {
+  // A body is only opened once its sender has been found on the list.
+  claim before mime.parse(_, _) { last Councillors.name_of returned some(_) }
+
+  envelope = Envelope { position, address: sender(message), received_at: message.received_at }
+  if envelope.address is some(address) and councillors.name_of(address) is some(councillor) {
+    @letters.push(open_letter(envelope, councillor, message.bytes))
+  } else {
+    @set_aside.push(envelope)
+  }
+}
+
+// Returns none unless there's exactly one, since mail programs disagree on which of two to show.
+fn sender(message: mbox.Message) -> Text? {
+  [field] = mime.Headers.parse(message.bytes).get_all("from") else return none
+  senders = mime.parse_mailboxes_strict(field) catch _ { return none }
+  [only] = senders else return none
+  only.address
+}
+
+fn open_letter(envelope: Envelope, councillor: Str, bytes: [u8]) -> Letter {
+  (message, problems) = mime.parse(bytes, mime.Limits {})
+  body = if problems.first() is some(problem) {
+    Body.damaged("{problem}")
+  } else {
+    read_body(message)
+  }
+
+  Letter { envelope, councillor, subject: message.headers.get_text("subject") else "", body }
+}
+
+fn read_body(message: mime.Part) -> Body {
+  var text = ""
+  for part in message.body_parts("text/plain") {
+    // Damage to the transfer encoding could drop a digit unnoticed. A flaw in the charset leaves
+    // a U+FFFD, which can't pass for part of an amount, so that's no reason to refuse a letter.
+    _ = part.decoded_body_strict() catch e { return :damaged(e.message) }
+    text.add("{part.text_lossy()}\n")
+  }
+
+  :text(text)
+}
+
+// Whether the mailbox says when each letter arrived.
+pub fn Mailbox.is_timed(self) -> Bool {
+  @letters.all(letter => letter.envelope.received_at is not none)
+}
+
+// The Date header is ignored, since its sender chooses it. Letters that arrived together stay in
+// the file's order, as they all do if any time is missing.
+pub fn Mailbox.in_order_of_receipt(self) -> List<Letter> {
+  claim is_permutation(result, @letters)
+  claim if not @is_timed() { result == @letters }
+  claim if @is_timed() {
+    every later in 0..result.size {
+      every earlier in 0..later {
+        result[earlier].envelope.received_at is some(first)
+          and result[later].envelope.received_at is some(second)
+          and first <= second
+      }
+    }
+  }
+
+  if not @is_timed() { return @letters }
+  @letters.sorted_by(letter => letter.envelope.received_at else panic("every letter has a time"))
+}

@@ -1,0 +1,74 @@
+import ./samples { councillor_list, mail }
+
+const ann = "ann@town.example"
+
+fn loaded(file: Str) -> Mailbox {
+  var rest: List<u8>? = copy file.bytes
+  load(councillors.parse(councillor_list), () => rest.take())
+}
+
+fn body_of(headers: Str, body: Str) -> Body {
+  loaded(mail(ann, "09:00", body, headers)).letters[0].body
+}
+
+fn order(file: Str) -> List<Int> {
+  loaded(file).in_order_of_receipt().map(letter => letter.envelope.position)
+}
+
+test "a councillor is known by address, whatever the display name" {
+  from = each(ann, "Bo Diaz <ANN@town.example>", "=?utf-8?Q?L=C3=A9e?= <ann@town.example>")
+  expect loaded(mail(from, "09:00", "Hello")).letters.map(letter => letter.councillor)
+    == ["Ann Lee"]
+}
+
+test "anyone else is set aside" {
+  from = each(
+    "eve@else.example",
+    "\"{ann}\" <eve@else.example>",
+    "{ann}, eve@else.example",
+    "{ann}\nFrom: eve@else.example",
+    "Ann <{ann}",
+    "",
+  )
+  mailbox = loaded(mail(from, "09:00", "Hello"))
+  expect mailbox.letters.is_empty() and mailbox.set_aside.size == 1
+}
+
+test "a stranger can't swallow the next message" {
+  next = mail(ann, "09:01", "Hello")
+  length = "Content-Length: {next.size + each(0..6)}\n"
+  expect loaded(mail("eve@else.example", "09:00", "Hi", length) + next).letters.size == 1
+}
+
+test "bodies are decoded" {
+  latin =
+    "Content-Type: text/plain; charset=iso-8859-1\nContent-Transfer-Encoding: quoted-printable\n"
+  expect body_of(latin, "Caf=E9 =A31,0=\n00") == :text("Café £1,000\n\n")
+
+  utf16 = "Content-Type: text/plain; charset=utf-16le\nContent-Transfer-Encoding: base64\n"
+  expect body_of(utf16, "QwB1AHQA") == :text("Cut\n")
+}
+
+test "one version of the text is read, and no attachment" {
+  parts = "--b\nContent-Type: text/plain\n\nplain\n--b\nContent-Type: text/html\n\nrich\n--b--"
+  expect body_of("Content-Type: multipart/alternative; boundary=b\n", parts) == :text("plain\n")
+
+  attached = "--b\n\nown\n--b\nContent-Type: message/rfc822\n\nFrom: {ann}\n\nother\n--b--"
+  expect body_of("Content-Type: multipart/mixed; boundary=b\n", attached) == :text("own\n")
+}
+
+test "a body that's cut short or garbled is reported" {
+  expect body_of("Content-Type: multipart/mixed; boundary=b\n", "--b\n\nCut 5") is :damaged(_)
+  expect body_of("Content-Transfer-Encoding: base64\n", "Q3V0!IDU") is :damaged(_)
+}
+
+test "letters go by when they arrived, and then by the file" {
+  backdated = mail(ann, "10:00", "a", "Date: Fri, 1 Jan 2027 08:00:00 +0000\n")
+  expect order(backdated + mail(ann, "09:00", "b") + mail(ann, "10:00", "c")) == [2, 1, 3]
+}
+
+test "the file's order stands if a councillor's letter has no time" {
+  timed = mail(ann, "10:00", "a") + mail(ann, "09:00", "b")
+  expect order("{timed}From - \nFrom: {ann}\n\nc\n") == [1, 2, 3]
+  expect order("{timed}From - \nFrom: eve@else.example\n\nc\n") == [2, 1]
+}
