@@ -1,11 +1,4 @@
-import ./samples { councillor_list, mail }
-
-const ann = "ann@town.example"
-
-fn loaded(file: Str) -> Mailbox {
-  var rest: List<u8>? = copy file.bytes
-  load(councillors.parse(councillor_list), () => rest.take())
-}
+import ./samples { ann, loaded, mail }
 
 fn body_of(headers: Str, body: Str) -> Body {
   loaded(mail(ann, "09:00", body, headers)).letters[0].body

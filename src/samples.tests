@@ -1,8 +1,33 @@
 // Inputs that several modules' tests share.
+import ./budget_file
+import ./councillors
+import ./ledger
+import ./mailbox
 
+pub const ann = "ann@town.example"
+pub const bo = "bo@town.example"
 pub const councillor_list = "name,address\nAnn Lee,ann@town.example\nBo Diaz,bo@town.example\n"
 
 // One message of an mbox file, which arrived at `time` on 4 January 2027.
 pub fn mail(from: Str, time: Str, body: Str, headers: Str = "") -> Text {
   "From mailer Mon Jan  4 {time}:00 2027\nFrom: {from}\n{headers}\n{body}\n\n"
+}
+
+pub const adopted_budget = """
+  line,kind,adopted
+  Tax,revenue,1000
+  Parks,spending,600
+  Library,spending,400
+  Reserves,reserves,50
+
+  """
+
+// Runs a mailbox against `adopted_budget`.
+pub fn ledger_of(file: Str) -> ledger.Ledger {
+  ledger.apply(budget_file.parse(adopted_budget), loaded(file))
+}
+
+pub fn loaded(file: Str) -> mailbox.Mailbox {
+  var rest: List<u8>? = copy file.bytes
+  mailbox.load(councillors.parse(councillor_list), () => rest.take())
 }
