@@ -1,0 +1,134 @@
+// The log, and the list of rejections that the clerk reads out.
+import printf
+import time
+import ./budget { Change, Line, Rejection }
+import ./ledger { Entry, Ledger, Reason }
+import ./mailbox { Envelope, Mailbox }
+import ./money
+import ./wording
+
+pub fn summary(week: Ledger, mail: Mailbox) -> Text {
+  accepted = week.accepted_count()
+  "{accepted} accepted, {week.entries.size - accepted} rejected, {mail.set_aside.size} set aside unread."
+    + " Revenue and spending are each {money.text(week.budget.revenue())},"
+    + " and reserves hold {money.text(week.budget.reserves.balance)}."
+}
+
+pub fn log(week: Ledger, mail: Mailbox) -> Text {
+  var lines: List<Text> = [summary(week, mail)]
+  if not mail.is_timed() {
+    lines.push("The mailbox doesn't say when every amendment arrived, so its own order was used.")
+  }
+
+  for at, entry in week.entries {
+    lines.push("")
+    lines.push("Amendment {at + 1}, from {entry.letter.councillor}")
+    lines.append(details(week, entry).map(line => "  {line}"))
+  }
+
+  if not mail.set_aside.is_empty() { lines.extend(["", "Set aside unread"]) }
+  for envelope in mail.set_aside { lines.push("  {describe(envelope)}") }
+  page(lines)
+}
+
+fn details(week: Ledger, entry: Entry) -> List<Text> {
+  var lines: List<Text> = [describe(entry.letter.envelope)]
+  if not entry.letter.subject.is_empty() { lines.push("Subject: {entry.letter.subject}") }
+  match entry.outcome {
+    :rejected(reason) => lines.push("Rejected{because(week, reason)}")
+    :accepted(changes, transfer, total) => {
+      lines.push("Accepted.")
+      for change in changes {
+        figures = "{money.text(change.quoted)} to {money.text(change.quoted + change.by)}"
+        lines.push("{week.budget.lines[change.key].name}: {figures}")
+      }
+
+      if transfer.from_reserves > 0 {
+        lines.push("From reserves: {money.text(transfer.from_reserves)}")
+      }
+
+      if transfer.to_reserves > 0 {
+        lines.push("To reserves: {money.text(transfer.to_reserves)}")
+      }
+
+      lines.push("Revenue and spending are each {money.text(total)}.")
+    }
+  }
+
+  lines
+}
+
+fn describe(envelope: Envelope) -> Text {
+  var text = "Message {envelope.position}, from {envelope.address else "no single address"}"
+  if envelope.received_at is some(at) {
+    text.add(", received {time.date(at)} {time.time_of_day(at)}")
+  }
+
+  text
+}
+
+pub fn rejections(week: Ledger) -> Text {
+  var paragraphs = List<Text>()
+  for at, entry in week.entries {
+    :rejected(reason) = entry.outcome else continue
+    who = "Amendment {at + 1}, from {entry.letter.councillor}"
+    paragraphs.push(page(["{who}, is rejected{because(week, reason)}"]))
+  }
+
+  if paragraphs.is_empty() { "No amendment was rejected.\n" } else { paragraphs.join("\n") }
+}
+
+// A sender can put anything in a subject or an address, even a line break and a forged entry.
+fn page(lines: [Text]) -> Text {
+  lines.map(line => "{printf.replace_control_chars(line)}\n").join("")
+}
+
+// Returns the words that follow "rejected".
+fn because(week: Ledger, reason: Reason) -> Text {
+  match reason {
+    :damaged(why) => " as unreadable. The message is damaged: {why}."
+    :unclear(problem) => " as unclear. {unclear(problem)}"
+    :against_rules(rejection) => against_rules(week, rejection)
+  }
+}
+
+fn against_rules(week: Ledger, rejection: Rejection) -> Text {
+  match rejection {
+    :superseded(change, line) => " as superseded. {superseded(week, change, line)}"
+    :unknown_line(name) => ". The budget has no revenue or spending line called \"{name}\"."
+    :below_zero(change, line) => {
+      ". It takes {money.text(-change.by)} from {line.name}, which holds only {money.text(line.amount)}."
+    }
+    :unbalanced(totals) => {
+      " as unbalanced. It would leave revenue at {money.text(totals.revenue)}"
+        + " and spending at {money.text(totals.spending)}."
+    }
+    :reserves_too_low(balance, needed) => {
+      ". It draws {money.text(needed)} from reserves, which hold only {money.text(balance)}."
+    }
+  }
+}
+
+fn superseded(week: Ledger, change: Change, line: Line) -> Text {
+  quote = "It quotes {money.text(change.quoted)} for {line.name}"
+  figure = money.text(line.amount)
+  number = line.changed_by
+    else return "{quote}, but the adopted figure is {figure}, and no earlier amendment changed it."
+
+  mover = week.entries[number - 1].letter.councillor
+  "{quote}, but amendment {number}, from {mover}, changed that line to {figure}."
+}
+
+fn unclear(problem: wording.Problem) -> Text {
+  match problem {
+    :no_instruction => "It has no instruction to move, cut or add an amount."
+    :bad_amount(word) => "\"{word}\" isn't an amount such as 1,200.50."
+    :no_quote(name) => "It doesn't quote a figure for \"{name}\", as in \"(currently 1,200.50)\"."
+    :two_quotes(name) => "It quotes two different figures for \"{name}\"."
+    :stray_quote(figure) =>
+      "It quotes {figure} outside any instruction to move, cut or add an amount."
+    :missing_word(word) => "An instruction lacks the word \"{word}\" before a line's name."
+    :extra_word(word) => "An instruction should have ended before \"{word}\"."
+    :moves_nothing => "An instruction moves no money."
+  }
+}

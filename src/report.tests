@@ -1,0 +1,76 @@
+import ./samples { ann, bo, ledger_of, loaded, mail }
+
+fn log_of(file: Str) -> Text { log(ledger_of(file), loaded(file)) }
+
+// Bo's letter comes after one of Ann's, which is accepted.
+fn announcement(body: Str, headers: Str = "") -> Text {
+  file = mail(ann, "09:00", "Cut 10 from Parks (currently 600)") + mail(bo, "10:00", body, headers)
+  rejections(ledger_of(file)).trim_prefix("Amendment 2, from Bo Diaz, is rejected").trim()
+}
+
+test "the log shows each amendment with its effect, and nothing that a stranger wrote" {
+  file = mail(ann, "09:00", "Cut 10 from parks (currently 600)", "Subject: Less mowing\n")
+    + mail(
+      "Eve <eve@else.example>",
+      "09:30",
+      "Cut 1 from Library (currently 400)",
+      "Subject: Psst\n",
+    )
+    + mail(bo, "10:00", "Add 60 to Library (currently 400) from reserves")
+    + mail(bo, "11:00", "Thanks!")
+  expect log_of(file) == """
+    2 accepted, 1 rejected, 1 set aside unread. Revenue and spending are each 1,060.00, and reserves hold 0.00.
+
+    Amendment 1, from Ann Lee
+      Message 1, from ann@town.example, received 2027-01-04 09:00:00
+      Subject: Less mowing
+      Accepted.
+      Parks: 600.00 to 590.00
+      To reserves: 10.00
+      Revenue and spending are each 1,000.00.
+
+    Amendment 2, from Bo Diaz
+      Message 3, from bo@town.example, received 2027-01-04 10:00:00
+      Accepted.
+      Library: 400.00 to 460.00
+      From reserves: 60.00
+      Revenue and spending are each 1,060.00.
+
+    Amendment 3, from Bo Diaz
+      Message 4, from bo@town.example, received 2027-01-04 11:00:00
+      Rejected as unclear. It has no instruction to move, cut or add an amount.
+
+    Set aside unread
+      Message 2, from eve@else.example, received 2027-01-04 09:30:00
+
+    """
+}
+
+test "each rejection gives its reason" {
+  expect announcement("Cut 1 from Parks (currently 600)")
+    == "as superseded. It quotes 600.00 for Parks, but amendment 1, from Ann Lee, changed that line to 590.00."
+  expect announcement("Cut 1 from Library (currently 40)")
+    == "as superseded. It quotes 40.00 for Library, but the adopted figure is 400.00, and no earlier amendment changed it."
+  expect announcement("Add 0.01 to Library (currently 400)")
+    == "as unbalanced. It would leave revenue at 1,000.00 and spending at 1,000.01."
+  expect announcement("Cut 400.01 from Library (currently 400)")
+    == ". It takes 400.01 from Library, which holds only 400.00."
+  expect announcement("Add 60.01 to Library (currently 400) from reserves")
+    == ". It draws 60.01 from reserves, which hold only 60.00."
+  expect announcement("Cut 1 from Zoo (currently 5)")
+    == `. The budget has no revenue or spending line called "Zoo".`
+  expect announcement("Cut 1 from Library")
+    == `as unclear. It doesn't quote a figure for "Library", as in "(currently 1,200.50)".`
+  expect announcement("Q3V0", "Content-Transfer-Encoding: rot13\n")
+    == "as unreadable. The message is damaged: a part's Content-Transfer-Encoding isn't known."
+  expect announcement("Cut 1 from Parks (currently 590)") == "No amendment was rejected."
+}
+
+test "a subject can't forge a line of the log" {
+  forged = log_of(mail(ann, "09:00", "Hello", "Subject: =?utf-8?Q?x=0A__Accepted.?=\n"))
+  expect not forged.lines().has("  Accepted.")
+}
+
+test "the log says when it had to go by the file's order" {
+  expect log_of("From - \nFrom: {ann}\n\nHello\n").contains("its own order was used")
+}
