@@ -71,3 +71,25 @@ fn read_entry(row: Row, number: Int) -> Entry {
 
   Entry { name, kind, amount }
 }
+
+pub fn format(amended: Budget) -> Text {
+  var out = csv.Writer.for_people(',', [:words], line_ending: :lf)
+  out.write_row(["line", "kind", "adopted", "amended", "change", "last amendment"])
+  for _, line in amended.lines {
+    kind = if line.side is :revenue { Kind.revenue } else { Kind.spending }
+    out.write_row(cells(line.name, kind, line.adopted, line.amount, line.changed_by))
+  }
+
+  (was, now) = (amended.adopted_reserves, amended.reserves)
+  out.write_row(cells("Transfer from reserves", :from_reserves, was.drawn, now.drawn))
+  out.write_row(cells("Transfer to reserves", :to_reserves, was.saved, now.saved))
+  out.write_row(cells("Reserves", :reserves, was.balance, now.balance))
+
+  // Without the byte-order mark, Excel garbles accents.
+  "\u{feff}{out.take_text()}"
+}
+
+fn cells(name: Str, kind: Kind, was: Cents, now: Cents, changed_by: Int? = none) -> List<Text> {
+  amendment = changed_by.map(number => "{number}") else ""
+  [name, kind.label, money.plain(was), money.plain(now), money.plain(now - was), amendment]
+}

@@ -33,3 +33,9 @@ test "each mistake in the file is explained" {
     reason: "its first row has to name the columns line, kind, adopted",
   }
 }
+
+test "a name that's written can't run as a formula, and reads back the same" {
+  adopted = parse("line,kind,adopted\n=1+1,revenue,5\n\"Café, 007\",spending,5\nR,reserves,2")
+  expect format(adopted).lines()[1] == `"'=1+1","revenue","5.00","5.00","0.00",""`
+  expect parse(format(adopted)) == adopted
+}

@@ -1,0 +1,96 @@
+// These tests run the real main on a simulated machine.
+import server/scenarios { CommandResult, check_concurrent, read_file, run_command, write_file }
+import ./samples { adopted_budget, ann, bo, councillor_list, mail }
+
+fn week() -> Text {
+  mail(ann, "09:00", "Move 100 from Parks (currently 600) to Library (currently 400)")
+    + mail(bo, "10:00", "Cut 50 from Parks (currently 600)")
+    + mail("eve@else.example", "11:00", "Cut 500 from Parks (currently 500)")
+    + mail(bo, "12:00", "Cut 50 from Parks (currently 500)")
+}
+
+fn with_tool(scene: fn()) {
+  mbox_file = week()
+  files: [(Str, [u8])] = [
+    ("budget", adopted_budget.bytes),
+    ("list", councillor_list.bytes),
+    ("week", mbox_file.bytes),
+    ("empty", "".bytes),
+  ]
+  scenarios.run(main, autostart: false, files: files, scene)
+}
+
+fn arguments(budget: Str = "budget", mbox_file: Str = "week", out: Str = "out") -> Text {
+  "--budget {budget} --councillors list --mailbox {mbox_file} --out {out}"
+}
+
+fn results(folder: Str) -> List<Text> {
+  ["amended-budget.csv", "log.txt", "rejections.txt"].map(
+    name => read_file("{folder}/{name}") else panic("{name} wasn't written")
+  )
+}
+
+test "a week's mail gives a budget, a log and a list of rejections" with scenarios {
+  with_tool(() => {
+    expect run_command(arguments()) == CommandResult {
+      stdout: "2 accepted, 1 rejected, 1 set aside unread."
+        + " Revenue and spending are each 1,000.00, and reserves hold 100.00.\n",
+    }
+
+    expect results("out")[0] == """
+      \u{feff}line,kind,adopted,amended,change,last amendment
+      Tax,revenue,1000.00,1000.00,0.00,
+      "Parks","spending","600.00","450.00","-150.00","3"
+      Library,spending,400.00,500.00,100.00,1
+      Transfer from reserves,from reserves,0.00,0.00,0.00,
+      Transfer to reserves,to reserves,0.00,50.00,50.00,
+      Reserves,reserves,50.00,100.00,50.00,
+
+      """
+    expect results("out")[1].contains("  Parks: 500.00 to 450.00\n")
+    expect results("out")[2].starts_with("Amendment 2, from Bo Diaz, is rejected as superseded.")
+  })
+}
+
+test "a second run writes the same files" with scenarios {
+  with_tool(() => {
+    first_run = run_command(arguments())
+    first = results("out")
+    expect run_command(arguments()) == first_run
+    expect results("out") == first
+  })
+}
+
+test "an empty mailbox amends nothing" with scenarios {
+  with_tool(() => {
+    expect run_command(arguments(mbox_file: "empty")).stdout.starts_with("0 accepted, 0 rejected")
+  })
+}
+
+test "a bad input is explained, and nothing is written" with scenarios {
+  with_tool(() => {
+    expect run_command(arguments(budget: "x"))
+      == CommandResult { exit_code: 2, stderr: "amend: x: no such file or folder\n" }
+    expect run_command(arguments(budget: "list")) == CommandResult {
+      exit_code: 1,
+      stderr: "amend: list: its first row has to name the columns line, kind, adopted\n",
+    }
+
+    expect run_command(arguments(mbox_file: "list")).exit_code == 1
+    expect run_command("--budget budget").exit_code == 2
+    expect read_file("out/log.txt") is none
+    expect run_command(arguments(out: "empty")).exit_code == 3
+  })
+}
+
+test "an input is never overwritten" with scenarios {
+  with_tool(() => {
+    write_file("out/log.txt", week())
+    expect run_command(arguments(mbox_file: "out/log.txt")).exit_code == 2
+    expect read_file("out/log.txt") == week()
+  })
+}
+
+test "two runs at once leave one run's results, and not a mixture" with scenarios {
+  with_tool(() => check_concurrent(arguments(), arguments(mbox_file: "empty")))
+}
