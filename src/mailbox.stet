@@ -3,6 +3,7 @@ import system
 import extra/mbox
 import extra/mime
 import ./councillors { Councillors }
+import ./own_words
 
 // `position` counts the messages in the file from 1, so that the clerk can find one.
 pub data Envelope { position: Int, address: Text?, received_at: Moment? }
@@ -65,10 +66,14 @@ fn read_body(message: mime.Part) -> Body {
     // Damage to the transfer encoding could drop a digit unnoticed. A flaw in the charset leaves
     // a U+FFFD, which can't pass for part of an amount, so that's no reason to refuse a letter.
     _ = part.decoded_body_strict() catch e { return :damaged(e.message) }
-    text.add("{part.text_lossy()}\n")
+    decoded = part.text_lossy()
+    is_html = part.headers.content_type() == "text/html"
+    text.add(if is_html { own_words.from_html(decoded) } else { decoded })
+    text.add("\n")
   }
 
-  :text(text)
+  // A quoted message may run on past a picture, so the parts are put together first.
+  :text(own_words.without_quotations(text))
 }
 
 // Whether the mailbox says when each letter arrived.

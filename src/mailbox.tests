@@ -50,6 +50,11 @@ test "one version of the text is read, and no attachment" {
   expect body_of("Content-Type: multipart/mixed; boundary=b\n", attached) == :text("own\n")
 }
 
+test "a reply in HTML alone is read, without what it quotes" {
+  page = "<p>Cut <b>5</b></p><blockquote>Add 5</blockquote>"
+  expect body_of("Content-Type: text/html\n", page) is :text(text) and text.trim() == "Cut 5"
+}
+
 test "a body that's cut short or garbled is reported" {
   expect body_of("Content-Type: multipart/mixed; boundary=b\n", "--b\n\nCut 5") is :damaged(_)
   expect body_of("Content-Transfer-Encoding: base64\n", "Q3V0!IDU") is :damaged(_)

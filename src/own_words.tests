@@ -1,0 +1,38 @@
+fn seen(page: Str) -> List<Text> {
+  without_quotations(from_html(page)).lines().filter(line => line != "").map(line => Text(line))
+}
+
+test "quoted lines are left out, and a reply below them is kept" {
+  expect without_quotations("Ann wrote:\n> Cut 5\n >> Add 5\nCut 6") == "Ann wrote:\n\n\nCut 6\n"
+}
+
+test "an earlier message without > marks is left out" {
+  opening = each(
+    "-----Original Message-----",
+    "---------- Forwarded message ---------",
+    "Begin forwarded message:",
+    "From: Ann Lee\nSent: Monday\nTo: Clerk",
+    "*From:* Ann Lee\n*Sent:* Monday\n*To:* Clerk",
+    "De : Ann <ann@town.example>\nEnvoyé : lundi\nÀ : Clerk",
+  )
+  expect without_quotations("I object.\n{opening}\n\nCut 5") == "I object.\n"
+}
+
+test "a sender's own headings are kept" {
+  text = "From: Ann Lee\nCut 5\nWard: 3\nTopic: Parks\nReason: Thrift\nAdd 5\n"
+  expect without_quotations(text) == text
+}
+
+test "HTML gives the lines that a reader sees" {
+  expect seen("<style>p \{}</style><div>Cut &pound;1,<b>000</b>\r\nfrom A<br>Add</div><p>R&amp;D")
+    == ["Cut £1,000 from A", "Add", "R&D"]
+  expect seen("<table><tr><td>Cut<td>5<tr><td>Add</table><pre>a\nb</pre>")
+    == ["Cut 5", "Add", "a", "b"]
+}
+
+test "HTML that's quoted or struck out is left out" {
+  expect seen("Cut <s>5</s>6<blockquote>a<blockquote>b</blockquote>c</blockquote>d")
+    == ["Cut 6", "d"]
+  expect seen("No<hr><div><b>From:</b> Ann<br>\n<b>Sent:</b> Monday<br>To: Clerk</div>Cut 5")
+    == ["No"]
+}
