@@ -11,6 +11,19 @@ test "of two amendments to one line, the first to arrive stands" {
     and line.changed_by == 1
 }
 
+test "a second copy isn't applied, even once its figures are back" {
+  id = "Message-ID: <1@town.example>\n"
+  there = "Move 10 from Parks (currently 600) to Library (currently 400)"
+  back = "Move 10 from Library (currently 410) to Parks (currently 590)"
+  history = mail(ann, "09:00", there, id) + mail(bo, "10:00", back)
+  again = mail(ann, "11:00", there, id)
+  expect ledger_of(each(history + again, again + history)).budget == ledger_of(history).budget
+
+  // The same words in a new message are a new amendment.
+  resent = mail(ann, "11:00", there, each("", "Message-ID: <2@town.example>\n"))
+  expect ledger_of(history + resent).accepted_count() == 3
+}
+
 // The model is written from the spec, in whole dollars, and calls nothing of the program's.
 type Item = tax | parks | library
 type Small = Int where 0 <= it <= 3
@@ -99,4 +112,5 @@ test "a week's mail agrees with a plain model" (steps: List<Step>) {
     == model.figures.map(dollars => Cents(dollars) * 100)
   expect ledger.budget.reserves.balance == model.reserves * 100
   expect ledger.budget.revenue() == ledger.budget.spending()
+  expect ledger_of(file + file) == ledger
 }

@@ -8,10 +8,25 @@ import ./own_words
 // `position` counts the messages in the file from 1, so that the clerk can find one.
 pub data Envelope { position: Int, address: Text?, received_at: Moment? }
 
-pub data Letter { envelope: Envelope, councillor: Text, subject: Text, body: Body }
+pub data Letter {
+  envelope: Envelope,
+  councillor: Text,
+  message_id: Text?,
+  subject: Text,
+  body: Body,
+}
+
 pub type Body = text(Text) | damaged(reason: Text)
 
-pub data Mailbox { letters: List<Letter> = [], set_aside: List<Envelope> = [] }
+pub type Mailbox {
+  pub readonly letters: List<Letter> = [],
+  pub readonly set_aside: List<Envelope> = [],
+  pub readonly copies: List<Envelope> = [],
+  seen: Map<Identity, Size> = Map(),  // where each letter is in `letters`
+}
+
+// What all copies of one letter have in common. The time stands in for a missing Message-ID.
+data Identity { councillor: Text, message_id: Text?, received_at: Moment?, body: Body }
 
 // `source` returns the next piece of an mbox file, or none at its end.
 pub fn load<E>(councillors: Councillors, source: fn() -> List<u8>? fails E) -> Mailbox {
@@ -35,10 +50,33 @@ fn Mailbox.file(edit self, councillors: Councillors, position: Int, message: mbo
 
   envelope = Envelope { position, address: sender(message), received_at: message.received_at }
   if envelope.address is some(address) and councillors.name_of(address) is some(councillor) {
-    @letters.push(open_letter(envelope, councillor, message.bytes))
+    @add_letter(open_letter(envelope, councillor, message.bytes))
   } else {
     @set_aside.push(envelope)
   }
+}
+
+// Only the first copy to arrive counts. Quotes alone wouldn't stop a second one, since its lines
+// may have gone back to their old figures, or reserves may have grown enough to pay for it.
+fn Mailbox.add_letter(edit self, take letter: Letter) {
+  identity = Identity {
+    councillor: letter.councillor,
+    message_id: letter.message_id,
+    received_at: if letter.message_id is none { letter.envelope.received_at } else { none },
+    body: letter.body,
+  }
+
+  at = @seen.get(identity) else {
+    @seen[identity] = @letters.size
+    @letters.push(letter)
+    return
+  }
+
+  is_earlier = letter.envelope.received_at is some(this)
+    and @letters[at].envelope.received_at is some(other)
+    and this < other
+  later = if is_earlier { replace(edit @letters[at], letter) } else { letter }
+  @copies.push(later.envelope)
 }
 
 // Returns none unless there's exactly one, since mail programs disagree on which of two to show.
@@ -57,7 +95,13 @@ fn open_letter(envelope: Envelope, councillor: Str, bytes: [u8]) -> Letter {
     read_body(message)
   }
 
-  Letter { envelope, councillor, subject: message.headers.get_text("subject") else "", body }
+  Letter {
+    envelope,
+    councillor,
+    message_id: message.headers.get_text("message-id"),
+    subject: message.headers.get_text("subject") else "",
+    body,
+  }
 }
 
 fn read_body(message: mime.Part) -> Body {

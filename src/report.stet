@@ -26,9 +26,14 @@ pub fn log(week: Ledger, mail: Mailbox) -> Text {
     lines.append(details(week, entry).map(line => "  {line}"))
   }
 
-  if not mail.set_aside.is_empty() { lines.extend(["", "Set aside unread"]) }
-  for envelope in mail.set_aside { lines.push("  {describe(envelope)}") }
+  add_section(edit lines, "Set aside unread", mail.set_aside)
+  add_section(edit lines, "Passed over as copies of amendments above", mail.copies)
   page(lines)
+}
+
+fn add_section(edit lines: List<Text>, heading: Str, envelopes: [Envelope]) {
+  if not envelopes.is_empty() { lines.extend(["", heading]) }
+  for envelope in envelopes { lines.push("  {describe(envelope)}") }
 }
 
 fn details(week: Ledger, entry: Entry) -> List<Text> {

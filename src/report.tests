@@ -74,3 +74,9 @@ test "a subject can't forge a line of the log" {
 test "the log says when it had to go by the file's order" {
   expect log_of("From - \nFrom: {ann}\n\nHello\n").contains("its own order was used")
 }
+
+test "the log lists copies" {
+  expect log_of(mail(ann, "09:00", "Hello").repeat(2)).ends_with(
+    "copies of amendments above\n  Message 2, from {ann}, received 2027-01-04 09:00:00\n"
+  )
+}
