@@ -72,6 +72,26 @@ fn read_entry(row: Row, number: Int) -> Entry {
   Entry { name, kind, amount }
 }
 
+data AmendedRow { line: Text, amended: Text }
+
+AmendedRow is csv.Csv
+
+// A run starts from the adopted column, even of a file that an earlier run wrote. That's what makes
+// a mailbox safe to apply twice, but with any other mailbox it would silently undo the earlier one.
+pub fn check_loses_nothing(given: Str, amended: Budget) {
+  if not sheet.has_column(given, "amended") { return }
+  if amended_figures(given) != amended_figures(format(amended)) {
+    fail Invalid {
+      reason: "it has amended figures that this mailbox doesn't give. Use the adopted budget, or"
+        + " to build on these figures, delete the adopted column and rename amended to adopted",
+    }
+  }
+}
+
+fn amended_figures(text: Str) -> List<(Text, Cents?)> {
+  sheet.rows<AmendedRow>(text).map(((_, row)) => (row.line, money.parse(row.amended)))
+}
+
 pub fn format(amended: Budget) -> Text {
   var out = csv.Writer.for_people(',', [:words], line_ending: :lf)
   out.write_row(["line", "kind", "adopted", "amended", "change", "last amendment"])

@@ -40,9 +40,8 @@ fn main() -> u8 {
 }
 
 fn run(options: Options) -> Text {
-  adopted = budget_file.parse(read_text(options.budget)) catch sheet.Invalid(e) {
-    fail invalid(options.budget, e.reason)
-  }
+  budget_text = read_text(options.budget)
+  adopted = budget_file.parse(budget_text) catch e { fail invalid(options.budget, e.reason) }
 
   listed = councillors.parse(read_text(options.councillors)) catch sheet.Invalid(e) {
     fail invalid(options.councillors, e.reason)
@@ -50,6 +49,10 @@ fn run(options: Options) -> Text {
 
   mail = read_mailbox(options.mailbox, listed)
   week = ledger.apply(adopted, mail)
+  budget_file.check_loses_nothing(budget_text, week.budget) catch e {
+    fail invalid(options.budget, e.reason)
+  }
+
   outputs = [
     Output { name: "amended-budget.csv", text: budget_file.format(week.budget) },
     Output { name: "log.txt", text: report.log(week, mail) },

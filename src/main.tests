@@ -61,6 +61,29 @@ test "a second run writes the same files" with scenarios {
   })
 }
 
+test "applying a mailbox to its own result changes nothing" with scenarios {
+  with_tool(() => {
+    // This is rejected when it arrives, though it would fit the budget that the week ends with.
+    write_file("week", mail(ann, "08:00", "Cut 1 from Parks (currently 450)") + week())
+    first_run = run_command(arguments())
+    expect run_command(arguments(budget: "out/amended-budget.csv", out: "again")) == first_run
+    expect results("again") == results("out")
+  })
+}
+
+test "another mailbox can't undo an amended budget, but can build on it" with scenarios {
+  with_tool(() => {
+    expect run_command(arguments()).exit_code == 0
+    write_file("next", mail(ann, "09:00", "Cut 1 from Parks (currently 450)"))
+    refused = run_command(arguments("out/amended-budget.csv", "next", "again"))
+    expect refused.exit_code == 1 and refused.stderr.contains("rename amended to adopted")
+
+    write_file("budget", results("out")[0].replace("adopted,amended", "old,adopted"))
+    expect run_command(arguments("budget", "next", "again")).stdout.starts_with("1 accepted")
+    expect results("again")[0].ends_with("Reserves,reserves,100.00,101.00,1.00,\n")
+  })
+}
+
 test "an empty mailbox amends nothing" with scenarios {
   with_tool(() => {
     expect run_command(arguments(mbox_file: "empty")).stdout.starts_with("0 accepted, 0 rejected")

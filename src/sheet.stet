@@ -9,7 +9,7 @@ pub fn rows<T: csv.Csv + Owned>(text: Str) -> List<(Int, T)> {
   var found = List<(Int, T)>()
   {
     var reader = csv.named_reader(text, ',')
-    reader.rename_columns(name => name.trim().lower_ascii())
+    reader.rename_columns(name => heading(name))
     columns = csv.column_names<T>()
     if not columns.all(name => reader.names.has(name)) {
       fail Invalid { reason: "its first row has to name the columns {columns.join(", ")}" }
@@ -30,3 +30,10 @@ pub fn rows<T: csv.Csv + Owned>(text: Str) -> List<(Int, T)> {
 
   found
 }
+
+pub fn has_column(text: Str, column: Str) -> Bool {
+  reader = csv.named_reader(text, ',') catch e { fail Invalid { reason: "{e}" } }
+  reader.names.any(name => heading(name) == column)
+}
+
+fn heading(written: Str) -> Text { written.trim().lower_ascii() }
