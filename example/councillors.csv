@@ -1,0 +1,3 @@
+name,address
+Ann Lee,ann@town.example
+Bo Diaz,bo@town.example

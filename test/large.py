@@ -1,0 +1,78 @@
+#!/usr/bin/env python3
+"""Runs the built program on a large, shuffled mailbox that Python's mail library wrote."""
+import csv
+import mailbox
+import os
+import random
+import subprocess
+import sys
+import textwrap
+import time
+from email.message import EmailMessage
+
+LINES = 2000
+MESSAGES = int(sys.argv[1]) if len(sys.argv) > 1 else 3000
+rng = random.Random(1)
+
+
+def pounds(cents):
+    return f"£{cents // 100:,}.{cents % 100:02}"
+
+
+def letter(number, words):
+    message = EmailMessage()
+    message["From"] = "Zoë Roy <zoe@town.example>"
+    text = f"Dear Clerk,\n\n{textwrap.fill(words, rng.randint(30, 72))}\n\nFrom Zoë\n"
+    form = rng.choice(["plain", "html", "both"])
+    message.set_content(
+        f"<p>{words}</p>" if form == "html" else text,
+        subtype="html" if form == "html" else "plain",
+        charset=rng.choice(["utf-8", "iso-8859-1", "windows-1252"]),
+        cte=rng.choice(["8bit", "base64", "quoted-printable"]),
+    )
+    if form == "both":
+        message.add_alternative(f"<p>{words}</p>", subtype="html")
+    if number % 1000 == 0:
+        message.add_attachment(bytes(5_000_000), maintype="application", subtype="pdf")
+    return f"From zoe {time.asctime(time.gmtime(1_799_000_000 + number))}\n".encode() + bytes(message)
+
+
+names = [f"Café {n}" for n in range(LINES)]
+figures = dict.fromkeys(names, 1_000_000)
+with open("budget.csv", "w", encoding="utf-8") as budget:
+    budget.write(f"line,kind,adopted\nTax,revenue,{LINES * 10_000}\n")
+    budget.writelines(f"{name},spending,10000\n" for name in names)
+with open("councillors.csv", "w", encoding="utf-8") as councillors:
+    councillors.write("name,address\nZoë Roy,zoe@town.example\n")
+
+letters, accepted = [], 0
+for number in range(MESSAGES):
+    source, target = rng.sample(names, 2)
+    amount = rng.randint(1, 1_100_000)
+    quoted = rng.choice([figures[source], figures[source], 1_000_000])
+    letters.append(letter(number, (
+        f"Move {pounds(amount)} from {source} (currently {pounds(quoted)})"
+        f" to {target} (currently {pounds(figures[target])})."
+    )))
+    if amount <= quoted == figures[source]:
+        figures[source] -= amount
+        figures[target] += amount
+        accepted += 1
+
+rng.shuffle(letters)
+week = mailbox.mbox("week.mbox")
+for each in letters:
+    week.add(each)
+week.close()
+
+started = time.monotonic()
+summary = subprocess.check_output([
+    os.environ["PROGRAM"], "--budget", "budget.csv", "--councillors", "councillors.csv",
+    "--mailbox", "week.mbox", "--out", "results",
+], text=True)
+print(f"{MESSAGES} messages took {time.monotonic() - started:.1f} s")
+
+assert summary.startswith(f"{accepted} accepted, {MESSAGES - accepted} rejected, 0 set"), summary
+with open("results/amended-budget.csv", encoding="utf-8-sig") as amended:
+    rows = [row for row in csv.DictReader(amended) if row["kind"] == "spending"]
+assert {row["line"]: int(row["amended"].replace(".", "")) for row in rows} == figures
