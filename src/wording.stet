@@ -23,7 +23,7 @@ pub type Problem =
 pub fn parse(text: Str) -> Amendment {
   var words = Words { all: split(text) }, amendment = Amendment.new(), may_start = true
   while words.all.get(words.at) is some(word) {
-    if word.starts is not :nothing { may_start = true }
+    if words.is_at_fresh_line() { may_start = true }
     if may_start and words.is_at_instruction() {
       words.instruction(edit amendment)
     } else if words.quoted_figure() is some(figure) {
@@ -58,13 +58,17 @@ fn split(text: Str) -> List<Word> {
   words
 }
 
-const punctuation = ascii_set(".,;")
+const punctuation = ascii_set(".,;:")
 const digits = ascii_set("0123456789")
 const list_marks = ascii_set("0123456789.()-")
 
 fn is_bullet(word: Str) -> Bool { word == "•" or word.trim_chars(list_marks).is_empty() }
 
 fn has_digit(word: Str) -> Bool { word.find_in(digits) is not none }
+
+fn is_lower_case(word: Str) -> Bool { word[0] is 'a'..='z' }
+
+fn ends_in_punctuation(word: Str) -> Bool { punctuation.has(word[word.size - 1]) }
 
 // Returns a coming word, or "" past the end.
 fn Words.peek(self, ahead: Size = 0) -> Str {
@@ -73,6 +77,16 @@ fn Words.peek(self, ahead: Size = 0) -> Str {
 
 fn Words.sees(self, keyword: Str, ahead: Size = 0) -> Bool {
   @peek(ahead).trim_chars(punctuation).equals_no_case_ascii(keyword)
+}
+
+// A line that carries on a wrapped sentence, as after "I would never", isn't a fresh one.
+fn Words.is_at_fresh_line(self) -> Bool {
+  word = @all[@at]
+  match word.starts {
+    :nothing => false
+    :line => not is_lower_case(word.text) or ends_in_punctuation(@all[@at - 1].text)
+    :paragraph => true
+  }
 }
 
 // It takes three words to tell, since a wrapped line of prose may well begin "add 20 hours".
@@ -116,8 +130,17 @@ fn Words.instruction(edit self, edit amendment: Amendment) {
 
 // Reads one end of a move. Returns its line's key, or none for reserves.
 fn Words.place(edit self, preposition: Str, by: Cents, edit amendment: Amendment) -> Text? {
-  if @sees(preposition) and @reserves(by.abs(), edit amendment) { return none }
+  if @sees(preposition) and not @has_longer_name() and @reserves(by.abs(), edit amendment) {
+    return none
+  }
+
   @line(preposition, by, edit amendment)
+}
+
+// Whether a name goes on after its first word, as in "from Reserves study (currently 1,200)".
+fn Words.has_longer_name(self) -> Bool {
+  next = @all.get(@at + 2) else return false
+  next.starts is :nothing and not ends_in_punctuation(@peek(1)) and not @sees("to", 2)
 }
 
 // Reads "from reserves" or "to reserves", and returns false if neither is next.
@@ -168,5 +191,5 @@ fn Words.is_after_stop(self) -> Bool { @all[@at - 1].text.ends_with(".") }
 fn Words.end_of_instruction(self) {
   next = @all.get(@at) else return
   if @is_after_stop() or @is_at_instruction() or next.starts is :paragraph { return }
-  if next.starts is :nothing or next.text[0] is 'a'..='z' { fail Problem.extra_word(next.text) }
+  if next.starts is :nothing or is_lower_case(next.text) { fail Problem.extra_word(next.text) }
 }

@@ -40,6 +40,23 @@ test "prose is passed over" {
   expect changes("{before}{parks_to_library}{after}") == changes(parks_to_library)
 }
 
+test "the end of a wrapped sentence isn't an instruction" {
+  expect parse("I would never{each(" ", "\n")}cut 5 from A (currently 9).") fails :stray_quote("9")
+  expect changes("{parks_to_library}. Closing would\nadd 20 to the queue.")
+    == changes(parks_to_library)
+  expect changes("{each("Dear Clerk,", "I propose:")}\ncut 5 from A (currently 9)") == "a 900 -500"
+}
+
+test "a line's name may begin with the word reserves" {
+  moved = "Move 5 from Reserves study (currently 9) to Reserves (currently 1)"
+  expect changes(moved) == "reserves study 900 -500, reserves 100 500"
+  expect parse(moved).transfer == Transfer {}
+}
+
+test "a byte-order mark doesn't hide the first word" {
+  expect changes("\u{feff}{parks_to_library}") == changes(parks_to_library)
+}
+
 test "several instructions make one amendment" {
   text = each(
     "1. Cut 2 from A (currently 9)\n2. Cut 3 from a (currently 9)\n3) Add 5 to B (currently 1)",
