@@ -6,6 +6,7 @@
   reserves, sends its saving to reserves. Any other amendment has to balance as it's written.
 - **What if a quoted figure is wrong, but no amendment changed the line?** It's still rejected as
   superseded, and the reason says that the line holds its adopted figure.
+- **Which amendment is named if several changed the line?** The latest, which set its figure.
 - **Is a sender who they say they are?** The From address is taken on trust. The council's mail
   server has to keep forged mail out of the mailbox.
 
@@ -18,3 +19,26 @@
 5. Amendments are applied in order of receipt.
 6. Mail from anyone who isn't on the councillor list is set aside unread, and changes nothing.
 7. Applying the same mailbox twice gives the same budget.
+
+## Other rules
+- The time of receipt is the one on the mbox file's "From " line, and never the Date header. The
+  log shows it as written, or in UTC if it has a zone. Ties go by the file's order. If any
+  councillor's message has no time, the file's order is used throughout, and the log says so.
+- Every message in the file counts, even one that a mail program has only marked as deleted.
+- Addresses match without regard to case. A message that names no sender, or several, is set aside.
+- Every message from a councillor gets a number, so one with no instruction is read out as rejected.
+- Copies of a message count once, at the earliest time. They have the same councillor, text and
+  Message-ID, or if there's no Message-ID, the same time of receipt.
+- Attachments, struck-out HTML, and whatever a reply or a forward quotes aren't read.
+- A message whose MIME structure or transfer encoding is damaged is rejected as unreadable.
+- The whole amendment is rejected as unclear if an instruction is malformed or runs on, or if a
+  quote such as "(currently 500)" stands outside one. Other sentences are ignored.
+- Amounts have a decimal point, and commas only between thousands. A leading $, £ or € is ignored.
+  One above 92,233,720,368,547,758.07 can't be read.
+- A line's name matches without regard to case or spacing. An amendment can't create a line.
+- A quote is only compared with the current figure, so it's good again if the line changes back.
+- An amendment that's superseded is reported as that, whatever other budget rule it breaks.
+- An amended budget can be given as `--budget`. The run starts from its adopted column, and is
+  refused unless it arrives at the same amended figures. Other columns aren't carried over.
+- A result is never written over an input. Each result file is replaced whole, but a crash can
+  leave some new and some old, until the command is run again.
