@@ -122,6 +122,8 @@ fn read_body(message: mime.Part) -> Body {
 
 // Whether the mailbox says when each letter arrived.
 pub fn Mailbox.is_timed(self) -> Bool {
+  claim result != any letter in @letters { letter.envelope.received_at is none }
+
   @letters.all(letter => letter.envelope.received_at is not none)
 }
 
