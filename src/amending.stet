@@ -18,6 +18,26 @@ pub fn Amendment.new() -> Amendment { Amendment {} }
 
 // Adds to any earlier change of the same line. Returns false if that quoted another figure.
 pub fn Amendment.add(edit self, take change: Change) -> Bool {
+  spec before = old @changes
+
+  // It's refused just when the line was quoted at another figure, and then nothing changes.
+  claim result
+    == every earlier in before { earlier.key != change.key or earlier.quoted == change.quoted }
+  claim result or @changes == before
+
+  // The line's rise grows by this change, and every other line's stays as it was.
+  claim if result {
+    every key: Text {
+      rise_of(@changes, key) == rise_of(before, key) + if key == change.key { change.by } else { 0 }
+    }
+  }
+
+  // Its quote is kept with all the earlier ones, and no other line comes to be named.
+  claim if result { has_quote(@changes, change.key, change.quoted) }
+  claim every earlier in before { has_quote(@changes, earlier.key, earlier.quoted) }
+  claim every now in @changes { now.key == change.key or before.has(now) }
+  claim @transfer == old @transfer
+
   at = @changes.find_where(earlier => earlier.key == change.key) else {
     @changes.push(change)
     return true
@@ -26,6 +46,15 @@ pub fn Amendment.add(edit self, take change: Change) -> Bool {
   if @changes[at].quoted != change.quoted { return false }
   @changes[at].by += change.by
   true
+}
+
+// How much these changes add to one line, in all.
+pub spec fn rise_of(changes: [Change], key: Text) -> Int {
+  changes.sum(change => if change.key == key { change.by } else { 0 })
+}
+
+pub spec fn has_quote(changes: [Change], key: Text, quoted: Int) -> Bool {
+  any change in changes { change.key == key and change.quoted == quoted }
 }
 
 pub type Rejection =
