@@ -72,31 +72,26 @@ pub fn Budget.amend(edit self, number: Int, amendment: Amendment) -> Transfer {
   // A rejected amendment changes nothing.
   claim if fails { identical(self, before) }
 
-  // It's superseded just when a quote is stale, and the rejection shows that line as it stands.
-  claim (fails Rejection.superseded(..)) == any change in changes { is_stale(before.lines, change) }
-  claim if fails Rejection.superseded(change, line) {
-    changes.has(change) and before.lines.get(change.key) == line and line.amount != change.quoted
-  }
-
   // It's accepted if, and only if, it breaks no rule.
-  spec moved = before.transfer_for(amendment)
-  claim succeeds
-    == (every change in changes { fits(before.lines, change) }
-      and net(before.lines, changes, :revenue) + moved.from_reserves
-        == net(before.lines, changes, :spending) + moved.to_reserves
-      and moved.from_reserves <= before.reserves.balance + moved.to_reserves)
+  claim succeeds == allows(before, amendment)
+
+  // It's superseded just when a quote is stale, and whatever reason is given is true.
+  claim (fails Rejection.superseded(..)) == any change in changes { is_stale(before.lines, change) }
+  claim if fails rejection { is_true_reason(before, amendment, rejection) }
 
   // Each line that it names changes as it asks, and no other line changes.
   claim if succeeds { is_applied(before.lines, @lines, number, changes) }
 
   // Reserves pay for what's drawn and gain what's saved. Nothing is drawn without being asked for.
   claim if succeeds {
-    result == moved
-      and result.from_reserves == amendment.transfer.from_reserves
+    result.from_reserves == amendment.transfer.from_reserves
+      and result.to_reserves == saving(before.lines, amendment)
       and @reserves.balance == before.reserves.balance - result.from_reserves + result.to_reserves
       and @reserves.drawn == before.reserves.drawn + result.from_reserves
       and @reserves.saved == before.reserves.saved + result.to_reserves
   }
+
+  claim @adopted_reserves == before.adopted_reserves
 
   if @quote_refusal(amendment.changes) is some(rejection) { fail rejection }
   if @change_refusal(amendment.changes) is some(rejection) { fail rejection }
@@ -124,7 +119,54 @@ pub fn Budget.amend(edit self, number: Int, amendment: Amendment) -> Transfer {
   transfer
 }
 
-spec fn is_stale(lines: Map<Text, Line>, change: Change) -> Bool {
+pub spec fn allows(budget: Budget, amendment: Amendment) -> Bool {
+  drawn = amendment.transfer.from_reserves
+  saved = saving(budget.lines, amendment)
+  every change in amendment.changes { fits(budget.lines, change) }
+    and net(budget.lines, amendment.changes, :revenue) + drawn
+      == net(budget.lines, amendment.changes, :spending) + saved
+    and drawn <= budget.reserves.balance + saved
+}
+
+// Whether the rule is really broken, and by the figures that the rejection shows.
+pub spec fn is_true_reason(budget: Budget, amendment: Amendment, rejection: Rejection) -> Bool {
+  (lines, changes) = (budget.lines, amendment.changes)
+  drawn = amendment.transfer.from_reserves
+  saved = saving(lines, amendment)
+  match rejection {
+    :superseded(change, line) =>
+      changes.has(change) and lines.get(change.key) == line and line.amount != change.quoted
+    :unknown_line(name) => any change in changes {
+      change.name == name and not lines.has(change.key)
+    }
+    :below_zero(change, line) =>
+      changes.has(change) and lines.get(change.key) == line and line.amount + change.by < 0
+    :unbalanced(totals) => totals.revenue != totals.spending
+      and totals.revenue
+        == total(lines, :revenue) + budget.reserves.drawn + net(lines, changes, :revenue) + drawn
+      and totals.spending
+        == total(lines, :spending) + budget.reserves.saved + net(lines, changes, :spending) + saved
+    :reserves_too_low(balance, needed) =>
+      balance == budget.reserves.balance and needed == drawn - saved and needed > balance
+  }
+}
+
+// What goes to reserves: all that's cut, if it only cuts spending and doesn't mention them.
+pub spec fn saving(lines: Map<Text, Line>, amendment: Amendment) -> Int {
+  is_cut_alone = amendment.transfer.from_reserves == 0
+    and amendment.transfer.to_reserves == 0
+    and every change in amendment.changes {
+      change.by < 0 and lines.get(change.key) is some(line) and line.side == :spending
+    }
+
+  if is_cut_alone {
+    -net(lines, amendment.changes, :spending)
+  } else {
+    amendment.transfer.to_reserves
+  }
+}
+
+pub spec fn is_stale(lines: Map<Text, Line>, change: Change) -> Bool {
   lines.get(change.key) is some(line) and line.amount != change.quoted
 }
 
@@ -184,13 +226,8 @@ fn Budget.change_refusal(self, changes: [Change]) -> Rejection? {
 
 // An amendment that only cuts spending, and doesn't mention reserves, saves all that it cuts.
 fn Budget.transfer_for(self, amendment: Amendment) -> Transfer {
-  claim if result != amendment.transfer {
-    amendment.transfer == Transfer {}
-      and result.from_reserves == 0
-      and every change in amendment.changes {
-        change.by < 0 and @lines.has(change.key) and @lines[change.key].side == :spending
-      }
-  }
+  claim result.from_reserves == amendment.transfer.from_reserves
+  claim result.to_reserves == saving(@lines, amendment)
 
   only_cuts_spending =
     amendment.changes.all(change => change.by < 0 and @lines.get(change.key)?.side == :spending)
