@@ -184,7 +184,7 @@ spec fn net(lines: Map<Text, Line>, changes: [Change], side: Side) -> Int {
   })
 }
 
-spec fn is_applied(
+pub spec fn is_applied(
   before: Map<Text, Line>,
   after: Map<Text, Line>,
   number: Int,

@@ -33,7 +33,7 @@ pub type Budget {
   // A line holds its adopted figure unless it names an amendment that changed it.
   claim every _, line in @lines { line.changed_by is not none or line.amount == line.adopted }
 
-spec fn total(lines: Map<Text, Line>, side: Side) -> Int {
+pub spec fn total(lines: Map<Text, Line>, side: Side) -> Int {
   lines.values().sum(line => if line.side == side { line.amount } else { 0 })
 }
 

@@ -1,5 +1,7 @@
 // Takes the week's letters in turn, and records what became of each.
-import ./budget { Budget, Change, Rejection, Transfer }
+part verdicts, proofs/ledger
+
+import ./budget { Amendment, Budget, Change, Rejection, Transfer }
 import ./mailbox { Letter, Mailbox }
 import ./money { Cents }
 import ./wording
@@ -15,14 +17,43 @@ pub type Outcome =
 
 pub type Reason = damaged(Text) | unclear(wording.Problem) | against_rules(Rejection)
 
-pub fn apply(take adopted: Budget, mail: Mailbox) -> Ledger {
+pub fn apply(adopted: Budget, mail: Mailbox) -> Ledger {
+  // A number that a line brought from another week would be taken for one of this week's.
+  require every _, line in adopted.lines { line.changed_by is none }
+
   // Every letter is decided once, in order of receipt.
   claim result.entries.map(entry => entry.letter) == mail.in_order_of_receipt()
 
+  // The week's budget is the adopted one, with the changes of the accepted entries and no others.
+  claim follows_from(result.budget, adopted, result.entries)
+
+  // Each letter gets the verdict that's right for the budget as the entries before it left it.
+  claim every at in 0..result.entries.size {
+    is_right_in_turn(adopted, result.entries[..at], result.entries[at])
+  }
+
+  // No councillor is blamed for a change that they didn't make.
+  claim every at, entry in result.entries {
+    if entry.outcome is :rejected(:against_rules(:superseded(change, line))) {
+      is_last_to_change(line.changed_by, change.key, result.entries[..at])
+    }
+  }
+
   var ledger = Ledger { budget: adopted }
-  for letter in mail.in_order_of_receipt() {
+  letters = mail.in_order_of_receipt()
+  for done, letter in letters {
+    invariant ledger.entries.map(entry => entry.letter) == letters[..done]
+    invariant follows_from(ledger.budget, adopted, ledger.entries)
+    invariant every at in 0..ledger.entries.size {
+      is_right_in_turn(adopted, ledger.entries[..at], ledger.entries[at])
+    }
+
+    spec before = ledger
     outcome = decide(edit ledger.budget, ledger.entries.size + 1, letter)
-    ledger.entries.push(Entry { letter, outcome })
+    entry = Entry { letter, outcome }
+    proof one_more_entry(adopted, before.entries, entry, before.budget, ledger.budget)
+    prove is_right_in_turn(adopted, before.entries, entry)
+    ledger.entries.push(entry)
   }
 
   ledger
@@ -31,6 +62,15 @@ pub fn apply(take adopted: Budget, mail: Mailbox) -> Ledger {
 fn decide(edit current: Budget, number: Int, letter: Letter) -> Outcome {
   // A letter that's rejected, for any reason, changes nothing.
   claim if result is :rejected(_) { identical(current, old current) }
+
+  // The verdict is right for this budget, and is all that happens to it.
+  claim is_right(old current, letter, result)
+  claim is_carried_out(old current, current, number, result)
+
+  // The total that's logged is the budget's own.
+  claim if result is :accepted(_, _, total) {
+    total == budget.total(current.lines, :spending) + current.reserves.saved
+  }
 
   amendment = match letter.body {
     :damaged(why) => return :rejected(:damaged(why))

@@ -1,0 +1,91 @@
+// What it means for a ledger to be right. Only claims use these.
+part of ledger
+
+// Whether `current` is the adopted budget with just these entries' effects.
+spec fn follows_from(current: Budget, adopted: Budget, entries: [Entry]) -> Bool {
+  drawn = entries.sum(entry => if entry.outcome is :accepted(_, transfer, _) {
+    transfer.from_reserves
+  } else {
+    0
+  })
+
+  saved = entries.sum(entry => if entry.outcome is :accepted(_, transfer, _) {
+    transfer.to_reserves
+  } else {
+    0
+  })
+
+  every key: Text { line_follows_from(current, adopted, entries, key) }
+    and current.reserves.balance == adopted.reserves.balance - drawn + saved
+    and current.reserves.drawn == adopted.reserves.drawn + drawn
+    and current.reserves.saved == adopted.reserves.saved + saved
+    and current.adopted_reserves == adopted.adopted_reserves
+}
+
+spec fn line_follows_from(current: Budget, adopted: Budget, entries: [Entry], key: Text) -> Bool {
+  was = adopted.lines.get(key) else return not current.lines.has(key)
+  current.lines.get(key) is some(now)
+    and now.amount == was.amount + entries.sum(entry => effect(entry.outcome, key))
+    and is_last_to_change(now.changed_by, key, entries)
+    and now.name == was.name
+    and now.side == was.side
+    and now.adopted == was.adopted
+}
+
+// How much an entry added to one line.
+spec fn effect(outcome: Outcome, key: Text) -> Int {
+  if outcome is :accepted(changes, _, _) { budget.rise_of(changes, key) } else { 0 }
+}
+
+// Whether this is the number of the latest entry that changed the line, or none if none did.
+spec fn is_last_to_change(number: Int?, key: Text, entries: [Entry]) -> Bool {
+  last = number else return every entry in entries { effect(entry.outcome, key) == 0 }
+  1 <= last <= entries.size
+    and effect(entries[last - 1].outcome, key) != 0
+    and every later in last..entries.size { effect(entries[later].outcome, key) == 0 }
+}
+
+// Only one set of figures follows from the earlier entries, so the `any` leaves no choice.
+spec fn is_right_in_turn(adopted: Budget, earlier: [Entry], entry: Entry) -> Bool {
+  any current: Budget {
+    follows_from(current, adopted, earlier) and is_right(current, entry.letter, entry.outcome)
+  }
+}
+
+spec fn is_right(current: Budget, letter: Letter, outcome: Outcome) -> Bool {
+  match letter.body {
+    :damaged(why) => outcome is :rejected(:damaged(given)) and given == why
+    :text(text) => if wording.parse(text) returns amendment {
+      is_right_ruling(current, amendment, outcome)
+    } else {
+      outcome is :rejected(:unclear(_))
+    }
+  }
+}
+
+spec fn is_right_ruling(current: Budget, amendment: Amendment, outcome: Outcome) -> Bool {
+  match outcome {
+    :accepted(changes, transfer, _) => budget.allows(current, amendment)
+      and changes == amendment.changes
+      and transfer.from_reserves == amendment.transfer.from_reserves
+      and transfer.to_reserves == budget.saving(current.lines, amendment)
+    :rejected(:against_rules(rejection)) => not budget.allows(current, amendment)
+      and budget.is_true_reason(current, amendment, rejection)
+      and (rejection is :superseded(..))
+        == any change in amendment.changes { budget.is_stale(current.lines, change) }
+    :rejected(_) => false
+  }
+}
+
+spec fn is_carried_out(before: Budget, after: Budget, number: Int, outcome: Outcome) -> Bool {
+  :accepted(changes, transfer, _) = outcome else return identical(after, before)
+  budget.is_applied(before.lines, after.lines, number, changes)
+    and every i in 0..changes.size {
+      every j in 0..i { changes[i].key != changes[j].key }
+    }
+    and after.reserves.balance
+      == before.reserves.balance - transfer.from_reserves + transfer.to_reserves
+    and after.reserves.drawn == before.reserves.drawn + transfer.from_reserves
+    and after.reserves.saved == before.reserves.saved + transfer.to_reserves
+    and after.adopted_reserves == before.adopted_reserves
+}
