@@ -135,13 +135,24 @@ pub fn Mailbox.in_order_of_receipt(self) -> List<Letter> {
   claim if @is_timed() {
     every later in 0..result.size {
       every earlier in 0..later {
-        result[earlier].envelope.received_at is some(first)
-          and result[later].envelope.received_at is some(second)
-          and first <= second
+        may_precede(result[earlier].envelope, result[later].envelope)
       }
     }
   }
 
   if not @is_timed() { return @letters }
-  @letters.sorted_by(letter => letter.envelope.received_at else panic("every letter has a time"))
+
+  // A stable sort isn't enough, since a letter's earliest copy may come late in the file.
+  @letters.sorted_by(
+    letter => (
+      letter.envelope.received_at else panic("every letter has a time"),
+      letter.envelope.position,
+    )
+  )
+}
+
+spec fn may_precede(earlier: Envelope, later: Envelope) -> Bool {
+  earlier.received_at is some(first)
+    and later.received_at is some(second)
+    and (first < second or (first == second and earlier.position <= later.position))
 }
