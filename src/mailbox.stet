@@ -30,24 +30,52 @@ data Identity { councillor: Text, message_id: Text?, received_at: Moment?, body:
 
 // `source` returns the next piece of an mbox file, or none at its end.
 pub fn load<E>(councillors: Councillors, source: fn() -> List<u8>? fails E) -> Mailbox {
-  var reader = mbox.Reader.new(), mailbox = Mailbox {}, position = 0
+  // Every letter is from an address on the list, and bears the name that's listed for it.
+  claim if succeeds {
+    every letter in result.letters { is_from_councillor(councillors, letter) }
+  }
+
+  var reader = mbox.Reader.new(), mailbox = Mailbox {}
   reader.max_message_bytes = system.no_limit
 
   // With a false Content-Length, a sender could hide the next message inside their own.
   reader.trusts_content_length = false
   while reader.next(() => source()) is some(message) {
-    if position == 0 and message.is_folder_data() { continue }
-    position += 1
-    mailbox.file(councillors, position, message)
+    invariant every letter in mailbox.letters { is_from_councillor(councillors, letter) }
+
+    if mailbox.message_count() == 0 and message.is_folder_data() { continue }
+    mailbox.file(councillors, message)
   }
 
   mailbox
 }
 
-fn Mailbox.file(edit self, councillors: Councillors, position: Int, message: mbox.Message) {
+spec fn is_from_councillor(councillors: Councillors, letter: Letter) -> Bool {
+  letter.envelope.address is some(address) and councillors.name_of(address) == letter.councillor
+}
+
+fn Mailbox.message_count(self) -> Int { @letters.size + @set_aside.size + @copies.size }
+
+fn Mailbox.file(edit self, councillors: Councillors, message: mbox.Message) {
   // A body is only opened once its sender has been found on the list.
   claim before mime.parse(_, _) { last Councillors.name_of returned some(_) }
 
+  // A message is set aside just when its sender isn't listed, and then no letter changes.
+  spec is_listed = sender(message) is some(address) and councillors.name_of(address) is not none
+  claim @set_aside.size == old @set_aside.size + if is_listed { 0 } else { 1 }
+  claim is_listed or @letters == old @letters
+
+  // No message is lost, and a letter has the position, sender and time of the one that it came in.
+  claim @message_count() == (old self).message_count() + 1
+  claim every letter in @letters {
+    (old @letters).has(letter)
+      or (letter.envelope.position == @message_count()
+        and letter.envelope.address == sender(message)
+        and letter.envelope.received_at == message.received_at
+        and is_from_councillor(councillors, letter))
+  }
+
+  position = @message_count() + 1
   envelope = Envelope { position, address: sender(message), received_at: message.received_at }
   if envelope.address is some(address) and councillors.name_of(address) is some(councillor) {
     @add_letter(open_letter(envelope, councillor, message.bytes))

@@ -4,12 +4,16 @@ import file_changes
 import io
 import system
 import extra/mbox
+import extra/mime
 import ./budget_file
 import ./councillors { Councillors }
 import ./ledger
 import ./mailbox { Mailbox }
 import ./report
 import ./sheet
+
+// The only code that opens a message is that which first looks its sender up.
+claim never uses mime.parse except [Mailbox.file]
 
 // Applies councillors' emailed amendments to the adopted budget, in order of receipt.
 data Options {
