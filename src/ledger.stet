@@ -18,11 +18,18 @@ pub type Outcome =
 pub type Reason = damaged(Text) | unclear(wording.Problem) | against_rules(Rejection)
 
 pub fn apply(adopted: Budget, mail: Mailbox) -> Ledger {
+  // The letters, in order of receipt, are all of the mailbox that counts.
+  claim identical(result, decide_in_turn(adopted, mail.in_order_of_receipt()))
+
+  decide_in_turn(adopted, mail.in_order_of_receipt())
+}
+
+fn decide_in_turn(adopted: Budget, letters: [Letter]) -> Ledger {
   // A number that a line brought from another week would be taken for one of this week's.
   require every _, line in adopted.lines { line.changed_by is none }
 
-  // Every letter is decided once, in order of receipt.
-  claim result.entries.map(entry => entry.letter) == mail.in_order_of_receipt()
+  // Every letter is decided once, in its turn.
+  claim result.entries.map(entry => entry.letter) == letters
 
   // The week's budget is the adopted one, with the changes of the accepted entries and no others.
   claim follows_from(result.budget, adopted, result.entries)
@@ -40,7 +47,6 @@ pub fn apply(adopted: Budget, mail: Mailbox) -> Ledger {
   }
 
   var ledger = Ledger { budget: adopted }
-  letters = mail.in_order_of_receipt()
   for done, letter in letters {
     invariant ledger.entries.map(entry => entry.letter) == letters[..done]
     invariant follows_from(ledger.budget, adopted, ledger.entries)

@@ -1,4 +1,6 @@
 // Sorts the week's mail into councillors' letters and messages that are set aside.
+part proofs/twice
+
 import system
 import extra/mbox
 import extra/mime
@@ -24,6 +26,9 @@ pub type Mailbox {
   pub readonly copies: List<Envelope> = [],
   seen: Map<Identity, Size> = Map(),  // where each letter is in `letters`
 }
+  // `seen` has every letter and nothing else, so no two letters are copies of each other.
+  claim every at, letter in @letters { @seen.get(letter.identity()) == at }
+  claim every identity, at in @seen { at < @letters.size and @letters[at].identity() == identity }
 
 // What all copies of one letter have in common. The time stands in for a missing Message-ID.
 data Identity { councillor: Text, message_id: Text?, received_at: Moment?, body: Body }
@@ -75,6 +80,14 @@ fn Mailbox.file(edit self, councillors: Councillors, message: mbox.Message) {
         and is_from_councillor(councillors, letter))
   }
 
+  // A councillor's message is kept from now on, and filing it again changes no letter.
+  claim has_message(@letters, councillors, message)
+  claim every letter: Letter {
+    if has_letter(old @letters, letter) { has_letter(@letters, letter) }
+  }
+
+  claim if has_message(old @letters, councillors, message) { @letters == old @letters }
+
   position = @message_count() + 1
   envelope = Envelope { position, address: sender(message), received_at: message.received_at }
   if envelope.address is some(address) and councillors.name_of(address) is some(councillor) {
@@ -84,16 +97,34 @@ fn Mailbox.file(edit self, councillors: Councillors, message: mbox.Message) {
   }
 }
 
+// Whether the letter in a message is among these, if it's from a councillor.
+spec fn has_message(letters: [Letter], councillors: Councillors, message: mbox.Message) -> Bool {
+  address = sender(message) else return true
+  councillor = councillors.name_of(address) else return true
+  envelope = Envelope { position: 0, address, received_at: message.received_at }
+  has_letter(letters, open_letter(envelope, councillor, message.bytes))
+}
+
+spec fn has_letter(letters: [Letter], letter: Letter) -> Bool {
+  any held in letters { is_copy(held, letter) and not came_before(letter, held) }
+}
+
 // Only the first copy to arrive counts. Quotes alone wouldn't stop a second one, since its lines
 // may have gone back to their old figures, or reserves may have grown enough to pay for it.
 fn Mailbox.add_letter(edit self, take letter: Letter) {
-  identity = Identity {
-    councillor: letter.councillor,
-    message_id: letter.message_id,
-    received_at: if letter.message_id is none { letter.envelope.received_at } else { none },
-    body: letter.body,
+  spec before = old @letters
+  spec added = old letter
+
+  // A new letter goes last. A copy takes its original's place if it came earlier, and else does
+  // nothing.
+  claim if not before.any(held => is_copy(held, added)) { @letters == before + [added] }
+  claim every at, held in before {
+    if is_copy(held, added) {
+      @letters == if came_before(added, held) { before.with_item_at(at, added) } else { before }
+    }
   }
 
+  identity = letter.identity()
   at = @seen.get(identity) else {
     @seen[identity] = @letters.size
     @letters.push(letter)
@@ -105,6 +136,28 @@ fn Mailbox.add_letter(edit self, take letter: Letter) {
     and this < other
   later = if is_earlier { replace(edit @letters[at], letter) } else { letter }
   @copies.push(later.envelope)
+}
+
+fn Letter.identity(self) -> Identity {
+  Identity {
+    councillor: @councillor,
+    message_id: @message_id,
+    received_at: if @message_id is none { @envelope.received_at } else { none },
+    body: @body,
+  }
+}
+
+spec fn is_copy(a: Letter, b: Letter) -> Bool {
+  a.councillor == b.councillor
+    and a.body == b.body
+    and a.message_id == b.message_id
+    and (a.message_id is not none or a.envelope.received_at == b.envelope.received_at)
+}
+
+spec fn came_before(a: Letter, b: Letter) -> Bool {
+  a.envelope.received_at is some(first)
+    and b.envelope.received_at is some(second)
+    and first < second
 }
 
 // Returns none unless there's exactly one, since mail programs disagree on which of two to show.
