@@ -1,5 +1,6 @@
 // These tests run the real main on a simulated machine.
 import server/scenarios { CommandResult, check_concurrent, read_file, run_command, write_file }
+import ./model { Week, model_budget }
 import ./samples { adopted_budget, ann, bo, councillor_list, mail }
 
 fn week() -> Text {
@@ -49,6 +50,25 @@ test "a week's mail gives a budget, a log and a list of rejections" with scenari
       """
     expect results("out")[1].contains("  Parks: 500.00 to 450.00\n")
     expect results("out")[2].starts_with("Amendment 2, from Bo Diaz, is rejected as superseded.")
+  })
+}
+
+test "the three files agree with a plain model, however often the mail is applied" (drawn: Week)
+    with scenarios {
+  expected = drawn.expected()
+  with_tool(() => {
+    write_file("budget", model_budget)
+    write_file("week", expected.mailbox)
+    expect run_command(arguments()) == CommandResult { stdout: expected.summary }
+    files = results("out")
+    expect files[0].replace("\"", "") == expected.sheet
+    expect files[1] == expected.log
+    expect files[2] == expected.rejections
+
+    // The second time, it starts from the first run's result, and has every message twice.
+    write_file("week", expected.mailbox.repeat(2))
+    expect run_command(arguments(budget: "out/amended-budget.csv", out: "again")).exit_code == 0
+    expect results("again")[0] == files[0] and results("again")[2] == files[2]
   })
 }
 

@@ -27,7 +27,8 @@ pub fn log(week: Ledger, mail: Mailbox) -> Text {
   }
 
   add_section(edit lines, "Set aside unread", mail.set_aside)
-  add_section(edit lines, "Passed over as copies of amendments above", mail.copies)
+  copies = mail.copies.sorted_by(envelope => envelope.position)
+  add_section(edit lines, "Passed over as copies of amendments above", copies)
   page(lines)
 }
 

@@ -80,3 +80,13 @@ test "the log lists copies" {
     "copies of amendments above\n  Message 2, from {ann}, received 2027-01-04 09:00:00\n"
   )
 }
+
+test "copies are listed in the file's order" {
+  (one, two) = ("Message-ID: <1@town.example>\n", "Message-ID: <2@town.example>\n")
+  file = mail(ann, "10:00", "b", two)
+    + mail(ann, "09:00", "a", one)
+    + mail(ann, "10:00", "a", one)
+    + mail(ann, "09:00", "b", two)
+  expect log_of(file).lines().last_items(2).map(line => line.cut(',').0)
+    == ["  Message 1", "  Message 3"]
+}

@@ -1,0 +1,327 @@
+// A plain model of a week. It writes the mailbox, and the three files that the clerk should get
+// for it. It's written from SPEC.md and NOTES.md, and calls nothing of the program's.
+import ./samples { mail }
+
+table Item | title: Str     | is_revenue: Bool | adopted: Int {
+  tax      | "Property tax" | true             | 900_050
+  fees     | "Fees"         | true             | 1234
+  parks    | "Parks"        | false            | 600_001
+  library  | "Library"      | false            | 301_283
+}
+
+const adopted_reserves = 150_099
+
+pub const model_budget = """
+  line,kind,adopted
+  Property tax,revenue,9000.50
+  Fees,revenue,12.34
+  Parks,spending,6000.01
+  Library,spending,3012.83
+  Reserves,reserves,1500.99
+
+  """
+
+table Sender | address: Str       | title: Str {
+  ann        | "ann@town.example" | "Ann Lee"
+  bo         | "bo@town.example"  | "Bo Diaz"
+  stranger   | "eve@else.example" | ""
+}
+
+type Action = move(to: Item) | cut | cut_to_reserves | add | add_from_reserves
+
+// Most of these depend on the budget as it stands, so that they land on each side of a limit.
+type Amount = cent | small | large | as_before | whole_line(over: Bool) | all_reserves(over: Bool)
+data Instruction { action: Action, item: Item, amount: Amount }
+type Instructions = List<Instruction> where 1 <= it.size <= 3
+
+// The last two are in the last of the instructions that were drawn.
+type Flaw = adopted_quotes | quote_a_cent_off | unknown_line
+
+// Where a message is in the file has nothing to do with when it arrived.
+type Shelf = front | middle | back
+
+data Message {
+  sender: Sender,
+  instructions: Instructions,
+  settled_on: Item?,  // the line on which one more instruction makes the letter balance
+  flaw: Flaw,
+  shelf: Shelf?,  // none if it arrived together with the one before, and follows it in the file
+  late_copy: Shelf?,
+}
+
+// The messages are in order of receipt. Only every so many have their flaw, or few would pass.
+pub data Week { messages: Messages, flaw_every: Interval }
+type Interval = Int where 1 <= it <= 6
+type Messages = List<Message> where it.size <= 60
+
+// What a letter asks, of one line or of all. `item` is none for a line that the budget lacks.
+data Change { item: Item?, quoted: Int, by: Int }
+
+data Draft {
+  text: Text = "",
+  changes: List<Change> = [],
+  drawn: Int = 0,
+  saved: Int = 0,
+  unclear: Text? = none,
+}
+
+data Books {
+  figures: List<Int>,
+  changed_by: List<Int> = [0, 0, 0, 0],
+  drawn: Int = 0,
+  saved: Int = 0,
+  movers: List<Sender> = [],  // of every amendment so far
+}
+
+fn plain(cents: Int) -> Text {
+  "{if cents < 0 { "-" } else { "" }}{cents.abs() / 100}.{(cents.abs() % 100).zero_pad(2)}"
+}
+
+fn shown(cents: Int) -> Text {
+  "{if cents < 0 { "-" } else { "" }}{(cents.abs() / 100).with_commas()}.{(cents.abs() % 100).zero_pad(2)}"
+}
+
+fn Books.reserves(self) -> Int { adopted_reserves - @drawn + @saved }
+
+fn Books.revenue(self) -> Int { @figures[0] + @figures[1] + @drawn }
+
+fn Books.spending(self) -> Int { @figures[2] + @figures[3] + @saved }
+
+// Notes a change to a line, and returns the words that name and quote it.
+fn Draft.mention(edit self, books: Books, item: Item, by: Int, flaw: Flaw?) -> Text {
+  figure = if flaw == :adopted_quotes { item.adopted } else { books.figures[Int(item)] }
+  quoted = if flaw == :quote_a_cent_off { figure + 1 } else { figure }
+  known: Item? = if flaw == :unknown_line { none } else { item }
+  title = known?.title else "Zoo"
+  if @changes.find_where(change => change.item == known) is some(at) {
+    if @changes[at].quoted != quoted { @note("It quotes two different figures for \"{title}\".") }
+    @changes[at].by += by
+  } else {
+    @changes.push(Change { item: known, quoted, by })
+  }
+
+  "{title} (currently {shown(quoted)})"
+}
+
+fn Draft.note(edit self, problem: Str) {
+  if @unclear is none { @unclear = Text(problem) }
+}
+
+fn Books.draft(self, message: Message, is_flawed: Bool) -> Draft {
+  var draft = Draft {}, cents = 500
+  own: Flaw? = if is_flawed { message.flaw } else { none }
+  general = if own == :adopted_quotes { own } else { none }
+  for at, instruction in message.instructions {
+    cents = match instruction.amount {
+      :cent => 1
+      :small => 1205
+      :large => 123_450
+      :as_before => cents
+      :whole_line(over) => @figures[Int(instruction.item)] + Int(over)
+      :all_reserves(over) => @reserves() + Int(over)
+    }
+
+    if cents == 0 { draft.note("An instruction moves no money.") }
+    flaw = if at == message.instructions.size - 1 { own } else { general }
+    is_addition = instruction.action is :add | :add_from_reserves
+    line = draft.mention(self, instruction.item, if is_addition { cents } else { -cents }, flaw)
+    sentence = match instruction.action {
+      :move(to) => {
+        target = draft.mention(self, to, cents, general)
+        if to == instruction.item and flaw != :unknown_line {
+          draft.note("An instruction moves no money.")
+        }
+
+        "Move {shown(cents)} from {line} to {target}"
+      }
+      :cut => "Cut {shown(cents)} from {line}"
+      :cut_to_reserves => "Cut {plain(cents)} from {line} to reserves"
+      :add => "Add {plain(cents)} to {line}"
+      :add_from_reserves => "Add ${shown(cents)} to {line} from reserves"
+    }
+
+    if instruction.action is :cut_to_reserves { draft.saved += cents }
+    if instruction.action is :add_from_reserves { draft.drawn += cents }
+    draft.text.add("{sentence}.\n")
+  }
+
+  spent = draft.changes.sum(change => if change.item?.is_revenue == true {
+    -change.by
+  } else {
+    change.by
+  })
+
+  surplus = draft.drawn - draft.saved - spent
+  if message.settled_on is some(item) and surplus != 0 {
+    by = if item.is_revenue { -surplus } else { surplus }
+    line = draft.mention(self, item, by, general)
+    draft.text.add(
+      if by > 0 { "Add {shown(by)} to {line}.\n" } else { "Cut {shown(-by)} from {line}.\n" }
+    )
+  }
+
+  draft
+}
+
+// The words that follow "rejected".
+data Refusal { words: Text }
+
+fn Books.check_quote(self, item: Item, quoted: Int) {
+  (figure, number) = (@figures[Int(item)], @changed_by[Int(item)])
+  if quoted == figure { return }
+  cause = if number == 0 {
+    "the adopted figure is {shown(figure)}, and no earlier amendment changed it"
+  } else {
+    "amendment {number}, from {@movers[number - 1].title}, changed that line to {shown(figure)}"
+  }
+
+  fail Refusal { words: " as superseded. It quotes {shown(quoted)} for {item.title}, but {cause}." }
+}
+
+// Carries out the latest amendment, and returns the lines of the log that show its effect.
+fn Books.amend(edit self, draft: Draft) -> List<Text> {
+  if draft.unclear is some(problem) { fail Refusal { words: " as unclear. {problem}" } }
+  for change in draft.changes {
+    if change.item is some(item) { @check_quote(item, change.quoted) }
+  }
+
+  var next = copy self, effect: List<Text> = ["Accepted."]
+  var is_cut_alone = draft.drawn == 0 and draft.saved == 0
+  for change in draft.changes {
+    item = change.item
+      else fail Refusal { words: ". The budget has no revenue or spending line called \"Zoo\"." }
+    was = @figures[Int(item)]
+    if was + change.by < 0 {
+      fail Refusal {
+        words: ". It takes {shown(-change.by)} from {item.title}, which holds only {shown(was)}.",
+      }
+    }
+
+    next.figures[Int(item)] += change.by
+    if change.by != 0 { next.changed_by[Int(item)] = @movers.size }
+    if change.by >= 0 or item.is_revenue { is_cut_alone = false }
+    effect.push("{item.title}: {shown(was)} to {shown(was + change.by)}")
+  }
+
+  saved = if is_cut_alone { @spending() - next.spending() } else { draft.saved }
+  next.drawn += draft.drawn
+  next.saved += saved
+  if next.revenue() != next.spending() {
+    totals = "revenue at {shown(next.revenue())} and spending at {shown(next.spending())}"
+    fail Refusal { words: " as unbalanced. It would leave {totals}." }
+  }
+
+  if next.reserves() < 0 {
+    fail Refusal {
+      words: ". It draws {shown(draft.drawn - saved)} from reserves, which hold only {shown(@reserves())}.",
+    }
+  }
+
+  if draft.drawn > 0 { effect.push("From reserves: {shown(draft.drawn)}") }
+  if saved > 0 { effect.push("To reserves: {shown(saved)}") }
+  self = next
+  effect + ["Revenue and spending are each {shown(@revenue())}."]
+}
+
+fn Books.sheet(self) -> Text {
+  var sheet = "\u{feff}line,kind,adopted,amended,change,last amendment\n"
+  for item in Item.all {
+    kind = if item.is_revenue { "revenue" } else { "spending" }
+    sheet.add(row("{item.title},{kind}", item.adopted, @figures[Int(item)], @changed_by[Int(item)]))
+  }
+
+  sheet
+    + row("Transfer from reserves,from reserves", 0, @drawn)
+    + row("Transfer to reserves,to reserves", 0, @saved)
+    + row("Reserves,reserves", adopted_reserves, @reserves())
+}
+
+fn row(start: Str, was: Int, now: Int, number: Int = 0) -> Text {
+  "{start},{plain(was)},{plain(now)},{plain(now - was)},{if number == 0 { "" } else { "{number}" }}\n"
+}
+
+// One message of the file, which holds `messages[index]`.
+data Delivery { index: Int, sender: Sender, minute: Int, shelf: Shelf, is_copy: Bool = false }
+
+fn Week.deliveries(self) -> List<Delivery> {
+  var deliveries = List<Delivery>(), minute = 0, shelf = Shelf.middle
+  for index, message in @messages {
+    if message.shelf is some(own) {
+      minute += 1
+      shelf = own
+    }
+
+    delivery = Delivery { index, sender: message.sender, minute, shelf }
+    deliveries.push(delivery)
+    if message.late_copy is some(other) {
+      deliveries.push(Delivery { ..delivery, minute: minute + 2, shelf: other, is_copy: true })
+    }
+  }
+
+  deliveries.sorted_by(delivery => Int(delivery.shelf))
+}
+
+fn Delivery.time(self) -> Text { "{(@minute / 60).zero_pad(2)}:{(@minute % 60).zero_pad(2)}" }
+
+fn Delivery.log_line(self, at: Int) -> Text {
+  "  Message {at + 1}, from {@sender.address}, received 2027-01-04 {@time()}:00\n"
+}
+
+// `sheet` has no quotation marks, since which cells get them is up to the CSV writer.
+pub data Expected { mailbox: Text, summary: Text, sheet: Text, log: Text, rejections: Text }
+
+pub fn Week.expected(self) -> Expected {
+  deliveries = @deliveries()
+  var books = Books { figures: Item.all.map(item => item.adopted) }
+  var letters = List<Text>(), log = "", rejections = List<Text>()
+  for index, message in @messages {
+    draft = books.draft(message, (index + 1) % @flaw_every == 0)
+    letters.push("Dear Clerk,\n\n{draft.text}\nThanks")
+    if message.sender is :stranger { continue }
+
+    books.movers.push(message.sender)
+    heading = "Amendment {books.movers.size}, from {message.sender.title}"
+    effect = books.amend(draft) catch refusal {
+      rejections.push("{heading}, is rejected{refusal.words}\n")
+      ["Rejected{refusal.words}"]
+    }
+
+    log.add("\n{heading}\n")
+    for at, delivery in deliveries {
+      if delivery.index == index and not delivery.is_copy { log.add(delivery.log_line(at)) }
+    }
+
+    for line in effect { log.add("  {line}\n") }
+  }
+
+  var mailbox = "", set_aside = List<Text>(), copies = List<Text>()
+  for at, delivery in deliveries {
+    id = "Message-ID: <{delivery.index}@town.example>\n"
+    mailbox.add(mail(delivery.sender.address, delivery.time(), letters[delivery.index], id))
+    if delivery.sender is :stranger {
+      set_aside.push(delivery.log_line(at))
+    } else if delivery.is_copy {
+      copies.push(delivery.log_line(at))
+    }
+  }
+
+  if not set_aside.is_empty() { log.add("\nSet aside unread\n{set_aside.join("")}") }
+  if not copies.is_empty() {
+    log.add("\nPassed over as copies of amendments above\n{copies.join("")}")
+  }
+
+  summary = "{books.movers.size - rejections.size} accepted, {rejections.size} rejected,"
+    + " {set_aside.size} set aside unread. Revenue and spending are each {shown(books.spending())},"
+    + " and reserves hold {shown(books.reserves())}.\n"
+  Expected {
+    mailbox,
+    summary,
+    sheet: books.sheet(),
+    log: summary + log,
+    rejections: if rejections.is_empty() {
+      "No amendment was rejected.\n"
+    } else {
+      rejections.join("\n")
+    },
+  }
+}
