@@ -90,16 +90,16 @@ fn Words.is_at_fresh_line(self) -> Bool {
 }
 
 // It takes three words to tell, since a wrapped line of prose may well begin "add 20 hours".
-fn Words.is_at_instruction(self) -> Bool {
-  (@sees("move") or @sees("cut") or @sees("add"))
-    and has_digit(@peek(1))
-    and (@sees("from", 2) or @sees("to", 2))
+fn Words.is_at_instruction(self, ahead: Size = 0) -> Bool {
+  (@sees("move", ahead) or @sees("cut", ahead) or @sees("add", ahead))
+    and has_digit(@peek(ahead + 1))
+    and (@sees("from", ahead + 2) or @sees("to", ahead + 2))
 }
 
 // Returns the figure if the next two words are a quote, such as "(currently 1,200)".
-fn Words.quoted_figure(self) -> Text? {
-  if not @peek().lower_ascii().ends_with("(currently") { return none }
-  (figure, rest) = @peek(1).cut(')')
+fn Words.quoted_figure(self, ahead: Size = 0) -> Text? {
+  if not @peek(ahead).lower_ascii().ends_with("(currently") { return none }
+  (figure, rest) = @peek(ahead + 1).cut(')')
   if rest is none or not has_digit(figure) { return none }
   figure
 }
@@ -140,7 +140,10 @@ fn Words.place(edit self, preposition: Str, by: Cents, edit amendment: Amendment
 // Whether a name goes on after its first word, as in "from Reserves study (currently 1,200)".
 fn Words.has_longer_name(self) -> Bool {
   next = @all.get(@at + 2) else return false
-  next.starts is :nothing and not ends_in_punctuation(@peek(1)) and not @sees("to", 2)
+  if ends_in_punctuation(@peek(1)) or @sees("to", 2) { return false }
+
+  // A new line may be the rest of a wrapped name, and then it leads up to a quote.
+  next.starts is :nothing or @quoted_figure(@end_of_name(2)) is not none
 }
 
 // Reads "from reserves" or "to reserves", and returns false if neither is next.
@@ -176,12 +179,19 @@ fn Words.line(edit self, preposition: Str, by: Cents, edit amendment: Amendment)
 
 fn Words.name(edit self) -> Text {
   first = @at
-  while @all.get(@at) is some(word) and word.starts is not :paragraph {
-    if @sees("(currently") or @is_at_instruction() { break }
-    @at += 1
+  @at += @end_of_name()
+  @all[first..@at].map(word => word.text).join(" ")
+}
+
+// Returns how far ahead a name stops, if it has got as far as `ahead`.
+fn Words.end_of_name(self, ahead: Size = 0) -> Size {
+  var end = ahead
+  while @all.get(@at + end) is some(word) and word.starts is not :paragraph {
+    if @sees("(currently", end) or @is_at_instruction(end) { break }
+    end += 1
   }
 
-  @all[first..@at].map(word => word.text).join(" ")
+  end
 }
 
 fn Words.is_after_stop(self) -> Bool { @all[@at - 1].text.ends_with(".") }

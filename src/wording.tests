@@ -51,6 +51,7 @@ test "a line's name may begin with the word reserves" {
   moved = "Move 5 from Reserves study (currently 9) to Reserves (currently 1)"
   expect changes(moved) == "reserves study 900 -500, reserves 100 500"
   expect parse(moved).transfer == Transfer {}
+  expect changes(moved.replace("Reserves ", "Reserves\n")) == changes(moved)
 }
 
 test "a byte-order mark doesn't hide the first word" {
@@ -94,4 +95,112 @@ test "no order of words makes it panic" (picks: List<u8>) {
       .list()
   text = picks.map(pick => pieces[Int(pick) % pieces.size]).join(" ")
   _ = parse(text) catch _ { return }
+}
+
+// The rest of this file draws whole letters, and knows what each of them asks.
+table Item | title: Str       | figure: Int {
+  parks    | "Parks"          | 600
+  aid      | "Aid to Schools" | 300
+  study    | "Reserves study" | 100
+  fund     | "Reserves Fund"  | 50
+}
+
+type Form =
+  | move(to: Item)
+  | move_from_reserves
+  | move_to_reserves
+  | cut
+  | cut_to_reserves
+  | add
+  | add_from_reserves
+
+type Dollars = Int where 1 <= it <= 9
+
+table Bullet | mark: Str {
+  plain      | ""
+  dash       | "- "
+  number     | "2. "
+  dot        | "• "
+}
+
+table Prose | words: Str {
+  nothing   | ""
+  greeting  | "Dear Clerk,\n\n"
+  reason    | "The library (currently shut) could cut waste, and add 20 hours to its week.\n"
+  request   | "Please add this to the agenda.\n"
+  name      | "Ann Lee\n"
+}
+
+data Instruction { form: Form, item: Item, dollars: Dollars, bullet: Bullet, before: Prose }
+  where form != :move(item)
+
+type Instructions = List<Instruction> where 1 <= it.size <= 4
+type Width = Int where 1 <= it <= 80
+
+fn Item.quoted(self) -> Text { "{@title} (currently {@figure})" }
+
+fn Instruction.sentence(self) -> Text {
+  line = @item.quoted()
+  match @form {
+    :move(to) => "Move {@dollars} from {line} to {to.quoted()}."
+    :move_from_reserves => "Move {@dollars} from reserves to {line}."
+    :move_to_reserves => "Move {@dollars} from {line} to reserves."
+    :cut => "Cut {@dollars} from {line}."
+    :cut_to_reserves => "Cut {@dollars} from {line} to reserves."
+    :add => "Add {@dollars} to {line}."
+    :add_from_reserves => "Add {@dollars} to {line} from reserves."
+  }
+}
+
+fn Instruction.rise(self, item: Item) -> Int {
+  if @form == :move(item) { return @dollars }
+  if item != @item { return 0 }
+  if @form is :add | :add_from_reserves | :move_from_reserves { @dollars } else { -@dollars }
+}
+
+fn Instruction.placed(self, sentence: Str) -> Text { "{@before.words}{@bullet.mark}{sentence}\n" }
+
+fn wrapped(text: Str, width: Width) -> Text {
+  var out = ""
+  for line in text.lines() {
+    var used = 0
+    for word in line.words() {
+      if used > 0 {
+        fits = used + word.size < width
+        out.add(if fits { " " } else { "\n" })
+        used = if fits { used + 1 } else { 0 }
+      }
+
+      out.add(word)
+      used += word.size
+    }
+
+    out.add("\n")
+  }
+
+  out
+}
+
+test "a well-formed letter is read in full, however it's wrapped" (
+  instructions: Instructions,
+  after: Prose,
+  width: Width,
+) {
+  letter = instructions.map(one => one.placed(one.sentence())).join("") + after.words
+  amendment = parse(wrapped(letter, width))
+
+  named = Item.all.filter(item => instructions.any(one => one.rise(item) != 0))
+  expect amendment.changes.map(change => (change.name, Int(change.quoted), Int(change.by))).sorted()
+    == named
+      .map(
+        item => (Text(item.title), item.figure * 100, instructions.sum(one => one.rise(item)) * 100)
+      )
+      .sorted()
+
+  drawn = instructions.filter(one => one.form is :move_from_reserves | :add_from_reserves)
+  saved = instructions.filter(one => one.form is :move_to_reserves | :cut_to_reserves)
+  expect amendment.transfer == Transfer {
+    from_reserves: drawn.sum(one => one.dollars * 100),
+    to_reserves: saved.sum(one => one.dollars * 100),
+  }
 }
