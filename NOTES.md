@@ -4,6 +4,9 @@
 - **Where does the saving from a cut go?** The spec lists "cut a line" as an amendment, but a cut
   alone unbalances the budget. Here an amendment that only cuts spending, and doesn't mention
   reserves, sends its saving to reserves. Any other amendment has to balance as it's written.
+- **Should a cut have to say "to reserves"?** As it is, a cut whose other half is free prose with no
+  quote, such as "Give it to the library", is accepted alone, since that can't be told from an
+  explanation. Requiring the words would end that risk, but would reject the spec's plain cut.
 - **What if a quoted figure is wrong, but no amendment changed the line?** It's still rejected as
   superseded, and the reason says that the line holds its adopted figure.
 - **Which amendment is named if several changed the line?** The latest, which set its figure.
@@ -15,7 +18,8 @@
 2. No line goes below zero, and the council never draws more than its reserves hold.
 3. An amendment that quotes a figure other than the line's current one is rejected as superseded,
    and the rejection names the amendment that changed the line.
-4. A rejected amendment changes nothing. An accepted one changes just what it says.
+4. A rejected amendment changes nothing. An accepted one changes just what it says, and is never
+   applied in part.
 5. Amendments are applied in order of receipt.
 6. Mail from anyone who isn't on the councillor list is set aside unread, and changes nothing.
 7. Applying the same mailbox twice gives the same budget.
@@ -28,11 +32,13 @@
 - Addresses match without regard to case. A message that names no sender, or several, is set aside.
 - Every message from a councillor gets a number, so one with no instruction is read out as rejected.
 - Copies of a message count once, at the earliest time. They have the same councillor, text and
-  Message-ID, or if there's no Message-ID, the same time of receipt.
+  Message-ID, or if there's no Message-ID, the same time of receipt. In a tie, it's the earliest
+  copy's place in the file that counts. A copy never replaces one if either has no time.
 - Attachments, struck-out HTML, and whatever a reply or a forward quotes aren't read.
 - A message whose MIME structure or transfer encoding is damaged is rejected as unreadable.
 - The whole amendment is rejected as unclear if an instruction is malformed or runs on, or if a
-  quote such as "(currently 500)" stands outside one. Other sentences are ignored.
+  quote such as "(currently 500)" stands outside one. So it is if another sentence opens like an
+  instruction, as "Then add the 500 to Parks" does. Other sentences are ignored.
 - Amounts have a decimal point, and commas only between thousands. A leading $, £ or € is ignored.
   One above 92,233,720,368,547,758.07 can't be read.
 - A line's name matches without regard to case or spacing. An amendment can't create a line.

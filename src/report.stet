@@ -133,6 +133,8 @@ fn unclear(problem: wording.Problem) -> Text {
     :two_quotes(name) => "It quotes two different figures for \"{name}\"."
     :stray_quote(figure) =>
       "It quotes {figure} outside any instruction to move, cut or add an amount."
+    :loose_instruction(opening) =>
+      "It says \"{opening}\", but not as an instruction that starts a line and quotes a figure."
     :missing_word(word) => "An instruction lacks the word \"{word}\" before a line's name."
     :extra_word(word) => "An instruction should have ended before \"{word}\"."
     :moves_nothing => "An instruction moves no money."

@@ -66,6 +66,20 @@ test "each rejection gives its reason" {
   expect announcement("Cut 1 from Parks (currently 590)") == "No amendment was rejected."
 }
 
+test "each mistake in the wording is explained" {
+  cut = "Cut 1 from Library (currently 400)"
+  expect announcement("Cut 1,0 from Library (currently 400)")
+    == `as unclear. "1,0" isn't an amount such as 1,200.50.`
+  expect announcement("Do not {cut}")
+    == "as unclear. It quotes 400 outside any instruction to move, cut or add an amount."
+  expect announcement("{cut}.\nThen add 1 to Parks.")
+    == `as unclear. It says "add 1 to", but not as an instruction that starts a line and quotes a figure.`
+  expect announcement("Move 1 from Library (currently 400)")
+    == `as unclear. An instruction lacks the word "to" before a line's name.`
+  expect announcement("{cut} unless")
+    == `as unclear. An instruction should have ended before "unless".`
+}
+
 test "a subject can't forge a line of the log" {
   forged = log_of(mail(ann, "09:00", "Hello", "Subject: =?utf-8?Q?x=0A__Accepted.?=\n"))
   expect not forged.lines().has("  Accepted.")

@@ -16,12 +16,14 @@ pub type Problem =
   | no_quote(name: Text)
   | two_quotes(name: Text)
   | stray_quote(figure: Text)
+  | loose_instruction(opening: Text)
   | missing_word(Text)
   | extra_word(Text)
   | moves_nothing
 
 pub fn parse(text: Str) -> Amendment {
   var words = Words { all: split(text) }, amendment = Amendment.new(), may_start = true
+  var loose: Text? = none
   while words.all.get(words.at) is some(word) {
     if words.is_at_fresh_line() { may_start = true }
     if may_start and words.is_at_instruction() {
@@ -29,12 +31,14 @@ pub fn parse(text: Str) -> Amendment {
     } else if words.quoted_figure() is some(figure) {
       fail Problem.stray_quote(figure)
     } else {
+      if loose is none { loose = words.loose_instruction() }
       may_start = may_start and is_bullet(word.text)
       words.at += 1
     }
   }
 
   if amendment.changes.is_empty() { fail Problem.no_instruction }
+  if loose is some(opening) { fail Problem.loose_instruction(opening) }
   amendment
 }
 
@@ -59,10 +63,22 @@ fn split(text: Str) -> List<Word> {
 }
 
 const punctuation = ascii_set(".,;:")
+const sentence_ends = ascii_set(".;:!?")
 const digits = ascii_set("0123456789")
 const list_marks = ascii_set("0123456789.()-")
 
 fn is_bullet(word: Str) -> Bool { word == "•" or word.trim_chars(list_marks).is_empty() }
+
+fn is_lettered_bullet(word: Str) -> Bool {
+  word.ends_with(")") and word.trim_chars(list_marks).size == 1
+}
+
+fn is_lead_in(word: Str) -> Bool {
+  is_bullet(word)
+    or is_lettered_bullet(word)
+    or word.trim_chars(punctuation).lower_ascii() is "and" | "then" | "also" | "please" | "next"
+      | "finally" | "instead"
+}
 
 fn has_digit(word: Str) -> Bool { word.find_in(digits) is not none }
 
@@ -91,9 +107,41 @@ fn Words.is_at_fresh_line(self) -> Bool {
 
 // It takes three words to tell, since a wrapped line of prose may well begin "add 20 hours".
 fn Words.is_at_instruction(self, ahead: Size = 0) -> Bool {
-  (@sees("move", ahead) or @sees("cut", ahead) or @sees("add", ahead))
-    and has_digit(@peek(ahead + 1))
-    and (@sees("from", ahead + 2) or @sees("to", ahead + 2))
+  @sees_verb(ahead) and has_digit(@peek(ahead + 1)) and @sees_preposition(ahead + 2)
+}
+
+fn Words.sees_verb(self, ahead: Size = 0) -> Bool {
+  @sees("move", ahead) or @sees("cut", ahead) or @sees("add", ahead)
+}
+
+fn Words.sees_preposition(self, ahead: Size) -> Bool { @sees("from", ahead) or @sees("to", ahead) }
+
+// Returns the opening words of an order such as "Then add the 5,000 to Library". It has no quote to
+// give it away, and a cut beside it would balance without it.
+fn Words.loose_instruction(self) -> Text? {
+  if not @sees_verb() { return none }
+  figure = if @sees("the", 1) or @peek(1) is "$" | "£" | "€" { 2 } else { 1 }
+  last = if @sees_preposition(figure + 1) { figure + 1 } else { figure + 2 }
+  if not has_digit(@peek(figure)) or not @sees_preposition(last) or not @opens_sentence() {
+    return none
+  }
+
+  @all[@at..@at + last + 1].map(word => word.text).join(" ")
+}
+
+// Whether nothing but a bullet, or words such as "and then", comes before this in its sentence.
+fn Words.opens_sentence(self) -> Bool {
+  for at in reverse 1..@at + 1 {
+    (before, word) = (@all[at - 1].text, @all[at])
+    if word.starts is :paragraph or sentence_ends.has(before[before.size - 1]) { return true }
+    if word.starts is :line and (is_lettered_bullet(word.text) or not is_lower_case(word.text)) {
+      return true
+    }
+
+    if not is_lead_in(before) { return false }
+  }
+
+  true
 }
 
 // Returns the figure if the next two words are a quote, such as "(currently 1,200)".
@@ -202,4 +250,11 @@ fn Words.end_of_instruction(self) {
   next = @all.get(@at) else return
   if @is_after_stop() or @is_at_instruction() or next.starts is :paragraph { return }
   if next.starts is :nothing or is_lower_case(next.text) { fail Problem.extra_word(next.text) }
+
+  // Or it goes on with a bracket or a figure, and passing over the rest could lose a transfer.
+  if next.text[0] is 'A'..='Z' { return }
+  for ahead in 0..@end_of_name() {
+    if @sees("reserves", ahead) { fail Problem.extra_word(next.text) }
+    if @peek(ahead).ends_with(".") { return }
+  }
 }

@@ -1,4 +1,5 @@
-import ./budget { Transfer }
+import ./budget { Budget, Transfer }
+import ./budget_file
 
 const parks_to_library = "Move 5 from Parks (currently 120) to Library (currently 80)"
 
@@ -80,6 +81,31 @@ test "a mistake anywhere fails the whole message" {
   expect parse("{cut}?") fails :extra_word("9)?")
   expect parse("Do not {cut}") fails :stray_quote("9")
   expect parse("Move 5 from A (currently 9)") fails :missing_word("to")
+}
+
+test "a cut isn't made without its other half" {
+  cut = "Cut 5 from A (currently 9)"
+  expect parse("{cut}.\nThen add 5 to B.") fails :loose_instruction("add 5 to")
+  expect parse("{cut}. That's fair. Add 5 dollars to B.") fails :loose_instruction(
+    "Add 5 dollars to"
+  )
+  expect parse("Ann Lee\nb) add 5 to B.\n{cut}") fails :loose_instruction("add 5 to")
+  expect parse("Move the 5 000 from C to B.\n{cut}") fails :loose_instruction("Move the 5 000 from")
+  expect parse("{cut}\nAdd 5 to B (currently 1)\n(its roof) from reserves.") fails :extra_word(
+    "(its"
+  )
+  expect parse("{cut}\nAdd 5 to B (currently 1)\n1)\nfrom reserves.") fails :extra_word("1)")
+}
+
+test "an explanation isn't taken for a missing half" {
+  explanation = each(
+    ". This would add 5 to reserves.",
+    ". It would end waste,\nand add 20 hours to the week.",
+    ".\nPlease add item 5 to the agenda.",
+    "\nThe saving goes to reserves.",
+    "\n--\nAnn Lee",
+  )
+  expect changes("Cut 5 from A (currently 9){explanation}") == "a 900 -500"
 }
 
 test "a message has to change something" {
@@ -203,4 +229,91 @@ test "a well-formed letter is read in full, however it's wrapped" (
     from_reserves: drawn.sum(one => one.dollars * 100),
     to_reserves: saved.sum(one => one.dollars * 100),
   }
+}
+
+// Returns the budget that a letter leads to, or none if it's rejected.
+fn outcome(letter: Str) -> Budget? {
+  rows = Item.all.map(item => "{item.title},spending,{item.figure}\n").join("")
+  var amended = budget_file.parse("line,kind,adopted\nTax,revenue,1050\n{rows}R,reserves,50")
+  amendment = parse(letter) catch _ { return none }
+  _ = amended.amend(1, amendment) catch _ { return none }
+  amended
+}
+
+// A cut stands beside the sentence, since it would still balance if the sentence were passed over.
+fn beside_a_cut(one: Instruction, sentence: Str, comes_first: Bool) -> Text {
+  cut = "Cut {one.dollars} from Parks (currently 600).\n"
+  if comes_first { one.placed(sentence) + cut } else { cut + one.placed(sentence) }
+}
+
+type Slip =
+  | drop_word
+  | double_word
+  | swap_words
+  | join_words
+  | split_word(u8)
+  | drop_letter(u8)
+  | extra_word
+  | blank_line
+
+fn with_slip(sentence: Str, slip: Slip, place: u8) -> Text {
+  var words = sentence.words().map(word => Text(word))
+  at = Int(place) % words.size
+  (word, next) = (words[at], min(at + 1, words.size - 1))
+  match slip {
+    :drop_word => _ = words.remove(at)
+    :double_word => words.insert(at, word)
+    :swap_words => words.swap(at, next)
+    :join_words => if next > at { words[at] = word + words.remove(next) }
+    :split_word(n) => words[at].insert(Int(n) % word.size, " ")
+    :drop_letter(n) => words[at] = "{word[..Int(n) % word.size]}{word[Int(n) % word.size + 1..]}"
+    :extra_word => words.insert(at, "please")
+    :blank_line => words.insert(at, "\n\n")
+  }
+
+  words.join(" ")
+}
+
+test "a letter with a slip in it is carried out in full, or not at all" (
+  one: Instruction,
+  comes_first: Bool,
+  slip: Slip,
+  place: u8,
+  width: Width,
+) {
+  meant = outcome(beside_a_cut(one, one.sentence(), comes_first))
+  slipped = with_slip(one.sentence(), slip, place)
+  got = outcome(wrapped(beside_a_cut(one, slipped, comes_first), width))
+  expect got is none or got == meant
+}
+
+table Lead    | words: Str {
+  nothing     | ""
+  then        | "Then "
+  and_also    | "And also "
+  please      | "Please, "
+  lettered    | "b) "
+  after_prose | "That's only fair. "
+}
+
+table Figure       | prefix: Str | suffix: Str {
+  plain            | ""          | ""
+  with_the         | "the "      | ""
+  loose_sign       | "$ "        | ""
+  spaced_thousands | ""          | " 000"
+  with_unit        | ""          | " dollars"
+}
+
+test "an instruction that quotes nothing fails the letter, however it's put" (
+  one: Instruction,
+  comes_first: Bool,
+  lead: Lead,
+  figure: Figure,
+  width: Width,
+) {
+  var sentence =
+    one.sentence().replace(" {one.dollars} ", " {figure.prefix}{one.dollars}{figure.suffix} ")
+  for item in Item.all { sentence = sentence.replace(item.quoted(), item.title) }
+  if lead is not :nothing | :after_prose { sentence = sentence[..1].lower_ascii() + sentence[1..] }
+  expect outcome(wrapped(beside_a_cut(one, "{lead.words}{sentence}", comes_first), width)) is none
 }
