@@ -34,7 +34,11 @@
 - Copies of a message count once, at the earliest time. They have the same councillor, text and
   Message-ID, or if there's no Message-ID, the same time of receipt. In a tie, it's the earliest
   copy's place in the file that counts. A copy never replaces one if either has no time.
-- Attachments, struck-out HTML, and whatever a reply or a forward quotes aren't read.
+- Attachments, struck-out HTML, and whatever a reply or a forward quotes aren't read. Nor is
+  anything below a forwarded message that has no > marks, even if the sender wrote it.
+- Three labeled lines that begin with an address, such as "Email: …", may be a signature or an
+  earlier message's header. Unless the first label is a known word for "From", an amendment that
+  quotes figures both above and below them is rejected as unclear.
 - A message whose MIME structure or transfer encoding is damaged is rejected as unreadable.
 - The whole amendment is rejected as unclear if an instruction is malformed or runs on, or if a
   quote such as "(currently 500)" stands outside one. So it is if another sentence opens like an

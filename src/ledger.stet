@@ -15,7 +15,11 @@ pub type Outcome =
   | accepted(changes: List<Change>, transfer: Transfer, total: Cents)
   | rejected(Reason)
 
-pub type Reason = damaged(Text) | unclear(wording.Problem) | against_rules(Rejection)
+pub type Reason =
+  | damaged(Text)
+  | unclear_author(line: Text)
+  | unclear(wording.Problem)
+  | against_rules(Rejection)
 
 pub fn apply(adopted: Budget, mail: Mailbox) -> Ledger {
   // The letters, in order of receipt, are all of the mailbox that counts.
@@ -80,6 +84,7 @@ fn decide(edit current: Budget, number: Int, letter: Letter) -> Outcome {
 
   amendment = match letter.body {
     :damaged(why) => return :rejected(:damaged(why))
+    :unclear_author(line) => return :rejected(:unclear_author(line))
     :text(text) => wording.parse(text) catch problem { return :rejected(:unclear(problem)) }
   }
 

@@ -18,7 +18,7 @@ pub data Letter {
   body: Body,
 }
 
-pub type Body = text(Text) | damaged(reason: Text)
+pub type Body = text(Text) | damaged(reason: Text) | unclear_author(line: Text)
 
 pub type Mailbox {
   pub readonly letters: List<Letter> = [],
@@ -198,7 +198,8 @@ fn read_body(message: mime.Part) -> Body {
   }
 
   // A quoted message may run on past a picture, so the parts are put together first.
-  :text(own_words.without_quotations(text))
+  own = own_words.without_quotations(text) catch e { return :unclear_author(e.line) }
+  :text(own)
 }
 
 // Whether the mailbox says when each letter arrived.

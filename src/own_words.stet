@@ -3,16 +3,26 @@
 import html
 import unicode
 
+// What follows `line` may be an earlier message, or may be the rest of the sender's amendment.
+pub data UnclearAuthor { line: Text }
+
 pub fn without_quotations(text: Str) -> Text {
   lines = text.lines().map(line => unicode.trim(line))
-  var own = ""
+  var own = "", doubtful = ""
+  var doubt: UnclearAuthor? = none
   for at, line in lines {
     if starts_earlier_message(lines[at..]) { break }
-    own.add(if line.starts_with(">") { "\n" } else { "{line}\n" })
+    if doubt is none and is_addressed_block(lines[at..]) { doubt = UnclearAuthor { line } }
+    edit part = if doubt is none { own } else { doubtful }
+    part.add(if line.starts_with(">") { "\n" } else { "{line}\n" })
   }
 
+  // A wrong guess would apply half of an amendment, or someone else's along with it.
+  if doubt is some(unclear) and has_quote(own) and has_quote(doubtful) { fail unclear }
   own
 }
+
+fn has_quote(text: Str) -> Bool { text.lower_ascii().contains("(currently") }
 
 // Outlook's replies, and most programs' forwards, put the earlier message last, without > marks.
 fn starts_earlier_message(lines: [Str]) -> Bool { is_banner(lines[0]) or is_copied_header(lines) }
@@ -22,12 +32,18 @@ fn is_banner(line: Str) -> Bool {
     | "begin forwarded message"
 }
 
-// A header is known by its shape, since its labels depend on the sender's language: three or more
-// labeled lines, of which the first is "From:" or has an address.
 fn is_copied_header(lines: [Str]) -> Bool {
-  lines.size >= 3
-    and lines[..3].all(line => is_labeled(line))
-    and (lines[0].trim_chars("*").starts_with("From:") or lines[0].has('@'))
+  label = lines[0].trim_chars("*").cut(':').0
+  (label == "From" and is_labeled_block(lines))
+    or (unicode.trim(label) is "De" | "Von" | "Van" | "Da" | "Fra" | "Från" | "Od"
+      and is_addressed_block(lines))
+}
+
+// This is the shape of a header in any language, but also of a signature that begins "Email:".
+fn is_addressed_block(lines: [Str]) -> Bool { is_labeled_block(lines) and lines[0].has('@') }
+
+fn is_labeled_block(lines: [Str]) -> Bool {
+  lines.size >= 3 and lines[..3].all(line => is_labeled(line))
 }
 
 fn is_labeled(line: Str) -> Bool {

@@ -23,6 +23,28 @@ test "a sender's own headings are kept" {
   expect without_quotations(text) == text
 }
 
+const cut = "Cut 5 from A (currently 9)\n"
+const addition = "Add 5 to B (currently 1)\n"
+const signature = "Email: ann@town.example\nPhone: 555\nWard: 3\n"
+
+test "an amendment isn't cut short at what only looks like a header" {
+  block = each(signature, "Seconder: bo@town.example\nWard: 3\nReason: Thrift\n")
+  expect without_quotations("{cut}{block}{addition}") fails UnclearAuthor { .. }
+}
+
+test "a signature, or an amendment that's answered, doesn't stop the sender's own" {
+  header =
+    each("From: Bo\nSent: Monday\nTo: Ann\n", "Von: bo@town.example\nDatum: Montag\nAn: Ann\n")
+  expect without_quotations("{cut}{each("", signature)}{header}{addition}") == cut
+  expect without_quotations("{cut}{signature}") == cut
+}
+
+test "a header in a language that isn't known still hides the amendment below it" {
+  header = "Lähettäjä: bo@town.example\nLähetetty: maanantai\nAihe: Parks\n"
+  expect without_quotations("I object.\n{header}{addition}") == "I object.\n"
+  expect without_quotations("{cut}{header}{addition}") fails UnclearAuthor { .. }
+}
+
 test "HTML gives the lines that a reader sees" {
   expect seen("<style>p \{}</style><div>Cut &pound;1,<b>000</b>\r\nfrom A<br>Add</div><p>R&amp;D")
     == ["Cut £1,000 from A", "Add", "R&D"]

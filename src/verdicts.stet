@@ -55,6 +55,7 @@ spec fn is_right_in_turn(adopted: Budget, earlier: [Entry], entry: Entry) -> Boo
 spec fn is_right(current: Budget, letter: Letter, outcome: Outcome) -> Bool {
   match letter.body {
     :damaged(why) => outcome is :rejected(:damaged(given)) and given == why
+    :unclear_author(line) => outcome is :rejected(:unclear_author(given)) and given == line
     :text(text) => if wording.parse(text) returns amendment {
       is_right_ruling(current, amendment, outcome)
     } else {
