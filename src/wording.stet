@@ -22,9 +22,14 @@ pub type Problem =
   | moves_nothing
 
 pub fn parse(text: Str) -> Amendment {
+  // No quote is passed over: each figure that the letter quotes is one that the amendment quotes.
+  claim if succeeds { keeps_quotes(split(text), split(text).size, result.changes) }
+
   var words = Words { all: split(text) }, amendment = Amendment.new(), may_start = true
   var loose: Text? = none
   while words.all.get(words.at) is some(word) {
+    invariant words.all == split(text) and keeps_quotes(words.all, words.at, amendment.changes)
+
     if words.is_at_fresh_line() { may_start = true }
     if may_start and words.is_at_instruction() {
       words.instruction(edit amendment)
@@ -40,6 +45,21 @@ pub fn parse(text: Str) -> Amendment {
   if amendment.changes.is_empty() { fail Problem.no_instruction }
   if loose is some(opening) { fail Problem.loose_instruction(opening) }
   amendment
+}
+
+// Whether each quote that begins before `end` has its figure in one of the changes.
+spec fn keeps_quotes(all: [Word], end: Int, changes: [Change]) -> Bool {
+  every at in 0..all.size - 1 {
+    if at < end and is_quote(all[at].text, all[at + 1].text) {
+      any change in changes { money.parse(all[at + 1].text.cut(')').0) == change.quoted }
+    }
+  }
+}
+
+spec fn opens_quote(word: Str) -> Bool { word.equals_no_case_ascii("(currently") }
+
+spec fn is_quote(first: Str, second: Str) -> Bool {
+  opens_quote(first) and has_digit(second.cut(')').0) and second.cut(')').1 is not none
 }
 
 // Mail programs wrap long lines, so an instruction is read by words, and may run over line breaks.
@@ -153,6 +173,12 @@ fn Words.quoted_figure(self, ahead: Size = 0) -> Text? {
 }
 
 fn Words.instruction(edit self, edit amendment: Amendment) {
+  proved require @is_at_instruction()
+  claim @all == old @all
+  claim if succeeds and keeps_quotes(@all, old @at, old amendment.changes) {
+    keeps_quotes(@all, @at, amendment.changes)
+  }
+
   verb = @peek().trim_chars(punctuation).lower_ascii()
   amount = money.parse(@peek(1)) else fail Problem.bad_amount(@peek(1))
   if amount == 0 { fail Problem.moves_nothing }
@@ -178,6 +204,12 @@ fn Words.instruction(edit self, edit amendment: Amendment) {
 
 // Reads one end of a move. Returns its line's key, or none for reserves.
 fn Words.place(edit self, preposition: Str, by: Cents, edit amendment: Amendment) -> Text? {
+  proved require preposition is "from" | "to"
+  claim @all == old @all
+  claim if succeeds and keeps_quotes(@all, old @at, old amendment.changes) {
+    keeps_quotes(@all, @at, amendment.changes)
+  }
+
   if @sees(preposition) and not @has_longer_name() and @reserves(by.abs(), edit amendment) {
     return none
   }
@@ -196,6 +228,11 @@ fn Words.has_longer_name(self) -> Bool {
 
 // Reads "from reserves" or "to reserves", and returns false if neither is next.
 fn Words.reserves(edit self, amount: Cents, edit amendment: Amendment) -> Bool {
+  claim @all == old @all
+  claim if keeps_quotes(@all, old @at, old amendment.changes) {
+    keeps_quotes(@all, @at, amendment.changes)
+  }
+
   if not @sees("reserves", 1) { return false }
   if @sees("from") {
     amendment.transfer.from_reserves += amount
@@ -211,6 +248,12 @@ fn Words.reserves(edit self, amount: Cents, edit amendment: Amendment) -> Bool {
 
 // Reads words such as "from Parks (currently 1,200)", and returns the line's key.
 fn Words.line(edit self, preposition: Str, by: Cents, edit amendment: Amendment) -> Text {
+  proved require preposition is "from" | "to"
+  claim @all == old @all
+  claim if succeeds and keeps_quotes(@all, old @at, old amendment.changes) {
+    keeps_quotes(@all, @at, amendment.changes)
+  }
+
   if not @sees(preposition) { fail Problem.missing_word(preposition) }
   @at += 1
   name = @name()
@@ -233,8 +276,14 @@ fn Words.name(edit self) -> Text {
 
 // Returns how far ahead a name stops, if it has got as far as `ahead`.
 fn Words.end_of_name(self, ahead: Size = 0) -> Size {
+  claim every at in @at + ahead..@at + result { at < @all.size and not opens_quote(@all[at].text) }
+
   var end = ahead
   while @all.get(@at + end) is some(word) and word.starts is not :paragraph {
+    invariant every at in @at + ahead..@at + end {
+      at < @all.size and not opens_quote(@all[at].text)
+    }
+
     if @sees("(currently", end) or @is_at_instruction(end) { break }
     end += 1
   }
