@@ -39,3 +39,14 @@ test "a name that's written can't run as a formula, and reads back the same" {
   expect format(adopted).lines()[1] == `"'=1+1","revenue","5.00","5.00","0.00",""`
   expect parse(format(adopted)) == adopted
 }
+
+// A second run starts from the file that the first one wrote, so no name may change on the way.
+test "any name reads back the same" (picks: List<u8>, cents: Size) {
+  pieces = ["A", "é", " ", ",", "\"", "'", "=", "-", "@", "007", "\n"]
+  name = picks.map(pick => Text(pieces[Int(pick) % pieces.size])).join("") + "x"
+  cell = name.replace("\"", "\"\"")
+  amount = money.plain(cents)
+  adopted = parse("line,kind,adopted\n\"{cell}\",revenue,{amount}\nParks,spending,{amount}")
+  expect parse(format(adopted)) == adopted
+  expect check_loses_nothing(format(adopted), adopted) succeeds
+}

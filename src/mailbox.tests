@@ -76,3 +76,10 @@ test "the file's order stands if a councillor's letter has no time" {
   expect order("{timed}From - \nFrom: {ann}\n\nc\n") == [1, 2, 3]
   expect order("{timed}From - \nFrom: eve@else.example\n\nc\n") == [2, 1]
 }
+
+test "a mail program's own first message is skipped, but not a letter that holds its data" {
+  internal = mail("MAILER-DAEMON@town.example", "08:00", "Folder data", "X-IMAP: 1799000000 2\n")
+  mailbox = loaded(internal + mail(ann, "09:00", "a"))
+  expect mailbox.set_aside.is_empty() and mailbox.letters[0].envelope.position == 1
+  expect order(mail(ann, "09:00", "a", "X-IMAPbase: 1799000000 2\n")) == [1]
+}

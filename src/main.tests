@@ -126,6 +126,24 @@ test "a bad input is explained, and nothing is written" with scenarios {
   })
 }
 
+test "a budget that isn't UTF-8, a bad list and a missing mailbox are each explained"
+    with scenarios {
+  with_tool(() => {
+    write_file("latin", concat([adopted_budget, "Caf", [0xe9], ",spending,0\n"]))
+    expect run_command(arguments(budget: "latin")) == CommandResult {
+      exit_code: 1,
+      stderr: "amend: latin: it isn't in UTF-8, so save it as \"CSV UTF-8\"\n",
+    }
+
+    expect run_command(arguments(mbox_file: "x"))
+      == CommandResult { exit_code: 2, stderr: "amend: x: no such file or folder\n" }
+    write_file("list", "name,address\n")
+    expect run_command(arguments())
+      == CommandResult { exit_code: 1, stderr: "amend: list: it lists nobody\n" }
+    expect read_file("out/log.txt") is none
+  })
+}
+
 test "an input is never overwritten" with scenarios {
   with_tool(() => {
     write_file("out/log.txt", week())
