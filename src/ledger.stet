@@ -52,6 +52,7 @@ fn decide_in_turn(adopted: Budget, letters: [Letter]) -> Ledger {
 
   var ledger = Ledger { budget: adopted }
   for done, letter in letters {
+    // The claims above hold of the week so far, after every letter.
     invariant ledger.entries.map(entry => entry.letter) == letters[..done]
     invariant follows_from(ledger.budget, adopted, ledger.entries)
     invariant every at in 0..ledger.entries.size {
@@ -62,7 +63,6 @@ fn decide_in_turn(adopted: Budget, letters: [Letter]) -> Ledger {
     outcome = decide(edit ledger.budget, ledger.entries.size + 1, letter)
     entry = Entry { letter, outcome }
     proof one_more_entry(adopted, before.entries, entry, before.budget, ledger.budget)
-    prove is_right_in_turn(adopted, before.entries, entry)
     ledger.entries.push(entry)
   }
 

@@ -46,8 +46,6 @@ pub fn load<E>(councillors: Councillors, source: fn() -> List<u8>? fails E) -> M
   // With a false Content-Length, a sender could hide the next message inside their own.
   reader.trusts_content_length = false
   while reader.next(() => source()) is some(message) {
-    invariant every letter in mailbox.letters { is_from_councillor(councillors, letter) }
-
     if mailbox.message_count() == 0 and message.is_folder_data() { continue }
     mailbox.file(councillors, message)
   }

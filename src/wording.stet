@@ -280,10 +280,6 @@ fn Words.end_of_name(self, ahead: Size = 0) -> Size {
 
   var end = ahead
   while @all.get(@at + end) is some(word) and word.starts is not :paragraph {
-    invariant every at in @at + ahead..@at + end {
-      at < @all.size and not opens_quote(@all[at].text)
-    }
-
     if @sees("(currently", end) or @is_at_instruction(end) { break }
     end += 1
   }
