@@ -78,6 +78,9 @@ fn Mailbox.file(edit self, councillors: Councillors, message: mbox.Message) {
         and is_from_councillor(councillors, letter))
   }
 
+  // Each letter keeps the place in which it first appeared.
+  claim every at, held in old @letters { at < @letters.size and is_copy(@letters[at], held) }
+
   // A councillor's message is kept from now on, and filing it again changes no letter.
   claim has_message(@letters, councillors, message)
   claim every letter: Letter {
