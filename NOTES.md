@@ -5,8 +5,9 @@
   alone unbalances the budget. Here an amendment that only cuts spending, and doesn't mention
   reserves, sends its saving to reserves. Any other amendment has to balance as it's written.
 - **Should a cut have to say "to reserves"?** As it is, a cut whose other half is free prose with no
-  quote, such as "Give it to the library", is accepted alone, since that can't be told from an
-  explanation. Requiring the words would end that risk, but would reject the spec's plain cut.
+  well-formed quote, such as "Give it to the library" or "Add five to Library", is accepted alone,
+  since that can't be told from an explanation. Requiring the words would end that risk, but would
+  reject the spec's plain cut.
 - **What if a quoted figure is wrong, but no amendment changed the line?** It's still rejected as
   superseded, and the reason says that the line holds its adopted figure.
 - **Which amendment is named if several changed the line?** The latest, which set its figure.
@@ -18,8 +19,8 @@
 2. No line goes below zero, and the council never draws more than its reserves hold.
 3. An amendment that quotes a figure other than the line's current one is rejected as superseded,
    and the rejection names the amendment that changed the line.
-4. A rejected amendment changes nothing. An accepted one changes just what it says, and is never
-   applied in part.
+4. A rejected amendment changes nothing. An accepted one changes just what its instructions say,
+   and none of them is left out.
 5. Amendments are applied in order of receipt.
 6. Mail from anyone who isn't on the councillor list is set aside unread, and changes nothing.
 7. Applying the same mailbox twice gives the same budget.
@@ -27,7 +28,7 @@
 ## Other rules
 - The time of receipt is the one on the mbox file's "From " line, and never the Date header. The
   log shows it as written, or in UTC if it has a zone. Ties go by the file's order. If any
-  councillor's message has no time, the file's order is used throughout, and the log says so.
+  amendment has no time, they all go by where each first appears in the file, and the log says so.
 - Every message in the file counts, even one that a mail program has only marked as deleted.
 - Addresses match without regard to case. A message that names no sender, or several, is set aside.
 - Every message from a councillor gets a number, so one with no instruction is read out as rejected.
