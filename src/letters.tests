@@ -1,6 +1,6 @@
 // Whole letters as mail programs send them, and what they do to the budget.
 import ./report
-import ./samples { ann, ledger_of, mail }
+import ./samples { ann, ledger_of, mail, wrapped }
 
 // Returns the figures of Parks and Library after one letter.
 fn figures(body: Str, headers: Str = "") -> (Int, Int) {
@@ -31,4 +31,88 @@ test "a sender's own headings don't hide the rest of the amendment" {
   expect figures("{cut}Email: {ann}\nPhone: 555\nWard: 3\n\nAdd 5 to Library.") == unchanged
   expect not announcement("From: Ann Lee\nTo: The Clerk\nDate: 4 January\n\n{cut}")
     .contains("It has no instruction")
+}
+
+table Language | from: Str | date: Str  | to: Str | subject: Str {
+  outlook      | "From"    | "Sent"     | "To"    | "Subject"
+  english      | "From"    | "Date"     | "To"    | "Subject"
+  capitals     | "FROM"    | "SENT"     | "TO"    | "SUBJECT"
+  german       | "Von"     | "Gesendet" | "An"    | "Betreff"
+  french       | "De "     | "Envoyé "  | "À "    | "Objet "
+}
+
+data Header {
+  language: Language,
+  has_address: Bool,
+  is_bold: Bool,
+  is_double_spaced: Bool,
+  has_subject_first: Bool,
+}
+
+// How a mail program introduces an earlier message that it doesn't mark with >.
+type Opening = header(Header) | line(Introduction)
+
+table Introduction | text: Str {
+  wrote            | "On Monday, 4 January 2027 at 09:12, Eve Smith <eve@else.example> wrote:"
+  wrote_by_name    | "On 4 Jan 2027 09:12, Eve Smith wrote:"
+  wrote_in_dashes  | "---- Eve Smith wrote ----"
+  german           | "Am Montag, 4. Januar 2027 hat Eve <eve@else.example> Folgendes geschrieben:"
+  original         | "-------- Original message --------From: Eve Date: 04/01/2027 To: Ann"
+  forwarded_from   | "----- Forwarded message from Eve Smith <eve@else.example> -----"
+  forwarded_by     | "----- Forwarded by Ann Lee/Town on 04/01/2027 -----"
+}
+
+fn Header.text(self) -> Text {
+  var fields: List<(Text, Text)> = [
+    (
+      @language.from,
+      "Eve Smith for the Friends{if @has_address { " <eve@else.example>" } else { "" }}",
+    ),
+    (@language.date, "Monday, 4 January 2027 09:12"),
+    (@language.to, "Ann Lee; Bo Diaz; Cy Young; Di Prince; Ed Wood; The Clerk to the Council"),
+  ]
+  fields.insert(if @has_subject_first { 0 } else { 3 }, (@language.subject, "Parks"))
+  star = if @is_bold { "*" } else { "" }
+  fields
+    .map(((label, value)) => "{star}{label}:{star} {value}")
+    .join(if @is_double_spaced { "\n\n" } else { "\n" })
+}
+
+type Width = Int where 40 <= it <= 100
+
+test "an earlier message is never applied, however it's introduced" (
+  opening: Opening,
+  width: Width,
+  has_own_cut: Bool,
+) {
+  introduction = match opening {
+    :header(header) => header.text()
+    :line(line) => Text(line.text)
+  }
+
+  own = if has_own_cut { cut } else { "I object.\n" }
+  earlier = "Cut 7 from Library (currently 400)."
+  got = figures(wrapped("{own}\n{introduction}\n\n{earlier}", width))
+  expect got == unchanged or (has_own_cut and got == (595, 400))
+}
+
+table Heading | text: Str {
+  blank       | ""
+  from        | "From: Parks"
+  to          | "To: Library"
+  date        | "Date: 1 April"
+  seconder    | "Seconder: bo@town.example"
+  reminder    | "original message:"
+  source      | "As the treasurer wrote:"
+}
+
+type Headings = List<Heading> where it.size <= 8
+
+test "no heading of the sender's own lets half of a letter through" (
+  headings: Headings,
+  is_quoted: Bool,
+) {
+  between = headings.map(heading => "{heading.text}\n").join("")
+  got = figures("{cut}{between}{if is_quoted { addition } else { "Add 5 to Library." }}")
+  expect got == unchanged or (is_quoted and got == (595, 405))
 }

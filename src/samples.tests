@@ -31,3 +31,25 @@ pub fn loaded(file: Str) -> mailbox.Mailbox {
   var rest: List<u8>? = copy file.bytes
   mailbox.load(councillors.parse(councillor_list), () => rest.take())
 }
+
+// Breaks long lines between words, as a mail program does.
+pub fn wrapped(text: Str, width: Int) -> Text {
+  var out = ""
+  for line in text.lines() {
+    var used = 0
+    for word in line.words() {
+      if used > 0 {
+        fits = used + word.size < width
+        out.add(if fits { " " } else { "\n" })
+        used = if fits { used + 1 } else { 0 }
+      }
+
+      out.add(word)
+      used += word.size
+    }
+
+    out.add("\n")
+  }
+
+  out
+}

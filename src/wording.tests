@@ -1,5 +1,6 @@
 import ./budget { Budget, Transfer }
 import ./budget_file
+import ./samples { wrapped }
 
 const parks_to_library = "Move 5 from Parks (currently 120) to Library (currently 80)"
 
@@ -185,27 +186,6 @@ fn Instruction.rise(self, item: Item) -> Int {
 }
 
 fn Instruction.placed(self, sentence: Str) -> Text { "{@before.words}{@bullet.mark}{sentence}\n" }
-
-fn wrapped(text: Str, width: Width) -> Text {
-  var out = ""
-  for line in text.lines() {
-    var used = 0
-    for word in line.words() {
-      if used > 0 {
-        fits = used + word.size < width
-        out.add(if fits { " " } else { "\n" })
-        used = if fits { used + 1 } else { 0 }
-      }
-
-      out.add(word)
-      used += word.size
-    }
-
-    out.add("\n")
-  }
-
-  out
-}
 
 test "a well-formed letter is read in full, however it's wrapped" (
   instructions: Instructions,
