@@ -35,14 +35,23 @@ test "an amendment isn't cut short at what only looks like a header" {
 test "a signature, or an amendment that's answered, doesn't stop the sender's own" {
   header =
     each("From: Bo\nSent: Monday\nTo: Ann\n", "Von: bo@town.example\nDatum: Montag\nAn: Ann\n")
-  expect without_quotations("{cut}{each("", signature)}{header}{addition}") == cut
-  expect without_quotations("{cut}{signature}") == cut
+  own = cut + each("", signature)
+  expect without_quotations("{own}{header}{addition}") == own
+  expect without_quotations(own) == own
 }
 
-test "a header in a language that isn't known still hides the amendment below it" {
+test "an amendment below a header in a language that isn't known is unclear" {
   header = "Lähettäjä: bo@town.example\nLähetetty: maanantai\nAihe: Parks\n"
-  expect without_quotations("I object.\n{header}{addition}") == "I object.\n"
-  expect without_quotations("{cut}{header}{addition}") fails UnclearAuthor { .. }
+  expect without_quotations("{each("I object.\n", cut)}{header}{addition}") fails UnclearAuthor {
+    line: "Lähettäjä: bo@town.example",
+  }
+}
+
+test "an amendment below a marked quotation is the sender's own" {
+  attribution = "On Monday, Bo <bo@town.example> wrote:"
+  expect without_quotations("{attribution}\n\n> {addition}{cut}") == "{attribution}\n\n\n{cut}"
+  expect seen("<p>Bo wrote:</p><blockquote type=cite>{addition}</blockquote>{cut}")
+    == ["Bo wrote:", cut.trim()]
 }
 
 test "HTML gives the lines that a reader sees" {
