@@ -116,3 +116,30 @@ test "no heading of the sender's own lets half of a letter through" (
   got = figures("{cut}{between}{if is_quoted { addition } else { "Add 5 to Library." }}")
   expect got == unchanged or (is_quoted and got == (595, 405))
 }
+
+fn figures_in_html(page: Str) -> (Int, Int) { figures(page, "Content-Type: text/html\n") }
+
+// Most mail has both versions, and the plain one has the same words with no formatting.
+fn figures_in_both(plain: Str, page: Str) -> (Int, Int) {
+  figures(
+    "--b\n\n{plain}\n--b\nContent-Type: text/html\n\n{page}\n--b--",
+    "Content-Type: multipart/alternative; boundary=b\n",
+  )
+}
+
+test "what a councillor struck out isn't applied" {
+  expect figures_in_both(
+    "Cut 56 from Parks (currently 600).",
+    "Cut <s>5</s>6 from Parks (currently 600).",
+  ) == (594, 400)
+  expect figures_in_html("{cut}<br><span style='text-decoration: line-through'>{addition}</span>")
+    == (595, 400)
+}
+
+test "HTML's layout doesn't change an amendment" {
+  expect figures_in_html("{cut}<blockquote style='margin:0 0 0 40px'>{addition}</blockquote>")
+    == unchanged
+  expect figures_in_html("Cut 5<sup>1</sup> from Parks (currently 600).") == unchanged
+  expect figures_in_html("<h4>{cut.trim()}</h4><h4>{addition}</h4>") == (595, 405)
+  expect figures_in_both("", cut) == (595, 400)
+}
