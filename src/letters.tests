@@ -143,3 +143,36 @@ test "HTML's layout doesn't change an amendment" {
   expect figures_in_html("<h4>{cut.trim()}</h4><h4>{addition}</h4>") == (595, 405)
   expect figures_in_both("", cut) == (595, 400)
 }
+
+table Markup      | open: Str                               | close: Str                          | is_seen: Bool {
+  paragraph       | "<p>"                                   | "</p>"                              | true
+  heading         | "<h5>"                                  | "</h5>"                             | true
+  definition      | "<dl><dd>"                              | "</dl>"                             | true
+  section         | "<section><span style='color:red'>"     | "</span></section>"                 | true
+  indented        | "<blockquote style='margin:0 0 0 40px;border:none'>" | "</blockquote>"        | true
+  cited           | "<blockquote type='cite'>"              | "</blockquote>"                     | false
+  gmail_quote     | "<blockquote class='gmail_quote'>"      | "</blockquote>"                     | false
+  struck          | "<div><strike>"                         | "</strike></div>"                   | false
+  struck_by_style | "<p><span style='text-decoration:line-through'><span>" | "</span></span></p>" | false
+  struck_by_class | "<p class='old'>"                       | "</p>"                              | false
+  hidden          | "<div style='display:none'><div></div>" | "</div>"                            | false
+}
+
+type Markups = List<Markup> where 1 <= it.size <= 5
+
+// Each cut is twice the one before, so the total tells which of them were applied.
+test "the instructions that are applied are those that the clerk sees as the sender's" (
+  markups: Markups,
+  has_plain_version: Bool,
+) {
+  var page = "<style>.old \{ text-decoration: line-through }</style>", plain = "", seen = 0
+  for at, markup in markups {
+    sentence = "Cut {1 << at} from Parks (currently 600)."
+    page.add("{markup.open}{sentence}{markup.close}")
+    plain.add("{if markup is :cited | :gmail_quote { "> " } else { "" }}{sentence}\n")
+    if markup.is_seen { seen += 1 << at }
+  }
+
+  got = if has_plain_version { figures_in_both(plain, page) } else { figures_in_html(page) }
+  expect got == (600 - seen, 400) or (markups.has(:indented) and got == unchanged)
+}
