@@ -5,6 +5,7 @@ import system
 import extra/mbox
 import extra/mime
 import ./councillors { Councillors }
+import ./html_text
 import ./own_words
 
 // `position` counts the messages in the file from 1, so that the clerk can find one.
@@ -188,13 +189,12 @@ fn open_letter(envelope: Envelope, councillor: Str, bytes: [u8]) -> Letter {
 
 fn read_body(message: mime.Part) -> Body {
   var text = ""
-  for part in message.body_parts("text/plain") {
+  for part in message.body_parts(version_to_read(message)) {
     // Damage to the transfer encoding could drop a digit unnoticed. A flaw in the charset leaves
     // a U+FFFD, which can't pass for part of an amount, so that's no reason to refuse a letter.
     _ = part.decoded_body_strict() catch e { return :damaged(e.message) }
     decoded = part.text_lossy()
-    is_html = part.headers.content_type() == "text/html"
-    text.add(if is_html { own_words.from_html(decoded) } else { decoded })
+    text.add(if is_html(part) { html_text.render(decoded).text } else { decoded })
     text.add("\n")
   }
 
@@ -202,6 +202,16 @@ fn read_body(message: mime.Part) -> Body {
   own = own_words.without_quotations(text) catch e { return :unclear_author(e.line) }
   :text(own)
 }
+
+// Plain text needs less guessing, but a mail program puts struck-out words in it like any others.
+fn version_to_read(message: mime.Part) -> Str {
+  is_blank = message.body_parts("text/plain").all(part => part.text_lossy().is_blank())
+  has_deletions = message.body_parts("text/html")
+    .any(part => is_html(part) and html_text.render(part.text_lossy()).has_deletions)
+  if is_blank or has_deletions { "text/html" } else { "text/plain" }
+}
+
+fn is_html(part: mime.Part) -> Bool { part.headers.content_type() == "text/html" }
 
 // Whether the mailbox says when each letter arrived.
 pub fn Mailbox.is_timed(self) -> Bool {

@@ -51,7 +51,7 @@ test "one version of the text is read, and no attachment" {
 }
 
 test "a reply in HTML alone is read, without what it quotes" {
-  page = "<p>Cut <b>5</b></p><blockquote>Add 5</blockquote>"
+  page = "<p>Cut <b>5</b></p><blockquote type=cite>Add 5</blockquote>"
   expect body_of("Content-Type: text/html\n", page) is :text(text) and text.trim() == "Cut 5"
 }
 

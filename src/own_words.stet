@@ -1,9 +1,8 @@
 // Separates what a sender wrote from what they quoted. A councillor who replies to an amendment,
 // or forwards one, isn't proposing it.
-import html
 import unicode
 
-// What follows `line` may be an earlier message, or may be the rest of the sender's amendment.
+// What begins at `line` may be an earlier message, or may be the rest of the sender's amendment.
 pub data UnclearAuthor { line: Text }
 
 // A wrong guess would apply half of an amendment, or someone else's. So text is only left out where
@@ -23,6 +22,7 @@ pub fn without_quotations(text: Str) -> Text {
       break
     }
 
+    if line.starts_with("|") and has_quote(line) { fail UnclearAuthor { line } }
     if doubt is none and may_start_earlier_message(lines, at) { doubt = UnclearAuthor { line } }
     if doubt is some(unclear) and has_quote(line) { fail unclear }
     own.add("{line}\n")
@@ -73,9 +73,9 @@ fn has_bracketed_address(line: Str) -> Bool {
   not line.starts_with(">") and line.cut('@').1 is some(domain) and domain.has('>')
 }
 
-// Whether the next text has > marks, which show where a quotation ends.
+// Whether the next text has > or | marks, which show where a quotation ends.
 fn has_marks(lines: [Str]) -> Bool {
-  lines.first_where(line => line != "") is some(next) and next.starts_with(">")
+  lines.first_where(line => line != "") is some(next) and next[0] is '>' | '|'
 }
 
 fn means_from(label: Str) -> Bool {
@@ -106,41 +106,4 @@ fn label_of(line: Str) -> Text? {
   (label, some(_)) = line.cut(':') else return none
   [word] = unicode.words(label) else return none
   unicode.lower(word.trim_chars("*"))
-}
-
-// Keeps the line breaks that a reader sees, and leaves out text that's quoted or struck out. A >
-// mark stands for each quotation.
-pub fn from_html(page: Str) -> Text {
-  var text = "", open_skipped = 0, open_pre = 0
-  for token in html.tokenizer(page) {
-    match token {
-      :start(tag) => {
-        if is_skipped(tag.name) { open_skipped += 1 }
-        if tag.name == "pre" { open_pre += 1 }
-        if tag.name == "br" { text.add("\n") } else { separate(edit text, tag.name) }
-        if tag.name == "blockquote" { text.add(">\n") }
-      }
-      :end(name) => {
-        if is_skipped(name) and open_skipped > 0 { open_skipped -= 1 }
-        if name == "pre" and open_pre > 0 { open_pre -= 1 }
-        separate(edit text, name)
-      }
-      :text(_) if open_skipped > 0 => {}
-      :text(words) if open_pre > 0 => text.add(words)
-      :text(words) => text.add(words.replace("\r", " ").replace("\n", " "))
-      :comment(_) => {}
-    }
-  }
-
-  text
-}
-
-fn is_skipped(tag: Str) -> Bool {
-  tag is "blockquote" | "s" | "strike" | "del" | "style" | "script" | "title"
-}
-
-fn separate(edit text: Text, tag: Str) {
-  if tag is "td" | "th" { text.add(" ") }
-  is_block = tag is "p" | "div" | "li" | "tr" | "pre" | "hr" | "blockquote" | "h1" | "h2" | "h3"
-  if is_block and not text.ends_with("\n") { text.add("\n") }
 }

@@ -1,5 +1,10 @@
+import ./html_text
+
 fn seen(page: Str) -> List<Text> {
-  without_quotations(from_html(page)).lines().filter(line => line != "").map(line => Text(line))
+  without_quotations(html_text.render(page).text)
+    .lines()
+    .filter(line => line != "")
+    .map(line => Text(line))
 }
 
 test "quoted lines are left out, and a reply below them is kept" {
@@ -62,8 +67,18 @@ test "HTML gives the lines that a reader sees" {
 }
 
 test "HTML that's quoted or struck out is left out" {
-  expect seen("Cut <s>5</s>6<blockquote>a<blockquote>b</blockquote>c</blockquote>d")
+  expect seen("Cut <s>5</s>6<blockquote type=cite>a<blockquote>b</blockquote>c</blockquote>d")
     == ["Cut 6", "d"]
   expect seen("No<hr><div><b>From:</b> Ann<br>\n<b>Sent:</b> Monday<br>To: Clerk</div>Cut 5")
     == ["No"]
+}
+
+test "a blockquote that may only be an indent is kept, but no amendment is read from it" {
+  expect seen("Bo wrote:<blockquote>Too much.</blockquote>{cut}")
+    == ["Bo wrote:", "| Too much.", cut.trim()]
+  expect seen("<blockquote>{addition}</blockquote>") fails UnclearAuthor { .. }
+}
+
+test "a raised or lowered part of a name stays in it" {
+  expect seen("1<sup>st</sup> Avenue CO<sub>2</sub>") == ["1st Avenue CO2"]
 }

@@ -93,7 +93,7 @@ fn page(lines: [Text]) -> Text {
 fn because(week: Ledger, reason: Reason) -> Text {
   match reason {
     :damaged(why) => " as unreadable. The message is damaged: {why}."
-    :unclear_author(line) => " as unclear. The figures below \"{line}\" may be part of it, or may be from an earlier message."
+    :unclear_author(line) => " as unclear. The figures at or below \"{line}\" may be part of it, or may be from an earlier message."
     :unclear(problem) => " as unclear. {unclear(problem)}"
     :against_rules(rejection) => against_rules(week, rejection)
   }

@@ -77,7 +77,7 @@ test "each mistake in the wording is explained" {
   expect announcement("Move 1 from Library (currently 400)")
     == `as unclear. An instruction lacks the word "to" before a line's name.`
   expect announcement("{cut}\nEmail: {bo}\nPhone: 555\nWard: 3\nAdd 1 to Parks (currently 590)")
-    == `as unclear. The figures below "Email: bo@town.example" may be part of it, or may be from an earlier message.`
+    == `as unclear. The figures at or below "Email: bo@town.example" may be part of it, or may be from an earlier message.`
   expect announcement("{cut} unless")
     == `as unclear. An instruction should have ended before "unless".`
 }
