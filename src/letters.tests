@@ -176,3 +176,22 @@ test "the instructions that are applied are those that the clerk sees as the sen
   got = if has_plain_version { figures_in_both(plain, page) } else { figures_in_html(page) }
   expect got == (600 - seen, 400) or (markups.has(:indented) and got == unchanged)
 }
+
+test "a cut isn't made without another half that's malformed" {
+  half = each(
+    "Add it to Library (currently: 400).",
+    "Add five to Library (currently $ 400).",
+    "Library gets it (currently 400 dollars).",
+    "Add 5 for Library.",
+    "Second, add 5 to Library.",
+    "*Add* 5 to Library.",
+    "Transfer 5 to Library.",
+  )
+  expect figures("{cut}{half}") == unchanged
+}
+
+test "a condition isn't lost where the mail program wrapped the line" {
+  rest =
+    each("\n(only if the grant arrives).", "\n- if the grant arrives.", "... unless it's late.")
+  expect figures("Cut 5 from Parks (currently 600){rest}") == unchanged
+}
