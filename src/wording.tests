@@ -274,6 +274,9 @@ table Lead    | words: Str {
   please      | "Please, "
   lettered    | "b) "
   after_prose | "That's only fair. "
+  ordinal     | "Secondly, "
+  word_bullet | "· "
+  roman       | "(ii) "
 }
 
 table Figure       | prefix: Str | suffix: Str {
@@ -296,4 +299,73 @@ test "an instruction that quotes nothing fails the letter, however it's put" (
   for item in Item.all { sentence = sentence.replace(item.quoted(), item.title) }
   if lead is not :nothing | :after_prose { sentence = sentence[..1].lower_ascii() + sentence[1..] }
   expect outcome(wrapped(beside_a_cut(one, "{lead.words}{sentence}", comes_first), width)) is none
+}
+
+table Verb | word: Str {
+  add      | "Add"
+  bold     | "*Add*"
+  transfer | "Transfer"
+  give     | "Give"
+  put      | "Put"
+}
+
+table Link | words: Str {
+  to       | " to "
+  missing  | " "
+  other    | " for "
+  long     | " of that money to "
+}
+
+test "an order with an amount fails the letter, whatever follows the amount" (
+  verb: Verb,
+  figure: Figure,
+  link: Link,
+  width: Width,
+) {
+  order = "{verb.word} {figure.prefix}5{figure.suffix}{link.words}Aid to Schools."
+  expect outcome(wrapped("Cut 5 from Parks (currently 600).\n{order}", width)) is none
+}
+
+table Opening | text: Str {
+  plain       | "(currently "
+  colon       | "(Currently: "
+  spaced      | "( currently "
+  joined      | "(currently"
+  square      | "[currently "
+  rough       | "(currently about "
+  now         | "(now "
+}
+
+table Closing | text: Str {
+  plain       | ")."
+  spaced      | " )."
+  missing     | "."
+}
+
+test "a quote fails the letter that passes over it, however it's punctuated" (
+  opening: Opening,
+  figure: Figure,
+  closing: Closing,
+  width: Width,
+) {
+  quote = "{opening.text}{figure.prefix}300{figure.suffix}{closing.text}"
+  letter = "Cut 5 from Parks (currently 600).\nIt goes to Aid to Schools {quote} Thank you."
+  expect outcome(wrapped(letter, width)) is none
+}
+
+table RunOn | text: Str {
+  word      | " unless the grant arrives."
+  bracket   | " (only if the grant arrives)."
+  dash      | " - if the grant arrives."
+  figure    | " 50% of it in April."
+  comma     | ", PROVIDED that the grant arrives."
+  dots      | "... unless the grant arrives."
+}
+
+test "an instruction that runs on fails the letter, wherever it's wrapped" (
+  one: Instruction,
+  run_on: RunOn,
+  width: Width,
+) {
+  expect parse(wrapped(one.sentence().trim_suffix(".") + run_on.text, width)) fails _
 }
