@@ -35,6 +35,8 @@ pub fn parse(text: Str) -> Amendment {
       words.instruction(edit amendment)
     } else if words.quoted_figure() is some(figure) {
       fail Problem.stray_quote(figure)
+    } else if words.rough_quote() is some(figure) {
+      fail Problem.stray_quote(figure)
     } else {
       if loose is none { loose = words.loose_instruction() }
       may_start = may_start and is_bullet(word.text)
@@ -87,18 +89,34 @@ const sentence_ends = ascii_set(".;:!?")
 const digits = ascii_set("0123456789")
 const list_marks = ascii_set("0123456789.()-")
 
-fn is_bullet(word: Str) -> Bool { word == "•" or word.trim_chars(list_marks).is_empty() }
+fn is_bullet(word: Str) -> Bool {
+  word is "•" | "·" | "–" | "—" | "|" or word.trim_chars(list_marks).is_empty()
+}
 
 fn is_lettered_bullet(word: Str) -> Bool {
-  word.ends_with(")") and word.trim_chars(list_marks).size == 1
+  letters = word.trim_chars(list_marks)
+  word.ends_with(")") and (letters.size == 1 or letters.trim_chars(ascii_set("ivx")).is_empty())
 }
 
 fn is_lead_in(word: Str) -> Bool {
   is_bullet(word)
     or is_lettered_bullet(word)
-    or word.trim_chars(punctuation).lower_ascii() is "and" | "then" | "also" | "please" | "next"
-      | "finally" | "instead"
+    or bare(word) is "and" | "then" | "also" | "please" | "next" | "finally" | "instead" | "first"
+      | "firstly" | "second" | "secondly" | "third" | "thirdly" | "lastly"
 }
+
+fn is_order(word: Str) -> Bool {
+  bare(word) is "move" | "cut" | "add" | "transfer" | "give" | "put" | "allocate" | "spend"
+}
+
+fn is_unit(word: Str) -> Bool {
+  bare(word) is "dollars" | "pounds" | "euros" | "thousand" | "million"
+}
+
+// A word in lower case, without its punctuation or the stars that make it bold.
+fn bare(word: Str) -> Text { word.trim_chars(ascii_set(".,;:*")).lower_ascii() }
+
+fn has_letter(word: Str) -> Bool { word.chars.any(c => unicode.is_letter(c)) }
 
 fn has_digit(word: Str) -> Bool { word.find_in(digits) is not none }
 
@@ -139,14 +157,29 @@ fn Words.sees_preposition(self, ahead: Size) -> Bool { @sees("from", ahead) or @
 // Returns the opening words of an order such as "Then add the 5,000 to Library". It has no quote to
 // give it away, and a cut beside it would balance without it.
 fn Words.loose_instruction(self) -> Text? {
-  if not @sees_verb() { return none }
+  if not is_order(@peek()) { return none }
   figure = if @sees("the", 1) or @peek(1) is "$" | "£" | "€" { 2 } else { 1 }
-  last = if @sees_preposition(figure + 1) { figure + 1 } else { figure + 2 }
-  if not has_digit(@peek(figure)) or not @sees_preposition(last) or not @opens_sentence() {
+  if not has_digit(@peek(figure)) or not @opens_sentence() { return none }
+  last = if @sees_preposition(figure + 1) {
+    figure + 1
+  } else if @sees_preposition(figure + 2) {
+    figure + 2
+  } else if @counts_things(figure) {
     return none
+  } else {
+    figure
   }
 
   @all[@at..@at + last + 1].map(word => word.text).join(" ")
+}
+
+// Whether a figure is a number of things, as in "add 20 hours a week", and so isn't money.
+fn Words.counts_things(self, figure: Size) -> Bool {
+  next = @peek(figure + 1)
+  not next.is_empty()
+    and is_lower_case(next)
+    and not is_unit(next)
+    and bare(next) is not "for" | "into" | "on" | "of" | "toward" | "towards"
 }
 
 // Whether nothing but a bullet, or words such as "and then", comes before this in its sentence.
@@ -171,6 +204,25 @@ fn Words.quoted_figure(self, ahead: Size = 0) -> Text? {
   if rest is none or not has_digit(figure) { return none }
   figure
 }
+
+// Returns the figure in a quote that's badly written, such as "(currently: $ 1,200)". Brackets that
+// say more, as in "(currently 20 hours a week)", are prose.
+fn Words.rough_quote(self) -> Text? {
+  bracket = try @peek().find_in(ascii_set("(["))
+  ahead = @all[@at..].first_items(max_quote_words).map(word => word.text).join(" ").lower_ascii()
+  inside = ahead[bracket + 1..].trim()
+  rest = try (inside.strip_prefix("currently") else inside.strip_prefix("now"))
+  end = rest.find_in(ascii_set(")]")) else rest.size
+  words = unicode.words(rest[..end].cut_text(". ").0)
+  if words.any(word => has_letter(word) and not is_unit(word) and word is not "about" | "the") {
+    return none
+  }
+
+  figure = try words.first_where(word => has_digit(word))
+  figure.trim_chars(punctuation)
+}
+
+const max_quote_words = 8  // as in "( currently about $ 1 200 dollars )"
 
 fn Words.instruction(edit self, edit amendment: Amendment) {
   proved require @is_at_instruction()
@@ -287,19 +339,38 @@ fn Words.end_of_name(self, ahead: Size = 0) -> Size {
   end
 }
 
-fn Words.is_after_stop(self) -> Bool { @all[@at - 1].text.ends_with(".") }
+fn Words.is_after_stop(self) -> Bool {
+  last = @all[@at - 1].text
+  last.ends_with(".") and not last.ends_with("..")
+}
 
-// A sentence that goes on, as with "unless the grant arrives", may not mean what's been read. One
-// that was wrapped just there goes on in lower case.
+// A sentence that goes on, as with "unless the grant arrives", may not mean what's been read. It
+// may have been wrapped just there, so a new line only ends it if that begins something new.
 fn Words.end_of_instruction(self) {
   next = @all.get(@at) else return
   if @is_after_stop() or @is_at_instruction() or next.starts is :paragraph { return }
-  if next.starts is :nothing or is_lower_case(next.text) { fail Problem.extra_word(next.text) }
+  if next.starts is :nothing or not @begins_afresh() { fail Problem.extra_word(next.text) }
 
-  // Or it goes on with a bracket or a figure, and passing over the rest could lose a transfer.
+  // Passing over "- Funded from reserves" would lose a transfer.
   if next.text[0] is 'A'..='Z' { return }
   for ahead in 0..@end_of_name() {
     if @sees("reserves", ahead) { fail Problem.extra_word(next.text) }
     if @peek(ahead).ends_with(".") { return }
   }
+}
+
+// Whether what follows any bullets or ruled lines is an instruction, a paragraph or a new sentence.
+fn Words.begins_afresh(self) -> Bool {
+  for ahead, word in @all[@at..] {
+    if word.starts is :paragraph or @is_at_instruction(ahead) { return true }
+    if is_bullet(word.text) or not (has_letter(word.text) or has_digit(word.text)) { continue }
+    return is_capitalized(word.text) and not @all[@at - 1].text.ends_with(",")
+  }
+
+  true
+}
+
+// A dash may come first, as it does before a name that signs a letter.
+fn is_capitalized(word: Str) -> Bool {
+  word.trim_chars("-").chars.first() is some(c) and unicode.is_letter(c) and not unicode.is_lower(c)
 }

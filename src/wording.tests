@@ -63,6 +63,7 @@ test "a byte-order mark doesn't hide the first word" {
 test "several instructions make one amendment" {
   text = each(
     "1. Cut 2 from A (currently 9)\n2. Cut 3 from a (currently 9)\n3) Add 5 to B (currently 1)",
+    "· Cut 5 from A (currently 9),\n· Add 5 to B (currently 1)",
     "- Cut 5 from A (currently 9);\n• Add 5 to B (currently 1)",
     "Cut 5 from A (currently 9). Add 5 to B (currently 1).",
     "*Cut 5 from A (currently 9)*\nadd 5 to B (currently 1)",
@@ -105,6 +106,10 @@ test "an explanation isn't taken for a missing half" {
     ".\nPlease add item 5 to the agenda.",
     "\nThe saving goes to reserves.",
     "\n--\nAnn Lee",
+    "\n-Émile",
+    "\n________________________________",
+    ".\nThis would:\n- cut 3 vacant posts\n- add 20 hours a week",
+    ". It's little used (currently 20 hours a week).",
   )
   expect changes("Cut 5 from A (currently 9){explanation}") == "a 900 -500"
 }
