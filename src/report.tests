@@ -106,3 +106,9 @@ test "copies are listed in the file's order" {
   expect log_of(file).lines().last_items(2).map(line => line.cut(',').0)
     == ["  Message 1", "  Message 3"]
 }
+
+test "a rejection names the amendment that changed a line, though another quote is wrong too" {
+  expect announcement("Move 1 from Library (currently 40) to Parks (currently 600)")
+    == "as superseded. It quotes 40.00 for Library, but the adopted figure is 400.00, and no earlier amendment changed it."
+      + " It quotes 600.00 for Parks, but amendment 1, from Ann Lee, changed that line to 590.00."
+}
