@@ -166,24 +166,24 @@ fn Books.draft(self, message: Message, is_flawed: Bool) -> Draft {
 // The words that follow "rejected".
 data Refusal { words: Text }
 
-fn Books.check_quote(self, item: Item, quoted: Int) {
+// Returns the sentence that the rejection needs for a quote, or none if the quote is right.
+fn Books.staleness(self, item: Item, quoted: Int) -> Text? {
   (figure, number) = (@figures[Int(item)], @changed_by[Int(item)])
-  if quoted == figure { return }
+  if quoted == figure { return none }
   cause = if number == 0 {
     "the adopted figure is {shown(figure)}, and no earlier amendment changed it"
   } else {
     "amendment {number}, from {@movers[number - 1].title}, changed that line to {shown(figure)}"
   }
 
-  fail Refusal { words: " as superseded. It quotes {shown(quoted)} for {item.title}, but {cause}." }
+  "It quotes {shown(quoted)} for {item.title}, but {cause}."
 }
 
 // Carries out the latest amendment, and returns the lines of the log that show its effect.
 fn Books.amend(edit self, draft: Draft) -> List<Text> {
   if draft.unclear is some(problem) { fail Refusal { words: " as unclear. {problem}" } }
-  for change in draft.changes {
-    if change.item is some(item) { @check_quote(item, change.quoted) }
-  }
+  stale = draft.changes.filter_map(change => @staleness(try change.item, change.quoted))
+  if not stale.is_empty() { fail Refusal { words: " as superseded. {stale.join(" ")}" } }
 
   var next = copy self, effect: List<Text> = ["Accepted."]
   var is_cut_alone = draft.drawn == 0 and draft.saved == 0
