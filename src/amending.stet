@@ -57,8 +57,11 @@ pub spec fn has_quote(changes: [Change], key: Text, quoted: Int) -> Bool {
   any change in changes { change.key == key and change.quoted == quoted }
 }
 
+// A change that quotes a figure which its line doesn't hold.
+pub data StaleQuote { change: Change, line: Line }
+
 pub type Rejection =
-  | superseded(change: Change, line: Line)
+  | superseded(List<StaleQuote>)
   | unknown_line(name: Text)
   | below_zero(change: Change, line: Line)
   | unbalanced(Unbalanced)
@@ -93,7 +96,9 @@ pub fn Budget.amend(edit self, number: Int, amendment: Amendment) -> Transfer {
 
   claim @adopted_reserves == before.adopted_reserves
 
-  if @quote_refusal(amendment.changes) is some(rejection) { fail rejection }
+  // This is asked first, so a stale quote is always reported, whatever else is wrong.
+  stale = @stale_quotes(amendment.changes)
+  if not stale.is_empty() { fail Rejection.superseded(stale) }
   if @change_refusal(amendment.changes) is some(rejection) { fail rejection }
 
   transfer = @transfer_for(amendment)
@@ -134,8 +139,7 @@ pub spec fn is_true_reason(budget: Budget, amendment: Amendment, rejection: Reje
   drawn = amendment.transfer.from_reserves
   saved = saving(lines, amendment)
   match rejection {
-    :superseded(change, line) =>
-      changes.has(change) and lines.get(change.key) == line and line.amount != change.quoted
+    :superseded(stale) => lists_stale_quotes(stale, lines, changes)
     :unknown_line(name) => any change in changes {
       change.name == name and not lines.has(change.key)
     }
@@ -168,6 +172,20 @@ pub spec fn saving(lines: Map<Text, Line>, amendment: Amendment) -> Int {
 
 pub spec fn is_stale(lines: Map<Text, Line>, change: Change) -> Bool {
   lines.get(change.key) is some(line) and line.amount != change.quoted
+}
+
+// Whether these are all of the stale quotes and no others, each with its line as it stands.
+spec fn lists_stale_quotes(stale: [StaleQuote], lines: Map<Text, Line>, changes: [Change]) -> Bool {
+  every quote in stale {
+    changes.has(quote.change)
+      and lines.get(quote.change.key) == quote.line
+      and quote.line.amount != quote.change.quoted
+  }
+    and every change in changes {
+      if is_stale(lines, change) {
+        any quote in stale { quote.change == change }
+      }
+    }
 }
 
 spec fn fits(lines: Map<Text, Line>, change: Change) -> Bool {
@@ -204,15 +222,19 @@ pub spec fn is_applied(
     }
 }
 
-// This is asked first, so a stale quote is always reported, whatever else is wrong.
-fn Budget.quote_refusal(self, changes: [Change]) -> Rejection? {
-  for change in changes {
+fn Budget.stale_quotes(self, changes: [Change]) -> List<StaleQuote> {
+  claim lists_stale_quotes(result, @lines, changes)
+
+  var stale = List<StaleQuote>()
+  for at, change in changes {
+    invariant lists_stale_quotes(stale, @lines, changes[..at])
+
     if @lines.get(change.key) is some(line) and line.amount != change.quoted {
-      return :superseded(change, line)
+      stale.push(StaleQuote { change, line })
     }
   }
 
-  none
+  stale
 }
 
 fn Budget.change_refusal(self, changes: [Change]) -> Rejection? {

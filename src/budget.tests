@@ -63,9 +63,9 @@ test "a stale quote names the latest amendment to change the line, whatever else
   _ = amended.amend(2, proposal([("parks", 59, -1)]))
   _ = amended.amend(3, proposal([("parks", 58, -1), ("parks", 58, 1)]))
   expect amended.rejection(proposal([("zoo", 1, 1), ("roads", 40, -99), ("parks", 60, -1)]))
-    is some(:superseded(_, Line { amount: 58, changed_by: some(2), .. }))
+    is some(:superseded([StaleQuote { line: Line { amount: 58, changed_by: some(2), .. }, .. }]))
   expect amended.rejection(proposal([("roads", 41, -1)]))
-    is some(:superseded(_, Line { amount: 40, changed_by: none, .. }))
+    is some(:superseded([StaleQuote { line: Line { amount: 40, changed_by: none, .. }, .. }]))
 }
 
 test "a line can't go below zero, even by two cuts that each fit" {

@@ -45,8 +45,10 @@ fn decide_in_turn(adopted: Budget, letters: [Letter]) -> Ledger {
 
   // No councillor is blamed for a change that they didn't make.
   claim every at, entry in result.entries {
-    if entry.outcome is :rejected(:against_rules(:superseded(change, line))) {
-      is_last_to_change(line.changed_by, change.key, result.entries[..at])
+    if entry.outcome is :rejected(:against_rules(:superseded(stale))) {
+      every quote in stale {
+        is_last_to_change(quote.line.changed_by, quote.change.key, result.entries[..at])
+      }
     }
   }
 

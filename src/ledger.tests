@@ -7,8 +7,8 @@ test "of two amendments to one line, the first to arrive stands" {
   )
   expect ledger.budget.lines["parks"].amount == 59_000
   expect ledger.entries[1].letter.councillor == "Bo Diaz"
-  expect ledger.entries[1].outcome is :rejected(:against_rules(:superseded(_, line)))
-    and line.changed_by == 1
+  expect ledger.entries[1].outcome is :rejected(:against_rules(:superseded([stale])))
+    and stale.line.changed_by == 1
 }
 
 test "a second copy isn't applied, even once its figures are back" {
@@ -106,8 +106,9 @@ fn Model.verdict(edit self, step: Step) -> Text {
   if step.action is :cut and step.item is not :tax { reserves += size }
   if step.action is :add_from_reserves { reserves -= size }
 
-  if named.first_where(item => @quote(step, item) != @figures[Int(item)]) is some(stale) {
-    return "superseded by {@changed_by[Int(stale)]}"
+  stale = named.filter(item => @quote(step, item) != @figures[Int(item)])
+  if not stale.is_empty() {
+    return "superseded by {stale.map(item => @changed_by[Int(item)])}"
   }
 
   if figures.any(figure => figure < 0) { return "below zero" }
@@ -122,7 +123,8 @@ fn Model.verdict(edit self, step: Step) -> Text {
 fn verdict_of(outcome: Outcome) -> Text {
   match outcome {
     :accepted(..) => "accepted"
-    :rejected(:against_rules(:superseded(_, line))) => "superseded by {line.changed_by else 0}"
+    :rejected(:against_rules(:superseded(stale))) =>
+      "superseded by {stale.map(quote => quote.line.changed_by else 0)}"
     :rejected(:against_rules(:below_zero(..))) => "below zero"
     :rejected(:against_rules(:unbalanced(_))) => "unbalanced"
     :rejected(:against_rules(:reserves_too_low(..))) => "reserves too low"

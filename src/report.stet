@@ -101,7 +101,8 @@ fn because(week: Ledger, reason: Reason) -> Text {
 
 fn against_rules(week: Ledger, rejection: Rejection) -> Text {
   match rejection {
-    :superseded(change, line) => " as superseded. {superseded(week, change, line)}"
+    :superseded(stale) =>
+      " as superseded. {stale.map(quote => superseded(week, quote.change, quote.line)).join(" ")}"
     :unknown_line(name) => ". The budget has no revenue or spending line called \"{name}\"."
     :below_zero(change, line) => {
       ". It takes {money.text(-change.by)} from {line.name}, which holds only {money.text(line.amount)}."
