@@ -77,3 +77,8 @@ test "a line can't go below zero, even by two cuts that each fit" {
 test "an amendment can't make a new line" {
   expect sample().rejection(proposal([("parks", 60, -1), ("zoo", 0, 1)])) == :unknown_line("zoo")
 }
+
+test "a name still matches once a mail program has tidied its punctuation" {
+  expect key("Children’s services") == key("Children's services")
+  expect key("Roads – North") == key("Roads - North")
+}
