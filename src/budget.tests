@@ -82,3 +82,25 @@ test "a name still matches once a mail program has tidied its punctuation" {
   expect key("Children’s services") == key("Children's services")
   expect key("Roads – North") == key("Roads - North")
 }
+
+// Each piece of a name as it's typed, and two ways in which it may arrive.
+table Piece      | typed: Str | tidied: Str | other: Str {
+  word           | "café"     | "Café"      | "CAFE\u{301}"
+  number         | "7"        | "7"         | "7"
+  apostrophe     | "'"        | "’"         | "‘"
+  quotation_mark | "\""       | "“"         | "”"
+  dash           | "-"        | "–"         | "—"
+  hyphen         | "-"        | "\u{2010}"  | "\u{2011}"
+  gap            | "a b"      | "a  b"      | "a\u{a0}b"
+}
+
+test "names match just when they were typed alike" (name: List<(Piece, Bool)>, other: List<Piece>) {
+  typed = name.map(((piece, _)) => Text(piece.typed)).join("")
+  arrived = name
+    .map(((piece, is_tidied)) => Text(if is_tidied { piece.tidied } else { piece.other }))
+    .join("")
+  expect key(arrived) == key(typed)
+
+  another = other.map(piece => Text(piece.typed)).join("")
+  expect (key(arrived) == key(another)) == (typed == another)
+}
