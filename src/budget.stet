@@ -39,8 +39,22 @@ pub spec fn total(lines: Map<Text, Line>, side: Side) -> Int {
 
 pub data Unbalanced { revenue: Cents, spending: Cents }
 
-// Names that differ only in case or spacing mean the same line.
-pub fn key(name: Str) -> Text { unicode.name_key(unicode.words(name).join(" ")) }
+// Names that differ only in case, spacing or the style of their punctuation mean the same line.
+pub fn key(name: Str) -> Text {
+  var typed = ""
+  for c in unicode.words(name).join(" ").chars { typed.push_char(as_typed(c)) }
+  unicode.name_key(typed)
+}
+
+// Mail programs curl quotation marks and lengthen dashes as one types, and spreadsheets don't.
+fn as_typed(c: Char) -> Char {
+  match c {
+    '‘' | '’' => '\''
+    '“' | '”' => '"'
+    '\u{2010}'..='\u{2015}' => '-'
+    else => c
+  }
+}
 
 pub fn Budget.adopt(take lines: Map<Text, Line>, reserves: Reserves) -> Budget {
   require every _, line in lines { line.amount >= 0 and line.amount == line.adopted }
