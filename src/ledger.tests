@@ -24,6 +24,13 @@ test "a second copy isn't applied, even once its figures are back" {
   expect ledger_of(history + resent).accepted_count() == 3
 }
 
+test "a copy that has gained a blank line isn't a second amendment" {
+  id = "Message-ID: <1@town.example>\n"
+  too_much = "Add 55 to Library (currently 400) from reserves."
+  history = mail(ann, "09:00", too_much, id) + mail(bo, "10:00", "Cut 5 from Parks (currently 600)")
+  expect ledger_of(history + mail(ann, "11:00", "{too_much}\n", id)) == ledger_of(history)
+}
+
 table Between | text: Str {
   blank       | ""
   prose       | "That's the saving. Here is the use:"
