@@ -71,6 +71,27 @@ test "in a tie, a letter stands where its earliest copy does" {
   expect order(late_copy + mail(ann, "10:00", "b") + mail(ann, "10:00", "a", id)) == [2, 3]
 }
 
+type Padding = List<Blank> where it.size <= 3
+
+table Blank    | text: Str {
+  line         | "\n"
+  windows_line | "\r\n"
+  space        | " "
+}
+
+test "copies are one letter just when their words are the same" (
+  before: Padding,
+  after: Padding,
+  words_differ: Bool,
+) {
+  id = "Message-ID: <1@town.example>\n"
+  (top, bottom) =
+    (before.map(blank => Text(blank.text)).join(""), after.map(blank => Text(blank.text)).join(""))
+  again = "{top}Cut 5\r\nAdd {if words_differ { 6 } else { 5 }}{bottom}"
+  mailbox = loaded(mail(ann, "09:00", "Cut 5\nAdd 5", id) + mail(ann, "10:00", again, id))
+  expect mailbox.letters.size == if words_differ { 2 } else { 1 }
+}
+
 test "the file's order stands if a councillor's letter has no time" {
   timed = mail(ann, "10:00", "a") + mail(ann, "09:00", "b")
   expect order("{timed}From - \nFrom: {ann}\n\nc\n") == [1, 2, 3]
