@@ -200,7 +200,9 @@ fn read_body(message: mime.Part) -> Body {
 
   // A quoted message may run on past a picture, so the parts are put together first.
   own = own_words.without_quotations(text) catch e { return :unclear_author(e.line) }
-  :text(own)
+
+  // Copies are found by their text, and may have gained or lost a blank line on the way.
+  :text(own.trim())
 }
 
 // Plain text needs less guessing, but a mail program puts struck-out words in it like any others.
