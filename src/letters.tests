@@ -183,6 +183,7 @@ test "a cut isn't made without another half that's malformed" {
     "Add five to Library (currently $ 400).",
     "Library gets it (currently 400 dollars).",
     "Add 5 for Library.",
+    "Add $5 more each year for Library.",
     "Second, add 5 to Library.",
     "*Add* 5 to Library.",
     "Transfer 5 to Library.",
@@ -191,7 +192,11 @@ test "a cut isn't made without another half that's malformed" {
 }
 
 test "a condition isn't lost where the mail program wrapped the line" {
-  rest =
-    each("\n(only if the grant arrives).", "\n- if the grant arrives.", "... unless it's late.")
+  rest = each(
+    "\n(only if the grant arrives).",
+    "\n- if the grant arrives.",
+    "\n- Half of it to reserves.",
+    "... unless it's late.",
+  )
   expect figures("Cut 5 from Parks (currently 600){rest}") == unchanged
 }

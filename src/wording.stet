@@ -176,7 +176,8 @@ fn Words.loose_instruction(self) -> Text? {
 // Whether a figure is a number of things, as in "add 20 hours a week", and so isn't money.
 fn Words.counts_things(self, figure: Size) -> Bool {
   next = @peek(figure + 1)
-  not next.is_empty()
+  @peek(figure)[0].is_digit()
+    and not next.is_empty()
     and is_lower_case(next)
     and not is_unit(next)
     and bare(next) is not "for" | "into" | "on" | "of" | "toward" | "towards"
