@@ -4,10 +4,25 @@
 - **Where does the saving from a cut go?** The spec lists "cut a line" as an amendment, but a cut
   alone unbalances the budget. Here an amendment that only cuts spending, and doesn't mention
   reserves, sends its saving to reserves. Any other amendment has to balance as it's written.
-- **Should a cut have to say "to reserves"?** As it is, a cut whose other half is free prose with no
-  well-formed quote, such as "Give it to the library" or "Add five to Library", is accepted alone,
-  since that can't be told from an explanation. Requiring the words would end that risk, but would
-  reject the spec's plain cut.
+- **Should a cut have to say "to reserves"?** As it is, a cut is accepted alone if its other half
+  can't be told from an explanation: "Give it to the library", "Add five to Library", "Increase
+  Library by 5". So it is if that half is in the subject or an attachment. Requiring the words would
+  end that risk, but would reject the spec's plain cut. A milder rule would reject a cut alone whose
+  letter names another line.
+- **Should an amendment need a fixed opening, or a letter with no prose?** An instruction on its own
+  line is carried out whatever the prose says, even "I oppose this:", "I withdraw:" or "Either … or".
+  So is one that's pasted or quoted with no mark that the tool knows. A condition is ignored if it's
+  a sentence of its own, or begins a new line with a capital.
+- **Is the same instruction twice a repeat?** Here the two add up, so a letter that sums itself up by
+  repeating a cut cuts twice. Rejecting it would also reject two equal cuts for different purposes.
+- **May an amendment draw more than reserves hold, if it pays as much back?** Here it may, since only
+  the net draw is limited. Both transfers are counted, so it can swell both totals by any amount.
+- **Should a doubtful mailbox be refused?** A file that's cut short is read as far as it goes. One
+  that doesn't escape "From " in a body, as mutt's and Dovecot's may not, can split a letter or
+  hold a forged one. In each case half of a letter may be applied. Refusing a file with no last line
+  break would catch most of the first kind, but also some that were edited by hand.
+- **Is a message with the same Message-ID but other words a copy?** Here it's a new amendment, even
+  if a mailing list only added a footer.
 - **What if a quoted figure is wrong, but no amendment changed the line?** It's still rejected as
   superseded, and the reason says that the line holds its adopted figure.
 - **Which amendment is named if several changed the line?** The latest, which set its figure.
@@ -16,9 +31,9 @@
 
 ## Rules that must always hold
 1. After every accepted amendment, total revenue equals total spending, to the cent.
-2. No line goes below zero, and the council never draws more than its reserves hold.
+2. No line goes below zero, and nor do the reserves.
 3. An amendment that quotes a figure other than the line's current one is rejected as superseded,
-   and the rejection names the amendment that changed the line.
+   and the rejection names the amendment that changed the line, for each such figure.
 4. A rejected amendment changes nothing. An accepted one changes just what its instructions say,
    and none of them is left out.
 5. Amendments are applied in order of receipt.
@@ -30,23 +45,28 @@
   log shows it as written, or in UTC if it has a zone. Ties go by the file's order. If any
   amendment has no time, they all go by where each first appears in the file, and the log says so.
 - Every message in the file counts, even one that a mail program has only marked as deleted.
+  Only a first message with an X-IMAP field is skipped, as the mail program's own data.
 - Addresses match without regard to case. A message that names no sender, or several, is set aside.
 - Every message from a councillor gets a number, so one with no instruction is read out as rejected.
 - Copies of a message count once, at the earliest time. They have the same councillor, text and
   Message-ID, or if there's no Message-ID, the same time of receipt. In a tie, it's the earliest
   copy's place in the file that counts. A copy never replaces one if either has no time.
-- Attachments, struck-out HTML, and whatever a reply or a forward quotes aren't read. Nor is
-  anything below a forwarded message that has no > marks, even if the sender wrote it.
-- Three labeled lines that begin with an address, such as "Email: …", may be a signature or an
-  earlier message's header. Unless the first label is a known word for "From", an amendment that
-  quotes figures both above and below them is rejected as unclear.
+- Subjects, attachments, struck-out or hidden HTML, and whatever a reply or a forward quotes aren't
+  read. Nor is anything below a forward's banner or header, even if the sender wrote it.
+- A message's plain version is read, unless it's blank, or the HTML one strikes out or hides words.
+- An amendment is rejected as unclear if it quotes a figure where the words may be someone else's:
+  below "… wrote:" with no > marks, below three labeled lines that include a "From" or begin with an
+  address, or in an HTML blockquote that isn't marked as a quotation. So a memo headed From, To and
+  Date is rejected.
 - A message whose MIME structure or transfer encoding is damaged is rejected as unreadable.
 - The whole amendment is rejected as unclear if an instruction is malformed or runs on, or if a
-  quote such as "(currently 500)" stands outside one. So it is if another sentence opens like an
-  instruction, as "Then add the 500 to Parks" does. Other sentences are ignored.
+  quote such as "(currently 500)" or "(now: $ 500)" stands outside one. So it is if another sentence
+  opens with an order and an amount, as "Then add the 500 to Parks" and "Transfer 500 to Parks" do.
+  Other sentences are ignored.
 - Amounts have a decimal point, and commas only between thousands. A leading $, £ or € is ignored.
   One above 92,233,720,368,547,758.07 can't be read.
-- A line's name matches without regard to case or spacing. An amendment can't create a line.
+- A line's name matches without regard to case, spacing, or the style of its quotation marks and
+  dashes. An amendment can't create a line.
 - A quote is only compared with the current figure, so it's good again if the line changes back.
 - An amendment that's superseded is reported as that, whatever other budget rule it breaks.
 - An amended budget can be given as `--budget`. The run starts from its adopted column, and is
