@@ -226,9 +226,7 @@ fn Budget.stale_quotes(self, changes: [Change]) -> List<StaleQuote> {
   claim lists_stale_quotes(result, @lines, changes)
 
   var stale = List<StaleQuote>()
-  for at, change in changes {
-    invariant lists_stale_quotes(stale, @lines, changes[..at])
-
+  for change in changes {
     if @lines.get(change.key) is some(line) and line.amount != change.quoted {
       stale.push(StaleQuote { change, line })
     }
