@@ -155,3 +155,64 @@ test "an input is never overwritten" with scenarios {
 test "two runs at once leave one run's results, and not a mixture" with scenarios {
   with_tool(() => check_concurrent(arguments(), arguments(mbox_file: "empty")))
 }
+
+const town_budget = """
+  line,kind,adopted
+  Property tax,revenue,900000.00
+  Fees and charges,revenue,100000.00
+  Roads,spending,800000.00
+  Parks,spending,120000.00
+  Library,spending,80000.00
+  Reserves,reserves,25000.00
+
+  """
+
+const parks_cut = "Cut 5,000 from Parks (currently 120,000)."
+
+// Runs a mailbox against `town_budget`, and returns the summary.
+fn town_summary(file: Str) -> Text {
+  write_file("budget", town_budget)
+  write_file("week", file)
+  ran = run_command(arguments())
+  expect ran.exit_code == 0
+  ran.stdout.trim_suffix("\n")
+}
+
+// What's read out of each rejection, after the word "rejected".
+fn reasons() -> List<Text> {
+  results("out")[2].lines().filter_map(line => Text(try line.cut_text("is rejected ").1))
+}
+
+fn names_uncut(line: Str) -> Text {
+  "as unclear. It names {line}, but doesn't cut that line."
+    + " The councillor should write a move, or end the cut with \"to reserves\"."
+}
+
+test "a cut isn't sent to reserves if its letter gives the money to another line" with scenarios {
+  with_tool(() => {
+    spare = "Cut 2,000 from Parks (currently 120,000).\nParks can spare it, and the town is at a crossroads."
+    expect town_summary(
+      mail(ann, "09:00", "{parks_cut}\nGive it to the library.", "Subject: Budget\n")
+        + mail(bo, "10:00", spare, "Subject: Budget\n")
+    )
+      == "1 accepted, 1 rejected, 0 set aside unread."
+        + " Revenue and spending are each 1,000,000.00, and reserves hold 27,000.00."
+    expect reasons() == [names_uncut("Library")]
+  })
+}
+
+test "a line that's named in the subject, or across a line break, stops only a plain cut"
+    with scenarios {
+  with_tool(() => {
+    to_reserves =
+      "Cut 3,000 from Parks (currently 120,000) to reserves.\nThe library may need it next year."
+    expect town_summary(
+      mail(ann, "09:00", parks_cut, "Subject: Add 5,000 to Library\n")
+        + mail(ann, "10:00", "{parks_cut}\nUse it to lower the property\ntax.", "Subject: Budget\n")
+        + mail(bo, "11:00", to_reserves, "Subject: Library\n")
+    )
+      == "1 accepted, 2 rejected, 0 set aside unread."
+        + " Revenue and spending are each 1,000,000.00, and reserves hold 28,000.00."
+    expect reasons() == [names_uncut("Library"), names_uncut("Property tax")]
+  })
+}
