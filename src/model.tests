@@ -44,6 +44,7 @@ data Message {
   sender: Sender,
   instructions: Instructions,
   settled_on: Item?,  // the line on which one more instruction makes the letter balance
+  aside: Item?,       // a line that's named in the prose
   flaw: Flaw,
   shelf: Shelf?,  // none if it arrived together with the one before, and follows it in the file
   late_copy: Shelf?,
@@ -62,6 +63,7 @@ data Draft {
   changes: List<Change> = [],
   drawn: Int = 0,
   saved: Int = 0,
+  aside: Item? = none,
   unclear: Text? = none,
 }
 
@@ -108,7 +110,7 @@ fn Draft.note(edit self, problem: Str) {
 }
 
 fn Books.draft(self, message: Message, is_flawed: Bool) -> Draft {
-  var draft = Draft {}, cents = 500
+  var draft = Draft { aside: message.aside }, cents = 500
   own: Flaw? = if is_flawed { message.flaw } else { none }
   general = if own == :adopted_quotes { own } else { none }
   for at, instruction in message.instructions {
@@ -160,6 +162,7 @@ fn Books.draft(self, message: Message, is_flawed: Bool) -> Draft {
     )
   }
 
+  if message.aside is some(item) { draft.text.add("Think of {item.title}.\n") }
   draft
 }
 
@@ -185,8 +188,19 @@ fn Books.amend(edit self, draft: Draft) -> List<Text> {
   stale = draft.changes.filter_map(change => @staleness(try change.item, change.quoted))
   if not stale.is_empty() { fail Refusal { words: " as superseded. {stale.join(" ")}" } }
 
+  is_cut_alone = draft.drawn == 0
+    and draft.saved == 0
+    and draft.changes.all(change => change.by < 0 and change.item?.is_revenue == false)
+  if is_cut_alone
+      and draft.aside is some(item)
+      and draft.changes.all(change => change.item != item) {
+    fail Refusal {
+      words: " as unclear. It names {item.title}, but doesn't cut that line."
+        + " The councillor should write a move, or end the cut with \"to reserves\".",
+    }
+  }
+
   var next = copy self, effect: List<Text> = ["Accepted."]
-  var is_cut_alone = draft.drawn == 0 and draft.saved == 0
   for change in draft.changes {
     item = change.item
       else fail Refusal { words: ". The budget has no revenue or spending line called \"Zoo\"." }
@@ -199,7 +213,6 @@ fn Books.amend(edit self, draft: Draft) -> List<Text> {
 
     next.figures[Int(item)] += change.by
     if change.by != 0 { next.changed_by[Int(item)] = @movers.size }
-    if change.by >= 0 or item.is_revenue { is_cut_alone = false }
     effect.push("{item.title}: {shown(was)} to {shown(was + change.by)}")
   }
 

@@ -1,0 +1,89 @@
+// Letters that name lines outside their instructions.
+import unicode
+import ./budget_file
+import ./ledger
+import ./report
+import ./samples { ann, loaded, mail, wrapped }
+
+table Item | title: Str        | as_mailed: Str {
+  roads    | "Roads"           | "roads"
+  north    | "Roads - North"   | "Roads – north"
+  cafe     | "Children's café" | "Children’s\u{a0} cafe\u{301}"
+  aid      | "Aid (East)"      | "aid (east)"
+  tax      | "Property tax"    | "Property Tax"
+}
+
+// Returns what's read out after one letter. Each spending line holds 100.
+fn announcement(body: Str, subject: Str = "") -> Text {
+  rows = Item.all.filter(item => item is not :tax).map(item => "{item.title},spending,100\n")
+  adopted = budget_file.parse("line,kind,adopted\nProperty tax,revenue,400\n{rows.join("")}")
+  headers = "Subject: {subject}\nContent-Type: text/plain; charset=utf-8\n"
+  report.rejections(ledger.apply(adopted, loaded(mail(ann, "09:00", body, headers))))
+}
+
+const accepted = "No amendment was rejected.\n"
+
+table Neighbor | text: Str   | touches: Bool {
+  space        | " "         | false
+  quotation    | "”"         | false
+  hyphen       | "-"         | false
+  emoji        | "❤\u{fe0f}" | false
+  letter       | "s"         | true
+  accented     | "q\u{301}"  | true
+  digit        | "2"         | true
+}
+
+type Spelling = listed | capitals | mailed
+type Place = subject | above | below | quotation
+
+data Mention { item: Item, spelling: Spelling, before: Neighbor, after: Neighbor, place: Place }
+
+fn Mention.sentence(self) -> Text {
+  name = match @spelling {
+    :listed => Text(@item.title)
+    :capitals => unicode.upper(@item.title)
+    :mailed => Text(@item.as_mailed)
+  }
+
+  "Think of {@before.text}{name}{@after.text}."
+}
+
+fn Mention.named(self) -> Item? {
+  if @place is :quotation or @before.touches { return none }
+  if not @after.touches { return @item }
+  if @item is :north { :roads } else { none }
+}
+
+type Mentions = List<Mention> where it.size <= 3
+type Cuts = List<Item> where 1 <= it.size <= 2, not it.has(:tax)
+type Width = Int where 1 <= it <= 80
+
+test "a plain cut is accepted just when its letter names no line that it doesn't cut" (
+  cuts: Cuts,
+  mentions: Mentions,
+  says_to_reserves: Bool,
+  width: Width,
+) {
+  var subject = "", body = ""
+  ending = if says_to_reserves { " to reserves" } else { "" }
+  for at, item in cuts {
+    body.add(wrapped("Cut {at + 1} from {item.title} (currently 100){ending}.", width))
+  }
+
+  for mention in mentions {
+    match mention.place {
+      :subject => subject.add(mention.sentence())
+      :above => body = wrapped(mention.sentence(), width) + body
+      :below => body.add(wrapped(mention.sentence(), width))
+      :quotation => body.add("> {mention.sentence()}\n")
+    }
+  }
+
+  uncut = mentions.filter_map(mention => mention.named()).filter(item => not cuts.has(item))
+  heard = announcement(body, subject)
+  if says_to_reserves or uncut.is_empty() {
+    expect heard == accepted
+  } else {
+    expect uncut.any(item => heard.contains("as unclear. It names {item.title}, but"))
+  }
+}
