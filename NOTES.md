@@ -4,11 +4,6 @@
 - **Where does the saving from a cut go?** The spec lists "cut a line" as an amendment, but a cut
   alone unbalances the budget. Here an amendment that only cuts spending, and doesn't mention
   reserves, sends its saving to reserves. Any other amendment has to balance as it's written.
-- **Should a cut have to say "to reserves"?** As it is, a cut is accepted alone if its other half
-  can't be told from an explanation: "Give it to the library", "Add five to Library", "Increase
-  Library by 5". So it is if that half is in the subject or an attachment. Requiring the words would
-  end that risk, but would reject the spec's plain cut. A milder rule would reject a cut alone whose
-  letter names another line.
 - **Should an amendment need a fixed opening, or a letter with no prose?** An instruction on its own
   line is carried out whatever the prose says, even "I oppose this:", "I withdraw:" or "Either … or".
   So is one that's pasted or quoted with no mark that the tool knows. A condition is ignored if it's
@@ -51,8 +46,9 @@
 - Copies of a message count once, at the earliest time. They have the same councillor, text and
   Message-ID, or if there's no Message-ID, the same time of receipt. In a tie, it's the earliest
   copy's place in the file that counts. A copy never replaces one if either has no time.
-- Subjects, attachments, struck-out or hidden HTML, and whatever a reply or a forward quotes aren't
-  read. Nor is anything below a forward's banner or header, even if the sender wrote it.
+- Attachments, struck-out or hidden HTML, and whatever a reply or a forward quotes aren't read. Nor
+  is anything below a forward's banner or header, even if the sender wrote it. A subject is only
+  searched for the names of lines.
 - A message's plain version is read, unless it's blank, or the HTML one strikes out or hides words.
 - An amendment is rejected as unclear if it quotes a figure where the words may be someone else's:
   below "… wrote:" with no > marks, below three labeled lines that include a "From" or begin with an
@@ -69,6 +65,9 @@
   dashes. An amendment can't create a line.
 - A quote is only compared with the current figure, so it's good again if the line changes back.
 - An amendment that's superseded is reported as that, whatever other budget rule it breaks.
+- A plain cut that names another line is reported as that, even if it also cuts too much. The reason
+  gives the first such line, and the subject comes first. A cut to a revenue line, or to a line that
+  doesn't exist, isn't a plain cut.
 - An amended budget can be given as `--budget`. The run starts from its adopted column, and is
   refused unless it arrives at the same amended figures. Other columns aren't carried over.
 - A result is never written over an input. Each result file is replaced whole, but a crash can

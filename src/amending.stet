@@ -155,19 +155,22 @@ pub spec fn is_true_reason(budget: Budget, amendment: Amendment, rejection: Reje
   }
 }
 
-// What goes to reserves: all that's cut, if it only cuts spending and doesn't mention them.
+// What goes to reserves: all that's cut, if it's a cut alone.
 pub spec fn saving(lines: Map<Text, Line>, amendment: Amendment) -> Int {
-  is_cut_alone = amendment.transfer.from_reserves == 0
-    and amendment.transfer.to_reserves == 0
-    and every change in amendment.changes {
-      change.by < 0 and lines.get(change.key) is some(line) and line.side == :spending
-    }
-
-  if is_cut_alone {
+  if is_cut_alone(lines, amendment) {
     -net(lines, amendment.changes, :spending)
   } else {
     amendment.transfer.to_reserves
   }
+}
+
+// Whether it only cuts spending, and doesn't mention reserves.
+pub spec fn is_cut_alone(lines: Map<Text, Line>, amendment: Amendment) -> Bool {
+  amendment.transfer.from_reserves == 0
+    and amendment.transfer.to_reserves == 0
+    and every change in amendment.changes {
+      change.by < 0 and lines.get(change.key) is some(line) and line.side == :spending
+    }
 }
 
 pub spec fn is_stale(lines: Map<Text, Line>, change: Change) -> Bool {
@@ -222,7 +225,7 @@ pub spec fn is_applied(
     }
 }
 
-fn Budget.stale_quotes(self, changes: [Change]) -> List<StaleQuote> {
+pub fn Budget.stale_quotes(self, changes: [Change]) -> List<StaleQuote> {
   claim lists_stale_quotes(result, @lines, changes)
 
   var stale = List<StaleQuote>()
@@ -244,14 +247,20 @@ fn Budget.change_refusal(self, changes: [Change]) -> Rejection? {
   none
 }
 
-// An amendment that only cuts spending, and doesn't mention reserves, saves all that it cuts.
+// Whether it only cuts spending, and doesn't mention reserves.
+pub fn Budget.is_plain_cut(self, amendment: Amendment) -> Bool {
+  claim result == is_cut_alone(@lines, amendment)
+
+  amendment.transfer == Transfer {}
+    and amendment.changes.all(change => change.by < 0 and @lines.get(change.key)?.side == :spending)
+}
+
+// A plain cut saves all that it cuts.
 fn Budget.transfer_for(self, amendment: Amendment) -> Transfer {
   claim result.from_reserves == amendment.transfer.from_reserves
   claim result.to_reserves == saving(@lines, amendment)
 
-  only_cuts_spending =
-    amendment.changes.all(change => change.by < 0 and @lines.get(change.key)?.side == :spending)
-  if only_cuts_spending and amendment.transfer == Transfer {} {
+  if @is_plain_cut(amendment) {
     return Transfer { to_reserves: -@rise(amendment.changes, :spending) }
   }
 

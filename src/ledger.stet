@@ -3,6 +3,7 @@ part verdicts, proofs/ledger
 
 import ./budget { Amendment, Budget, Change, Rejection, Transfer }
 import ./mailbox { Letter, Mailbox }
+import ./mentions
 import ./money { Cents }
 import ./wording
 
@@ -19,6 +20,7 @@ pub type Reason =
   | damaged(Text)
   | unclear_author(line: Text)
   | unclear(wording.Problem)
+  | uncut_line(name: Text)
   | against_rules(Rejection)
 
 pub fn apply(adopted: Budget, mail: Mailbox) -> Ledger {
@@ -84,10 +86,21 @@ fn decide(edit current: Budget, number: Int, letter: Letter) -> Outcome {
     total == budget.total(current.lines, :spending) + current.reserves.saved
   }
 
-  amendment = match letter.body {
+  text = match letter.body {
     :damaged(why) => return :rejected(:damaged(why))
     :unclear_author(line) => return :rejected(:unclear_author(line))
-    :text(text) => wording.parse(text) catch problem { return :rejected(:unclear(problem)) }
+    :text(own_words) => own_words
+  }
+
+  amendment = wording.parse(text) catch problem { return :rejected(:unclear(problem)) }
+
+  // A plain cut's saving goes to reserves, but it may have been meant for another line that's
+  // named.
+  if current.is_plain_cut(amendment)
+      and current.stale_quotes(amendment.changes).is_empty()
+      and mentions.other_line(letter.subject, text, current.lines, amendment.changes)
+        is some(name) {
+    return :rejected(:uncut_line(name))
   }
 
   transfer = current.amend(number, amendment) catch e { return :rejected(:against_rules(e)) }

@@ -4,7 +4,11 @@ import ./samples { ann, ledger_of, mail, wrapped }
 
 // Returns the figures of Parks and Library after one letter.
 fn figures(body: Str, headers: Str = "") -> (Int, Int) {
-  lines = ledger_of(mail(ann, "09:00", body, headers)).budget.lines
+  week = ledger_of(mail(ann, "09:00", body, headers))
+
+  // These letters name Library, and a rejection just for that would hide a half that was missed.
+  expect week.entries[0].outcome is not :rejected(:uncut_line(_))
+  lines = week.budget.lines
   (Int(lines["parks"].amount / 100), Int(lines["library"].amount / 100))
 }
 

@@ -1,5 +1,3 @@
-// Letters that name lines outside their instructions.
-import unicode
 import ./budget_file
 import ./ledger
 import ./report
@@ -86,4 +84,28 @@ test "a plain cut is accepted just when its letter names no line that it doesn't
   } else {
     expect uncut.any(item => heard.contains("as unclear. It names {item.title}, but"))
   }
+}
+
+test "a name inside a longer one isn't a mention of its own line" {
+  expect announcement("Cut 1 from Roads - North (currently 100).") == accepted
+  expect announcement("Cut 1 from Aid (East) (currently 100).\nIt's for Roads - North")
+    .contains("It names Roads - North, but")
+  expect announcement("Cut 1 from Roads - North (currently 100).\nRoads needs it.")
+    .contains("It names Roads, but")
+}
+
+test "a subject is decoded, and a name doesn't run on from it into the body" {
+  cut = "Cut 1 from Roads (currently 100)."
+  expect announcement(cut, "=?utf-8?Q?Children=27s_caf=C3=A9?=").contains("It names Children's")
+  expect announcement("Tax is high.\n{cut}", "Property") == accepted
+}
+
+test "a stale quote is still superseded, and what isn't a plain cut is decided as ever" {
+  aside = "\nIt's for the children's café."
+  expect announcement("Cut 1 from Roads (currently 99).{aside}").contains("as superseded.")
+  expect announcement("Cut 1 from Zoo (currently 9).{aside}").contains("line called \"Zoo\"")
+
+  tax_cut = "Cut 1 from Property tax (currently 400)."
+  expect announcement(tax_cut + aside).contains("as unbalanced.")
+  expect announcement("{tax_cut}\nCut 1 from Roads (currently 100).{aside}") == accepted
 }

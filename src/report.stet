@@ -95,6 +95,8 @@ fn because(week: Ledger, reason: Reason) -> Text {
     :damaged(why) => " as unreadable. The message is damaged: {why}."
     :unclear_author(line) => " as unclear. The figures at or below \"{line}\" may be part of it, or may be from an earlier message."
     :unclear(problem) => " as unclear. {unclear(problem)}"
+    :uncut_line(name) => " as unclear. It names {name}, but doesn't cut that line."
+      + " The councillor should write a move, or end the cut with \"to reserves\"."
     :against_rules(rejection) => against_rules(week, rejection)
   }
 }

@@ -57,11 +57,22 @@ spec fn is_right(current: Budget, letter: Letter, outcome: Outcome) -> Bool {
     :damaged(why) => outcome is :rejected(:damaged(given)) and given == why
     :unclear_author(line) => outcome is :rejected(:unclear_author(given)) and given == line
     :text(text) => if wording.parse(text) returns amendment {
-      is_right_ruling(current, amendment, outcome)
+      if uncut_line(current, letter.subject, text, amendment) is some(name) {
+        outcome is :rejected(:uncut_line(given)) and given == name
+      } else {
+        is_right_ruling(current, amendment, outcome)
+      }
     } else {
       outcome is :rejected(:unclear(_))
     }
   }
+}
+
+// The other line that a plain cut's letter names, unless the cut is superseded.
+spec fn uncut_line(current: Budget, subject: Str, text: Str, amendment: Amendment) -> Text? {
+  is_superseded = any change in amendment.changes { budget.is_stale(current.lines, change) }
+  if is_superseded or not budget.is_cut_alone(current.lines, amendment) { return none }
+  mentions.other_line(subject, text, current.lines, amendment.changes)
 }
 
 spec fn is_right_ruling(current: Budget, amendment: Amendment, outcome: Outcome) -> Bool {
