@@ -168,6 +168,7 @@ const town_budget = """
   """
 
 const parks_cut = "Cut 5,000 from Parks (currently 120,000)."
+const parks_move = "Move 5,000 from Parks (currently 120,000) to Library (currently 80,000)."
 
 // Runs a mailbox against `town_budget`, and returns the summary.
 fn town_summary(file: Str) -> Text {
@@ -214,5 +215,34 @@ test "a line that's named in the subject, or across a line break, stops only a p
       == "1 accepted, 2 rejected, 0 set aside unread."
         + " Revenue and spending are each 1,000,000.00, and reserves hold 28,000.00."
     expect reasons() == [names_uncut("Library"), names_uncut("Property tax")]
+  })
+}
+
+fn hedged(word: Str) -> Text {
+  "as unclear. The sentence that leads into an instruction says \"{word}\","
+    + " so the councillor may not be proposing it."
+}
+
+test "what a councillor opposes, withdraws or offers as an option isn't carried out"
+    with scenarios {
+  with_tool(() => {
+    opposed = "I OPPOSE the amendment that a resident sent me, which\nreads:\n\n1. {parks_cut}"
+    options = "Option A:\n{parks_cut}\nOption B:\nCut 2,000 from Parks (currently 120,000)."
+    file = mail(ann, "09:00", opposed, "Subject: Budget\n")
+      + mail(bo, "10:00", options, "Subject: Budget\n")
+      + mail(ann, "11:00", "I withdraw:\n{parks_move}", "Subject: Budget\n")
+    expect town_summary(file)
+      == "0 accepted, 3 rejected, 0 set aside unread."
+        + " Revenue and spending are each 1,000,000.00, and reserves hold 25,000.00."
+    expect reasons() == [hedged("oppose"), hedged("option"), hedged("withdraw")]
+  })
+}
+
+test "opposing something else in an earlier sentence doesn't stop an amendment" with scenarios {
+  with_tool(() => {
+    letter = "I oppose any rise in taxes. My objective is this:\n{parks_cut}"
+    expect town_summary(mail(ann, "09:00", letter, "Subject: Budget\n"))
+      == "1 accepted, 0 rejected, 0 set aside unread."
+        + " Revenue and spending are each 1,000,000.00, and reserves hold 30,000.00."
   })
 }
