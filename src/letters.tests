@@ -204,3 +204,90 @@ test "a condition isn't lost where the mail program wrapped the line" {
   )
   expect figures("Cut 5 from Parks (currently 600){rest}") == unchanged
 }
+
+table Keyword | word: Str   | casts_doubt: Bool {
+  oppose      | "oppose"    | true
+  object      | "object"    | true
+  withdraw    | "withdraw"  | true
+  option      | "option"    | true
+  either      | "either"    | true
+  objective   | "objective" | false
+  adoption    | "adoption"  | false
+  neither     | "neither"   | false
+  numbered    | "option2"   | false
+  accented    | "objecté"   | false
+}
+
+// The words on each side of the keyword, in its sentence.
+table Frame | before: Str | after: Str {
+  alone     | ""          | ""
+  long      | "I "        | " the 1,000.50 that Bo Diaz asked for, which reads"
+  marked    | "We (*"     | "*/or not)"
+  clauses   | "Note: I "  | "; it is this"
+  titled    | "I "        | " Cllr. Diaz's motion no. 3"
+}
+
+table Ending | text: Str | is_colon: Bool {
+  colon      | ":"       | true
+  spaced     | " :"      | true
+  stop       | "."       | false
+  then_stop  | ": yes."  | false
+}
+
+table Earlier | text: Str {
+  nothing     | ""
+  stop        | "I oppose waste. "
+  question    | "Is that an option? "
+  in_quotes   | "Bo said \"I object!\" "
+  paragraph   | "Why I object\n\n"
+}
+
+table Gap  | text: Str {
+  line     | "\n"
+  blank    | "\n\n"
+  numbered | "\n\n1. "
+  dash     | "\n- "
+  dot      | "\n• "
+  ruled    | "\n_____\n"
+}
+
+data LeadIn {
+  earlier: Earlier,
+  frame: Frame,
+  keyword: Keyword,
+  in_capitals: Bool,
+  ending: Ending,
+  gap: Gap,
+}
+
+type LeadIns = List<LeadIn?> where 1 <= it.size <= 3
+type AnyWidth = Int where 1 <= it <= 80
+
+fn LeadIn.text(self) -> Text {
+  word = if @in_capitals { @keyword.word.upper_ascii() } else { Text(@keyword.word) }
+  "{@earlier.text}{@frame.before}{word}{@frame.after}{@ending.text}{@gap.text}"
+}
+
+test "a letter is carried out just when no instruction's lead-in casts doubt on it" (
+  lead_ins: LeadIns,
+  width: AnyWidth,
+) {
+  var letter = "", total = 0, doubts = List<Keyword>()
+  for at, lead_in in lead_ins {
+    if lead_in is some(prose) {
+      letter.add(prose.text())
+      if prose.keyword.casts_doubt and prose.ending.is_colon { doubts.push(prose.keyword) }
+    }
+
+    letter.add("Cut {at + 1} from Parks (currently 600).\n")
+    total += at + 1
+  }
+
+  sent = wrapped(letter, width)
+  if doubts.first() is some(keyword) {
+    expect figures(sent) == unchanged
+    expect announcement(sent).contains("leads into an instruction says \"{keyword.word}\"")
+  } else {
+    expect figures(sent) == (600 - total, 400)
+  }
+}

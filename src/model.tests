@@ -35,7 +35,7 @@ data Instruction { action: Action, item: Item, amount: Amount }
 type Instructions = List<Instruction> where 1 <= it.size <= 3
 
 // The last two are in the last of the instructions that were drawn.
-type Flaw = adopted_quotes | quote_a_cent_off | unknown_line
+type Flaw = opposed | adopted_quotes | quote_a_cent_off | unknown_line
 
 // Where a message is in the file has nothing to do with when it arrived.
 type Shelf = front | middle | back
@@ -113,6 +113,13 @@ fn Books.draft(self, message: Message, is_flawed: Bool) -> Draft {
   var draft = Draft { aside: message.aside }, cents = 500
   own: Flaw? = if is_flawed { message.flaw } else { none }
   general = if own == :adopted_quotes { own } else { none }
+  if own == :opposed {
+    draft.text.add("I oppose this:\n")
+    draft.note(
+      "The sentence that leads into an instruction says \"oppose\", so the councillor may not be proposing it."
+    )
+  }
+
   for at, instruction in message.instructions {
     cents = match instruction.amount {
       :cent => 1
