@@ -4,10 +4,6 @@
 - **Where does the saving from a cut go?** The spec lists "cut a line" as an amendment, but a cut
   alone unbalances the budget. Here an amendment that only cuts spending, and doesn't mention
   reserves, sends its saving to reserves. Any other amendment has to balance as it's written.
-- **Should an amendment need a fixed opening, or a letter with no prose?** An instruction on its own
-  line is carried out whatever the prose says, even "I oppose this:", "I withdraw:" or "Either … or".
-  So is one that's pasted or quoted with no mark that the tool knows. A condition is ignored if it's
-  a sentence of its own, or begins a new line with a capital.
 - **Is the same instruction twice a repeat?** Here the two add up, so a letter that sums itself up by
   repeating a cut cuts twice. Rejecting it would also reject two equal cuts for different purposes.
 - **May an amendment draw more than reserves hold, if it pays as much back?** Here it may, since only

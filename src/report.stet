@@ -142,5 +142,7 @@ fn unclear(problem: wording.Problem) -> Text {
     :missing_word(word) => "An instruction lacks the word \"{word}\" before a line's name."
     :extra_word(word) => "An instruction should have ended before \"{word}\"."
     :moves_nothing => "An instruction moves no money."
+    :hedged(word) => "The sentence that leads into an instruction says \"{word}\","
+      + " so the councillor may not be proposing it."
   }
 }

@@ -5,7 +5,8 @@
 //     Add 5,000 to Library (currently 80,000) [from reserves]
 //
 // The rest is prose, and is passed over. But whatever looks like a mistyped instruction fails the
-// whole message, so that an amendment isn't applied in part.
+// whole message, so that an amendment isn't applied in part. So does a sign that the councillor
+// isn't proposing an instruction.
 import unicode
 import ./budget { Amendment, Change }
 import ./money { Cents }
@@ -20,19 +21,23 @@ pub type Problem =
   | missing_word(Text)
   | extra_word(Text)
   | moves_nothing
+  | hedged(word: Text)
 
 pub fn parse(text: Str) -> Amendment {
   // No quote is passed over: each figure that the letter quotes is one that the amendment quotes.
   claim if succeeds { keeps_quotes(split(text), split(text).size, result.changes) }
 
   var words = Words { all: split(text) }, amendment = Amendment.new(), may_start = true
-  var loose: Text? = none
+  var loose: Text? = none, hedges = Hedges {}
   while words.all.get(words.at) is some(word) {
     invariant words.all == split(text) and keeps_quotes(words.all, words.at, amendment.changes)
 
     if words.is_at_fresh_line() { may_start = true }
-    if may_start and words.is_at_instruction() {
+    if hedges.in_lead_in is some(hedge) and words.is_at_instruction() {
+      fail Problem.hedged(hedge)
+    } else if may_start and words.is_at_instruction() {
       words.instruction(edit amendment)
+      hedges = Hedges {}
     } else if words.quoted_figure() is some(figure) {
       fail Problem.stray_quote(figure)
     } else if words.rough_quote() is some(figure) {
@@ -40,6 +45,7 @@ pub fn parse(text: Str) -> Amendment {
     } else {
       if loose is none { loose = words.loose_instruction() }
       may_start = may_start and is_bullet(word.text)
+      hedges.read(word, words.peek(1))
       words.at += 1
     }
   }
@@ -123,6 +129,42 @@ fn has_digit(word: Str) -> Bool { word.find_in(digits) is not none }
 fn is_lower_case(word: Str) -> Bool { word[0] is 'a'..='z' }
 
 fn ends_in_punctuation(word: Str) -> Bool { punctuation.has(word[word.size - 1]) }
+
+// A bullet, or a ruled line.
+fn is_ornament(word: Str) -> Bool { is_bullet(word) or not (has_letter(word) or has_digit(word)) }
+
+// A hedge is a word such as "oppose", which shows that the councillor may not be proposing what
+// follows. These are from the prose since the last instruction.
+data Hedges {
+  in_sentence: Text? = none,  // the first in the sentence that's being read
+  in_lead_in: Text? = none,   // the same, if it has come to a colon and only bullets have followed
+}
+
+fn Hedges.read(edit self, word: Word, next: Str) {
+  if word.starts is :paragraph { @in_sentence = none }
+  if @in_lead_in is not none and (is_ornament(word.text) or is_lettered_bullet(word.text)) {
+    return
+  }
+
+  if @in_sentence is none { @in_sentence = hedge_in(word.text) }
+  @in_lead_in = if word.text.trim_chars("*").ends_with(":") { @in_sentence } else { none }
+  if @in_sentence is not none and ends_sentence(word.text, next) { @in_sentence = none }
+}
+
+fn hedge_in(word: Str) -> Text? {
+  unicode
+    .split_where(word, c => not unicode.is_letter(c) and not unicode.is_digit(c))
+    .map(part => part.lower_ascii())
+    .first_where(part => part is "oppose" | "object" | "withdraw" | "option" | "either")
+}
+
+// The full stops in "Cllr. Diaz's motion no. 3" don't end it.
+fn ends_sentence(word: Str, next: Str) -> Bool {
+  text = unicode.trim_where(word, c => c is '"' | '\'' | '”' | '’' | '(' | ')' | '*').lower_ascii()
+  if text is "cllr." | "mr." | "mrs." | "ms." | "dr." | "e.g." | "i.e." { return false }
+  if text == "no." and has_digit(next) { return false }
+  text.bytes.last() is some('.' | '!' | '?')
+}
 
 // Returns a coming word, or "" past the end.
 fn Words.peek(self, ahead: Size = 0) -> Str {
@@ -364,7 +406,7 @@ fn Words.end_of_instruction(self) {
 fn Words.begins_afresh(self) -> Bool {
   for ahead, word in @all[@at..] {
     if word.starts is :paragraph or @is_at_instruction(ahead) { return true }
-    if is_bullet(word.text) or not (has_letter(word.text) or has_digit(word.text)) { continue }
+    if is_ornament(word.text) { continue }
     return is_capitalized(word.text) and not @all[@at - 1].text.ends_with(",")
   }
 

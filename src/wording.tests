@@ -114,6 +114,21 @@ test "an explanation isn't taken for a missing half" {
   expect changes("Cut 5 from A (currently 9){explanation}") == "a 900 -500"
 }
 
+test "a hedge is given as the reason, even on the instruction's own line" {
+  lead_in = each("Option A: ", "*Option A:* ", "Option A:\n(a) ", "Option A:\n1. Parks:\n")
+  expect parse("{lead_in}Cut 5 from A (currently 9).") fails :hedged("option")
+}
+
+test "a new paragraph begins a new sentence, even with a bullet" {
+  expect changes("I oppose this:\n\n{each("", "- ")}Instead:\nCut 5 from A (currently 9)")
+    == "a 900 -500"
+}
+
+test "an instruction ends the sentence before it, and a line's name isn't a hedge" {
+  letter = "I object\nCut 5 from Option fund (currently 9)\nAnd this:\nCut 2 from A (currently 9)"
+  expect changes("{letter}\nI oppose this:") == "option fund 900 -500, a 900 -200"
+}
+
 test "a message has to change something" {
   expect parse(each("", "See you on Tuesday.")) fails :no_instruction
   expect parse("Cut 0 from A (currently 9)") fails :moves_nothing
@@ -122,9 +137,9 @@ test "a message has to change something" {
 }
 
 test "no order of words makes it panic" (picks: List<u8>) {
-  pieces =
-    "move|cut|add 5 to|5|from|to|reserves|funded|A|(currently 9)|(currently|.|\n|\n\n|é".split('|')
-      .list()
+  pieces = "move|cut|add 5 to|5|from|to|reserves|funded|A|(currently 9)|(currently|oppose:|.|\n|\n\n|é".split(
+    '|'
+  ).list()
   text = picks.map(pick => pieces[Int(pick) % pieces.size]).join(" ")
   _ = parse(text) catch _ { return }
 }
