@@ -246,3 +246,19 @@ test "opposing something else in an earlier sentence doesn't stop an amendment" 
         + " Revenue and spending are each 1,000,000.00, and reserves hold 30,000.00."
   })
 }
+
+test "a letter that sums itself up doesn't move the money twice" with scenarios {
+  with_tool(() => {
+    again = "Move $5000.00 from PARKS (currently 120000) to library (currently 80,000)."
+    two_cuts = "{parks_cut}\nCut 2,000 from Parks (currently 120,000)."
+    file = mail(ann, "09:00", "{parks_move}\n\nTo repeat:\n{again}", "Subject: Budget\n")
+      + mail(bo, "10:00", two_cuts, "Subject: Budget\n")
+    expect town_summary(file)
+      == "1 accepted, 1 rejected, 0 set aside unread."
+        + " Revenue and spending are each 1,000,000.00, and reserves hold 32,000.00."
+    expect reasons() == [
+      "as unclear. It repeats an instruction to move 5,000.00."
+        + " The councillor should write it once, with the total.",
+    ]
+  })
+}
