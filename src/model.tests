@@ -58,12 +58,16 @@ type Messages = List<Message> where it.size <= 60
 // What a letter asks, of one line or of all. `item` is none for a line that the budget lacks.
 data Change { item: Item?, quoted: Int, by: Int }
 
+// What makes one instruction the same as another.
+data Gist { verb: Text, cents: Int, item: Item?, target: Item? = none }
+
 data Draft {
   text: Text = "",
   changes: List<Change> = [],
   drawn: Int = 0,
   saved: Int = 0,
   aside: Item? = none,
+  said: List<Gist> = [],
   unclear: Text? = none,
 }
 
@@ -109,6 +113,16 @@ fn Draft.note(edit self, problem: Str) {
   if @unclear is none { @unclear = Text(problem) }
 }
 
+fn Draft.say(edit self, gist: Gist) {
+  if @said.has(gist) {
+    @note(
+      "It repeats an instruction to {gist.verb} {shown(gist.cents)}. The councillor should write it once, with the total."
+    )
+  }
+
+  @said.push(gist)
+}
+
 fn Books.draft(self, message: Message, is_flawed: Bool) -> Draft {
   var draft = Draft { aside: message.aside }, cents = 500
   own: Flaw? = if is_flawed { message.flaw } else { none }
@@ -149,6 +163,13 @@ fn Books.draft(self, message: Message, is_flawed: Bool) -> Draft {
       :add_from_reserves => "Add ${shown(cents)} to {line} from reserves"
     }
 
+    draft.say(Gist {
+      verb: sentence.cut(' ').0.lower_ascii(),
+      cents,
+      item: if flaw == :unknown_line { none } else { instruction.item },
+      target: if instruction.action is :move(to) { to } else { none },
+    })
+
     if instruction.action is :cut_to_reserves { draft.saved += cents }
     if instruction.action is :add_from_reserves { draft.drawn += cents }
     draft.text.add("{sentence}.\n")
@@ -164,6 +185,7 @@ fn Books.draft(self, message: Message, is_flawed: Bool) -> Draft {
   if message.settled_on is some(item) and surplus != 0 {
     by = if item.is_revenue { -surplus } else { surplus }
     line = draft.mention(self, item, by, general)
+    draft.say(Gist { verb: if by > 0 { "add" } else { "cut" }, cents: by.abs(), item })
     draft.text.add(
       if by > 0 { "Add {shown(by)} to {line}.\n" } else { "Cut {shown(-by)} from {line}.\n" }
     )

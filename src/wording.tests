@@ -207,12 +207,30 @@ fn Instruction.rise(self, item: Item) -> Int {
 
 fn Instruction.placed(self, sentence: Str) -> Text { "{@before.words}{@bullet.mark}{sentence}\n" }
 
-test "a well-formed letter is read in full, however it's wrapped" (
+// Whether they differ at most in the "to reserves" or "from reserves" after a cut or an addition.
+fn Instruction.repeats(self, other: Instruction) -> Bool {
+  is_same_form = match @form {
+    :cut | :cut_to_reserves => other.form is :cut | :cut_to_reserves
+    :add | :add_from_reserves => other.form is :add | :add_from_reserves
+    else => other.form == @form
+  }
+
+  is_same_form and other.item == @item and other.dollars == @dollars
+}
+
+test "a well-formed letter is read in full, however it's wrapped, unless it repeats itself" (
   instructions: Instructions,
   after: Prose,
   width: Width,
 ) {
   letter = instructions.map(one => one.placed(one.sentence())).join("") + after.words
+  for at, one in instructions {
+    if instructions[..at].any(earlier => one.repeats(earlier)) {
+      expect parse(wrapped(letter, width)) fails _
+      return
+    }
+  }
+
   amendment = parse(wrapped(letter, width))
 
   named = Item.all.filter(item => instructions.any(one => one.rise(item) != 0))
@@ -229,6 +247,37 @@ test "a well-formed letter is read in full, however it's wrapped" (
     from_reserves: drawn.sum(one => one.dollars * 100),
     to_reserves: saved.sum(one => one.dollars * 100),
   }
+}
+
+// The second instruction is the first with at most one thing changed, so that it's a near miss.
+type Variation = unchanged | form(Form) | item(Item) | dollars(Dollars) | reversed
+
+table Typing | prefix: Str | suffix: Str | in_capitals: Bool {
+  plain      | ""          | ""          | false
+  with_cents | "$"         | ".00"       | false
+  shouted    | "£0"        | ".0"        | true
+}
+
+test "two instructions fail a letter just when they're the same, however they're typed" (
+  first: Instruction,
+  variation: Variation,
+  typing: Typing,
+  width: Width,
+) {
+  (form, item, dollars) = match variation {
+    :form(other) => (other, first.item, first.dollars)
+    :item(other) => (first.form, other, first.dollars)
+    :dollars(other) => (first.form, first.item, other)
+    :reversed if first.form is :move(to) => (Form.move(first.item), to, first.dollars)
+    :reversed | :unchanged => (first.form, first.item, first.dollars)
+  }
+
+  if form == :move(item) { return }
+  second = Instruction { ..first, form, item, dollars }
+  var again = second.sentence().replace(" {dollars} ", " {typing.prefix}{dollars}{typing.suffix} ")
+  if typing.in_capitals { again = again.upper_ascii() }
+  letter = wrapped("{first.sentence()}\nTo repeat:\n{second.placed(again)}", width)
+  if second.repeats(first) { expect parse(letter) fails _ } else { expect parse(letter) succeeds }
 }
 
 // Returns the budget that a letter leads to, or none if it's rejected.
