@@ -4,8 +4,6 @@
 - **Where does the saving from a cut go?** The spec lists "cut a line" as an amendment, but a cut
   alone unbalances the budget. Here an amendment that only cuts spending, and doesn't mention
   reserves, sends its saving to reserves. Any other amendment has to balance as it's written.
-- **Is the same instruction twice a repeat?** Here the two add up, so a letter that sums itself up by
-  repeating a cut cuts twice. Rejecting it would also reject two equal cuts for different purposes.
 - **May an amendment draw more than reserves hold, if it pays as much back?** Here it may, since only
   the net draw is limited. Both transfers are counted, so it can swell both totals by any amount.
 - **Should a doubtful mailbox be refused?** A file that's cut short is read as far as it goes. One
@@ -60,7 +58,9 @@
 - A line's name matches without regard to case, spacing, or the style of its quotation marks and
   dashes. An amendment can't create a line.
 - A quote is only compared with the current figure, so it's good again if the line changes back.
-- An amendment that's superseded is reported as that, whatever other budget rule it breaks.
+- An amendment that's superseded is reported as that, whatever other budget rule it breaks. But no
+  amendment is read from a letter whose wording is at fault, as when it opposes or repeats an
+  instruction. That's rejected as unclear, whatever it quotes.
 - A plain cut that names another line is reported as that, even if it also cuts too much. The reason
   gives the first such line, and the subject comes first. A cut to a revenue line, or to a line that
   doesn't exist, isn't a plain cut.

@@ -144,5 +144,7 @@ fn unclear(problem: wording.Problem) -> Text {
     :moves_nothing => "An instruction moves no money."
     :hedged(word) => "The sentence that leads into an instruction says \"{word}\","
       + " so the councillor may not be proposing it."
+    :repeated(verb, amount) => "It repeats an instruction to {verb} {money.text(amount)}."
+      + " The councillor should write it once, with the total."
   }
 }

@@ -6,7 +6,7 @@
 //
 // The rest is prose, and is passed over. But whatever looks like a mistyped instruction fails the
 // whole message, so that an amendment isn't applied in part. So does a sign that the councillor
-// isn't proposing an instruction.
+// isn't proposing an instruction, or is only repeating one.
 import unicode
 import ./budget { Amendment, Change }
 import ./money { Cents }
@@ -22,13 +22,14 @@ pub type Problem =
   | extra_word(Text)
   | moves_nothing
   | hedged(word: Text)
+  | repeated(verb: Text, amount: Cents)
 
 pub fn parse(text: Str) -> Amendment {
   // No quote is passed over: each figure that the letter quotes is one that the amendment quotes.
   claim if succeeds { keeps_quotes(split(text), split(text).size, result.changes) }
 
   var words = Words { all: split(text) }, amendment = Amendment.new(), may_start = true
-  var loose: Text? = none, hedges = Hedges {}
+  var loose: Text? = none, hedges = Hedges {}, seen = Set<Gist>()
   while words.all.get(words.at) is some(word) {
     invariant words.all == split(text) and keeps_quotes(words.all, words.at, amendment.changes)
 
@@ -36,7 +37,8 @@ pub fn parse(text: Str) -> Amendment {
     if hedges.in_lead_in is some(hedge) and words.is_at_instruction() {
       fail Problem.hedged(hedge)
     } else if may_start and words.is_at_instruction() {
-      words.instruction(edit amendment)
+      gist = words.instruction(edit amendment)
+      if not seen.add(gist) { fail Problem.repeated(gist.verb, gist.amount) }
       hedges = Hedges {}
     } else if words.quoted_figure() is some(figure) {
       fail Problem.stray_quote(figure)
@@ -267,7 +269,11 @@ fn Words.rough_quote(self) -> Text? {
 
 const max_quote_words = 8  // as in "( currently about $ 1 200 dollars )"
 
-fn Words.instruction(edit self, edit amendment: Amendment) {
+// What makes two instructions the same. `source` and `target` are the keys of the lines that give
+// and get the money, so a "to reserves" or "from reserves" leaves no trace.
+data Gist { verb: Text, amount: Cents, source: Text? = none, target: Text? = none }
+
+fn Words.instruction(edit self, edit amendment: Amendment) -> Gist {
   proved require @is_at_instruction()
   claim @all == old @all
   claim if succeeds and keeps_quotes(@all, old @at, old amendment.changes) {
@@ -278,14 +284,16 @@ fn Words.instruction(edit self, edit amendment: Amendment) {
   amount = money.parse(@peek(1)) else fail Problem.bad_amount(@peek(1))
   if amount == 0 { fail Problem.moves_nothing }
   @at += 2
+  var gist = Gist { verb, amount }
   if verb == "move" {
-    source = @place("from", -amount, edit amendment)
-    if @place("to", amount, edit amendment) == source { fail Problem.moves_nothing }
+    gist.source = @place("from", -amount, edit amendment)
+    gist.target = @place("to", amount, edit amendment)
+    if gist.target == gist.source { fail Problem.moves_nothing }
   } else {
-    _ = if verb == "cut" {
-      @line("from", -amount, edit amendment)
+    if verb == "cut" {
+      gist.source = @line("from", -amount, edit amendment)
     } else {
-      @line("to", amount, edit amendment)
+      gist.target = @line("to", amount, edit amendment)
     }
 
     if not @is_after_stop() {
@@ -295,6 +303,7 @@ fn Words.instruction(edit self, edit amendment: Amendment) {
   }
 
   @end_of_instruction()
+  gist
 }
 
 // Reads one end of a move. Returns its line's key, or none for reserves.

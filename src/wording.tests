@@ -226,7 +226,7 @@ test "a well-formed letter is read in full, however it's wrapped, unless it repe
   letter = instructions.map(one => one.placed(one.sentence())).join("") + after.words
   for at, one in instructions {
     if instructions[..at].any(earlier => one.repeats(earlier)) {
-      expect parse(wrapped(letter, width)) fails _
+      expect parse(wrapped(letter, width)) fails :repeated(..)
       return
     }
   }
@@ -277,7 +277,11 @@ test "two instructions fail a letter just when they're the same, however they're
   var again = second.sentence().replace(" {dollars} ", " {typing.prefix}{dollars}{typing.suffix} ")
   if typing.in_capitals { again = again.upper_ascii() }
   letter = wrapped("{first.sentence()}\nTo repeat:\n{second.placed(again)}", width)
-  if second.repeats(first) { expect parse(letter) fails _ } else { expect parse(letter) succeeds }
+  if second.repeats(first) {
+    expect parse(letter) fails :repeated(..)
+  } else {
+    expect parse(letter) succeeds
+  }
 }
 
 // Returns the budget that a letter leads to, or none if it's rejected.
