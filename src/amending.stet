@@ -94,6 +94,10 @@ pub fn Budget.amend(edit self, number: Int, amendment: Amendment) -> Transfer {
       and @reserves.saved == before.reserves.saved + result.to_reserves
   }
 
+  // It never draws more than reserves hold, and never both draws on them and pays into them.
+  claim if succeeds { result.from_reserves <= before.reserves.balance }
+  claim if succeeds { result.from_reserves == 0 or result.to_reserves == 0 }
+
   claim @adopted_reserves == before.adopted_reserves
 
   // This is asked first, so a stale quote is always reported, whatever else is wrong.

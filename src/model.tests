@@ -246,8 +246,8 @@ fn Books.amend(edit self, draft: Draft) -> List<Text> {
   }
 
   saved = if is_cut_alone { @spending() - next.spending() } else { draft.saved }
-  next.drawn += draft.drawn
-  next.saved += saved
+  draw = draft.drawn - saved  // below zero if it pays in more than it draws
+  if draw > 0 { next.drawn += draw } else { next.saved -= draw }
   if next.revenue() != next.spending() {
     totals = "revenue at {shown(next.revenue())} and spending at {shown(next.spending())}"
     fail Refusal { words: " as unbalanced. It would leave {totals}." }
@@ -255,12 +255,12 @@ fn Books.amend(edit self, draft: Draft) -> List<Text> {
 
   if next.reserves() < 0 {
     fail Refusal {
-      words: ". It draws {shown(draft.drawn - saved)} from reserves, which hold only {shown(@reserves())}.",
+      words: ". It draws {shown(draw)} from reserves, which hold only {shown(@reserves())}.",
     }
   }
 
-  if draft.drawn > 0 { effect.push("From reserves: {shown(draft.drawn)}") }
-  if saved > 0 { effect.push("To reserves: {shown(saved)}") }
+  if draw > 0 { effect.push("From reserves: {shown(draw)}") }
+  if draw < 0 { effect.push("To reserves: {shown(-draw)}") }
   self = next
   effect + ["Revenue and spending are each {shown(@revenue())}."]
 }

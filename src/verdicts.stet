@@ -81,6 +81,8 @@ spec fn is_right_ruling(current: Budget, amendment: Amendment, outcome: Outcome)
       and changes == amendment.changes
       and transfer.from_reserves == amendment.transfer.from_reserves
       and transfer.to_reserves == budget.saving(current.lines, amendment)
+      and transfer.from_reserves <= current.reserves.balance
+      and (transfer.from_reserves == 0 or transfer.to_reserves == 0)
     :rejected(:against_rules(rejection)) => not budget.allows(current, amendment)
       and budget.is_true_reason(current, amendment, rejection)
       and (rejection is :superseded(..))
