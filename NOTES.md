@@ -4,8 +4,6 @@
 - **Where does the saving from a cut go?** The spec lists "cut a line" as an amendment, but a cut
   alone unbalances the budget. Here an amendment that only cuts spending, and doesn't mention
   reserves, sends its saving to reserves. Any other amendment has to balance as it's written.
-- **May an amendment draw more than reserves hold, if it pays as much back?** Here it may, since only
-  the net draw is limited. Both transfers are counted, so it can swell both totals by any amount.
 - **Should a doubtful mailbox be refused?** A file that's cut short is read as far as it goes. One
   that doesn't escape "From " in a body, as mutt's and Dovecot's may not, can split a letter or
   hold a forged one. In each case half of a letter may be applied. Refusing a file with no last line
@@ -20,7 +18,8 @@
 
 ## Rules that must always hold
 1. After every accepted amendment, total revenue equals total spending, to the cent.
-2. No line goes below zero, and nor do the reserves.
+2. No line goes below zero, and the council never draws more than its reserves hold. That's true of
+   the draw that's entered for each amendment when its turn comes, and none both draws and pays in.
 3. An amendment that quotes a figure other than the line's current one is rejected as superseded,
    and the rejection names the amendment that changed the line, for each such figure.
 4. A rejected amendment changes nothing. An accepted one changes just what its instructions say,

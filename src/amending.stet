@@ -85,10 +85,9 @@ pub fn Budget.amend(edit self, number: Int, amendment: Amendment) -> Transfer {
   // Each line that it names changes as it asks, and no other line changes.
   claim if succeeds { is_applied(before.lines, @lines, number, changes) }
 
-  // Reserves pay for what's drawn and gain what's saved. Nothing is drawn without being asked for.
+  // Only the difference between what it draws and saves is entered, and reserves change by that.
   claim if succeeds {
-    result.from_reserves == amendment.transfer.from_reserves
-      and result.to_reserves == saving(before.lines, amendment)
+    is_net_transfer(before.lines, amendment, result)
       and @reserves.balance == before.reserves.balance - result.from_reserves + result.to_reserves
       and @reserves.drawn == before.reserves.drawn + result.from_reserves
       and @reserves.saved == before.reserves.saved + result.to_reserves
@@ -115,12 +114,13 @@ pub fn Budget.amend(edit self, number: Int, amendment: Amendment) -> Transfer {
     })
   }
 
-  needed = transfer.from_reserves - transfer.to_reserves
-  if needed > @reserves.balance { fail Rejection.reserves_too_low(@reserves.balance, needed) }
+  if transfer.from_reserves > @reserves.balance {
+    fail Rejection.reserves_too_low(@reserves.balance, transfer.from_reserves)
+  }
 
   change_lines(edit @lines, number, amendment.changes)
   @reserves = Reserves {
-    balance: @reserves.balance - needed,
+    balance: @reserves.balance - transfer.from_reserves + transfer.to_reserves,
     drawn: @reserves.drawn + transfer.from_reserves,
     saved: @reserves.saved + transfer.to_reserves,
   }
@@ -140,8 +140,8 @@ pub spec fn allows(budget: Budget, amendment: Amendment) -> Bool {
 // Whether the rule is really broken, and by the figures that the rejection shows.
 pub spec fn is_true_reason(budget: Budget, amendment: Amendment, rejection: Rejection) -> Bool {
   (lines, changes) = (budget.lines, amendment.changes)
-  drawn = amendment.transfer.from_reserves
-  saved = saving(lines, amendment)
+  drawn = max(net_draw(lines, amendment), 0)
+  saved = max(-net_draw(lines, amendment), 0)
   match rejection {
     :superseded(stale) => lists_stale_quotes(stale, lines, changes)
     :unknown_line(name) => any change in changes {
@@ -155,12 +155,26 @@ pub spec fn is_true_reason(budget: Budget, amendment: Amendment, rejection: Reje
       and totals.spending
         == total(lines, :spending) + budget.reserves.saved + net(lines, changes, :spending) + saved
     :reserves_too_low(balance, needed) =>
-      balance == budget.reserves.balance and needed == drawn - saved and needed > balance
+      balance == budget.reserves.balance and needed == drawn and needed > balance
   }
 }
 
-// What goes to reserves: all that's cut, if it's a cut alone.
-pub spec fn saving(lines: Map<Text, Line>, amendment: Amendment) -> Int {
+pub spec fn is_net_transfer(
+  lines: Map<Text, Line>,
+  amendment: Amendment,
+  transfer: Transfer,
+) -> Bool {
+  transfer.from_reserves == max(net_draw(lines, amendment), 0)
+    and transfer.to_reserves == max(-net_draw(lines, amendment), 0)
+}
+
+// This is below zero if the amendment saves more than it draws.
+spec fn net_draw(lines: Map<Text, Line>, amendment: Amendment) -> Int {
+  amendment.transfer.from_reserves - saving(lines, amendment)
+}
+
+// What it asks to pay to reserves: all that's cut, if it's a cut alone.
+spec fn saving(lines: Map<Text, Line>, amendment: Amendment) -> Int {
   if is_cut_alone(lines, amendment) {
     -net(lines, amendment.changes, :spending)
   } else {
@@ -259,16 +273,17 @@ pub fn Budget.is_plain_cut(self, amendment: Amendment) -> Bool {
     and amendment.changes.all(change => change.by < 0 and @lines.get(change.key)?.side == :spending)
 }
 
-// A plain cut saves all that it cuts.
+// A plain cut saves all that it cuts. Any other amendment's draws and payments are set against each
+// other, since money that goes out of reserves and back in would only swell both totals.
 fn Budget.transfer_for(self, amendment: Amendment) -> Transfer {
-  claim result.from_reserves == amendment.transfer.from_reserves
-  claim result.to_reserves == saving(@lines, amendment)
+  claim is_net_transfer(@lines, amendment, result)
 
   if @is_plain_cut(amendment) {
     return Transfer { to_reserves: -@rise(amendment.changes, :spending) }
   }
 
-  amendment.transfer
+  draw = amendment.transfer.from_reserves - amendment.transfer.to_reserves
+  if draw > 0 { Transfer { from_reserves: draw } } else { Transfer { to_reserves: -draw } }
 }
 
 fn Budget.rise(self, changes: [Change], side: Side) -> Cents {

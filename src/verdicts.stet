@@ -79,8 +79,7 @@ spec fn is_right_ruling(current: Budget, amendment: Amendment, outcome: Outcome)
   match outcome {
     :accepted(changes, transfer, _) => budget.allows(current, amendment)
       and changes == amendment.changes
-      and transfer.from_reserves == amendment.transfer.from_reserves
-      and transfer.to_reserves == budget.saving(current.lines, amendment)
+      and budget.is_net_transfer(current.lines, amendment, transfer)
       and transfer.from_reserves <= current.reserves.balance
       and (transfer.from_reserves == 0 or transfer.to_reserves == 0)
     :rejected(:against_rules(rejection)) => not budget.allows(current, amendment)
