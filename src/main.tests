@@ -25,10 +25,10 @@ fn arguments(budget: Str = "budget", mbox_file: Str = "week", out: Str = "out") 
   "--budget {budget} --councillors list --mailbox {mbox_file} --out {out}"
 }
 
+const result_names = ["amended-budget.csv", "log.txt", "rejections.txt"]
+
 fn results(folder: Str) -> List<Text> {
-  ["amended-budget.csv", "log.txt", "rejections.txt"].map(
-    name => read_file("{folder}/{name}") else panic("{name} wasn't written")
-  )
+  result_names.map(name => read_file("{folder}/{name}") else panic("{name} wasn't written"))
 }
 
 test "a week's mail gives a budget, a log and a list of rejections" with scenarios {
@@ -309,5 +309,19 @@ test "a rejection's totals have only the difference between draws and payments" 
     _ = town_summary(mail(ann, "09:00", letter))
     expect reasons()
       == ["as unbalanced. It would leave revenue at 1,010,000.00 and spending at 1,010,001.00."]
+  })
+}
+
+const cut_short = CommandResult {
+  exit_code: 1,
+  stderr: "amend: week: it doesn't end in a line break, so it may be cut short\n",
+}
+
+test "a mailbox that stops in the middle of a letter is refused" with scenarios {
+  with_tool(() => {
+    write_file("budget", town_budget)
+    write_file("week", mail(ann, "09:00", "{parks_cut}\nAd", "Subject: Budget\n").trim())
+    expect run_command(arguments()) == cut_short
+    expect result_names.all(name => read_file("out/{name}") is none)
   })
 }
