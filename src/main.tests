@@ -325,3 +325,21 @@ test "a mailbox that stops in the middle of a letter is refused" with scenarios 
     expect result_names.all(name => read_file("out/{name}") is none)
   })
 }
+
+test "wherever a mailbox is cut, it's refused unless a line ends there" with scenarios {
+  two_letters = mail(ann, "09:00", "Cut 5 from Parks (currently 600).") + mail(bo, "10:00", "No.")
+  whole = two_letters.replace("\n", each("\n", "\r\n"))
+  kept = whole[..each(0..=whole.size)]
+  with_tool(() => {
+    expect run_command(arguments()).exit_code == 0
+    earlier = results("out")
+    write_file("week", kept)
+    ran = run_command(arguments())
+    if kept.is_empty() or kept.ends_with("\n") {
+      expect ran.exit_code == 0
+    } else {
+      expect ran == cut_short
+      expect results("out") == earlier
+    }
+  })
+}
