@@ -4,10 +4,6 @@
 - **Where does the saving from a cut go?** The spec lists "cut a line" as an amendment, but a cut
   alone unbalances the budget. Here an amendment that only cuts spending, and doesn't mention
   reserves, sends its saving to reserves. Any other amendment has to balance as it's written.
-- **Should a doubtful mailbox be refused?** A file that's cut short is read as far as it goes. One
-  that doesn't escape "From " in a body, as mutt's and Dovecot's may not, can split a letter or
-  hold a forged one. In each case half of a letter may be applied. Refusing a file with no last line
-  break would catch most of the first kind, but also some that were edited by hand.
 - **Is a message with the same Message-ID but other words a copy?** Here it's a new amendment, even
   if a mailing list only added a footer.
 - **What if a quoted figure is wrong, but no amendment changed the line?** It's still rejected as

@@ -34,6 +34,9 @@ pub type Mailbox {
 // What all copies of one letter have in common. The time stands in for a missing Message-ID.
 data Identity { councillor: Text, message_id: Text?, received_at: Moment?, body: Body }
 
+// The file doesn't end in a line break, so messages, or a part of the last one, may be missing.
+pub data CutShort {}
+
 // `source` returns the next piece of an mbox file, or none at its end.
 pub fn load<E>(councillors: Councillors, source: fn() -> List<u8>? fails E) -> Mailbox {
   // Every letter is from an address on the list, and bears the name that's listed for it.
@@ -41,17 +44,24 @@ pub fn load<E>(councillors: Councillors, source: fn() -> List<u8>? fails E) -> M
     every letter in result.letters { is_from_councillor(councillors, letter) }
   }
 
-  var reader = mbox.Reader.new(), mailbox = Mailbox {}
+  var reader = mbox.Reader.new(), mailbox = Mailbox {}, is_mid_line = false
   reader.max_message_bytes = system.no_limit
 
   // With a false Content-Length, a sender could hide the next message inside their own.
   reader.trusts_content_length = false
-  while reader.next(() => source()) is some(message) {
+  while reader.next(() => checked(source(), edit is_mid_line)) is some(message) {
     if mailbox.message_count() == 0 and message.is_folder_data() { continue }
     mailbox.file(councillors, message)
   }
 
   mailbox
+}
+
+// Passes on the next piece of the file, and fails if the file ends in the middle of a line.
+fn checked(take piece: List<u8>?, edit is_mid_line: Bool) -> List<u8>? {
+  if piece is none and is_mid_line { fail CutShort {} }
+  if piece is some([.., last]) { is_mid_line = last != '\n' }
+  piece
 }
 
 spec fn is_from_councillor(councillors: Councillors, letter: Letter) -> Bool {

@@ -1,4 +1,5 @@
-import ./samples { ann, loaded, mail }
+import ./councillors
+import ./samples { ann, councillor_list, loaded, mail }
 
 fn body_of(headers: Str, body: Str) -> Body {
   loaded(mail(ann, "09:00", body, headers)).letters[0].body
@@ -103,4 +104,16 @@ test "a mail program's own first message is skipped, but not a letter that holds
   mailbox = loaded(internal + mail(ann, "09:00", "a"))
   expect mailbox.set_aside.is_empty() and mailbox.letters[0].envelope.position == 1
   expect order(mail(ann, "09:00", "a", "X-IMAPbase: 1799000000 2\n")) == [1]
+}
+
+test "only the end of the file has to end a line, and not each piece that's read" {
+  file = mail(ann, "09:00", "Hello") + each("", "Fr")
+  at = each(0..=file.size)
+  var pieces: List<List<u8>> = [[], copy file.bytes[at..], copy file.bytes[..at]]
+  listed = councillors.parse(councillor_list)
+  if file.ends_with("\n") {
+    expect load(listed, () => pieces.pop()).letters.size == 1
+  } else {
+    expect load(listed, () => pieces.pop()) fails CutShort {}
+  }
 }

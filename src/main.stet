@@ -85,6 +85,7 @@ fn read_mailbox(file: cli.File, listed: Councillors) -> Mailbox {
   mailbox.load(listed, () => input.next()) catch e {
     fail match e {
       io.Error(problem) => unreadable(problem)
+      mailbox.CutShort(_) => invalid(file, "it doesn't end in a line break, so it may be cut short")
       mbox.FormatError(problem) => invalid(file, "{problem}")
       mbox.TooLargeError(problem) => invalid(file, "{problem}")
     }
