@@ -12,6 +12,7 @@ from email.message import EmailMessage
 
 LINES = 2000
 MESSAGES = int(sys.argv[1]) if len(sys.argv) > 1 else 3000
+CUTS = MESSAGES // 3
 rng = random.Random(1)
 
 
@@ -59,6 +60,17 @@ for number in range(MESSAGES):
         figures[target] += amount
         accepted += 1
 
+# A plain cut is searched for every line's name, and many of these are the start of another.
+for number in range(MESSAGES, MESSAGES + CUTS):
+    source, other = rng.sample(names, 2)
+    named = rng.choice([source, other])
+    letters.append(letter(number, (
+        f"Cut £0.01 from {source} (currently {pounds(figures[source])}). Think of {named.upper()}."
+    )))
+    if named == source and figures[source] > 0:
+        figures[source] -= 1
+        accepted += 1
+
 rng.shuffle(letters)
 week = mailbox.mbox("week.mbox")
 for each in letters:
@@ -70,9 +82,9 @@ summary = subprocess.check_output([
     os.environ["PROGRAM"], "--budget", "budget.csv", "--councillors", "councillors.csv",
     "--mailbox", "week.mbox", "--out", "results",
 ], text=True)
-print(f"{MESSAGES} messages took {time.monotonic() - started:.1f} s")
+print(f"{len(letters)} messages took {time.monotonic() - started:.1f} s")
 
-assert summary.startswith(f"{accepted} accepted, {MESSAGES - accepted} rejected, 0 set"), summary
+assert summary.startswith(f"{accepted} accepted, {len(letters) - accepted} rejected, 0 set"), summary
 with open("results/amended-budget.csv", encoding="utf-8-sig") as amended:
     rows = [row for row in csv.DictReader(amended) if row["kind"] == "spending"]
 assert {row["line"]: int(row["amended"].replace(".", "")) for row in rows} == figures
