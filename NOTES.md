@@ -1,16 +1,7 @@
 # Notes
 
 ## Open questions
-- **Where does the saving from a cut go?** The spec lists "cut a line" as an amendment, but a cut
-  alone unbalances the budget. Here an amendment that only cuts spending, and doesn't mention
-  reserves, sends its saving to reserves. Any other amendment has to balance as it's written.
-- **Is a message with the same Message-ID but other words a copy?** Here it's a new amendment, even
-  if a mailing list only added a footer.
-- **What if a quoted figure is wrong, but no amendment changed the line?** It's still rejected as
-  superseded, and the reason says that the line holds its adopted figure.
-- **Which amendment is named if several changed the line?** The latest, which set its figure.
-- **Is a sender who they say they are?** The From address is taken on trust. The council's mail
-  server has to keep forged mail out of the mailbox.
+None.
 
 ## Rules that must always hold
 1. After every accepted amendment, total revenue equals total spending, to the cent.
@@ -18,8 +9,8 @@
    the draw that's entered for each amendment when its turn comes, and none both draws and pays in.
 3. An amendment that quotes a figure other than the line's current one is rejected as superseded,
    and the rejection names the amendment that changed the line, for each such figure.
-4. A rejected amendment changes nothing. An accepted one changes just what its instructions say,
-   and none of them is left out.
+4. A rejected amendment changes nothing, and is read out with its reason. An accepted one changes
+   just what its instructions say, and none of them is left out.
 5. Amendments are applied in order of receipt.
 6. Mail from anyone who isn't on the councillor list is set aside unread, and changes nothing.
 7. Applying the same mailbox twice gives the same budget.
@@ -31,10 +22,14 @@
 - Every message in the file counts, even one that a mail program has only marked as deleted.
   Only a first message with an X-IMAP field is skipped, as the mail program's own data.
 - Addresses match without regard to case. A message that names no sender, or several, is set aside.
+- The From address is taken on trust. The council's mail server has to keep forged mail out.
+- A mailbox has to escape "From " in bodies. One that doesn't can split a letter or hold a forged one.
 - Every message from a councillor gets a number, so one with no instruction is read out as rejected.
 - Copies of a message count once, at the earliest time. They have the same councillor, text and
   Message-ID, or if there's no Message-ID, the same time of receipt. In a tie, it's the earliest
   copy's place in the file that counts. A copy never replaces one if either has no time.
+- The same Message-ID with other words in the body is a new amendment, even if a mailing list only
+  added a footer. Another subject alone doesn't make one, and the earliest copy's is the one searched.
 - Attachments, struck-out or hidden HTML, and whatever a reply or a forward quotes aren't read. Nor
   is anything below a forward's banner or header, even if the sender wrote it. A subject is only
   searched for the names of lines.
@@ -47,12 +42,16 @@
 - The whole amendment is rejected as unclear if an instruction is malformed or runs on, or if a
   quote such as "(currently 500)" or "(now: $ 500)" stands outside one. So it is if another sentence
   opens with an order and an amount, as "Then add the 500 to Parks" and "Transfer 500 to Parks" do.
-  Other sentences are ignored.
+  Other sentences are ignored, but for README.md's rules on named lines and lead-ins. That includes a
+  condition in a sentence of its own, or one that begins a new line with a capital.
+- An instruction that's pasted or quoted with no mark that the tool knows counts as the sender's own.
 - Amounts have a decimal point, and commas only between thousands. A leading $, £ or € is ignored.
   One above 92,233,720,368,547,758.07 can't be read.
 - A line's name matches without regard to case, spacing, or the style of its quotation marks and
   dashes. An amendment can't create a line.
 - A quote is only compared with the current figure, so it's good again if the line changes back.
+- A wrong quote of a line that nobody changed is superseded, and the reason gives the adopted figure.
+- If several amendments changed a line, the latest is the one that's named.
 - An amendment that's superseded is reported as that, whatever other budget rule it breaks. But no
   amendment is read from a letter whose wording is at fault, as when it opposes or repeats an
   instruction. That's rejected as unclear, whatever it quotes.
