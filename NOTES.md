@@ -42,8 +42,8 @@ None.
 - The whole amendment is rejected as unclear if an instruction is malformed or runs on, or if a
   quote such as "(currently 500)" or "(now: $ 500)" stands outside one. So it is if another sentence
   opens with an order and an amount, as "Then add the 500 to Parks" and "Transfer 500 to Parks" do.
-  Other sentences are ignored, but for README.md's rules on named lines and lead-ins. That includes a
-  condition in a sentence of its own, or one that begins a new line with a capital.
+  Other sentences are ignored, but for README.md's rules on named lines and lead-ins.
+- A condition is ignored if it's a sentence of its own, or begins a new line with a capital.
 - An instruction that's pasted or quoted with no mark that the tool knows counts as the sender's own.
 - Amounts have a decimal point, and commas only between thousands. A leading $, £ or € is ignored.
   One above 92,233,720,368,547,758.07 can't be read.

@@ -94,8 +94,7 @@ fn decide(edit current: Budget, number: Int, letter: Letter) -> Outcome {
 
   amendment = wording.parse(text) catch problem { return :rejected(:unclear(problem)) }
 
-  // A plain cut's saving goes to reserves, but it may have been meant for another line that's
-  // named.
+  // A plain cut's saving goes to reserves, but may have been meant for a line that's named.
   if current.is_plain_cut(amendment)
       and current.stale_quotes(amendment.changes).is_empty()
       and mentions.other_line(letter.subject, text, current.lines, amendment.changes)

@@ -1,4 +1,4 @@
-// Finds the lines that a letter names outside its instructions.
+// Finds the lines that a letter names, in its subject or anywhere in the sender's own words.
 import unicode
 import ./budget { Change, Line }
 
