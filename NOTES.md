@@ -8,12 +8,19 @@ None.
 2. No line goes below zero, and the council never draws more than its reserves hold. That's true of
    the draw that's entered for each amendment when its turn comes, and none both draws and pays in.
 3. An amendment that quotes a figure other than the line's current one is rejected as superseded,
-   and the rejection names the amendment that changed the line, for each such figure.
+   and the rejection names the amendment that changed the line, for each such figure. Rewording
+   can't rescue it. But a letter that's withdrawn, out of order or correspondence is that, whatever
+   it quotes.
 4. A rejected amendment changes nothing, and is read out with its reason. An accepted one changes
-   just what its instructions say, and none of them is left out.
+   just what its instructions say, or the clerk's if it's reworded, and none of them is left out.
 5. Amendments are applied in order of receipt.
 6. Mail from anyone who isn't on the councillor list is set aside unread, and changes nothing.
-7. Applying the same mailbox twice gives the same budget.
+7. Applying the same mailbox twice, with the same rulings, gives the same budget.
+8. A letter that's withdrawn, out of order or correspondence changes no figure, and is never named
+   as having changed a line.
+9. A ruling never changes any amendment's number, or what becomes of an earlier one.
+10. Whenever rulings change whether an amendment is accepted, the log says so: by its own ruling, or
+    as affected.
 
 ## Other rules
 - The time of receipt is the one on the mbox file's "From " line, and never the Date header. The
@@ -24,7 +31,8 @@ None.
 - Addresses match without regard to case. A message that names no sender, or several, is set aside.
 - The From address is taken on trust. The council's mail server has to keep forged mail out.
 - A mailbox has to escape "From " in bodies. One that doesn't can split a letter or hold a forged one.
-- Every message from a councillor gets a number, so one with no instruction is read out as rejected.
+- Every message from a councillor gets a number, so one with no instruction is read out as rejected,
+  unless the clerk rules otherwise.
 - Copies of a message count once, at the earliest time. They have the same councillor, text and
   Message-ID, or if there's no Message-ID, the same time of receipt. In a tie, it's the earliest
   copy's place in the file that counts. A copy never replaces one if either has no time.
@@ -59,6 +67,17 @@ None.
   gives the first such line, and the subject comes first. A cut to a revenue line, or to a line that
   doesn't exist, isn't a plain cut.
 - An amended budget can be given as `--budget`. The run starts from its adopted column, and is
-  refused unless it arrives at the same amended figures. Other columns aren't carried over.
+  refused unless it arrives at the same amended figures, with any rulings that it's given. Other
+  columns aren't carried over.
 - A result is never written over an input. Each result file is replaced whole, but a crash can
   leave some new and some old, until the command is run again.
+- A rulings file needs its row of headings even if it has no rulings. Only its first mistake is
+  reported, by the row's number in a spreadsheet. An amendment's number is written in digits alone.
+- In a ruling, the councillor's name may differ from the list's in case and in the amount of space
+  around its words, but not in an accent or the style of an apostrophe.
+- Any rejection that would have been accepted with no rulings is read out as such, even if it has a
+  ruling of its own. The log says the same of any letter whose acceptance the rulings changed, but
+  calls it affected only if it has no ruling.
+- If a rewording goes unused, the log and the list that's read out both say so.
+- The log puts a | before each line of a ruling's text. The reason for `out of order` is read out on
+  one line, in quotation marks. A withdrawal's note isn't read out.
