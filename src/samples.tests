@@ -7,6 +7,7 @@ import ./mailbox
 pub const ann = "ann@town.example"
 pub const bo = "bo@town.example"
 pub const councillor_list = "name,address\nAnn Lee,ann@town.example\nBo Diaz,bo@town.example\n"
+pub const rulings_heading = "amendment,councillor,ruling,text\n"
 
 // One message of an mbox file, which arrived at `time` on 4 January 2027.
 pub fn mail(from: Str, time: Str, body: Str, headers: Str = "") -> Text {
