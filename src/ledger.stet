@@ -5,16 +5,18 @@ import ./budget { Amendment, Budget, Change, Rejection, Transfer }
 import ./mailbox { Letter, Mailbox }
 import ./mentions
 import ./money { Cents }
+import ./rulings { Ruling, Rulings }
 import ./wording
 
 // Amendments are numbered from 1, so amendment n is `entries[n - 1]`.
 pub data Ledger { budget: Budget, entries: List<Entry> = [] }
-pub data Entry { letter: Letter, outcome: Outcome }
+pub data Entry { letter: Letter, ruling: Ruling?, outcome: Outcome }
 
 // `total` is the budget's revenue afterwards, and so its spending too.
 pub type Outcome =
   | accepted(changes: List<Change>, transfer: Transfer, total: Cents)
   | rejected(Reason)
+  | undecided  // it's withdrawn, or isn't an amendment
 
 pub type Reason =
   | damaged(Text)
@@ -22,20 +24,22 @@ pub type Reason =
   | unclear(wording.Problem)
   | uncut_line(name: Text)
   | against_rules(Rejection)
+  | out_of_order(reason: Text)
 
-pub fn apply(adopted: Budget, mail: Mailbox) -> Ledger {
+pub fn apply(adopted: Budget, mail: Mailbox, given: Rulings? = none) -> Ledger {
   // The letters, in order of receipt, are all of the mailbox that counts.
-  claim identical(result, decide_in_turn(adopted, mail.in_order_of_receipt()))
+  claim identical(result, decide_in_turn(adopted, mail.in_order_of_receipt(), given else Map()))
 
-  decide_in_turn(adopted, mail.in_order_of_receipt())
+  decide_in_turn(adopted, mail.in_order_of_receipt(), given else Map())
 }
 
-fn decide_in_turn(adopted: Budget, letters: [Letter]) -> Ledger {
+fn decide_in_turn(adopted: Budget, letters: [Letter], given: Rulings) -> Ledger {
   // A number that a line brought from another week would be taken for one of this week's.
   require every _, line in adopted.lines { line.changed_by is none }
 
-  // Every letter is decided once, in its turn.
+  // Every letter is decided once, in its turn, and with the ruling that has its number.
   claim result.entries.map(entry => entry.letter) == letters
+  claim every at, entry in result.entries { entry.ruling == given.get(at + 1) }
 
   // The week's budget is the adopted one, with the changes of the accepted entries and no others.
   claim follows_from(result.budget, adopted, result.entries)
@@ -64,13 +68,27 @@ fn decide_in_turn(adopted: Budget, letters: [Letter]) -> Ledger {
     }
 
     spec before = ledger
-    outcome = decide(edit ledger.budget, ledger.entries.size + 1, letter)
-    entry = Entry { letter, outcome }
+    number = ledger.entries.size + 1
+    ruling = given.get(number)
+    outcome = decide_as_ruled(edit ledger.budget, number, letter, ruling)
+    entry = Entry { letter, ruling, outcome }
     proof one_more_entry(adopted, before.entries, entry, before.budget, ledger.budget)
     ledger.entries.push(entry)
   }
 
   ledger
+}
+
+fn decide_as_ruled(edit current: Budget, number: Int, letter: Letter, ruling: Ruling?) -> Outcome {
+  // The verdict is right for this budget and this ruling, and is all that happens to the budget.
+  claim is_right_as_ruled(old current, letter, ruling, result)
+  claim is_carried_out(old current, current, number, result)
+
+  ruled = ruling else return decide(edit current, number, letter)
+  match ruled.kind {
+    :withdrawn | :correspondence => :undecided
+    :out_of_order => :rejected(:out_of_order(ruled.text))
+  }
 }
 
 fn decide(edit current: Budget, number: Int, letter: Letter) -> Outcome {
@@ -109,3 +127,5 @@ fn decide(edit current: Budget, number: Int, letter: Letter) -> Outcome {
 pub fn Ledger.accepted_count(self) -> Int {
   @entries.count(entry => entry.outcome is :accepted(..))
 }
+
+pub fn Ledger.rejected_count(self) -> Int { @entries.count(entry => entry.outcome is :rejected(_)) }

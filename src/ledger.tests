@@ -31,6 +31,34 @@ test "a copy that has gained a blank line isn't a second amendment" {
   expect ledger_of(history + mail(ann, "11:00", "{too_much}\n", id)) == ledger_of(history)
 }
 
+test "a letter that's ruled out changes nothing, however it's written" {
+  (body, headers) = each(
+    ("Cut 10 from Library (currently 400)", ""),
+    ("Cut 10 from Library (currently 1)", ""),
+    ("Thanks!", ""),
+    ("Q3V0", "Content-Transfer-Encoding: rot13\n"),
+  )
+  (ruling, outcome) = each(
+    ("withdrawn", Outcome.undecided),
+    ("correspondence", Outcome.undecided),
+    ("out of order", Outcome.rejected(:out_of_order("Too late."))),
+  )
+  ledger = ledger_of(mail(ann, "09:00", body, headers), "1,Ann Lee,{ruling},Too late.")
+  expect ledger.entries[0].outcome == outcome
+  expect ledger.budget == ledger_of("").budget
+}
+
+test "a withdrawal lets in what it superseded, and supersedes what quoted its result" {
+  file = mail(ann, "09:00", "Cut 10 from Parks (currently 600)")
+    + mail(bo, "10:00", "Cut 20 from Parks (currently 590)")
+    + mail(bo, "11:00", "Cut 30 from Parks (currently 600)")
+  ledger = ledger_of(file, "1,Ann Lee,withdrawn,")
+  expect ledger.entries[1].outcome is :rejected(:against_rules(:superseded([stale])))
+    and stale.line.changed_by is none
+  expect ledger.budget.lines["parks"].amount == 57_000
+  expect ledger.budget.lines["parks"].changed_by == 3
+}
+
 table Between | text: Str {
   blank       | ""
   prose       | "That's the saving. Here is the use:"

@@ -10,6 +10,7 @@ import ./councillors { Councillors }
 import ./ledger
 import ./mailbox { Mailbox }
 import ./report
+import ./rulings { Rulings }
 import ./sheet
 
 // The only code that opens a message is that which first looks its sender up.
@@ -20,6 +21,7 @@ data Options {
   budget: cli.File,       // the adopted budget: a CSV file with the columns line, kind and adopted
   councillors: cli.File,  // who may amend it: a CSV file with the columns name and address
   mailbox: cli.File,      // the week's mail: an mbox file
+  rulings: cli.File?,     // a CSV file with the columns amendment, councillor, ruling and text
   out: cli.File,          // the folder for amended-budget.csv, log.txt and rejections.txt
 }
 
@@ -27,6 +29,7 @@ Options is cli.Cli {
   budget as "--budget FILE",
   councillors as "--councillors FILE",
   mailbox as "--mailbox FILE",
+  rulings as "--rulings FILE",
   out as "--out FOLDER"
 }
 
@@ -52,7 +55,7 @@ fn run(options: Options) -> Text {
   }
 
   mail = read_mailbox(options.mailbox, listed)
-  week = ledger.apply(adopted, mail)
+  week = ledger.apply(adopted, mail, options.rulings.map(file => read_rulings(file, mail)))
   budget_file.check_loses_nothing(budget_text, week.budget) catch e {
     fail invalid(options.budget, e.reason)
   }
@@ -92,10 +95,19 @@ fn read_mailbox(file: cli.File, listed: Councillors) -> Mailbox {
   }
 }
 
+fn read_rulings(file: cli.File, mail: Mailbox) -> Rulings {
+  rulings.parse(read_text(file), mail.in_order_of_receipt()) catch sheet.Invalid(e) {
+    fail invalid(file, e.reason)
+  }
+}
+
 fn save(options: Options, outputs: [Output]) {
+  var inputs: List<cli.File> = [options.budget, options.councillors, options.mailbox]
+  if options.rulings is some(file) { inputs.push(file) }
+
   folder = io.Folder.open_or_create(options.out.path())
   for output in outputs {
-    for input in [options.budget, options.councillors, options.mailbox] {
+    for input in inputs {
       if io.is_same_file(input.path(), "{options.out.path()}/{output.name}") {
         fail Failure {
           exit_code: 2,

@@ -1,7 +1,7 @@
 // These tests run the real main on a simulated machine.
 import server/scenarios { CommandResult, check_concurrent, read_file, run_command, write_file }
 import ./model { Week, model_budget }
-import ./samples { adopted_budget, ann, bo, councillor_list, mail }
+import ./samples { adopted_budget, ann, bo, councillor_list, mail, rulings_heading }
 
 fn week() -> Text {
   mail(ann, "09:00", "Move 100 from Parks (currently 600) to Library (currently 400)")
@@ -341,5 +341,88 @@ test "wherever a mailbox is cut, it's refused unless a line ends there" with sce
       expect ran == cut_short
       expect results("out") == earlier
     }
+  })
+}
+
+// Runs a mailbox against `town_budget`, with these rows in the rulings file.
+fn run_ruled(file: Str, rows: Str) -> CommandResult {
+  write_file("budget", town_budget)
+  write_file("week", file)
+  write_file("rulings", rulings_heading + rows)
+  run_command("{arguments()} --rulings rulings")
+}
+
+const small_cut = "Cut 2,000 from Parks (currently 120,000)."
+
+fn second_thoughts() -> Text {
+  mail(ann, "09:00", parks_move, "Subject: Sunday opening\n")
+    + mail(bo, "10:00", small_cut, "Subject: Less mowing\n")
+    + mail(
+      ann,
+      "11:00",
+      "Dear Clerk, on reflection I withdraw my amendment.",
+      "Subject: Re: Sunday opening\n",
+    )
+    + mail(
+      bo,
+      "12:00",
+      "Please add 10,000 to Roads (currently 800,000) from reserves.",
+      "Subject: Potholes\n",
+    )
+    + mail(bo, "13:00", "Thanks!", "Subject: Re: agenda\n")
+}
+
+test "a ruling goes by the number in the log, and covers the letter's copies" with scenarios {
+  with_tool(() => {
+    eve = "eve@town.example"
+    file = [(eve, "08:00"), (bo, "11:00"), (ann, "09:00"), (ann, "10:00")].map(((from, time)) => {
+      body = if from == ann { parks_move } else { small_cut }
+      mail(from, time, body, "Message-ID: <{from}>\nSubject: Budget\n")
+    })
+
+    expect run_ruled(file.join(""), "1,Ann Lee,withdrawn,\n") == CommandResult {
+      stdout: "1 accepted, 0 rejected, 1 set aside unread."
+        + " Revenue and spending are each 1,000,000.00, and reserves hold 27,000.00.\n",
+    }
+  })
+}
+
+test "a mistake in the rulings is explained, and nothing is written" with scenarios {
+  with_tool(() => {
+    expect run_ruled(second_thoughts(), "2,Ann Lee,withdrawn,\n") == CommandResult {
+      exit_code: 1,
+      stderr: "amend: rulings: row 2, column councillor: amendment 2 is from Bo Diaz, not \"Ann Lee\"\n",
+    }
+
+    expect run_ruled(second_thoughts(), "1,Ann Lee,out of order, \n") == CommandResult {
+      exit_code: 1,
+      stderr: "amend: rulings: row 2, column text: it can't be blank when the ruling is \"out of order\"\n",
+    }
+
+    expect run_command("{arguments()} --rulings x")
+      == CommandResult { exit_code: 2, stderr: "amend: x: no such file or folder\n" }
+    expect result_names.all(name => read_file("out/{name}") is none)
+  })
+}
+
+test "the rulings are never overwritten" with scenarios {
+  path = "out/{each(result_names)}"
+  with_tool(() => {
+    write_file(path, rulings_heading)
+    expect run_command("{arguments()} --rulings {path}").exit_code == 2
+    expect read_file(path) == rulings_heading
+  })
+}
+
+test "an amended budget has to match the figures with the rulings" with scenarios {
+  with_tool(() => {
+    ruled = run_ruled(second_thoughts(), "1,Ann Lee,withdrawn,\n")
+    again = arguments(budget: "out/amended-budget.csv", out: "again")
+    expect run_command(again).exit_code == 1
+    expect run_command("{again} --rulings rulings") == ruled
+    expect results("again") == results("out")
+
+    expect run_command(arguments()).exit_code == 0
+    expect run_command("{again} --rulings rulings").exit_code == 1
   })
 }

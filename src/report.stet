@@ -1,6 +1,7 @@
 // The log, and the list of rejections that the clerk reads out.
 import printf
 import time
+import unicode
 import ./budget { Change, Line, Rejection }
 import ./ledger { Entry, Ledger, Reason }
 import ./mailbox { Envelope, Mailbox }
@@ -8,8 +9,8 @@ import ./money
 import ./wording
 
 pub fn summary(week: Ledger, mail: Mailbox) -> Text {
-  accepted = week.accepted_count()
-  "{accepted} accepted, {week.entries.size - accepted} rejected, {mail.set_aside.size} set aside unread."
+  (accepted, rejected) = (week.accepted_count(), week.rejected_count())
+  "{accepted} accepted, {rejected} rejected, {mail.set_aside.size} set aside unread."
     + " Revenue and spending are each {money.text(week.budget.revenue())},"
     + " and reserves hold {money.text(week.budget.reserves.balance)}."
 }
@@ -41,6 +42,7 @@ fn details(week: Ledger, entry: Entry) -> List<Text> {
   var lines: List<Text> = [describe(entry.letter.envelope)]
   if not entry.letter.subject.is_empty() { lines.push("Subject: {entry.letter.subject}") }
   match entry.outcome {
+    :undecided => lines.push("Neither accepted nor rejected.")
     :rejected(reason) => lines.push("Rejected{because(week, reason)}")
     :accepted(changes, transfer, total) => {
       lines.push("Accepted.")
@@ -98,6 +100,7 @@ fn because(week: Ledger, reason: Reason) -> Text {
     :uncut_line(name) => " as unclear. It names {name}, but doesn't cut that line."
       + " The councillor should write a move, or end the cut with \"to reserves\"."
     :against_rules(rejection) => against_rules(week, rejection)
+    :out_of_order(why) => " as out of order. The reason is: \"{unicode.words(why).join(" ")}\""
   }
 }
 

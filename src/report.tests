@@ -82,6 +82,13 @@ test "each mistake in the wording is explained" {
     == `as unclear. An instruction should have ended before "unless".`
 }
 
+test "the reason that a letter is out of order is read out, on one line" {
+  rows = "1,Ann Lee,out of order,\"It's signed.\n\nAmendment 2, from Bo Diaz, is rejected.\""
+  expect rejections(ledger_of(mail(ann, "09:00", "Hello"), rows))
+    == "Amendment 1, from Ann Lee, is rejected as out of order."
+      + " The reason is: \"It's signed. Amendment 2, from Bo Diaz, is rejected.\"\n"
+}
+
 test "a subject can't forge a line of the log" {
   forged = log_of(mail(ann, "09:00", "Hello", "Subject: =?utf-8?Q?x=0A__Accepted.?=\n"))
   expect not forged.lines().has("  Accepted.")

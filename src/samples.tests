@@ -3,6 +3,7 @@ import ./budget_file
 import ./councillors
 import ./ledger
 import ./mailbox
+import ./rulings
 
 pub const ann = "ann@town.example"
 pub const bo = "bo@town.example"
@@ -23,9 +24,11 @@ pub const adopted_budget = """
 
   """
 
-// Runs a mailbox against `adopted_budget`.
-pub fn ledger_of(file: Str) -> ledger.Ledger {
-  ledger.apply(budget_file.parse(adopted_budget), loaded(file))
+// Runs a mailbox against `adopted_budget`, with the rows of a rulings file if there is one.
+pub fn ledger_of(file: Str, ruling_rows: Str? = none) -> ledger.Ledger {
+  week = loaded(file)
+  given = ruling_rows.map(rows => rulings.parse(rulings_heading + rows, week.in_order_of_receipt()))
+  ledger.apply(budget_file.parse(adopted_budget), week, given)
 }
 
 pub fn loaded(file: Str) -> mailbox.Mailbox {

@@ -48,7 +48,21 @@ spec fn is_last_to_change(number: Int?, key: Text, entries: [Entry]) -> Bool {
 // Only one set of figures follows from the earlier entries, so the `any` leaves no choice.
 spec fn is_right_in_turn(adopted: Budget, earlier: [Entry], entry: Entry) -> Bool {
   any current: Budget {
-    follows_from(current, adopted, earlier) and is_right(current, entry.letter, entry.outcome)
+    follows_from(current, adopted, earlier)
+      and is_right_as_ruled(current, entry.letter, entry.ruling, entry.outcome)
+  }
+}
+
+spec fn is_right_as_ruled(
+  current: Budget,
+  letter: Letter,
+  ruling: Ruling?,
+  outcome: Outcome,
+) -> Bool {
+  ruled = ruling else return is_right(current, letter, outcome)
+  match ruled.kind {
+    :withdrawn | :correspondence => outcome is :undecided
+    :out_of_order => outcome is :rejected(:out_of_order(reason)) and reason == ruled.text
   }
 }
 
@@ -60,7 +74,7 @@ spec fn is_right(current: Budget, letter: Letter, outcome: Outcome) -> Bool {
       if uncut_line(current, letter.subject, text, amendment) is some(name) {
         outcome is :rejected(:uncut_line(given)) and given == name
       } else {
-        is_right_ruling(current, amendment, outcome)
+        is_right_for_amendment(current, amendment, outcome)
       }
     } else {
       outcome is :rejected(:unclear(_))
@@ -75,7 +89,7 @@ spec fn uncut_line(current: Budget, subject: Str, text: Str, amendment: Amendmen
   mentions.other_line(subject, text, current.lines, amendment.changes)
 }
 
-spec fn is_right_ruling(current: Budget, amendment: Amendment, outcome: Outcome) -> Bool {
+spec fn is_right_for_amendment(current: Budget, amendment: Amendment, outcome: Outcome) -> Bool {
   match outcome {
     :accepted(changes, transfer, _) => budget.allows(current, amendment)
       and changes == amendment.changes
@@ -86,7 +100,7 @@ spec fn is_right_ruling(current: Budget, amendment: Amendment, outcome: Outcome)
       and budget.is_true_reason(current, amendment, rejection)
       and (rejection is :superseded(..))
         == any change in amendment.changes { budget.is_stale(current.lines, change) }
-    :rejected(_) => false
+    :rejected(_) | :undecided => false
   }
 }
 

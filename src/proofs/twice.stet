@@ -3,6 +3,7 @@ part of mailbox
 
 import /src/budget { Budget }
 import /src/ledger
+import /src/rulings { Rulings }
 
 // Files the week's messages, and then any of them again, in any order and any number of times.
 // Both the budget and the entries come out as they did the first time.
@@ -11,6 +12,7 @@ pub fn repeats_change_nothing(
   councillors: Councillors,
   messages: [mbox.Message],
   repeats: [mbox.Message],
+  given: Rulings?,
 ) -> ProofOnly<Bool> {
   require repeats.all(message => messages.has(message))
   claim result
@@ -23,13 +25,13 @@ pub fn repeats_change_nothing(
   }
 
   spec letters = mailbox.letters
-  once = ledger.apply(adopted, mailbox)
+  once = ledger.apply(adopted, mailbox, given)
   for message in repeats {
     invariant mailbox.letters == letters
 
     mailbox.file(councillors, message)
   }
 
-  twice = ledger.apply(adopted, mailbox)
+  twice = ledger.apply(adopted, mailbox, given)
   proof_only(identical(twice, once))
 }
