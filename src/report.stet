@@ -6,6 +6,7 @@ import ./budget { Change, Line, Rejection }
 import ./ledger { Entry, Ledger, Reason }
 import ./mailbox { Envelope, Mailbox }
 import ./money
+import ./rulings { Ruling }
 import ./wording
 
 pub fn summary(week: Ledger, mail: Mailbox) -> Text {
@@ -23,7 +24,7 @@ pub fn log(week: Ledger, mail: Mailbox) -> Text {
 
   for at, entry in week.entries {
     lines.push("")
-    lines.push("Amendment {at + 1}, from {entry.letter.councillor}")
+    lines.push(title(at + 1, entry))
     lines.append(details(week, entry).map(line => "  {line}"))
   }
 
@@ -33,6 +34,8 @@ pub fn log(week: Ledger, mail: Mailbox) -> Text {
   page(lines)
 }
 
+fn title(number: Int, entry: Entry) -> Text { "Amendment {number}, from {entry.letter.councillor}" }
+
 fn add_section(edit lines: List<Text>, heading: Str, envelopes: [Envelope]) {
   if not envelopes.is_empty() { lines.extend(["", heading]) }
   for envelope in envelopes { lines.push("  {describe(envelope)}") }
@@ -41,6 +44,7 @@ fn add_section(edit lines: List<Text>, heading: Str, envelopes: [Envelope]) {
 fn details(week: Ledger, entry: Entry) -> List<Text> {
   var lines: List<Text> = [describe(entry.letter.envelope)]
   if not entry.letter.subject.is_empty() { lines.push("Subject: {entry.letter.subject}") }
+  if entry.ruling is some(ruling) { lines.append(ruling_lines(ruling)) }
   match entry.outcome {
     :undecided => lines.push("Neither accepted nor rejected.")
     :rejected(reason) => lines.push("Rejected{because(week, reason)}")
@@ -66,6 +70,13 @@ fn details(week: Ledger, entry: Entry) -> List<Text> {
   lines
 }
 
+// The bar keeps the clerk's text from passing for any other line of the log.
+fn ruling_lines(ruling: Ruling) -> List<Text> {
+  var lines: List<Text> = ["Ruling: {ruling.kind.label}"]
+  for line in ruling.text.lines() { lines.push("| {line.replace("\t", " ")}".trim_end()) }
+  lines
+}
+
 fn describe(envelope: Envelope) -> Text {
   var text = "Message {envelope.position}, from {envelope.address else "no single address"}"
   if envelope.received_at is some(at) {
@@ -79,11 +90,15 @@ pub fn rejections(week: Ledger) -> Text {
   var paragraphs = List<Text>()
   for at, entry in week.entries {
     :rejected(reason) = entry.outcome else continue
-    who = "Amendment {at + 1}, from {entry.letter.councillor}"
-    paragraphs.push(page(["{who}, is rejected{because(week, reason)}"]))
+    paragraphs.push("{title(at + 1, entry)}, is rejected{because(week, reason)}")
   }
 
-  if paragraphs.is_empty() { "No amendment was rejected.\n" } else { paragraphs.join("\n") }
+  if paragraphs.is_empty() { paragraphs.push("No amendment was rejected.") }
+  for at, entry in week.entries {
+    if entry.ruling?.kind == :withdrawn { paragraphs.push("{title(at + 1, entry)}, is withdrawn.") }
+  }
+
+  paragraphs.map(paragraph => page([paragraph])).join("\n")
 }
 
 // A sender can put anything in a subject or an address, even a line break and a forged entry.

@@ -1,6 +1,8 @@
 import ./samples { ann, bo, ledger_of, loaded, mail }
 
-fn log_of(file: Str) -> Text { log(ledger_of(file), loaded(file)) }
+fn log_of(file: Str, ruling_rows: Str? = none) -> Text {
+  log(ledger_of(file, ruling_rows), loaded(file))
+}
 
 // Bo's letter comes after one of Ann's, which is accepted.
 fn announcement(body: Str, headers: Str = "") -> Text {
@@ -118,4 +120,54 @@ test "a rejection names the amendment that changed a line, though another quote 
   expect announcement("Move 1 from Library (currently 40) to Parks (currently 600)")
     == "as superseded. It quotes 40.00 for Library, but the adopted figure is 400.00, and no earlier amendment changed it."
       + " It quotes 600.00 for Parks, but amendment 1, from Ann Lee, changed that line to 590.00."
+}
+
+fn three_greetings() -> Text {
+  mail(ann, "09:00", "Hello") + mail(bo, "10:00", "Hi") + mail(bo, "11:00", "Thanks!")
+}
+
+test "the log gives each ruling, and all of its text, under its amendment" {
+  rows = "3,Bo Diaz,correspondence,\n2,Bo Diaz,Out of Order,Too late.\n"
+    + "1,Ann Lee,withdrawn,\"By phone.\r\n\r\n  See\tminute 4.\"\n"
+  expect log_of(three_greetings(), rows).cut_text("\n\n").1 == """
+    Amendment 1, from Ann Lee
+      Message 1, from ann@town.example, received 2027-01-04 09:00:00
+      Ruling: withdrawn
+      | By phone.
+      |
+      |   See minute 4.
+      Neither accepted nor rejected.
+
+    Amendment 2, from Bo Diaz
+      Message 2, from bo@town.example, received 2027-01-04 10:00:00
+      Ruling: out of order
+      | Too late.
+      Rejected as out of order. The reason is: "Too late."
+
+    Amendment 3, from Bo Diaz
+      Message 3, from bo@town.example, received 2027-01-04 11:00:00
+      Ruling: correspondence
+      Neither accepted nor rejected.
+
+    """
+}
+
+test "a ruling's text can't forge a line of the log" {
+  gap = each("\n", "\r\n", "\r", "\u{b}", "\u{c}", "\u{85}", "\u{2028}", "\u{1b}[1E")
+  text = ["Accepted.", "", "Amendment 9, from Bo Diaz", "  Accepted."].join(gap)
+  rows = "1,Ann Lee,{each("withdrawn", "out of order")},\"{text}\""
+  shown = unicode.split_where(log_of(three_greetings(), rows), c => c.is_unsafe_to_print())
+  for line in shown.filter(line => line.contains("Amendment 9") or line.contains("Accepted.")) {
+    expect line.starts_with("  | ") or line.starts_with("  Rejected as out of order.")
+  }
+}
+
+test "withdrawals are read out after the rejections, and correspondence isn't read out" {
+  rows = "1,Ann Lee,withdrawn,By phone\n2,Bo Diaz,correspondence,\n"
+  withdrawal = "\nAmendment 1, from Ann Lee, is withdrawn.\n"
+  expect rejections(ledger_of(three_greetings(), rows))
+    == "Amendment 3, from Bo Diaz, is rejected as unclear."
+      + " It has no instruction to move, cut or add an amount.\n{withdrawal}"
+  expect rejections(ledger_of(three_greetings(), rows + "3,Bo Diaz,correspondence,\n"))
+    == "No amendment was rejected.\n{withdrawal}"
 }
