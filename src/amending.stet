@@ -196,7 +196,11 @@ pub spec fn is_stale(lines: Map<Text, Line>, change: Change) -> Bool {
 }
 
 // Whether these are all of the stale quotes and no others, each with its line as it stands.
-spec fn lists_stale_quotes(stale: [StaleQuote], lines: Map<Text, Line>, changes: [Change]) -> Bool {
+pub spec fn lists_stale_quotes(
+  stale: [StaleQuote],
+  lines: Map<Text, Line>,
+  changes: [Change],
+) -> Bool {
   every quote in stale {
     changes.has(quote.change)
       and lines.get(quote.change.key) == quote.line

@@ -1,7 +1,7 @@
 // Takes the week's letters in turn, and records what became of each.
 part verdicts, proofs/ledger
 
-import ./budget { Amendment, Budget, Change, Rejection, Transfer }
+import ./budget { Amendment, Budget, Change, Rejection, StaleQuote, Transfer }
 import ./mailbox { Letter, Mailbox }
 import ./mentions
 import ./money { Cents }
@@ -25,6 +25,7 @@ pub type Reason =
   | uncut_line(name: Text)
   | against_rules(Rejection)
   | out_of_order(reason: Text)
+  | superseded_as_written(List<StaleQuote>)  // so its rewording wasn't used
 
 pub fn apply(adopted: Budget, mail: Mailbox, given: Rulings? = none) -> Ledger {
   // The letters, in order of receipt, are all of the mailbox that counts.
@@ -51,7 +52,8 @@ fn decide_in_turn(adopted: Budget, letters: [Letter], given: Rulings) -> Ledger 
 
   // No councillor is blamed for a change that they didn't make.
   claim every at, entry in result.entries {
-    if entry.outcome is :rejected(:against_rules(:superseded(stale))) {
+    if entry.outcome
+        is :rejected(:against_rules(:superseded(stale)) | :superseded_as_written(stale)) {
       every quote in stale {
         is_last_to_change(quote.line.changed_by, quote.change.key, result.entries[..at])
       }
@@ -88,7 +90,20 @@ fn decide_as_ruled(edit current: Budget, number: Int, letter: Letter, ruling: Ru
   match ruled.kind {
     :withdrawn | :correspondence => :undecided
     :out_of_order => :rejected(:out_of_order(ruled.text))
+    :reworded => {
+      stale = stale_as_written(current, letter)
+      if not stale.is_empty() { return :rejected(:superseded_as_written(stale)) }
+      reworded = Letter { ..letter, subject: "", body: mailbox.own_body(ruled.text) }
+      decide(edit current, number, reworded)
+    }
   }
+}
+
+// A letter that's damaged or unclear isn't superseded, whatever it quotes.
+fn stale_as_written(current: Budget, letter: Letter) -> List<StaleQuote> {
+  :text(text) = letter.body else return []
+  amendment = wording.parse(text) catch _ { return [] }
+  current.stale_quotes(amendment.changes)
 }
 
 fn decide(edit current: Budget, number: Int, letter: Letter) -> Outcome {

@@ -59,6 +59,50 @@ test "a withdrawal lets in what it superseded, and supersedes what quoted its re
   expect ledger.budget.lines["parks"].changed_by == 3
 }
 
+fn reworded(body: Str, text: Str, headers: Str = "") -> Ledger {
+  ledger_of(mail(ann, "09:00", body, headers), "1,Ann Lee,reworded,\"{text}\"")
+}
+
+test "a rewording is read in place of any letter that isn't superseded" {
+  (body, headers) = each(
+    ("Move 99 from Library (currently 400) to Parks (currently 600)", ""),
+    ("Cut 401 from Library (currently 400)", ""),
+    ("Please cut 10 from Parks (currently 1)", ""),
+    ("Ann wrote:\nCut 10 from Parks (currently 1)", ""),
+    ("Take a tenner off Parks.", "Subject: Library\n"),
+    ("Q3V0", "Content-Transfer-Encoding: rot13\n"),
+  )
+  cut = "Cut 10 from Parks (currently 600)."
+  expect reworded(body, cut, headers).budget == ledger_of(mail(ann, "09:00", cut)).budget
+}
+
+test "every rule for a councillor's words applies to a rewording" {
+  cut = "Cut 10 from Parks (currently 600)."
+  text = each(
+    "{cut}\r\nAdd 10 to Library (currently 400).",
+    "{cut}\n> Add 10 to Library (currently 400).",
+    "{cut}\nGive it to the library.",
+    "{cut}\n{cut}",
+    "I oppose this:\n{cut}",
+    "Bo wrote:\n{cut}",
+    "Please {cut}",
+    "Cut 10 from Parks (currently 1).",
+    "Cut 601 from Parks (currently 600).",
+  )
+  (ruled, sent) = (reworded("Hello", text), ledger_of(mail(ann, "09:00", text)))
+  expect ruled.entries[0].outcome == sent.entries[0].outcome and ruled.budget == sent.budget
+}
+
+test "whether a reworded letter is superseded goes by the budget as the rulings leave it" {
+  file = mail(ann, "09:00", "Cut 10 from Parks (currently 600)")
+    + mail(bo, "10:00", "Cut 20 from Parks (currently 600)")
+  rewording = "2,Bo Diaz,reworded,Cut 5 from Library (currently 400)\n"
+  expect ledger_of(file, rewording).entries[1].outcome is :rejected(:superseded_as_written([stale]))
+    and stale.line.changed_by == 1
+  expect ledger_of(file, rewording + "1,Ann Lee,withdrawn,").budget.lines["library"].amount
+    == 39_500
+}
+
 table Between | text: Str {
   blank       | ""
   prose       | "That's the saving. Here is the use:"

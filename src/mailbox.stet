@@ -209,6 +209,10 @@ fn read_body(message: mime.Part) -> Body {
   }
 
   // A quoted message may run on past a picture, so the parts are put together first.
+  own_body(text)
+}
+
+pub fn own_body(text: Str) -> Body {
   own = own_words.without_quotations(text) catch e { return :unclear_author(e.line) }
 
   // Copies are found by their text, and may have gained or lost a blank line on the way.

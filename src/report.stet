@@ -90,7 +90,12 @@ pub fn rejections(week: Ledger) -> Text {
   var paragraphs = List<Text>()
   for at, entry in week.entries {
     :rejected(reason) = entry.outcome else continue
-    paragraphs.push("{title(at + 1, entry)}, is rejected{because(week, reason)}")
+    var paragraph = "{title(at + 1, entry)}, is rejected{because(week, reason)}"
+    if entry.ruling?.kind == :reworded and reason is not :superseded_as_written(_) {
+      paragraph.add(" It was reworded by the clerk.")
+    }
+
+    paragraphs.push(paragraph)
   }
 
   if paragraphs.is_empty() { paragraphs.push("No amendment was rejected.") }
@@ -115,6 +120,8 @@ fn because(week: Ledger, reason: Reason) -> Text {
     :uncut_line(name) => " as unclear. It names {name}, but doesn't cut that line."
       + " The councillor should write a move, or end the cut with \"to reserves\"."
     :against_rules(rejection) => against_rules(week, rejection)
+    :superseded_as_written(stale) => against_rules(week, :superseded(stale))
+      + " It was reworded by the clerk, but that can't rescue a stale quote, so it's read as written."
     :out_of_order(why) => " as out of order. The reason is: \"{unicode.words(why).join(" ")}\""
   }
 }

@@ -171,3 +171,16 @@ test "withdrawals are read out after the rejections, and correspondence isn't re
   expect rejections(ledger_of(three_greetings(), rows + "3,Bo Diaz,correspondence,\n"))
     == "No amendment was rejected.\n{withdrawal}"
 }
+
+test "a rejection says if it was reworded, and if the rewording went unused" {
+  file = mail(ann, "09:00", "Hello") + mail(bo, "10:00", "Cut 1 from Library (currently 40)")
+  rows = "1,Ann Lee,reworded,Cut 1 from Parks (currently 60)\n"
+    + "2,Bo Diaz,reworded,Cut 1 from Library (currently 400)\n"
+  unchanged = "and no earlier amendment changed it. It was reworded by the clerk"
+  expect rejections(ledger_of(file, rows)) == """
+    Amendment 1, from Ann Lee, is rejected as superseded. It quotes 60.00 for Parks, but the adopted figure is 600.00, {unchanged}.
+
+    Amendment 2, from Bo Diaz, is rejected as superseded. It quotes 40.00 for Library, but the adopted figure is 400.00, {unchanged}, but that can't rescue a stale quote, so it's read as written.
+
+    """
+}

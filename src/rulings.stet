@@ -7,10 +7,11 @@ import ./sheet { Invalid }
 pub table Kind   | label: Str       | needs_text: Bool {
   withdrawn      | "withdrawn"      | false
   out_of_order   | "out of order"   | true
+  reworded       | "reworded"       | true
   correspondence | "correspondence" | false
 }
 
-// `text` is the reason that a letter is out of order, or else a note.
+// `text` is the reason that a letter is out of order, its new wording, or else a note.
 pub data Ruling { kind: Kind, text: Text }
 
 pub type Rulings = Map<Int, Ruling>  // by the amendment's number

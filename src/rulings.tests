@@ -48,12 +48,13 @@ test "a ruling that names the wrong councillor is told whose amendment it is" {
 test "an unknown ruling is refused" {
   ruling = each("withdraw", "out_of_order", "")
   expect problem("1,Ann Lee,{ruling},Why")
-    == "row 2, column ruling: \"{ruling}\" isn't one of withdrawn, out of order, correspondence"
+    == "row 2, column ruling: \"{ruling}\" isn't one of withdrawn, out of order, reworded, correspondence"
 }
 
-test "a reason can't be blank, but a note can" {
+test "a reason or a rewording can't be blank, but a note can" {
+  ruling = each("out of order", "reworded")
   blank = each("", " ", "\"\n\u{a0}\"")
-  expect problem("1,Ann Lee,out of order,{blank}")
-    == "row 2, column text: it can't be blank when the ruling is \"out of order\""
+  expect problem("1,Ann Lee,{ruling},{blank}")
+    == "row 2, column text: it can't be blank when the ruling is \"{ruling}\""
   expect problem("1,Ann Lee,{each("withdrawn", "correspondence")},{blank}") == "none"
 }

@@ -63,6 +63,18 @@ spec fn is_right_as_ruled(
   match ruled.kind {
     :withdrawn | :correspondence => outcome is :undecided
     :out_of_order => outcome is :rejected(:out_of_order(reason)) and reason == ruled.text
+    :reworded => is_right_as_reworded(current, letter, ruled.text, outcome)
+  }
+}
+
+spec fn is_right_as_reworded(current: Budget, letter: Letter, text: Str, outcome: Outcome) -> Bool {
+  if letter.body is :text(written)
+      and wording.parse(written) returns amendment
+      and any change in amendment.changes { budget.is_stale(current.lines, change) } {
+    outcome is :rejected(:superseded_as_written(stale))
+      and budget.lists_stale_quotes(stale, current.lines, amendment.changes)
+  } else {
+    is_right(current, Letter { ..letter, subject: "", body: mailbox.own_body(text) }, outcome)
   }
 }
 
