@@ -9,7 +9,12 @@ import ./rulings { Ruling, Rulings }
 import ./wording
 
 // Amendments are numbered from 1, so amendment n is `entries[n - 1]`.
-pub data Ledger { budget: Budget, entries: List<Entry> = [] }
+pub data Ledger {
+  budget: Budget,
+  entries: List<Entry> = [],
+  accepted_without_rulings: List<Bool>? = none,  // for each entry, if the clerk gave a rulings file
+}
+
 pub data Entry { letter: Letter, ruling: Ruling?, outcome: Outcome }
 
 // `total` is the budget's revenue afterwards, and so its spending too.
@@ -29,9 +34,18 @@ pub type Reason =
 
 pub fn apply(adopted: Budget, mail: Mailbox, given: Rulings? = none) -> Ledger {
   // The letters, in order of receipt, are all of the mailbox that counts.
-  claim identical(result, decide_in_turn(adopted, mail.in_order_of_receipt(), given else Map()))
+  claim identical(result, decide_week(adopted, mail.in_order_of_receipt(), given))
 
-  decide_in_turn(adopted, mail.in_order_of_receipt(), given else Map())
+  decide_week(adopted, mail.in_order_of_receipt(), given)
+}
+
+fn decide_week(adopted: Budget, letters: [Letter], given: Rulings?) -> Ledger {
+  unruled = decide_in_turn(adopted, letters, Map())
+  by_number = given else return unruled
+  Ledger {
+    ..decide_in_turn(adopted, letters, by_number),
+    accepted_without_rulings: unruled.entries.map(entry => entry.is_accepted()),
+  }
 }
 
 fn decide_in_turn(adopted: Budget, letters: [Letter], given: Rulings) -> Ledger {
@@ -139,8 +153,27 @@ fn decide(edit current: Budget, number: Int, letter: Letter) -> Outcome {
   :accepted(amendment.changes, transfer, current.revenue())
 }
 
-pub fn Ledger.accepted_count(self) -> Int {
-  @entries.count(entry => entry.outcome is :accepted(..))
-}
+pub fn Entry.is_accepted(self) -> Bool { @outcome is :accepted(..) }
+
+pub fn Ledger.accepted_count(self) -> Int { @entries.count(entry => entry.is_accepted()) }
 
 pub fn Ledger.rejected_count(self) -> Int { @entries.count(entry => entry.outcome is :rejected(_)) }
+
+// Whether the rulings changed whether this amendment is accepted.
+pub fn Ledger.is_reversed(self, number: Int) -> Bool {
+  without = @accepted_without_rulings else return false
+  without[number - 1] != @entries[number - 1].is_accepted()
+}
+
+pub fn Ledger.is_affected(self, number: Int) -> Bool {
+  @entries[number - 1].ruling is none and @is_reversed(number)
+}
+
+pub fn Ledger.affected(self) -> List<Int> {
+  var numbers = List<Int>()
+  for number in 1..@entries.size + 1 {
+    if @is_affected(number) { numbers.push(number) }
+  }
+
+  numbers
+}

@@ -69,7 +69,7 @@ fn run(options: Options) -> Text {
     fail Failure { exit_code: 3, message: "couldn't save the results: {e.unquoted()}" }
   }
 
-  report.summary(week, mail)
+  report.summary(week, mail).join("\n")
 }
 
 fn invalid(file: cli.File, reason: Str) -> Failure {

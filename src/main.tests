@@ -372,6 +372,105 @@ fn second_thoughts() -> Text {
     + mail(bo, "13:00", "Thanks!", "Subject: Re: agenda\n")
 }
 
+test "the clerk can record a withdrawal, set correspondence apart and mend wording" with scenarios {
+  with_tool(() => {
+    rows = """
+      5,Bo Diaz,correspondence,
+      1,Ann Lee,withdrawn,By her message of 4 January
+      3,Ann Lee,correspondence,
+      4,Bo Diaz,reworded,"Add 10,000 to Roads (currently 800,000) from reserves."
+
+      """
+    summary = "2 accepted, 0 rejected, 0 set aside unread."
+      + " Revenue and spending are each 1,010,000.00, and reserves hold 17,000.00.\n"
+      + "Rulings: 1 withdrawn, 0 out of order, 1 reworded, 2 correspondence. Also affected: 2.\n"
+    expect run_ruled(second_thoughts(), rows) == CommandResult { stdout: summary }
+
+    files = results("out")
+    expect files[1].starts_with(summary)
+    expect files[1].contains(
+      "\n  Affected. It would have been rejected without the rulings.\n\nAmendment 3,"
+    )
+    expect files[2] == """
+      No amendment was rejected.
+
+      Amendment 1, from Ann Lee, is withdrawn.
+
+      Amendment 2, from Bo Diaz, is accepted. It would have been rejected without the rulings.
+
+      """
+  })
+}
+
+test "a file with no rulings only adds a line to the summary" with scenarios {
+  with_tool(() => {
+    first = "1 accepted, 4 rejected, 0 set aside unread."
+      + " Revenue and spending are each 1,000,000.00, and reserves hold 25,000.00.\n"
+    second =
+      "Rulings: 0 withdrawn, 0 out of order, 0 reworded, 0 correspondence. Also affected: none.\n"
+    expect run_ruled(second_thoughts(), "") == CommandResult { stdout: first + second }
+    expect run_command(arguments(out: "plain")) == CommandResult { stdout: first }
+    expect results("out").map(file => file.replace(second, "")) == results("plain")
+  })
+}
+
+test "a letter that's only rejected for another reason isn't affected" with scenarios {
+  with_tool(() => {
+    move = "Move 1,000 from Roads (currently 780,000) to Parks (currently 120,000)."
+    addition = "Add 40,000 to Library (currently 80,000) from reserves."
+    file = mail(ann, "09:00", "Cut 20,000 from Roads (currently 800,000).", "Subject: Budget\n")
+      + mail(bo, "10:00", move, "Subject: Budget\n")
+      + mail(bo, "11:00", addition, "Subject: Budget\n")
+      + mail(ann, "12:00", "Cut 900,000 from Roads (currently 800,000).", "Subject: Budget\n")
+    rows = "1, ann  LEE,Out Of Order,The paving contract is already signed.\n"
+    expect run_ruled(file, rows) == CommandResult {
+      stdout: "0 accepted, 4 rejected, 0 set aside unread."
+        + " Revenue and spending are each 1,000,000.00, and reserves hold 25,000.00.\n"
+        + "Rulings: 0 withdrawn, 1 out of order, 0 reworded, 0 correspondence. Also affected: 2, 3.\n",
+    }
+
+    read_out = results("out")[2].split_text("\n\n")
+    expect read_out.map(rejection => rejection.contains("accepted without the rulings."))
+      == [true, true, true, false]
+  })
+}
+
+test "a rewording is read at its letter's turn, and without the subject" with scenarios {
+  with_tool(() => {
+    file = mail(ann, "09:00", "Take 5k off Parks for the library.", "Subject: Budget\n")
+      + mail(bo, "10:00", small_cut, "Subject: Budget\n")
+      + mail(bo, "11:00", "Cut 3,000 from Roads (currently 800,000).", "Subject: Library\n")
+      + mail(ann, "12:00", "Give the library 30k.", "Subject: Budget\n")
+    rows = """
+      1,Ann Lee,reworded,"Cut 5,000 from Parks (currently 120,000).
+      Add 5,000 to Library (currently 80,000)."
+      3,Bo Diaz,reworded,"Cut 3,000 from Roads (currently 800,000)."
+      4,Ann Lee,reworded,"Add 30,000 to Library (currently 85,000) from reserves."
+
+      """
+    expect run_ruled(file, rows) == CommandResult {
+      stdout: "2 accepted, 2 rejected, 0 set aside unread."
+        + " Revenue and spending are each 1,000,000.00, and reserves hold 28,000.00.\n"
+        + "Rulings: 0 withdrawn, 0 out of order, 3 reworded, 0 correspondence. Also affected: 2.\n",
+    }
+  })
+}
+
+test "a stale quote can be withdrawn, but not reworded" with scenarios {
+  with_tool(() => {
+    file = mail(ann, "09:00", parks_move, "Subject: Budget\n")
+      + mail(bo, "10:00", small_cut, "Subject: Budget\n")
+      + mail(bo, "11:00", "Cut 1,000 from Library (currently 80,000).", "Subject: Budget\n")
+    rows =
+      "2,Bo Diaz,reworded,\"Cut 2,000 from Parks (currently 115,000).\"\n3,Bo Diaz,withdrawn,\n"
+    expect run_ruled(file, rows) == CommandResult {
+      stdout: "1 accepted, 1 rejected, 0 set aside unread."
+        + " Revenue and spending are each 1,000,000.00, and reserves hold 25,000.00.\n"
+        + "Rulings: 1 withdrawn, 0 out of order, 1 reworded, 0 correspondence. Also affected: none.\n",
+    }
+  })
+}
+
 test "a ruling goes by the number in the log, and covers the letter's copies" with scenarios {
   with_tool(() => {
     eve = "eve@town.example"
@@ -382,7 +481,8 @@ test "a ruling goes by the number in the log, and covers the letter's copies" wi
 
     expect run_ruled(file.join(""), "1,Ann Lee,withdrawn,\n") == CommandResult {
       stdout: "1 accepted, 0 rejected, 1 set aside unread."
-        + " Revenue and spending are each 1,000,000.00, and reserves hold 27,000.00.\n",
+        + " Revenue and spending are each 1,000,000.00, and reserves hold 27,000.00.\n"
+        + "Rulings: 1 withdrawn, 0 out of order, 0 reworded, 0 correspondence. Also affected: 2.\n",
     }
   })
 }

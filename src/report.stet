@@ -6,18 +6,32 @@ import ./budget { Change, Line, Rejection }
 import ./ledger { Entry, Ledger, Reason }
 import ./mailbox { Envelope, Mailbox }
 import ./money
-import ./rulings { Ruling }
+import ./rulings { Kind, Ruling }
 import ./wording
 
-pub fn summary(week: Ledger, mail: Mailbox) -> Text {
+pub fn summary(week: Ledger, mail: Mailbox) -> List<Text> {
+  var lines: List<Text> = [results_summary(week, mail)]
+  if week.accepted_without_rulings is not none { lines.push(rulings_summary(week)) }
+  lines
+}
+
+fn results_summary(week: Ledger, mail: Mailbox) -> Text {
   (accepted, rejected) = (week.accepted_count(), week.rejected_count())
   "{accepted} accepted, {rejected} rejected, {mail.set_aside.size} set aside unread."
     + " Revenue and spending are each {money.text(week.budget.revenue())},"
     + " and reserves hold {money.text(week.budget.reserves.balance)}."
 }
 
+fn rulings_summary(week: Ledger) -> Text {
+  counts =
+    Kind.all.map(kind => "{week.entries.count(entry => entry.ruling?.kind == kind)} {kind.label}")
+  numbers = week.affected().map(number => "{number}")
+  affected = if numbers.is_empty() { Text("none") } else { numbers.join(", ") }
+  "Rulings: {counts.join(", ")}. Also affected: {affected}."
+}
+
 pub fn log(week: Ledger, mail: Mailbox) -> Text {
-  var lines: List<Text> = [summary(week, mail)]
+  var lines = summary(week, mail)
   if not mail.is_timed() {
     lines.push("The mailbox doesn't say when every amendment arrived, so its own order was used.")
   }
@@ -26,6 +40,9 @@ pub fn log(week: Ledger, mail: Mailbox) -> Text {
     lines.push("")
     lines.push(title(at + 1, entry))
     lines.append(details(week, entry).map(line => "  {line}"))
+    if week.is_reversed(at + 1) {
+      lines.push("  {if week.is_affected(at + 1) { "Affected. " } else { "" }}{reversal(entry)}")
+    }
   }
 
   add_section(edit lines, "Set aside unread", mail.set_aside)
@@ -35,6 +52,11 @@ pub fn log(week: Ledger, mail: Mailbox) -> Text {
 }
 
 fn title(number: Int, entry: Entry) -> Text { "Amendment {number}, from {entry.letter.councillor}" }
+
+fn reversal(entry: Entry) -> Text {
+  otherwise = if entry.is_accepted() { "rejected" } else { "accepted" }
+  "It would have been {otherwise} without the rulings."
+}
 
 fn add_section(edit lines: List<Text>, heading: Str, envelopes: [Envelope]) {
   if not envelopes.is_empty() { lines.extend(["", heading]) }
@@ -95,12 +117,20 @@ pub fn rejections(week: Ledger) -> Text {
       paragraph.add(" It was reworded by the clerk.")
     }
 
+    if week.is_reversed(at + 1) { paragraph.add(" {reversal(entry)}") }
     paragraphs.push(paragraph)
   }
 
   if paragraphs.is_empty() { paragraphs.push("No amendment was rejected.") }
   for at, entry in week.entries {
     if entry.ruling?.kind == :withdrawn { paragraphs.push("{title(at + 1, entry)}, is withdrawn.") }
+  }
+
+  for number in week.affected() {
+    entry = week.entries[number - 1]
+    if entry.is_accepted() {
+      paragraphs.push("{title(number, entry)}, is accepted. {reversal(entry)}")
+    }
   }
 
   paragraphs.map(paragraph => page([paragraph])).join("\n")
