@@ -1,6 +1,6 @@
 // These tests run the real main on a simulated machine.
 import server/scenarios { CommandResult, check_concurrent, read_file, run_command, write_file }
-import ./model { Week, model_budget }
+import ./model { Expected, Week, model_budget }
 import ./samples { adopted_budget, ann, bo, councillor_list, mail, rulings_heading }
 
 fn week() -> Text {
@@ -55,11 +55,19 @@ test "a week's mail gives a budget, a log and a list of rejections" with scenari
 
 test "the three files agree with a plain model, however often the mail is applied" (drawn: Week)
     with scenarios {
-  expected = drawn.expected()
+  check_against_model(drawn.expected(has_rulings: false), "")
+}
+
+test "they agree with the model when the clerk gives rulings, too" (drawn: Week) with scenarios {
+  check_against_model(drawn.expected(has_rulings: true), " --rulings rulings")
+}
+
+fn check_against_model(expected: Expected, options: Str) {
   with_tool(() => {
     write_file("budget", model_budget)
     write_file("week", expected.mailbox)
-    expect run_command(arguments()) == CommandResult { stdout: expected.summary }
+    write_file("rulings", rulings_heading + expected.ruling_rows)
+    expect run_command(arguments() + options) == CommandResult { stdout: expected.summary }
     files = results("out")
     expect files[0].replace("\"", "") == expected.sheet
     expect files[1] == expected.log
@@ -67,7 +75,8 @@ test "the three files agree with a plain model, however often the mail is applie
 
     // The second time, it starts from the first run's result, and has every message twice.
     write_file("week", expected.mailbox.repeat(2))
-    expect run_command(arguments(budget: "out/amended-budget.csv", out: "again")).exit_code == 0
+    again = arguments(budget: "out/amended-budget.csv", out: "again")
+    expect run_command(again + options).exit_code == 0
     expect results("again")[0] == files[0] and results("again")[2] == files[2]
   })
 }

@@ -1,5 +1,5 @@
 // A plain model of a week. It writes the mailbox, and the three files that the clerk should get
-// for it. It's written from SPEC.md and NOTES.md, and calls nothing of the program's.
+// for it. It's written from SPEC.md, README.md and NOTES.md, and calls nothing of the program's.
 import ./samples { mail }
 
 table Item | title: Str     | is_revenue: Bool | adopted: Int {
@@ -40,6 +40,9 @@ type Flaw = opposed | adopted_quotes | quote_a_cent_off | unknown_line
 // Where a message is in the file has nothing to do with when it arrived.
 type Shelf = front | middle | back
 
+type Ruling = withdrawn | out_of_order | reworded(Rewording) | correspondence
+data Rewording { instructions: Instructions, settled_on: Item?, aside: Item?, is_flawed: Bool }
+
 data Message {
   sender: Sender,
   instructions: Instructions,
@@ -48,10 +51,13 @@ data Message {
   flaw: Flaw,
   shelf: Shelf?,  // none if it arrived together with the one before, and follows it in the file
   late_copy: Shelf?,
+  ruling: Ruling,
+  knows_rulings: Bool,  // whether it quotes the figures that the earlier rulings leave
 }
 
-// The messages are in order of receipt. Only every so many have their flaw, or few would pass.
-pub data Week { messages: Messages, flaw_every: Interval }
+// The messages are in order of receipt. Only every so many have their flaw or their ruling, or few
+// would pass.
+pub data Week { messages: Messages, flaw_every: Interval, ruling_every: Interval }
 type Interval = Int where 1 <= it <= 6
 type Messages = List<Message> where it.size <= 60
 
@@ -265,6 +271,65 @@ fn Books.amend(edit self, draft: Draft) -> List<Text> {
   effect + ["Revenue and spending are each {shown(@revenue())}."]
 }
 
+fn Books.accepts(edit self, draft: Draft) -> Bool {
+  _ = @amend(draft) catch _ { return false }
+  true
+}
+
+fn Ruling.title(self) -> Text {
+  match self {
+    :withdrawn => "withdrawn"
+    :out_of_order => "out of order"
+    :reworded(_) => "reworded"
+    :correspondence => "correspondence"
+  }
+}
+
+// What the clerk writes in the text column. Only a rewording has more than text.
+fn Books.clerks_draft(self, message: Message) -> Draft {
+  match message.ruling {
+    :withdrawn => Draft { text: "By phone.\nAccepted.\n" }
+    :out_of_order => Draft { text: "Too late,\nby a day.\n" }
+    :reworded(Rewording { instructions, settled_on, aside, is_flawed }) =>
+      @draft(Message { ..message, instructions, settled_on, aside }, is_flawed)
+    :correspondence => Draft {}
+  }
+}
+
+const unused_rewording =
+  " It was reworded by the clerk, but that can't rescue a stale quote, so it's read as written."
+
+// Like `amend`, for a letter that may have a ruling.
+fn Books.take_turn(edit self, written: Draft, ruling: Ruling?, clerks: Draft) -> List<Text> {
+  match ruling else return @amend(written) {
+    :withdrawn | :correspondence => ["Neither accepted nor rejected."]
+    :out_of_order => fail Refusal {
+      words: " as out of order. The reason is: \"Too late, by a day.\"",
+    }
+    :reworded(_) => {
+      var trial = copy self
+      _ = trial.amend(written) catch refusal {
+        if refusal.words.starts_with(" as superseded") {
+          fail Refusal { words: refusal.words + unused_rewording }
+        }
+      }
+
+      @amend(clerks)
+    }
+  }
+}
+
+// What the clerk's file and the second line of the summary are made from.
+data Docket { rows: List<Text> = [], titles: List<Text> = [], affected: List<Text> = [] }
+
+fn Docket.summary(self) -> Text {
+  counts = ["withdrawn", "out of order", "reworded", "correspondence"].map(
+    kind => "{@titles.count(title => title == kind)} {kind}"
+  )
+  affected = if @affected.is_empty() { Text("none") } else { @affected.join(", ") }
+  "Rulings: {counts.join(", ")}. Also affected: {affected}.\n"
+}
+
 fn Books.sheet(self) -> Text {
   var sheet = "\u{feff}line,kind,adopted,amended,change,last amendment\n"
   for item in Item.all {
@@ -310,22 +375,60 @@ fn Delivery.log_line(self, at: Int) -> Text {
 }
 
 // `sheet` has no quotation marks, since which cells get them is up to the CSV writer.
-pub data Expected { mailbox: Text, summary: Text, sheet: Text, log: Text, rejections: Text }
+pub data Expected {
+  mailbox: Text,
+  ruling_rows: Text,
+  summary: Text,
+  sheet: Text,
+  log: Text,
+  rejections: Text,
+}
 
-pub fn Week.expected(self) -> Expected {
+pub fn Week.expected(self, has_rulings: Bool) -> Expected {
   deliveries = @deliveries()
   var books = Books { figures: Item.all.map(item => item.adopted) }
+  var unruled = copy books, docket = Docket {}, accepted = 0
   var letters = List<Text>(), log = "", rejections = List<Text>()
+  var withdrawals = List<Text>(), admissions = List<Text>()
   for index, message in @messages {
-    draft = books.draft(message, (index + 1) % @flaw_every == 0)
+    known = if message.knows_rulings { books } else { unruled }
+    draft = known.draft(message, (index + 1) % @flaw_every == 0)
     letters.push("Dear Clerk,\n\n{draft.text}\nThanks")
     if message.sender is :stranger { continue }
 
     books.movers.push(message.sender)
-    heading = "Amendment {books.movers.size}, from {message.sender.title}"
-    effect = books.amend(draft) catch refusal {
-      rejections.push("{heading}, is rejected{refusal.words}\n")
+    unruled.movers.push(message.sender)
+    number = books.movers.size
+    heading = "Amendment {number}, from {message.sender.title}"
+    ruling: Ruling? = if has_rulings and index % @ruling_every == 0 { message.ruling } else { none }
+    clerks = books.clerks_draft(message)
+    would_pass = unruled.accepts(draft)
+    otherwise =
+      "It would have been {if would_pass { "accepted" } else { "rejected" }} without the rulings."
+    var effect = books.take_turn(draft, ruling, clerks) catch refusal {
+      var words = copy refusal.words
+      if ruling is some(:reworded(_)) and not words.ends_with(unused_rewording) {
+        words.add(" It was reworded by the clerk.")
+      }
+
+      if would_pass { words.add(" {otherwise}") }
+      rejections.push("{heading}, is rejected{words}\n")
       ["Rejected{refusal.words}"]
+    }
+
+    passes = effect[0] == "Accepted."
+    if passes { accepted += 1 }
+    if ruling is some(given) {
+      docket.rows.push("{number},{message.sender.title},{given.title()},\"{clerks.text}\"\n")
+      docket.titles.push(given.title())
+      effect.insert(0, "Ruling: {given.title()}")
+      for at, line in clerks.text.lines() { effect.insert(at + 1, "| {line}") }
+      if passes != would_pass { effect.push(otherwise) }
+      if given is :withdrawn { withdrawals.push("{heading}, is withdrawn.\n") }
+    } else if passes != would_pass {
+      docket.affected.push("{number}")
+      effect.push("Affected. {otherwise}")
+      if passes { admissions.push("{heading}, is accepted. {otherwise}\n") }
     }
 
     log.add("\n{heading}\n")
@@ -352,18 +455,17 @@ pub fn Week.expected(self) -> Expected {
     log.add("\nPassed over as copies of amendments above\n{copies.join("")}")
   }
 
-  summary = "{books.movers.size - rejections.size} accepted, {rejections.size} rejected,"
+  summary = "{accepted} accepted, {rejections.size} rejected,"
     + " {set_aside.size} set aside unread. Revenue and spending are each {shown(books.spending())},"
     + " and reserves hold {shown(books.reserves())}.\n"
+    + if has_rulings { docket.summary() } else { "" }
+  if rejections.is_empty() { rejections.push("No amendment was rejected.\n") }
   Expected {
     mailbox,
+    ruling_rows: docket.rows.reversed().join(""),
     summary,
     sheet: books.sheet(),
     log: summary + log,
-    rejections: if rejections.is_empty() {
-      "No amendment was rejected.\n"
-    } else {
-      rejections.join("\n")
-    },
+    rejections: (rejections + withdrawals + admissions).join("\n"),
   }
 }
