@@ -40,6 +40,16 @@ pub fn apply(adopted: Budget, mail: Mailbox, given: Rulings? = none) -> Ledger {
 }
 
 fn decide_week(adopted: Budget, letters: [Letter], given: Rulings?) -> Ledger {
+  spec ruled = decide_in_turn(adopted, letters, given else Map())
+  claim identical(result.budget, ruled.budget) and identical(result.entries, ruled.entries)
+
+  // A letter is marked as reversed just when the rulings change whether it's accepted.
+  spec plain = decide_in_turn(adopted, letters, Map())
+  claim every at, entry in result.entries {
+    result.is_reversed(at + 1)
+      == ((entry.outcome is :accepted(..)) != (plain.entries[at].outcome is :accepted(..)))
+  }
+
   unruled = decide_in_turn(adopted, letters, Map())
   by_number = given else return unruled
   Ledger {
@@ -71,6 +81,13 @@ fn decide_in_turn(adopted: Budget, letters: [Letter], given: Rulings) -> Ledger 
       every quote in stale {
         is_last_to_change(quote.line.changed_by, quote.change.key, result.entries[..at])
       }
+    }
+  }
+
+  // A letter that's ruled out changes no figure, and no line or rejection names it.
+  claim every at, entry in result.entries {
+    if given.get(at + 1)?.kind is some(:withdrawn | :out_of_order | :correspondence) {
+      entry.outcome is not :accepted(..) and is_never_named(result, at + 1)
     }
   }
 
@@ -170,6 +187,16 @@ pub fn Ledger.is_affected(self, number: Int) -> Bool {
 }
 
 pub fn Ledger.affected(self) -> List<Int> {
+  // Every reversed amendment has a ruling of its own or is listed, and no other is listed.
+  claim every number: Int {
+    result.has(number)
+      == (1 <= number <= @entries.size
+        and @entries[number - 1].ruling is none
+        and @is_reversed(number))
+  }
+
+  claim every at in 1..result.size { result[at - 1] < result[at] }
+
   var numbers = List<Int>()
   for number in 1..@entries.size + 1 {
     if @is_affected(number) { numbers.push(number) }

@@ -45,6 +45,16 @@ spec fn is_last_to_change(number: Int?, key: Text, entries: [Entry]) -> Bool {
     and every later in last..entries.size { effect(entries[later].outcome, key) == 0 }
 }
 
+// Whether no line of the budget, and no rejection, says that this amendment changed a line.
+spec fn is_never_named(week: Ledger, number: Int) -> Bool {
+  every _, line in week.budget.lines { line.changed_by != number } and every entry in week.entries {
+    if entry.outcome
+        is :rejected(:against_rules(:superseded(stale)) | :superseded_as_written(stale)) {
+      every quote in stale { quote.line.changed_by != number }
+    }
+  }
+}
+
 // Only one set of figures follows from the earlier entries, so the `any` leaves no choice.
 spec fn is_right_in_turn(adopted: Budget, earlier: [Entry], entry: Entry) -> Bool {
   any current: Budget {
