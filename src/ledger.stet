@@ -1,5 +1,5 @@
 // Takes the week's letters in turn, and records what became of each.
-part verdicts, proofs/ledger
+part verdicts, proofs/ledger, proofs/earlier
 
 import ./budget { Amendment, Budget, Change, Rejection, StaleQuote, Transfer }
 import ./mailbox { Letter, Mailbox }
@@ -91,6 +91,11 @@ fn decide_in_turn(adopted: Budget, letters: [Letter], given: Rulings) -> Ledger 
     }
   }
 
+  // No outcome depends on a later ruling.
+  claim every at, entry in result.entries {
+    is_outcome_at(adopted, letters, given, at, entry.outcome)
+  }
+
   var ledger = Ledger { budget: adopted }
   for done, letter in letters {
     // The claims above hold of the week so far, after every letter.
@@ -98,6 +103,11 @@ fn decide_in_turn(adopted: Budget, letters: [Letter], given: Rulings) -> Ledger 
     invariant follows_from(ledger.budget, adopted, ledger.entries)
     invariant every at in 0..ledger.entries.size {
       is_right_in_turn(adopted, ledger.entries[..at], ledger.entries[at])
+    }
+
+    invariant identical(ledger.budget, budget_at(adopted, letters, given, done))
+    invariant every at, entry in ledger.entries {
+      is_outcome_at(adopted, letters, given, at, entry.outcome)
     }
 
     spec before = ledger
