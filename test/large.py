@@ -46,19 +46,22 @@ with open("budget.csv", "w", encoding="utf-8") as budget:
 with open("councillors.csv", "w", encoding="utf-8") as councillors:
     councillors.write("name,address\nZoë Roy,zoe@town.example\n")
 
-letters, accepted = [], 0
+letters, moves, accepted = [], [], 0
 for number in range(MESSAGES):
     source, target = rng.sample(names, 2)
     amount = rng.randint(1, 1_100_000)
     quoted = rng.choice([figures[source], figures[source], 1_000_000])
-    letters.append(letter(number, (
+    moves.append(
         f"Move {pounds(amount)} from {source} (currently {pounds(quoted)})"
         f" to {target} (currently {pounds(figures[target])})."
-    )))
+    )
+    letters.append(letter(number, moves[-1]))
     if amount <= quoted == figures[source]:
         figures[source] -= amount
         figures[target] += amount
         accepted += 1
+
+figures_after_moves, accepted_moves = dict(figures), accepted
 
 # A plain cut is searched for every line's name, and many of these are the start of another.
 for number in range(MESSAGES, MESSAGES + CUTS):
@@ -77,14 +80,34 @@ for each in letters:
     week.add(each)
 week.close()
 
-started = time.monotonic()
-summary = subprocess.check_output([
-    os.environ["PROGRAM"], "--budget", "budget.csv", "--councillors", "councillors.csv",
-    "--mailbox", "week.mbox", "--out", "results",
-], text=True)
-print(f"{len(letters)} messages took {time.monotonic() - started:.1f} s")
 
+def check(options, expected_figures):
+    started = time.monotonic()
+    summary = subprocess.check_output([
+        os.environ["PROGRAM"], "--budget", "budget.csv", "--councillors", "councillors.csv",
+        "--mailbox", "week.mbox", "--out", "results", *options,
+    ], text=True)
+    print(f"{len(letters)} messages took {time.monotonic() - started:.1f} s", *options)
+
+    with open("results/amended-budget.csv", encoding="utf-8-sig") as amended:
+        rows = [row for row in csv.DictReader(amended) if row["kind"] == "spending"]
+    assert {row["line"]: int(row["amended"].replace(".", "")) for row in rows} == expected_figures
+    return summary
+
+
+summary = check([], figures)
 assert summary.startswith(f"{accepted} accepted, {len(letters) - accepted} rejected, 0 set"), summary
-with open("results/amended-budget.csv", encoding="utf-8-sig") as amended:
-    rows = [row for row in csv.DictReader(amended) if row["kind"] == "spending"]
-assert {row["line"]: int(row["amended"].replace(".", "")) for row in rows} == figures
+
+# Each move is reworded in its own words, and each cut is withdrawn.
+rulings = [(at + 1, "ZOË ROY", "reworded", textwrap.fill(words, 40)) for at, words in enumerate(moves)]
+rulings += [(at + 1, "Zoë Roy", "withdrawn", "") for at in range(MESSAGES, MESSAGES + CUTS)]
+rng.shuffle(rulings)
+with open("rulings.csv", "w", encoding="utf-8", newline="") as file:
+    csv.writer(file).writerows([("amendment", "councillor", "ruling", "text"), *rulings])
+
+summary = check(["--rulings", "rulings.csv"], figures_after_moves)
+assert summary.startswith(f"{accepted_moves} accepted, {MESSAGES - accepted_moves} rejected,"), summary
+assert summary.endswith(
+    f"\nRulings: {CUTS} withdrawn, 0 out of order, {MESSAGES} reworded, 0 correspondence."
+    " Also affected: none.\n"
+), summary
