@@ -75,14 +75,7 @@ fn decide_in_turn(adopted: Budget, letters: [Letter], given: Rulings) -> Ledger 
   }
 
   // No councillor is blamed for a change that they didn't make.
-  claim every at, entry in result.entries {
-    if entry.outcome
-        is :rejected(:against_rules(:superseded(stale)) | :superseded_as_written(stale)) {
-      every quote in stale {
-        is_last_to_change(quote.line.changed_by, quote.change.key, result.entries[..at])
-      }
-    }
-  }
+  claim every at, entry in result.entries { blames_truly(entry.outcome, result.entries[..at]) }
 
   // A letter that's ruled out changes no figure, and no line or rejection names it.
   claim every at, entry in result.entries {
@@ -105,6 +98,10 @@ fn decide_in_turn(adopted: Budget, letters: [Letter], given: Rulings) -> Ledger 
       is_right_in_turn(adopted, ledger.entries[..at], ledger.entries[at])
     }
 
+    invariant every at, entry in ledger.entries {
+      blames_truly(entry.outcome, ledger.entries[..at])
+    }
+
     invariant identical(ledger.budget, budget_at(adopted, letters, given, done))
     invariant every at, entry in ledger.entries {
       is_outcome_at(adopted, letters, given, at, entry.outcome)
@@ -116,6 +113,7 @@ fn decide_in_turn(adopted: Budget, letters: [Letter], given: Rulings) -> Ledger 
     outcome = decide_as_ruled(edit ledger.budget, number, letter, ruling)
     entry = Entry { letter, ruling, outcome }
     proof one_more_entry(adopted, before.entries, entry, before.budget, ledger.budget)
+    proof right_verdict_blames_truly(adopted, before.entries, entry, before.budget)
     ledger.entries.push(entry)
   }
 

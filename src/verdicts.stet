@@ -45,13 +45,25 @@ spec fn is_last_to_change(number: Int?, key: Text, entries: [Entry]) -> Bool {
     and every later in last..entries.size { effect(entries[later].outcome, key) == 0 }
 }
 
+// Whether each stale quote in a rejection names the latest of these entries to change its line.
+spec fn blames_truly(outcome: Outcome, earlier: [Entry]) -> Bool {
+  every quote in stale_quotes_in(outcome) {
+    is_last_to_change(quote.line.changed_by, quote.change.key, earlier)
+  }
+}
+
+spec fn stale_quotes_in(outcome: Outcome) -> [StaleQuote] {
+  match outcome {
+    :rejected(:against_rules(:superseded(stale)) | :superseded_as_written(stale)) => stale
+    else => []
+  }
+}
+
 // Whether no line of the budget, and no rejection, says that this amendment changed a line.
 spec fn is_never_named(week: Ledger, number: Int) -> Bool {
-  every _, line in week.budget.lines { line.changed_by != number } and every entry in week.entries {
-    if entry.outcome
-        is :rejected(:against_rules(:superseded(stale)) | :superseded_as_written(stale)) {
-      every quote in stale { quote.line.changed_by != number }
-    }
+  is_on_a_line = any _, line in week.budget.lines { line.changed_by == number }
+  not is_on_a_line and every entry in week.entries {
+    every quote in stale_quotes_in(entry.outcome) { quote.line.changed_by != number }
   }
 }
 

@@ -43,3 +43,19 @@ proof fn rise_of_one_change(changes: [Change], key: Text) {
 
   claim changes.any(change => change.key == key) or budget.rise_of(changes, key) == 0
 }
+
+proof fn right_verdict_blames_truly(
+  adopted: Budget,
+  earlier: [Entry],
+  entry: Entry,
+  current: Budget,
+) {
+  require follows_from(current, adopted, earlier)
+  require is_right_as_ruled(current, entry.letter, entry.ruling, entry.outcome)
+  claim blames_truly(entry.outcome, earlier)
+
+  prove every quote in stale_quotes_in(entry.outcome) {
+    current.lines.get(quote.change.key) == quote.line
+      and line_follows_from(current, adopted, earlier, quote.change.key)
+  }
+}
