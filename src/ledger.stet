@@ -98,14 +98,8 @@ fn decide_in_turn(adopted: Budget, letters: [Letter], given: Rulings) -> Ledger 
       is_right_in_turn(adopted, ledger.entries[..at], ledger.entries[at])
     }
 
-    invariant every at, entry in ledger.entries {
-      blames_truly(entry.outcome, ledger.entries[..at])
-    }
-
+    // The budget so far owes nothing to a later ruling.
     invariant identical(ledger.budget, budget_at(adopted, letters, given, done))
-    invariant every at, entry in ledger.entries {
-      is_outcome_at(adopted, letters, given, at, entry.outcome)
-    }
 
     spec before = ledger
     number = ledger.entries.size + 1

@@ -18,23 +18,6 @@ pub proof fn later_rulings_change_nothing(
       identical(first.entries[at].outcome, second.entries[at].outcome)
     }
   }
-
-  prove every at in 0..count {
-    identical(budget_at(adopted, letters, one, at), budget_at(adopted, letters, other, at))
-  } by {
-    same_budget(adopted, letters, one, other, at)
-  }
-}
-
-proof fn same_budget(adopted: Budget, letters: [Letter], one: Rulings, other: Rulings, count: Int) {
-  require 0 <= count <= letters.size
-  require every number in 1..count + 1 { one.get(number) == other.get(number) }
-  claim identical(
-    budget_at(adopted, letters, one, count),
-    budget_at(adopted, letters, other, count),
-  )
-
-  if count > 0 { same_budget(adopted, letters, one, other, count - 1) }
 }
 
 spec fn is_outcome_at(

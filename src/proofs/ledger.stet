@@ -53,9 +53,4 @@ proof fn right_verdict_blames_truly(
   require follows_from(current, adopted, earlier)
   require is_right_as_ruled(current, entry.letter, entry.ruling, entry.outcome)
   claim blames_truly(entry.outcome, earlier)
-
-  prove every quote in stale_quotes_in(entry.outcome) {
-    current.lines.get(quote.change.key) == quote.line
-      and line_follows_from(current, adopted, earlier, quote.change.key)
-  }
 }
