@@ -1,7 +1,10 @@
 # Notes
 
 ## Open questions
-None.
+- Should a ruling be tied to its letter by more than a number and a name? If mail that's found late
+  shifts a number onto another letter from the same councillor, the ruling falls on that letter, and
+  only the log shows it. The ticket's columns can't tell the two apart. A column for the time of
+  receipt could.
 
 ## Rules that must always hold
 1. After every accepted amendment, total revenue equals total spending, to the cent.
