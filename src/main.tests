@@ -1,6 +1,6 @@
 // These tests run the real main on a simulated machine.
 import server/scenarios { CommandResult, check_concurrent, read_file, run_command, write_file }
-import ./model { Expected, Week, model_budget }
+import ./model { Expected, Week, doubling_week, model_budget }
 import ./samples { adopted_budget, ann, bo, councillor_list, mail, rulings_heading }
 
 fn week() -> Text {
@@ -60,6 +60,12 @@ test "the three files agree with a plain model, however often the mail is applie
 
 test "they agree with the model when the clerk gives rulings, too" (drawn: Week) with scenarios {
   check_against_model(drawn.expected(has_rulings: true), " --rulings rulings")
+}
+
+test "a line that keeps doubling stops at the largest amount that can be read" with scenarios {
+  expected = doubling_week().expected(has_rulings: false)
+  expect expected.rejections.contains("isn't an amount")
+  check_against_model(expected, "")
 }
 
 fn check_against_model(expected: Expected, options: Str) {

@@ -2,7 +2,11 @@
 // for it. It's written from SPEC.md, README.md and NOTES.md, and calls nothing of the program's.
 import ./samples { mail }
 
-table Item | title: Str     | is_revenue: Bool | adopted: Int {
+// Letters that double a line soon take it past the largest amount that can be read.
+type Cents = i128
+const largest_amount = 9_223_372_036_854_775_807
+
+table Item | title: Str     | is_revenue: Bool | adopted: Cents {
   tax      | "Property tax" | true             | 900_050
   fees     | "Fees"         | true             | 1234
   parks    | "Parks"        | false            | 600_001
@@ -61,50 +65,68 @@ pub data Week { messages: Messages, flaw_every: Interval, ruling_every: Interval
 type Interval = Int where 1 <= it <= 6
 type Messages = List<Message> where it.size <= 60
 
+// Each letter moves all of the tax to Parks, and adds twice as much back.
+pub fn doubling_week() -> Week {
+  message = Message {
+    sender: :ann,
+    instructions: [Instruction { action: :move(:parks), item: :tax, amount: :whole_line(false) }],
+    settled_on: :tax,
+    aside: none,
+    flaw: :adopted_quotes,
+    shelf: none,
+    late_copy: none,
+    ruling: :withdrawn,
+    knows_rulings: true,
+  }
+
+  Week { messages: List.filled(60, message), flaw_every: 6, ruling_every: 6 }
+}
+
 // What a letter asks, of one line or of all. `item` is none for a line that the budget lacks.
-data Change { item: Item?, quoted: Int, by: Int }
+data Change { item: Item?, quoted: Cents, by: Cents }
 
 // What makes one instruction the same as another.
-data Gist { verb: Text, cents: Int, item: Item?, target: Item? = none }
+data Gist { verb: Text, cents: Cents, item: Item?, target: Item? = none }
 
 data Draft {
   text: Text = "",
   changes: List<Change> = [],
-  drawn: Int = 0,
-  saved: Int = 0,
+  drawn: Cents = 0,
+  saved: Cents = 0,
   aside: Item? = none,
   said: List<Gist> = [],
   unclear: Text? = none,
 }
 
 data Books {
-  figures: List<Int>,
+  figures: List<Cents>,
   changed_by: List<Int> = [0, 0, 0, 0],
-  drawn: Int = 0,
-  saved: Int = 0,
+  drawn: Cents = 0,
+  saved: Cents = 0,
   movers: List<Sender> = [],  // of every amendment so far
 }
 
-fn plain(cents: Int) -> Text {
-  "{if cents < 0 { "-" } else { "" }}{cents.abs() / 100}.{(cents.abs() % 100).zero_pad(2)}"
+fn plain(cents: Cents) -> Text {
+  "{if cents < 0 { "-" } else { "" }}{cents.abs() / 100}.{Int(cents.abs() % 100).zero_pad(2)}"
 }
 
-fn shown(cents: Int) -> Text {
-  "{if cents < 0 { "-" } else { "" }}{(cents.abs() / 100).with_commas()}.{(cents.abs() % 100).zero_pad(2)}"
+fn shown(cents: Cents) -> Text {
+  "{if cents < 0 { "-" } else { "" }}{"{cents.abs() / 100}".with_commas()}.{Int(cents.abs() % 100).zero_pad(2)}"
 }
 
-fn Books.reserves(self) -> Int { adopted_reserves - @drawn + @saved }
+fn Books.reserves(self) -> Cents { adopted_reserves - @drawn + @saved }
 
-fn Books.revenue(self) -> Int { @figures[0] + @figures[1] + @drawn }
+fn Books.revenue(self) -> Cents { @figures[0] + @figures[1] + @drawn }
 
-fn Books.spending(self) -> Int { @figures[2] + @figures[3] + @saved }
+fn Books.spending(self) -> Cents { @figures[2] + @figures[3] + @saved }
 
 // Notes a change to a line, and returns the words that name and quote it.
-fn Draft.mention(edit self, books: Books, item: Item, by: Int, flaw: Flaw?) -> Text {
+fn Draft.mention(edit self, books: Books, item: Item, by: Cents, flaw: Flaw?) -> Text {
   figure = if flaw == :adopted_quotes { item.adopted } else { books.figures[Int(item)] }
   quoted = if flaw == :quote_a_cent_off { figure + 1 } else { figure }
   known: Item? = if flaw == :unknown_line { none } else { item }
   title = known?.title else "Zoo"
+  @check_amount(quoted, shown(quoted))
   if @changes.find_where(change => change.item == known) is some(at) {
     if @changes[at].quoted != quoted { @note("It quotes two different figures for \"{title}\".") }
     @changes[at].by += by
@@ -119,6 +141,10 @@ fn Draft.note(edit self, problem: Str) {
   if @unclear is none { @unclear = Text(problem) }
 }
 
+fn Draft.check_amount(edit self, cents: Cents, written: Str) {
+  if cents > largest_amount { @note("\"{written}\" isn't an amount such as 1,200.50.") }
+}
+
 fn Draft.say(edit self, gist: Gist) {
   if @said.has(gist) {
     @note(
@@ -130,7 +156,7 @@ fn Draft.say(edit self, gist: Gist) {
 }
 
 fn Books.draft(self, message: Message, is_flawed: Bool) -> Draft {
-  var draft = Draft { aside: message.aside }, cents = 500
+  var draft = Draft { aside: message.aside }, cents: Cents = 500
   own: Flaw? = if is_flawed { message.flaw } else { none }
   general = if own == :adopted_quotes { own } else { none }
   if own == :opposed {
@@ -150,6 +176,13 @@ fn Books.draft(self, message: Message, is_flawed: Bool) -> Draft {
       :all_reserves(over) => @reserves() + Int(over)
     }
 
+    written = match instruction.action {
+      :move(_) | :cut => shown(cents)
+      :cut_to_reserves | :add => plain(cents)
+      :add_from_reserves => "${shown(cents)}"
+    }
+
+    draft.check_amount(cents, written)
     if cents == 0 { draft.note("An instruction moves no money.") }
     flaw = if at == message.instructions.size - 1 { own } else { general }
     is_addition = instruction.action is :add | :add_from_reserves
@@ -161,12 +194,12 @@ fn Books.draft(self, message: Message, is_flawed: Bool) -> Draft {
           draft.note("An instruction moves no money.")
         }
 
-        "Move {shown(cents)} from {line} to {target}"
+        "Move {written} from {line} to {target}"
       }
-      :cut => "Cut {shown(cents)} from {line}"
-      :cut_to_reserves => "Cut {plain(cents)} from {line} to reserves"
-      :add => "Add {plain(cents)} to {line}"
-      :add_from_reserves => "Add ${shown(cents)} to {line} from reserves"
+      :cut => "Cut {written} from {line}"
+      :cut_to_reserves => "Cut {written} from {line} to reserves"
+      :add => "Add {written} to {line}"
+      :add_from_reserves => "Add {written} to {line} from reserves"
     }
 
     draft.say(Gist {
@@ -190,6 +223,7 @@ fn Books.draft(self, message: Message, is_flawed: Bool) -> Draft {
   surplus = draft.drawn - draft.saved - spent
   if message.settled_on is some(item) and surplus != 0 {
     by = if item.is_revenue { -surplus } else { surplus }
+    draft.check_amount(by.abs(), shown(by.abs()))
     line = draft.mention(self, item, by, general)
     draft.say(Gist { verb: if by > 0 { "add" } else { "cut" }, cents: by.abs(), item })
     draft.text.add(
@@ -205,7 +239,7 @@ fn Books.draft(self, message: Message, is_flawed: Bool) -> Draft {
 data Refusal { words: Text }
 
 // Returns the sentence that the rejection needs for a quote, or none if the quote is right.
-fn Books.staleness(self, item: Item, quoted: Int) -> Text? {
+fn Books.staleness(self, item: Item, quoted: Cents) -> Text? {
   (figure, number) = (@figures[Int(item)], @changed_by[Int(item)])
   if quoted == figure { return none }
   cause = if number == 0 {
@@ -343,7 +377,7 @@ fn Books.sheet(self) -> Text {
     + row("Reserves,reserves", adopted_reserves, @reserves())
 }
 
-fn row(start: Str, was: Int, now: Int, number: Int = 0) -> Text {
+fn row(start: Str, was: Cents, now: Cents, number: Int = 0) -> Text {
   "{start},{plain(was)},{plain(now)},{plain(now - was)},{if number == 0 { "" } else { "{number}" }}\n"
 }
 
