@@ -1,10 +1,11 @@
 # Notes
 
 ## Open questions
-- Should a ruling be tied to its letter by more than a number and a name? If mail that's found late
-  shifts a number onto another letter from the same councillor, the ruling falls on that letter, and
-  only the log shows it. The ticket's columns can't tell the two apart. A column for the time of
-  receipt could.
+- Who should give the odd cents of a pro rata move? Shares that are each rounded to the nearest cent
+  may not add up: 100.00 from three equal lines is 33.33 three times, which would break rule 1. In
+  just those cases, the fewest shares are rounded the other way, as README.md describes, so that the
+  first line gives 33.34. Rejecting the move would keep rule 1 too, but the amount needn't divide
+  evenly.
 
 ## Rules that must always hold
 1. After every accepted amendment, total revenue equals total spending, to the cent.
@@ -24,6 +25,9 @@
 9. A ruling never changes any amendment's number, or what becomes of an earlier one.
 10. Whenever rulings change whether an amendment is accepted, the log says so: by its own ruling, or
     as affected.
+11. What a source of a pro rata move gives is less than a cent from its exact proportion.
+12. Every source's quote is checked, even if its share is nothing. Such a line isn't changed, and
+    isn't said to have been.
 
 ## Other rules
 - The time of receipt is the one on the mbox file's "From " line, and never the Date header. The
@@ -54,6 +58,12 @@
   quote such as "(currently 500)" or "(now: $ 500)" stands outside one. So it is if another sentence
   opens with an order and an amount, as "Then add the 500 to Parks" and "Transfer 500 to Parks" do.
   Other sentences are ignored, but for README.md's rules on named lines and lead-ins.
+- "Pro rata" is two words, straight after a move's amount. "Pro-rata", or a cut or an addition that's
+  pro rata, is unclear. So is a sentence that opens as "Then move 500 pro rata from" does.
+- A pro rata source such as "Reserves and grants (currently 500)" is a line if the budget has one of
+  that name. Otherwise it's taken to list reserves as a source.
+- A source whose share is nothing isn't cut, so an amendment that leaves one unchanged is never a
+  plain cut, and has to balance as it's written.
 - A condition is ignored if it's a sentence of its own, or begins a new line with a capital.
 - An instruction that's pasted or quoted with no mark that the tool knows counts as the sender's own.
 - Amounts have a decimal point, and commas only between thousands. A leading $, £ or € is ignored.
