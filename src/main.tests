@@ -541,3 +541,144 @@ test "an amended budget has to match the figures with the rulings" with scenario
     expect run_command("{again} --rulings rulings").exit_code == 1
   })
 }
+
+const roads_and_parks = "Roads (currently 800,000) and Parks (currently 120,000)"
+const to_library = "to Library (currently 80,000)."
+
+// Ann's letters, an hour apart.
+fn letters(bodies: [Str]) -> Text {
+  var file = ""
+  for at, body in bodies { file.add(mail(ann, "{10 + at}:00", body)) }
+  file
+}
+
+fn summary_of(accepted: Int, rejected: Int, total: Str, reserves: Str) -> Text {
+  "{accepted} accepted, {rejected} rejected, 0 set aside unread."
+    + " Revenue and spending are each {total}, and reserves hold {reserves}."
+}
+
+test "a pro rata move takes each source's share, and the log shows it" with scenarios {
+  with_tool(() => {
+    savings = """
+      Cut 100 from Roads (currently 799,130.43).
+      Cut 200 from Parks (currently 119,869.57).
+      Cut 300 from Library (currently 81,000).
+      """
+    expect town_summary(letters([
+      "Move 1,000 pro rata from {roads_and_parks} {to_library}",
+      savings,
+    ])) == summary_of(2, 0, "1,000,000.00", "25,600.00")
+    expect results("out")[1].contains(
+      "  Accepted.\n  Roads: 800,000.00 to 799,130.43\n  Parks: 120,000.00 to 119,869.57\n"
+        + "  Library: 80,000.00 to 81,000.00\n  Revenue"
+    )
+  })
+}
+
+test "a pro rata move to reserves may be in capitals, and wrapped" with scenarios {
+  with_tool(() => {
+    trim = """
+      Dear Clerk,
+
+      MOVE $20,000 PRO
+      RATA FROM roads (currently 800,000), Parks (currently
+      120,000), and Library (currently 80,000) to reserves.
+
+      Bo
+      """
+    potholes = """
+      Add 45,000 to Roads (currently 784,000) from reserves.
+      Move 400 from Library (currently 78,400) to Parks (currently 117,600).
+      """
+    expect town_summary(letters([trim, potholes])) == summary_of(2, 0, "1,045,000.00", "0.00")
+  })
+}
+
+test "a pro rata move can be superseded, and can stand beside other instructions" with scenarios {
+  with_tool(() => {
+    file = letters([
+      small_cut,
+      "Move 9,200 pro rata from {roads_and_parks} {to_library}",
+      "Move 9,180 pro rata from Roads (currently 800,000) and Parks (currently 118,000) {to_library}\n"
+        + "Add 500 to Library (currently 80,000) from reserves.",
+      "The pro rata trim went too far elsewhere.\n"
+        + "Move 80 from Library (currently 89,680) to Parks (currently 116,820).\n"
+        + "Cut 1,000 from Roads (currently 792,000) to reserves.",
+    ])
+    expect town_summary(file) == summary_of(3, 1, "1,000,500.00", "27,500.00")
+    expect reasons()[0]
+      .starts_with("as superseded. It quotes 120,000.00 for Parks, but amendment 1,")
+  })
+}
+
+test "a pro rata move can take all that its sources hold, and no more" with scenarios {
+  with_tool(() => {
+    rest = "Parks (currently 120,000) and Library (currently 80,000) to Roads (currently 800,000)."
+    file = letters([
+      "Move {each("200,001", "200,000.01")} pro rata from {rest}",
+      "Move 200,000 pro rata from {rest}",
+      "Move 100 pro rata from Parks (currently 0) and Library (currently 0) to Roads (currently 1,000,000).",
+      "Move 500 pro rata from Parks (currently 0) and Roads (currently 1,000,000) to reserves.",
+      "Cut 500 from Roads (currently 999,500).",
+    ])
+    expect town_summary(file) == summary_of(3, 2, "1,000,000.00", "26,000.00")
+    expect results("out")[2].contains("from Parks, which holds only 120,000.00.")
+    expect reasons() == ["as unclear. A pro rata move quotes zero for all of its sources."]
+  })
+}
+
+test "a source's name may have a comma or an and in it" with scenarios {
+  with_tool(() => {
+    write_file(
+      "budget",
+      """
+        line,kind,adopted
+        Property tax,revenue,1000000.00
+        Roads and bridges,spending,600000.00
+        "Police, overtime",spending,250000.00
+        Parks,spending,70000.00
+        Library,spending,80000.00
+        Reserves,reserves,25000.00
+
+        """,
+    )
+    trim = "Move 1,000 pro rata from Roads and bridges (currently 600,000),"
+      + " Police, overtime (currently 250,000) and Parks (currently 70,000) {to_library}"
+    savings = """
+      Cut 1 from Roads and bridges (currently 599,347.83).
+      Cut 2 from Police, overtime (currently 249,728.26).
+      Cut 3 from Parks (currently 69,923.91).
+      Cut 4 from Library (currently 81,000).
+      """
+    write_file("week", letters([trim, savings]))
+    expect run_command(arguments()).stdout == summary_of(2, 0, "1,000,000.00", "25,010.00") + "\n"
+  })
+}
+
+test "a pro rata move may be the clerk's rewording" with scenarios {
+  with_tool(() => {
+    file = letters([
+      "Please find 9,200 for the library by trimming roads and parks in proportion.",
+      small_cut,
+      "Cut 3,000 from Roads (currently 792,000).",
+    ])
+    row = "1,Ann Lee,reworded,\"Move 9,200 pro rata from {roads_and_parks} {to_library}\"\n"
+    expect run_ruled(file, row).stdout
+      == summary_of(2, 1, "1,000,000.00", "28,000.00")
+        + "\nRulings: 0 withdrawn, 0 out of order, 1 reworded, 0 correspondence. Also affected: 2, 3.\n"
+  })
+}
+
+test "a pro rata move balances even if its nearest cents don't add up" with scenarios {
+  with_tool(() => {
+    // The exact shares are 0.875 and 0.125, so both would go up.
+    file = letters([
+      "Move 40,000 from Library (currently 80,000) to Roads (currently 800,000).",
+      "Move 1 pro rata from Roads (currently 840,000) and Parks (currently 120,000) to reserves.",
+    ])
+    expect town_summary(file) == summary_of(2, 0, "1,000,000.00", "25,001.00")
+    expect results("out")[1].contains(
+      "  Roads: 840,000.00 to 839,999.12\n  Parks: 120,000.00 to 119,999.88\n  To reserves: 1.00\n"
+    )
+  })
+}

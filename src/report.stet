@@ -201,5 +201,11 @@ fn unclear(problem: wording.Problem) -> Text {
       + " so the councillor may not be proposing it."
     :repeated(verb, amount) => "It repeats an instruction to {verb} {money.text(amount)}."
       + " The councillor should write it once, with the total."
+    :one_source(name) => "A pro rata move needs two or more sources, each with its quote,"
+      + " but has only \"{name}\"."
+    :source_twice(name) => "A pro rata move lists \"{name}\" twice as a source."
+    :source_is_destination(name) =>
+      "A pro rata move has \"{name}\" as both a source and its destination."
+    :sources_all_zero => "A pro rata move quotes zero for all of its sources."
   }
 }

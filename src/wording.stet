@@ -1,6 +1,7 @@
 // Finds the instructions in what a councillor wrote, and makes one amendment of them all:
 //
 //     Move 5,000 from Parks (currently 120,000) to Library (currently 80,000)
+//     Move 5,000 pro rata from Roads (currently 800,000) and Parks (currently 120,000) to reserves
 //     Cut 5,000 from Parks (currently 120,000) [to reserves]
 //     Add 5,000 to Library (currently 80,000) [from reserves]
 //
@@ -10,6 +11,7 @@
 import unicode
 import ./budget { Amendment, Change }
 import ./money { Cents }
+import ./pro_rata
 
 pub type Problem =
   | no_instruction
@@ -23,6 +25,10 @@ pub type Problem =
   | moves_nothing
   | hedged(word: Text)
   | repeated(verb: Text, amount: Cents)
+  | one_source(name: Text)
+  | source_twice(name: Text)
+  | source_is_destination(name: Text)
+  | sources_all_zero
 
 pub fn parse(text: Str) -> Amendment {
   // No quote is passed over: each figure that the letter quotes is one that the amendment quotes.
@@ -189,7 +195,13 @@ fn Words.is_at_fresh_line(self) -> Bool {
 
 // It takes three words to tell, since a wrapped line of prose may well begin "add 20 hours".
 fn Words.is_at_instruction(self, ahead: Size = 0) -> Bool {
-  @sees_verb(ahead) and has_digit(@peek(ahead + 1)) and @sees_preposition(ahead + 2)
+  if not @sees_verb(ahead) or not has_digit(@peek(ahead + 1)) { return false }
+  @sees_preposition(ahead + 2)
+    or (@sees("move", ahead) and @sees_pro_rata(ahead + 2) and @sees_preposition(ahead + 4))
+}
+
+fn Words.sees_pro_rata(self, ahead: Size = 0) -> Bool {
+  @sees("pro", ahead) and @sees("rata", ahead + 1)
 }
 
 fn Words.sees_verb(self, ahead: Size = 0) -> Bool {
@@ -271,7 +283,13 @@ const max_quote_words = 8  // as in "( currently about $ 1 200 dollars )"
 
 // What makes two instructions the same. `source` and `target` are the keys of the lines that give
 // and get the money, so a "to reserves" or "from reserves" leaves no trace.
-data Gist { verb: Text, amount: Cents, source: Text? = none, target: Text? = none }
+data Gist {
+  verb: Text,
+  amount: Cents,
+  source: Text? = none,
+  pro_rata_sources: List<Text> = [],  // sorted, since their order doesn't count
+  target: Text? = none,
+}
 
 fn Words.instruction(edit self, edit amendment: Amendment) -> Gist {
   proved require @is_at_instruction()
@@ -285,7 +303,16 @@ fn Words.instruction(edit self, edit amendment: Amendment) -> Gist {
   if amount == 0 { fail Problem.moves_nothing }
   @at += 2
   var gist = Gist { verb, amount }
-  if verb == "move" {
+  if @sees_pro_rata() {
+    @at += 2
+    sources = @sources(edit amendment)
+    gist.pro_rata_sources = sources.map(source => source.key).sorted()
+    take_shares(amount, sources, edit amendment)
+    gist.target = @place("to", amount, edit amendment)
+    if sources.first_where(source => source.key == gist.target) is some(both) {
+      fail Problem.source_is_destination(both.name)
+    }
+  } else if verb == "move" {
     gist.source = @place("from", -amount, edit amendment)
     gist.target = @place("to", amount, edit amendment)
     if gist.target == gist.source { fail Problem.moves_nothing }
@@ -304,6 +331,45 @@ fn Words.instruction(edit self, edit amendment: Amendment) -> Gist {
 
   @end_of_instruction()
   gist
+}
+
+// Reads the sources of a pro rata move, from its "from" up to its "to". No share is known until
+// they've all been read, so each is added with just its quote.
+fn Words.sources(edit self, edit amendment: Amendment) -> List<Change> {
+  claim @all == old @all
+  claim if succeeds and keeps_quotes(@all, old @at, old amendment.changes) {
+    keeps_quotes(@all, @at, amendment.changes)
+  }
+
+  if not @sees("from") { fail Problem.missing_word("from") }
+  @at += 1
+  var sources = List<Change>(), keys = Set<Text>()
+  loop {
+    source = @quoted_line(0, edit amendment)
+    if not keys.add(source.key) { fail Problem.source_twice(source.name) }
+    sources.push(source)
+
+    if @peek() == "," { @at += 1 }
+    if @sees("to") { break }
+    if @sees("and") {
+      @at += 1
+    } else if not @all[@at - 1].text.ends_with(",") {
+      fail Problem.missing_word("to")
+    }
+  }
+
+  if sources is [only] { fail Problem.one_source(only.name) }
+  sources
+}
+
+fn take_shares(amount: Cents, sources: [Change], edit amendment: Amendment) {
+  shares =
+    pro_rata.shares(amount, sources.map(source => source.quoted)) else fail Problem.sources_all_zero
+  for at, source in sources {
+    if not amendment.add(Change { ..source, by: -shares[at] }) {
+      panic("the amendment already has this quote")
+    }
+  }
 }
 
 // Reads one end of a move. Returns its line's key, or none for reserves.
@@ -360,6 +426,16 @@ fn Words.line(edit self, preposition: Str, by: Cents, edit amendment: Amendment)
 
   if not @sees(preposition) { fail Problem.missing_word(preposition) }
   @at += 1
+  @quoted_line(by, edit amendment).key
+}
+
+// Reads words such as "Parks (currently 1,200)", and returns the change that it added.
+fn Words.quoted_line(edit self, by: Cents, edit amendment: Amendment) -> Change {
+  claim @all == old @all
+  claim if succeeds and keeps_quotes(@all, old @at, old amendment.changes) {
+    keeps_quotes(@all, @at, amendment.changes)
+  }
+
   name = @name()
   if not @sees("(currently") { fail Problem.no_quote(name) }
   figure = @quoted_figure() else fail Problem.no_quote(name)
@@ -367,9 +443,9 @@ fn Words.line(edit self, preposition: Str, by: Cents, edit amendment: Amendment)
   if not @peek(1).trim_chars(punctuation).ends_with(")") { fail Problem.extra_word(@peek(1)) }
   @at += 2
 
-  key = budget.key(name)
-  if not amendment.add(Change { key, name, quoted, by }) { fail Problem.two_quotes(name) }
-  key
+  change = Change { key: budget.key(name), name, quoted, by }
+  if not amendment.add(change) { fail Problem.two_quotes(name) }
+  change
 }
 
 fn Words.name(edit self) -> Text {

@@ -136,8 +136,62 @@ test "a message has to change something" {
   expect parse("Move 5 from reserves to reserves") fails :moves_nothing
 }
 
+const trim = "Move 4 pro rata from A (currently 30) and B (currently 10) to C (currently 1)"
+
+test "a pro rata move's sources are separated by a comma, an and, or both" {
+  (first, second) =
+    (each(", ", " and ", ", and ", " , ", ",\nAND\n"), each(", ", " and ", ", and "))
+  sources = "A (currently 30){first}B and b, B (currently 10){second}Aid to C (currently 40)"
+  expect changes("Move 8 Pro Rata from {sources}{each("", ",")} to D (currently 0).")
+    == "a 3000 -300, b and b, b 1000 -100, aid to c 4000 -400, d 0 800"
+}
+
+test "a pro rata move may be wrapped at any space" {
+  words = trim.split(' ').list()
+  at = each(1..words.size)
+  expect changes("{words[..at].join(" ")}\n{words[at..].join(" ")}")
+    == "a 3000 -300, b 1000 -100, c 100 400"
+}
+
+test "a pro rata move adds up with other instructions, and goes by the quoted figures" {
+  expect changes("Move 20 from A (currently 30) to reserves\n{trim}")
+    == "a 3000 -2300, b 1000 -100, c 100 400"
+  expect parse("Cut 1 from A (currently 29)\n{trim}") fails :two_quotes("A")
+}
+
+test "pro rata moves are the same if only the order of their sources differs" {
+  reversed = "Move 4.00 pro rata from b (currently 10), a (currently 30) to c (currently 1)"
+  expect parse("{trim}\n{reversed}") fails :repeated("move", 400)
+
+  (part, other) = each(
+    ("4", "5"),
+    ("B", "D"),
+    ("C (currently 1)", "reserves"),
+    (" and", ", D (currently 0) and"),
+    ("pro rata from A (currently 30) and", "from"),
+  )
+  expect parse("{trim}\n{trim.replace(part, other)}") succeeds
+}
+
+test "a mistake in a pro rata move fails the whole message" {
+  expect parse(trim.replace(" (currently 30)", "")) fails :one_source("A and B")
+  expect parse(trim.replace("B (currently 10)", "a (currently 30)")) fails :source_twice("a")
+  expect parse(trim.replace("C (currently 1)", "b (currently 10)")) fails :source_is_destination(
+    "B"
+  )
+  expect parse(trim.replace("30", "0").replace("10", "0")) fails :sources_all_zero
+  expect parse(trim.replace("4", "0")) fails :moves_nothing
+  expect parse(trim.replace(" and", each("", ";", "."))) fails :missing_word("to")
+  expect parse(trim.replace(" pro rata", "")) fails :missing_word("to")
+  expect parse(trim.replace("from", "to")) fails :missing_word("from")
+  expect parse(trim.replace("pro rata", "pro-rata")) fails :stray_quote("30")
+  expect parse(trim.replace("Move", each("Cut", "Add", "Don't move"))) fails :stray_quote("30")
+  expect parse("{trim} and D (currently 5)") fails :extra_word("and")
+  expect parse("I oppose this:\n{trim}") fails :hedged("oppose")
+}
+
 test "no order of words makes it panic" (picks: List<u8>) {
-  pieces = "move|cut|add 5 to|5|from|to|reserves|funded|A|(currently 9)|(currently|oppose:|.|\n|\n\n|é".split(
+  pieces = "move|cut|add 5 to|move 5 pro rata from|and|,|5|from|to|reserves|funded|A|(currently 9)|(currently|oppose:|.|\n|\n\n|é".split(
     '|'
   ).list()
   text = picks.map(pick => pieces[Int(pick) % pieces.size]).join(" ")
