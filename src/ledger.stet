@@ -135,7 +135,7 @@ fn decide_as_ruled(edit current: Budget, number: Int, letter: Letter, ruling: Ru
 // A letter that's damaged or unclear isn't superseded, whatever it quotes.
 fn stale_as_written(current: Budget, letter: Letter) -> List<StaleQuote> {
   :text(text) = letter.body else return []
-  amendment = wording.parse(text) catch _ { return [] }
+  amendment = wording.parse(text, current.lines) catch _ { return [] }
   current.stale_quotes(amendment.changes)
 }
 
@@ -158,7 +158,9 @@ fn decide(edit current: Budget, number: Int, letter: Letter) -> Outcome {
     :text(own_words) => own_words
   }
 
-  amendment = wording.parse(text) catch problem { return :rejected(:unclear(problem)) }
+  amendment = wording.parse(text, current.lines) catch problem {
+    return :rejected(:unclear(problem))
+  }
 
   // A plain cut's saving goes to reserves, but may have been meant for a line that's named.
   if current.is_plain_cut(amendment)

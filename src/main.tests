@@ -682,3 +682,40 @@ test "a pro rata move balances even if its nearest cents don't add up" with scen
     )
   })
 }
+
+test "a pro rata move that's unclear is read out with what's wrong" with scenarios {
+  with_tool(() => {
+    (roads, parks) = ("Roads (currently 800,000)", "Parks (currently 120,000)")
+    file = letters([
+      "Move 100 pro rata from {roads} {to_library}",
+      "Move 100 pro rata from {roads} and reserves {to_library}",
+      "Move 100 pro rata from {roads} and roads (currently 800,000) {to_library}",
+      "Move 880 pro rata from {roads} and Library (currently 80,000) {to_library}",
+      "Move 920 pro rata from {roads_and_parks} {to_library}\n"
+        + "Move 920 pro rata from {parks} and {roads} {to_library}",
+      "Move 920 from {roads_and_parks} {to_library}",
+      "Move 920 pro rata from {roads} and Parks {to_library}",
+      "Move 920 pro rata from {roads_and_parks} to reserves.",
+    ])
+    expect town_summary(file) == summary_of(1, 7, "1,000,000.00", "25,920.00")
+    expect reasons().map(reason => Text(reason.trim_prefix("as unclear. "))) == [
+      "A pro rata move needs two or more sources, each with its quote, but has only \"Roads\".",
+      "A pro rata move can't have reserves as a source.",
+      "A pro rata move lists \"roads\" twice as a source.",
+      "A pro rata move has \"Library\" as both a source and its destination.",
+      "It repeats an instruction to move 920.00. The councillor should write it once, with the total.",
+      "An instruction lacks the word \"to\" before a line's name.",
+      "An instruction lacks the word \"to\" before a line's name.",
+    ]
+  })
+}
+
+test "a line whose name begins with the word reserves can be a pro rata source" with scenarios {
+  name = each("Reserves", "Reserves study", "Reserves and grants", "Reserves, civic")
+  with_tool(() => {
+    write_file("budget", adopted_budget.replace("Reserves", "Fund").replace("Parks", "\"{name}\""))
+    trim = "Move 10 pro rata from {name} (currently 600) and Library (currently 400) to reserves."
+    write_file("week", letters([trim]))
+    expect run_command(arguments()).stdout == summary_of(1, 0, "1,000.00", "60.00") + "\n"
+  })
+}

@@ -203,6 +203,7 @@ fn unclear(problem: wording.Problem) -> Text {
       + " The councillor should write it once, with the total."
     :one_source(name) => "A pro rata move needs two or more sources, each with its quote,"
       + " but has only \"{name}\"."
+    :reserves_as_source => "A pro rata move can't have reserves as a source."
     :source_twice(name) => "A pro rata move lists \"{name}\" twice as a source."
     :source_is_destination(name) =>
       "A pro rata move has \"{name}\" as both a source and its destination."

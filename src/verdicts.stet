@@ -91,7 +91,7 @@ spec fn is_right_as_ruled(
 
 spec fn is_right_as_reworded(current: Budget, letter: Letter, text: Str, outcome: Outcome) -> Bool {
   if letter.body is :text(written)
-      and wording.parse(written) returns amendment
+      and wording.parse(written, current.lines) returns amendment
       and any change in amendment.changes { budget.is_stale(current.lines, change) } {
     outcome is :rejected(:superseded_as_written(stale))
       and budget.lists_stale_quotes(stale, current.lines, amendment.changes)
@@ -104,7 +104,7 @@ spec fn is_right(current: Budget, letter: Letter, outcome: Outcome) -> Bool {
   match letter.body {
     :damaged(why) => outcome is :rejected(:damaged(given)) and given == why
     :unclear_author(line) => outcome is :rejected(:unclear_author(given)) and given == line
-    :text(text) => if wording.parse(text) returns amendment {
+    :text(text) => if wording.parse(text, current.lines) returns amendment {
       if uncut_line(current, letter.subject, text, amendment) is some(name) {
         outcome is :rejected(:uncut_line(given)) and given == name
       } else {

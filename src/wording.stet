@@ -9,7 +9,7 @@
 // whole message, so that an amendment isn't applied in part. So does a sign that the councillor
 // isn't proposing an instruction, or is only repeating one.
 import unicode
-import ./budget { Amendment, Change }
+import ./budget { Amendment, Change, Line }
 import ./money { Cents }
 import ./pro_rata
 
@@ -26,11 +26,13 @@ pub type Problem =
   | hedged(word: Text)
   | repeated(verb: Text, amount: Cents)
   | one_source(name: Text)
+  | reserves_as_source
   | source_twice(name: Text)
   | source_is_destination(name: Text)
   | sources_all_zero
 
-pub fn parse(text: Str) -> Amendment {
+// `lines` only tell a line whose name begins "Reserves" from reserves, among pro rata sources.
+pub fn parse(text: Str, lines: Map<Text, Line> = Map()) -> Amendment {
   // No quote is passed over: each figure that the letter quotes is one that the amendment quotes.
   claim if succeeds { keeps_quotes(split(text), split(text).size, result.changes) }
 
@@ -43,7 +45,7 @@ pub fn parse(text: Str) -> Amendment {
     if hedges.in_lead_in is some(hedge) and words.is_at_instruction() {
       fail Problem.hedged(hedge)
     } else if may_start and words.is_at_instruction() {
-      gist = words.instruction(edit amendment)
+      gist = words.instruction(lines, edit amendment)
       if not seen.add(gist) { fail Problem.repeated(gist.verb, gist.amount) }
       hedges = Hedges {}
     } else if words.quoted_figure() is some(figure) {
@@ -291,7 +293,7 @@ data Gist {
   target: Text? = none,
 }
 
-fn Words.instruction(edit self, edit amendment: Amendment) -> Gist {
+fn Words.instruction(edit self, lines: Map<Text, Line>, edit amendment: Amendment) -> Gist {
   proved require @is_at_instruction()
   claim @all == old @all
   claim if succeeds and keeps_quotes(@all, old @at, old amendment.changes) {
@@ -305,7 +307,7 @@ fn Words.instruction(edit self, edit amendment: Amendment) -> Gist {
   var gist = Gist { verb, amount }
   if @sees_pro_rata() {
     @at += 2
-    sources = @sources(edit amendment)
+    sources = @sources(lines, edit amendment)
     gist.pro_rata_sources = sources.map(source => source.key).sorted()
     take_shares(amount, sources, edit amendment)
     gist.target = @place("to", amount, edit amendment)
@@ -335,7 +337,7 @@ fn Words.instruction(edit self, edit amendment: Amendment) -> Gist {
 
 // Reads the sources of a pro rata move, from its "from" up to its "to". No share is known until
 // they've all been read, so each is added with just its quote.
-fn Words.sources(edit self, edit amendment: Amendment) -> List<Change> {
+fn Words.sources(edit self, lines: Map<Text, Line>, edit amendment: Amendment) -> List<Change> {
   claim @all == old @all
   claim if succeeds and keeps_quotes(@all, old @at, old amendment.changes) {
     keeps_quotes(@all, @at, amendment.changes)
@@ -345,6 +347,7 @@ fn Words.sources(edit self, edit amendment: Amendment) -> List<Change> {
   @at += 1
   var sources = List<Change>(), keys = Set<Text>()
   loop {
+    if @lists_reserves(lines) { fail Problem.reserves_as_source }
     source = @quoted_line(0, edit amendment)
     if not keys.add(source.key) { fail Problem.source_twice(source.name) }
     sources.push(source)
@@ -360,6 +363,16 @@ fn Words.sources(edit self, edit amendment: Amendment) -> List<Change> {
 
   if sources is [only] { fail Problem.one_source(only.name) }
   sources
+}
+
+// Reserves take no quote, so only the budget can say whether "Reserves and grants (currently 500)"
+// is one source or two.
+fn Words.lists_reserves(self, lines: Map<Text, Line>) -> Bool {
+  if not @sees("reserves") { return false }
+  end = @end_of_name()
+  may_stand_alone = end == 1 or ends_in_punctuation(@peek()) or bare(@peek(1)) is "" | "and" | "to"
+  name = @all[@at..@at + end].map(word => word.text).join(" ")
+  may_stand_alone and not lines.has(budget.key(name))
 }
 
 fn take_shares(amount: Cents, sources: [Change], edit amendment: Amendment) {

@@ -190,6 +190,22 @@ test "a mistake in a pro rata move fails the whole message" {
   expect parse("I oppose this:\n{trim}") fails :hedged("oppose")
 }
 
+test "reserves can't be a pro rata source, wherever they're listed" {
+  reserves = each("reserves", "Reserves (currently 50)")
+  (a, b, comma) = ("A (currently 30)", "B (currently 10)", each(", ", " and ", ", and ", " , "))
+  sources = each(
+    reserves,
+    "{reserves}{comma}{a}",
+    "{a}{comma}{reserves}",
+    "{reserves}{comma}{a}{comma}{b}",
+    "{a}{comma}{reserves}{comma}{b}",
+    "{a}{comma}{b}{comma}{reserves}",
+  )
+  expect parse(
+    "Move 4 pro rata from {sources} to {each("C (currently 1)", "reserves")}."
+  ) fails :reserves_as_source
+}
+
 test "no order of words makes it panic" (picks: List<u8>) {
   pieces = "move|cut|add 5 to|move 5 pro rata from|and|,|5|from|to|reserves|funded|A|(currently 9)|(currently|oppose:|.|\n|\n\n|é".split(
     '|'
