@@ -3,7 +3,13 @@ part of budget
 
 // A line is to rise `by` this much from the figure that's `quoted`, or fall if that's negative.
 // `name` is the line's name as the councillor wrote it.
-pub data Change { key: Text, name: Text, quoted: Cents, by: Cents }
+pub data Change {
+  key: Text,
+  name: Text,
+  quoted: Cents,
+  by: Cents,
+  is_only_quoted: Bool = false,  // it's a pro rata source with no share, and nothing else moves it
+}
 
 pub data Transfer { from_reserves: Cents = 0, to_reserves: Cents = 0 }
   where from_reserves >= 0, to_reserves >= 0
@@ -45,6 +51,7 @@ pub fn Amendment.add(edit self, take change: Change) -> Bool {
 
   if @changes[at].quoted != change.quoted { return false }
   @changes[at].by += change.by
+  if not change.is_only_quoted { @changes[at].is_only_quoted = false }
   true
 }
 

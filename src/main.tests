@@ -719,3 +719,21 @@ test "a line whose name begins with the word reserves can be a pro rata source" 
     expect run_command(arguments()).stdout == summary_of(1, 0, "1,000.00", "60.00") + "\n"
   })
 }
+
+test "a source whose share is nothing has its quote checked, and isn't said to have changed"
+    with scenarios {
+  with_tool(() => {
+    file = letters([
+      "Move 0.01 pro rata from Roads (currently 800,000) and Parks (currently 119,000) {to_library}",
+      "Move 0.01 pro rata from {roads_and_parks} {to_library}",
+      "Cut 100 from Roads (currently 799,999.99).\nCut 100 from Parks (currently 120,000).\n"
+        + "Cut 100 from Library (currently 80,000.01).",
+    ])
+    expect town_summary(file) == summary_of(2, 1, "1,000,000.00", "25,300.00")
+    expect reasons()[0].starts_with("as superseded. It quotes 119,000.00 for Parks,")
+
+    _ = town_summary(letters(["Move 0.01 pro rata from {roads_and_parks} {to_library}"]))
+    expect results("out")[0].contains("\nParks,spending,120000.00,120000.00,0.00,\n")
+    expect not results("out")[1].contains("Parks")
+  })
+}

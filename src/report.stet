@@ -73,6 +73,7 @@ fn details(week: Ledger, entry: Entry) -> List<Text> {
     :accepted(changes, transfer, total) => {
       lines.push("Accepted.")
       for change in changes {
+        if change.is_only_quoted { continue }
         figures = "{money.text(change.quoted)} to {money.text(change.quoted + change.by)}"
         lines.push("{week.budget.lines[change.key].name}: {figures}")
       }

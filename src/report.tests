@@ -184,3 +184,19 @@ test "a rejection says if it was reworded, and if the rewording went unused" {
 
     """
 }
+
+const cent_from_parks =
+  "Move 0.01 pro rata from Parks (currently 600) and Library (currently 400) to reserves.\n"
+
+test "a source with no share is still logged if another instruction moves its money" {
+  cut = "Cut 5 from Library (currently 400) to reserves.\n"
+  (other, figure) =
+    each((cut, "395.00"), (cut + "Add 5 to Library (currently 400) from reserves.\n", "400.00"))
+  letter = each(cent_from_parks + other, other + cent_from_parks)
+  expect log_of(mail(ann, "09:00", letter)).contains("  Library: 400.00 to {figure}\n")
+}
+
+test "a rejection doesn't blame a move that took nothing from the line" {
+  file = mail(ann, "09:00", cent_from_parks) + mail(bo, "10:00", "Cut 1 from Library (currently 9)")
+  expect rejections(ledger_of(file)).ends_with("and no earlier amendment changed it.\n")
+}

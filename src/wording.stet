@@ -379,7 +379,7 @@ fn take_shares(amount: Cents, sources: [Change], edit amendment: Amendment) {
   shares =
     pro_rata.shares(amount, sources.map(source => source.quoted)) else fail Problem.sources_all_zero
   for at, source in sources {
-    if not amendment.add(Change { ..source, by: -shares[at] }) {
+    if not amendment.add(Change { ..source, by: -shares[at], is_only_quoted: shares[at] == 0 }) {
       panic("the amendment already has this quote")
     }
   }
@@ -456,7 +456,7 @@ fn Words.quoted_line(edit self, by: Cents, edit amendment: Amendment) -> Change 
   if not @peek(1).trim_chars(punctuation).ends_with(")") { fail Problem.extra_word(@peek(1)) }
   @at += 2
 
-  change = Change { key: budget.key(name), name, quoted, by }
+  change = Change { key: budget.key(name), name, quoted, by, is_only_quoted: by == 0 }
   if not amendment.add(change) { fail Problem.two_quotes(name) }
   change
 }
