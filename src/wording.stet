@@ -222,6 +222,8 @@ fn Words.loose_instruction(self) -> Text? {
     figure + 1
   } else if @sees_preposition(figure + 2) {
     figure + 2
+  } else if @sees_pro_rata(figure + 1) and @sees_preposition(figure + 3) {
+    figure + 3
   } else if @counts_things(figure) {
     return none
   } else {

@@ -92,6 +92,10 @@ test "a cut isn't made without its other half" {
     "Add 5 dollars to"
   )
   expect parse("Ann Lee\nb) add 5 to B.\n{cut}") fails :loose_instruction("add 5 to")
+  expect parse("{cut}.\nThen move 5 pro rata from B and C to D.") fails :loose_instruction(
+    "move 5 pro rata from"
+  )
+  expect parse("{cut}.\nMove 5 pro rata from B and C to D.") fails :no_quote("B and C to D.")
   expect parse("Move the 5 000 from C to B.\n{cut}") fails :loose_instruction("Move the 5 000 from")
   expect parse("{cut}\nAdd 5 to B (currently 1)\n(its roof) from reserves.") fails :extra_word(
     "(its"
@@ -110,6 +114,9 @@ test "an explanation isn't taken for a missing half" {
     "\n________________________________",
     ".\nThis would:\n- cut 3 vacant posts\n- add 20 hours a week",
     ". It's little used (currently 20 hours a week).",
+    ".\nPro rata cuts would be worse.",
+    ".\nCut 3 pro rata posts from the team, and it's paid for.",
+    ". We could instead\nmove 5 pro rata from the others.",
   )
   expect changes("Cut 5 from A (currently 9){explanation}") == "a 900 -500"
 }
@@ -226,6 +233,7 @@ type Form =
   | move(to: Item)
   | move_from_reserves
   | move_to_reserves
+  | pro_rata(to: Item?)  // with Spare as its other source, and to reserves if `to` is none
   | cut
   | cut_to_reserves
   | add
@@ -249,10 +257,13 @@ table Prose | words: Str {
 }
 
 data Instruction { form: Form, item: Item, dollars: Dollars, bullet: Bullet, before: Prose }
-  where form != :move(item)
+  where form != :move(item), form != :pro_rata(item)
 
 type Instructions = List<Instruction> where 1 <= it.size <= 4
 type Width = Int where 1 <= it <= 80
+
+// It holds nothing, so the other source gives the whole amount.
+const spare = "Spare (currently 0)"
 
 fn Item.quoted(self) -> Text { "{@title} (currently {@figure})" }
 
@@ -262,6 +273,8 @@ fn Instruction.sentence(self) -> Text {
     :move(to) => "Move {@dollars} from {line} to {to.quoted()}."
     :move_from_reserves => "Move {@dollars} from reserves to {line}."
     :move_to_reserves => "Move {@dollars} from {line} to reserves."
+    :pro_rata(to) => "Move {@dollars} pro rata from {line}, and {spare}"
+      + " to {to.map(item => item.quoted()) else "reserves"}."
     :cut => "Cut {@dollars} from {line}."
     :cut_to_reserves => "Cut {@dollars} from {line} to reserves."
     :add => "Add {@dollars} to {line}."
@@ -270,7 +283,7 @@ fn Instruction.sentence(self) -> Text {
 }
 
 fn Instruction.rise(self, item: Item) -> Int {
-  if @form == :move(item) { return @dollars }
+  if @form == :move(item) or @form == :pro_rata(item) { return @dollars }
   if item != @item { return 0 }
   if @form is :add | :add_from_reserves | :move_from_reserves { @dollars } else { -@dollars }
 }
@@ -304,15 +317,16 @@ test "a well-formed letter is read in full, however it's wrapped, unless it repe
   amendment = parse(wrapped(letter, width))
 
   named = Item.all.filter(item => instructions.any(one => one.rise(item) != 0))
+  var expected = named.map(
+    item => (Text(item.title), item.figure * 100, instructions.sum(one => one.rise(item)) * 100)
+  )
+  if instructions.any(one => one.form is :pro_rata(_)) { expected.push(("Spare", 0, 0)) }
   expect amendment.changes.map(change => (change.name, Int(change.quoted), Int(change.by))).sorted()
-    == named
-      .map(
-        item => (Text(item.title), item.figure * 100, instructions.sum(one => one.rise(item)) * 100)
-      )
-      .sorted()
+    == expected.sorted()
 
   drawn = instructions.filter(one => one.form is :move_from_reserves | :add_from_reserves)
-  saved = instructions.filter(one => one.form is :move_to_reserves | :cut_to_reserves)
+  saved =
+    instructions.filter(one => one.form is :move_to_reserves | :cut_to_reserves | :pro_rata(none))
   expect amendment.transfer == Transfer {
     from_reserves: drawn.sum(one => one.dollars * 100),
     to_reserves: saved.sum(one => one.dollars * 100),
@@ -342,7 +356,7 @@ test "two instructions fail a letter just when they're the same, however they're
     :reversed | :unchanged => (first.form, first.item, first.dollars)
   }
 
-  if form == :move(item) { return }
+  if form == :move(item) or form == :pro_rata(item) { return }
   second = Instruction { ..first, form, item, dollars }
   var again = second.sentence().replace(" {dollars} ", " {typing.prefix}{dollars}{typing.suffix} ")
   if typing.in_capitals { again = again.upper_ascii() }
@@ -357,8 +371,9 @@ test "two instructions fail a letter just when they're the same, however they're
 // Returns the budget that a letter leads to, or none if it's rejected.
 fn outcome(letter: Str) -> Budget? {
   rows = Item.all.map(item => "{item.title},spending,{item.figure}\n").join("")
-  var amended = budget_file.parse("line,kind,adopted\nTax,revenue,1050\n{rows}R,reserves,50")
-  amendment = parse(letter) catch _ { return none }
+  var amended =
+    budget_file.parse("line,kind,adopted\nTax,revenue,1050\n{rows}Spare,spending,0\nR,reserves,50")
+  amendment = parse(letter, amended.lines) catch _ { return none }
   _ = amended.amend(1, amendment) catch _ { return none }
   amended
 }
@@ -440,6 +455,7 @@ test "an instruction that quotes nothing fails the letter, however it's put" (
   var sentence =
     one.sentence().replace(" {one.dollars} ", " {figure.prefix}{one.dollars}{figure.suffix} ")
   for item in Item.all { sentence = sentence.replace(item.quoted(), item.title) }
+  sentence = sentence.replace(spare, "Spare")
   if lead is not :nothing | :after_prose { sentence = sentence[..1].lower_ascii() + sentence[1..] }
   expect outcome(wrapped(beside_a_cut(one, "{lead.words}{sentence}", comes_first), width)) is none
 }
@@ -457,6 +473,7 @@ table Link | words: Str {
   missing  | " "
   other    | " for "
   long     | " of that money to "
+  pro_rata | " pro rata to "
 }
 
 test "an order with an amount fails the letter, whatever follows the amount" (
