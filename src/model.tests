@@ -31,7 +31,16 @@ table Sender | address: Str       | title: Str {
   stranger   | "eve@else.example" | ""
 }
 
-type Action = move(to: Item) | cut | cut_to_reserves | add | add_from_reserves
+type Action =
+  | move(to: Item)
+  | pro_rata(others: Others, to: Item?)  // to reserves if `to` is none
+  | cut
+  | cut_to_reserves
+  | add
+  | add_from_reserves
+
+// The sources after the first. `the_rest` is every line that the move doesn't otherwise name.
+type Others = nobody | one(Item) | the_rest
 
 // Most of these depend on the budget as it stands, so that they land on each side of a limit.
 type Amount = cent | small | large | as_before | whole_line(over: Bool) | all_reserves(over: Bool)
@@ -83,10 +92,16 @@ pub fn doubling_week() -> Week {
 }
 
 // What a letter asks, of one line or of all. `item` is none for a line that the budget lacks.
-data Change { item: Item?, quoted: Cents, by: Cents }
+data Change { item: Item?, quoted: Cents, by: Cents, is_moved: Bool }
 
 // What makes one instruction the same as another.
-data Gist { verb: Text, cents: Cents, item: Item?, target: Item? = none }
+data Gist {
+  verb: Text,
+  cents: Cents,
+  item: Item?,
+  target: Item? = none,
+  sources: Set<Text> = Set(),
+}
 
 data Draft {
   text: Text = "",
@@ -120,18 +135,23 @@ fn Books.revenue(self) -> Cents { @figures[0] + @figures[1] + @drawn }
 
 fn Books.spending(self) -> Cents { @figures[2] + @figures[3] + @saved }
 
+fn Books.quote(self, item: Item, flaw: Flaw?) -> Cents {
+  figure = if flaw == :adopted_quotes { item.adopted } else { @figures[Int(item)] }
+  if flaw == :quote_a_cent_off { figure + 1 } else { figure }
+}
+
 // Notes a change to a line, and returns the words that name and quote it.
 fn Draft.mention(edit self, books: Books, item: Item, by: Cents, flaw: Flaw?) -> Text {
-  figure = if flaw == :adopted_quotes { item.adopted } else { books.figures[Int(item)] }
-  quoted = if flaw == :quote_a_cent_off { figure + 1 } else { figure }
+  quoted = books.quote(item, flaw)
   known: Item? = if flaw == :unknown_line { none } else { item }
   title = known?.title else "Zoo"
   @check_amount(quoted, shown(quoted))
   if @changes.find_where(change => change.item == known) is some(at) {
     if @changes[at].quoted != quoted { @note("It quotes two different figures for \"{title}\".") }
     @changes[at].by += by
+    if by != 0 { @changes[at].is_moved = true }
   } else {
-    @changes.push(Change { item: known, quoted, by })
+    @changes.push(Change { item: known, quoted, by, is_moved: by != 0 })
   }
 
   "{title} (currently {shown(quoted)})"
@@ -153,6 +173,71 @@ fn Draft.say(edit self, gist: Gist) {
   }
 
   @said.push(gist)
+}
+
+// Rounds each share to the nearest cent. Until they add up, it then rounds one the other way: the
+// one that was nearest to half a cent, and in a tie so that the earlier source gives more.
+fn shares(cents: Cents, quotes: [Cents]) -> List<Cents> {
+  total = quotes.sum()
+  var given = quotes.map(quote => cents * quote / total + Int(cents * quote % total * 2 >= total))
+  while given.sum() != cents {
+    var excesses = List<(Cents, Int)>()
+    for at, quote in quotes { excesses.push((given[at] * total - cents * quote, at)) }
+    excesses.sort()
+    if given.sum() < cents {
+      given[excesses[0].1] += 1
+    } else {
+      given[excesses[quotes.size - 1].1] -= 1
+    }
+  }
+
+  given
+}
+
+// Writes a pro rata move. Each source comes with the flaw in how it's quoted.
+fn Draft.pro_rata(
+  edit self,
+  books: Books,
+  cents: Cents,
+  sources: [(Item, Flaw?)],
+  to: Item?,
+  general: Flaw?,
+) {
+  var listed = List<Text>(), titles = Set<Text>()
+  for (item, flaw) in sources {
+    listed.push(@mention(books, item, 0, flaw))
+    title = listed[listed.size - 1].cut_text(" (").0
+    if not titles.add(title) {
+      @note("A pro rata move lists \"{title}\" twice as a source.")
+    }
+  }
+
+  if sources.size == 1 {
+    @note(
+      "A pro rata move needs two or more sources, each with its quote, but has only \"{titles.keys()[0]}\"."
+    )
+  }
+
+  quotes = sources.map(((item, flaw)) => books.quote(item, flaw))
+  if quotes.sum() == 0 { @note("A pro rata move quotes zero for all of its sources.") }
+  if @unclear is none {
+    for at, share in shares(cents, quotes) {
+      _ = @mention(books, sources[at].0, -share, sources[at].1)
+    }
+  }
+
+  var target = Text("reserves")
+  if to is some(item) {
+    target = @mention(books, item, cents, general)
+    if titles.has(item.title) {
+      @note("A pro rata move has \"{item.title}\" as both a source and its destination.")
+    }
+  } else {
+    @saved += cents
+  }
+
+  @say(Gist { verb: "move", cents, item: none, target: to, sources: titles })
+  @text.add("Move {shown(cents)} pro rata from {listed.join(", and ")} to {target}.\n")
 }
 
 fn Books.draft(self, message: Message, is_flawed: Bool) -> Draft {
@@ -177,7 +262,7 @@ fn Books.draft(self, message: Message, is_flawed: Bool) -> Draft {
     }
 
     written = match instruction.action {
-      :move(_) | :cut => shown(cents)
+      :move(_) | :pro_rata(..) | :cut => shown(cents)
       :cut_to_reserves | :add => plain(cents)
       :add_from_reserves => "${shown(cents)}"
     }
@@ -185,6 +270,18 @@ fn Books.draft(self, message: Message, is_flawed: Bool) -> Draft {
     draft.check_amount(cents, written)
     if cents == 0 { draft.note("An instruction moves no money.") }
     flaw = if at == message.instructions.size - 1 { own } else { general }
+    if instruction.action is :pro_rata(others, to) {
+      rest: List<Item> = match others {
+        :nobody => []
+        :one(other) => [other]
+        :the_rest => Item.all.filter(other => other != instruction.item and other != to)
+      }
+
+      sources = [(instruction.item, flaw)] + rest.map(other => (other, general))
+      draft.pro_rata(self, cents, sources, to, general)
+      continue
+    }
+
     is_addition = instruction.action is :add | :add_from_reserves
     line = draft.mention(self, instruction.item, if is_addition { cents } else { -cents }, flaw)
     sentence = match instruction.action {
@@ -196,6 +293,7 @@ fn Books.draft(self, message: Message, is_flawed: Bool) -> Draft {
 
         "Move {written} from {line} to {target}"
       }
+      :pro_rata(..) => panic("it's written above")
       :cut => "Cut {written} from {line}"
       :cut_to_reserves => "Cut {written} from {line} to reserves"
       :add => "Add {written} to {line}"
@@ -282,7 +380,9 @@ fn Books.amend(edit self, draft: Draft) -> List<Text> {
 
     next.figures[Int(item)] += change.by
     if change.by != 0 { next.changed_by[Int(item)] = @movers.size }
-    effect.push("{item.title}: {shown(was)} to {shown(was + change.by)}")
+    if change.is_moved {
+      effect.push("{item.title}: {shown(was)} to {shown(was + change.by)}")
+    }
   }
 
   saved = if is_cut_alone { @spending() - next.spending() } else { draft.saved }
