@@ -1,6 +1,6 @@
 // These tests run the real main on a simulated machine.
 import server/scenarios { CommandResult, check_concurrent, read_file, run_command, write_file }
-import ./model { Expected, Week, doubling_week, model_budget }
+import ./model { Expected, Trims, Week, doubling_week, model_budget, trimming_week }
 import ./samples { adopted_budget, ann, bo, councillor_list, mail, rulings_heading }
 
 fn week() -> Text {
@@ -60,6 +60,10 @@ test "the three files agree with a plain model, however often the mail is applie
 
 test "they agree with the model when the clerk gives rulings, too" (drawn: Week) with scenarios {
   check_against_model(drawn.expected(has_rulings: true), " --rulings rulings")
+}
+
+test "they agree with the model on a week of pro rata moves" (trims: Trims) with scenarios {
+  check_against_model(trimming_week(trims).expected(has_rulings: false), "")
 }
 
 test "a line that keeps doubling stops at the largest amount that can be read" with scenarios {

@@ -91,6 +91,22 @@ pub fn doubling_week() -> Week {
   Week { messages: List.filled(60, message), flaw_every: 6, ruling_every: 6 }
 }
 
+// A drawn week seldom has a pro rata move that's accepted, so these are drawn apart.
+pub data Trim { first: Item, to: Item?, amount: Amount }
+pub type Trims = List<Trim> where it.size <= 20
+
+// Each letter takes from all the lines but its destination, and is balanced on the tax.
+pub fn trimming_week(trims: Trims) -> Week {
+  messages = trims.map(trim => Message {
+    ..doubling_week().messages[0],
+    instructions: [
+      Instruction { action: :pro_rata(:the_rest, trim.to), item: trim.first, amount: trim.amount },
+    ],
+  })
+
+  Week { messages, flaw_every: 6, ruling_every: 6 }
+}
+
 // What a letter asks, of one line or of all. `item` is none for a line that the budget lacks.
 data Change { item: Item?, quoted: Cents, by: Cents, is_moved: Bool }
 
