@@ -345,10 +345,14 @@ fn Words.sources(edit self, lines: Map<Text, Line>, edit amendment: Amendment) -
     keeps_quotes(@all, @at, amendment.changes)
   }
 
+  claim if succeeds { result.size >= 2 and are_distinct(result) }
+
   if not @sees("from") { fail Problem.missing_word("from") }
   @at += 1
   var sources = List<Change>(), keys = Set<Text>()
   loop {
+    invariant are_distinct(sources) and every listed in sources { keys.has(listed.key) }
+
     if @lists_reserves(lines) { fail Problem.reserves_as_source }
     source = @quoted_line(0, edit amendment)
     if not keys.add(source.key) { fail Problem.source_twice(source.name) }
@@ -367,6 +371,12 @@ fn Words.sources(edit self, lines: Map<Text, Line>, edit amendment: Amendment) -
   sources
 }
 
+spec fn are_distinct(sources: [Change]) -> Bool {
+  every i in 0..sources.size {
+    every j in 0..i { sources[i].key != sources[j].key }
+  }
+}
+
 // Reserves take no quote, so only the budget can say whether "Reserves and grants (currently 500)"
 // is one source or two.
 fn Words.lists_reserves(self, lines: Map<Text, Line>) -> Bool {
@@ -378,6 +388,23 @@ fn Words.lists_reserves(self, lines: Map<Text, Line>) -> Bool {
 }
 
 fn take_shares(amount: Cents, sources: [Change], edit amendment: Amendment) {
+  proved require are_distinct(sources)
+
+  // Each source's line falls by its own share, and no other line's rise changes.
+  spec before = old amendment.changes
+  claim if succeeds {
+    pro_rata.shares(amount, sources.map(source => source.quoted)) is some(due)
+      and every at, source in sources {
+        budget.rise_of(amendment.changes, source.key)
+          == budget.rise_of(before, source.key) - due[at]
+      }
+  }
+
+  claim every key: Text {
+    sources.any(source => source.key == key)
+      or budget.rise_of(amendment.changes, key) == budget.rise_of(before, key)
+  }
+
   shares =
     pro_rata.shares(amount, sources.map(source => source.quoted)) else fail Problem.sources_all_zero
   for at, source in sources {
