@@ -13,6 +13,7 @@ from email.message import EmailMessage
 LINES = 2000
 MESSAGES = int(sys.argv[1]) if len(sys.argv) > 1 else 3000
 CUTS = MESSAGES // 3
+TRIMS = MESSAGES // 150
 rng = random.Random(1)
 
 
@@ -111,3 +112,25 @@ assert summary.endswith(
     f"\nRulings: {CUTS} withdrawn, 0 out of order, {MESSAGES} reworded, 0 correspondence."
     " Also affected: none.\n"
 ), summary
+
+# A pro rata move from every line, to reserves, leaves hundreds of odd cents to share out.
+figures = dict.fromkeys(names, 1_000_000)
+os.remove("week.mbox")
+week = mailbox.mbox("week.mbox")
+letters = []
+for number in range(TRIMS):
+    rng.shuffle(names)
+    amount, total = rng.randint(1, 10 ** (number % 8 + 1)), sum(figures.values())
+    sources = ", ".join(f"{name} (currently {pounds(figures[name])})" for name in names)
+    letters.append(letter(number + 1, f"Move {pounds(amount)} pro rata from {sources} to reserves."))
+    week.add(letters[-1])
+
+    shares = {name: amount * figures[name] // total for name in names}
+    by_remainder = sorted(names, key=lambda name: -(amount * figures[name] % total))
+    for name in by_remainder[:amount - sum(shares.values())]:
+        shares[name] += 1
+    figures = {name: figures[name] - shares[name] for name in names}
+week.close()
+
+summary = check([], figures)
+assert summary.startswith(f"{TRIMS} accepted, 0 rejected,"), summary
