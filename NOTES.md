@@ -1,11 +1,7 @@
 # Notes
 
 ## Open questions
-- Who should give the odd cents of a pro rata move? Shares that are each rounded to the nearest cent
-  may not add up: 100.00 from three equal lines is 33.33 three times, which would break rule 1. In
-  just those cases, the fewest shares are rounded the other way, as README.md describes, so that the
-  first line gives 33.34. Rejecting the move would keep rule 1 too, but the amount needn't divide
-  evenly.
+None.
 
 ## Rules that must always hold
 1. After every accepted amendment, total revenue equals total spending, to the cent.
