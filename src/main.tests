@@ -741,3 +741,41 @@ test "a source whose share is nothing has its quote checked, and isn't said to h
     expect not results("out")[1].contains("Parks")
   })
 }
+
+const roads_cut = "Cut 3,000 from Roads (currently 800,000) to reserves"
+const as_html = "Content-Type: text/html; charset=utf-8\n"
+
+fn runs_on(word: Str) -> Text {
+  "as unclear. An instruction should have ended before \"{word}\"."
+}
+
+fn quotes_in_prose(figure: Str) -> Text {
+  "as unclear. It quotes {figure} outside any instruction to move, cut or add an amount."
+}
+
+test "a condition isn't lost below a blank line, or in the next block of HTML" with scenarios {
+  with_tool(() => {
+    page = "<div>Cut 2,000 from Parks (currently 120,000) to reserves</div>\n"
+      + "<div>unless the grant arrives.</div>"
+    signed = "Dear Clerk,\nCut 1,000 from Library (currently 80,000) to reserves\n\nAnn"
+    file = mail(ann, "09:00", "{roads_cut},\n\nprovided that the grant arrives.")
+      + mail(bo, "10:00", page, as_html)
+      + mail(ann, "11:00", signed)
+    expect town_summary(file) == summary_of(1, 2, "1,000,000.00", "26,000.00")
+    expect reasons() == [runs_on("provided"), runs_on("unless")]
+  })
+}
+
+test "an instruction isn't taken from the end of a sentence that began above it" with scenarios {
+  with_tool(() => {
+    file = letters([
+      "I cannot agree that we should, as Cllr Diaz proposed,\n{roads_cut.replace("Cut", "cut")}.",
+      "I cannot agree that we should\n\ncut 2,000 from Parks (currently 120,000) to reserves.",
+      "Dear Clerk,\n\ncut 1,000 from Library (currently 80,000) to reserves.",
+      "I propose that we:\n\ncut 500 from Library (currently 80,000) to reserves,\n\n"
+        + "cut 200 from Roads (currently 800,000) to reserves.",
+    ])
+    expect town_summary(file) == summary_of(1, 3, "1,000,000.00", "25,700.00")
+    expect reasons() == ["800,000", "120,000", "80,000"].map(figure => quotes_in_prose(figure))
+  })
+}
