@@ -291,3 +291,117 @@ test "a letter is carried out just when no instruction's lead-in casts doubt on 
     expect figures(sent) == (600 - total, 400)
   }
 }
+
+// The ways in which one line can be parted from the next.
+table Break    | text: Str                  | is_html: Bool {
+  line         | "\n"                       | false
+  blank_line   | "\n\n"                     | false
+  blank_lines  | "\r\n \r\n\r\n  "          | false
+  tag          | "<br>"                     | true
+  two_tags     | "<br><br>"                 | true
+  block        | "</div><div>"              | true
+  spaced_block | "</div>\n<div>"            | true
+  empty_block  | "</div><p>&nbsp;</p><div>" | true
+}
+
+// Returns the figures after a letter that has this break in place of each ¶.
+fn figures_with(gap: Break, letter: Str) -> (Int, Int) {
+  text = letter.replace("¶", gap.text)
+  if gap.is_html { figures_in_html("<div>{text}</div>") } else { figures(text) }
+}
+
+table Order | words: Str {
+  cut       | "Cut 5 from Parks (currently 600)"
+  saving    | "Cut 5 from Parks (currently 600) to reserves"
+  move      | "Move 5 from Parks (currently 600) to Library (currently 400)"
+  reserved  | "Move 5 from Parks (currently 600) to reserves"
+  addition  | "Add 5 to Library (currently 400) from reserves"
+  pro_rata  | "Move 5 pro rata from Parks (currently 600), Library (currently 400) to reserves"
+}
+
+table Pause | mark: Str {
+  nothing   | ""
+  comma     | ","
+  semicolon | ";"
+  dots      | "..."
+}
+
+table Condition | words: Str {
+  plain         | "provided that the grant arrives."
+  accented      | "à condition that the grant arrives."
+  bracketed     | "(only if the grant arrives)."
+  dashed        | "- if the grant arrives."
+  numbered      | "1. if the grant arrives."
+  bold          | "*unless* it's late."
+}
+
+table Objection | words: Str {
+  word          | "I cannot agree that we should"
+  comma         | "I cannot agree that we should, as Cllr Diaz proposed,"
+  bracket       | "No. It would be wrong to (as Bo puts it)"
+  figure        | "We were wrong, in 2026,"
+  bold          | "*I cannot agree that we should,*"
+  greeting      | "Dear Clerk,"
+}
+
+test "an instruction isn't carried out without the rest of its sentence, however that's laid out" (
+  order: Order,
+  pause: Pause,
+  condition: Condition,
+  gap: Break,
+) {
+  expect figures_with(gap, "{order.words}{pause.mark}¶{condition.words}") == unchanged
+}
+
+test "an instruction isn't carried out without the start of its sentence, either" (
+  objection: Objection,
+  order: Order,
+  gap: Break,
+) {
+  expect figures_with(gap, "{objection.words}¶{order.words.lower_ascii()}.") == unchanged
+}
+
+// What may stand above an instruction that begins with a small letter.
+table Preamble | words: Str {
+  nothing      | ""
+  stop         | "Here it is.¶"
+  exclamation  | "At last!¶"
+  question     | "Why wait?¶"
+  semicolon    | "It's simple;¶"
+  colon        | "I propose that we:¶"
+  dash         | "Dear Clerk,¶- "
+  star         | "Dear Clerk,¶* "
+  number       | "I propose that we¶1) "
+}
+
+// What may stand below an instruction that has no full stop.
+table Sequel | words: Str {
+  nothing    | ""
+  name       | "¶Émile"
+  signature  | "¶--¶Ann"
+  figure     | "¶¶2 councillors agree."
+  after_stop | ".¶thanks"
+}
+
+test "an instruction that's a whole sentence is carried out, however it's laid out" (
+  preamble: Preamble,
+  is_small: Bool,
+  sequel: Sequel,
+  gap: Break,
+) {
+  // Two blocks in a row have no blank line between them, and a figure needs one.
+  apart = if gap is :block { "<br><br>" } else { "¶¶" }
+  order = "{if is_small { "cut" } else { "Cut" }} 5 from Parks (currently 600)"
+  letter = "{preamble.words}{order}{sequel.words.replace("¶¶", apart)}"
+  expect figures_with(gap, letter) == (595, 400)
+}
+
+test "an item of an HTML list follows a bullet" {
+  (open, close) = each(("<li>", "</li>"), ("\n<li>\n<p>", "</p>"), ("<li><ul><li><b>", "</b></ul>"))
+  items = "{open}{cut.lower_ascii()}{close}{open}{addition.lower_ascii()}{close}"
+  expect figures_in_html("<p>Dear Clerk,</p><ul>{items}</ul>") == (595, 405)
+}
+
+test "a lead-in casts doubt across any break in its sentence" (gap: Break) {
+  expect figures_with(gap, "I oppose¶the following:¶{cut}") == unchanged
+}
