@@ -61,6 +61,10 @@ None.
 - A source whose share is nothing isn't cut, so an amendment that leaves one unchanged is never a
   plain cut, and has to balance as it's written.
 - A condition is ignored if it's a sentence of its own, or begins a new line with a capital.
+- A word begins with a small letter if its first letter or digit is one, in any alphabet, so "(only"
+  does. Bullets and ruled lines between an instruction and the word after it are passed over.
+- A star, or an item of an HTML list, only lets an instruction begin with a small letter if a comma
+  or a blank line comes before it, or the instruction could begin so anyway. Other bullets always do.
 - An instruction that's pasted or quoted with no mark that the tool knows counts as the sender's own.
 - Amounts have a decimal point, and commas only between thousands. A leading $, £ or € is ignored.
   One above 92,233,720,368,547,758.07 can't be read.

@@ -1,10 +1,12 @@
 // Turns HTML mail into the text that its reader sees. A line with a > stands for each quotation. A
 // blockquote that isn't marked as one may be the sender's own indent, so it's kept, behind | marks.
 import html
+import unicode
 import html/appearance
 
-// `has_deletions` says whether any words were left out as struck out or hidden.
-pub data Page { text: Text = "", has_deletions: Bool = false }
+// `has_deletions` says whether any words were left out as struck out or hidden. `is_at_item`
+// says whether an item of a list has begun, and has no words yet.
+pub data Page { text: Text = "", has_deletions: Bool = false, is_at_item: Bool = false }
 
 // An open element, with all that it inherits from those around it.
 data Element {
@@ -23,6 +25,7 @@ pub fn render(source: Str) -> Page {
     match token {
       :start(tag) => {
         if tag.name == "br" { page.text.add("\n") } else { page.separate(tag.name) }
+        if tag.name == "li" { page.is_at_item = true }
         if is_quotation(tag) { page.text.add(">\n") }
         if has_optional_end(tag.name) and current.name == tag.name { _ = open.pop() }
         if not html.is_void(tag.name) {
@@ -31,6 +34,7 @@ pub fn render(source: Str) -> Page {
       }
       :end(name) => {
         if open.find_last_where(element => element.name == name) is some(at) { open.truncate(at) }
+        if name is "li" | "ul" | "ol" { page.is_at_item = false }
         page.separate(name)
       }
       :text(css) if current.name == "style" => sheet.add(css)
@@ -90,6 +94,13 @@ fn Page.add(edit self, words: Str, element: Element) {
 
   mark = if element.is_indented { "| " } else { "" }
   if @text.ends_with("\n") or @text.is_empty() { @text.add(mark) }
+
+  // An item that begins with a small letter needs its bullet, or it would carry on a sentence.
+  if @is_at_item and unicode.trim(words).chars.first() is some(first) {
+    if unicode.is_lower(first) { @text.add("* ") }
+    @is_at_item = false
+  }
+
   line_break = if element.keeps_line_breaks { "\n{mark}" } else { " " }
   @text.add(words.replace("\n", line_break))
 }

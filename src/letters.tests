@@ -276,7 +276,12 @@ test "a letter is carried out just when no instruction's lead-in casts doubt on 
   for at, lead_in in lead_ins {
     if lead_in is some(prose) {
       letter.add(prose.text())
-      if prose.keyword.casts_doubt and prose.ending.is_colon { doubts.push(prose.keyword) }
+
+      // A small letter carries "Why I object" on past its blank line.
+      is_carried_on =
+        prose.earlier is :paragraph and prose.frame is :alone and not prose.in_capitals
+      first = if is_carried_on { Keyword.object } else { prose.keyword }
+      if first.casts_doubt and prose.ending.is_colon { doubts.push(first) }
     }
 
     letter.add("Cut {at + 1} from Parks (currently 600).\n")
@@ -400,6 +405,8 @@ test "an item of an HTML list follows a bullet" {
   (open, close) = each(("<li>", "</li>"), ("\n<li>\n<p>", "</p>"), ("<li><ul><li><b>", "</b></ul>"))
   items = "{open}{cut.lower_ascii()}{close}{open}{addition.lower_ascii()}{close}"
   expect figures_in_html("<p>Dear Clerk,</p><ul>{items}</ul>") == (595, 405)
+  expect figures_in_html("{cut}<blockquote>{open}add 5 to Library.{close}</blockquote>")
+    == unchanged
 }
 
 test "a lead-in casts doubt across any break in its sentence" (gap: Break) {

@@ -81,16 +81,18 @@ spec fn is_quote(first: Str, second: Str) -> Bool {
 }
 
 // Mail programs wrap long lines, so an instruction is read by words, and may run over line breaks.
-data Word { text: Text, starts: Start }
+data Word { text: Text, starts: Start, follows_star: Bool }
 type Start = nothing | line | paragraph
 type Words { all: List<Word>, at: Size = 0 }
 
 fn split(text: Str) -> List<Word> {
   var words = List<Word>(), starts = Start.paragraph
   for line in text.lines() {
-    // Stars around a line are how plain text shows that it was bold.
-    for word in unicode.words(unicode.trim(line).trim_chars("*")) {
-      words.push(Word { text: word, starts })
+    // Stars around a line are how plain text shows that it was bold. One on its own is a bullet.
+    trimmed = unicode.trim(line)
+    has_star = trimmed.strip_prefix("*")?.chars.first() is some(c) and c.is_space()
+    for at, word in unicode.words(trimmed.trim_chars("*")) {
+      words.push(Word { text: word, starts, follows_star: has_star and at == 0 })
       starts = :nothing
     }
 
@@ -116,6 +118,7 @@ fn is_lettered_bullet(word: Str) -> Bool {
 
 fn is_lead_in(word: Str) -> Bool {
   is_bullet(word)
+    or word == "*"
     or is_lettered_bullet(word)
     or bare(word) is "and" | "then" | "also" | "please" | "next" | "finally" | "instead" | "first"
       | "firstly" | "second" | "secondly" | "third" | "thirdly" | "lastly"
@@ -138,10 +141,23 @@ fn has_digit(word: Str) -> Bool { word.find_in(digits) is not none }
 
 fn is_lower_case(word: Str) -> Bool { word[0] is 'a'..='z' }
 
+// Whether a word begins with a small letter, after any bracket or other mark. If so, it carries on
+// the sentence before it, past any line breaks and blank lines.
+fn is_small(word: Str) -> Bool {
+  word.chars.first_where(c => unicode.is_letter(c) or c.is_digit()) is some(first)
+    and unicode.is_lower(first)
+}
+
+fn ends_in_digit(word: Str) -> Bool { word[word.size - 1].is_digit() }
+
 fn ends_in_punctuation(word: Str) -> Bool { punctuation.has(word[word.size - 1]) }
 
+fn ends_clause(word: Str) -> Bool { sentence_ends.has(word[word.size - 1]) }
+
 // A bullet, or a ruled line.
-fn is_ornament(word: Str) -> Bool { is_bullet(word) or not (has_letter(word) or has_digit(word)) }
+fn is_ornament(word: Str) -> Bool { is_bullet(word) or is_only_marks(word) }
+
+fn is_only_marks(word: Str) -> Bool { not (has_letter(word) or has_digit(word)) }
 
 // A hedge is a word such as "oppose", which shows that the councillor may not be proposing what
 // follows. These are from the prose since the last instruction.
@@ -151,7 +167,7 @@ data Hedges {
 }
 
 fn Hedges.read(edit self, word: Word, next: Str) {
-  if word.starts is :paragraph { @in_sentence = none }
+  if word.starts is :paragraph and not is_small(word.text) { @in_sentence = none }
   if @in_lead_in is not none and (is_ornament(word.text) or is_lettered_bullet(word.text)) {
     return
   }
@@ -185,14 +201,15 @@ fn Words.sees(self, keyword: Str, ahead: Size = 0) -> Bool {
   @peek(ahead).trim_chars(punctuation).equals_no_case_ascii(keyword)
 }
 
-// A line that carries on a wrapped sentence, as after "I would never", isn't a fresh one.
+// A line that carries on a sentence, as after "I would never", isn't a fresh one.
 fn Words.is_at_fresh_line(self) -> Bool {
   word = @all[@at]
-  match word.starts {
-    :nothing => false
-    :line => not is_lower_case(word.text) or ends_in_punctuation(@all[@at - 1].text)
-    :paragraph => true
-  }
+  if word.starts is :nothing { return false }
+  if not is_small(word.text) { return true }
+  before = @all[..@at].last_where(other => ends_clause(other.text) or not is_only_marks(other.text))
+    else return true
+  ends_clause(before.text)
+    or (word.follows_star and (word.starts is :paragraph or before.text.ends_with(",")))
 }
 
 // It takes three words to tell, since a wrapped line of prose may well begin "add 20 hours".
@@ -247,7 +264,7 @@ fn Words.counts_things(self, figure: Size) -> Bool {
 fn Words.opens_sentence(self) -> Bool {
   for at in reverse 1..@at + 1 {
     (before, word) = (@all[at - 1].text, @all[at])
-    if word.starts is :paragraph or sentence_ends.has(before[before.size - 1]) { return true }
+    if word.starts is :paragraph or ends_clause(before) { return true }
     if word.starts is :line and (is_lettered_bullet(word.text) or not is_lower_case(word.text)) {
       return true
     }
@@ -518,7 +535,9 @@ fn Words.is_after_stop(self) -> Bool {
 // may have been wrapped just there, so a new line only ends it if that begins something new.
 fn Words.end_of_instruction(self) {
   next = @all.get(@at) else return
-  if @is_after_stop() or @is_at_instruction() or next.starts is :paragraph { return }
+  if @is_after_stop() or @is_at_instruction() { return }
+  if @goes_on() { fail Problem.extra_word(next.text) }
+  if next.starts is :paragraph { return }
   if next.starts is :nothing or not @begins_afresh() { fail Problem.extra_word(next.text) }
 
   // Passing over "- Funded from reserves" would lose a transfer.
@@ -527,6 +546,18 @@ fn Words.end_of_instruction(self) {
     if @sees("reserves", ahead) { fail Problem.extra_word(next.text) }
     if @peek(ahead).ends_with(".") { return }
   }
+}
+
+// Whether the next word after any bullets or ruled lines is a small one, and begins no instruction.
+// A bare number is a word here, as in "2 councillors agree".
+fn Words.goes_on(self) -> Bool {
+  for ahead, word in @all[@at..] {
+    if ends_in_digit(word.text) or not (is_ornament(word.text) or is_lettered_bullet(word.text)) {
+      return is_small(word.text) and not @is_at_instruction(ahead)
+    }
+  }
+
+  false
 }
 
 // Whether what follows any bullets or ruled lines is an instruction, a paragraph or a new sentence.

@@ -38,15 +38,26 @@ test "an instruction may be wrapped at any space" {
 
 test "prose is passed over" {
   before = "Dear Clerk,\nThe library (currently shut) could\nadd 20 hours a week.\n"
-  after = each("\nThanks,\nAnn", ". It's overdue.", "\n\nthanks")
+  after = each("\nThanks,\nAnn", ". It's overdue.", ".\n\nthanks")
   expect changes("{before}{parks_to_library}{after}") == changes(parks_to_library)
+  expect parse("{before}{parks_to_library}\n\nthanks") fails :extra_word("thanks")
 }
 
 test "the end of a wrapped sentence isn't an instruction" {
   expect parse("I would never{each(" ", "\n")}cut 5 from A (currently 9).") fails :stray_quote("9")
   expect changes("{parks_to_library}. Closing would\nadd 20 to the queue.")
     == changes(parks_to_library)
-  expect changes("{each("Dear Clerk,", "I propose:")}\ncut 5 from A (currently 9)") == "a 900 -500"
+  expect changes("{each("Dear Clerk,\nCut", "I propose:\ncut")} 5 from A (currently 9)")
+    == "a 900 -500"
+  expect parse("Dear Clerk,\ncut 5 from A (currently 9)") fails :stray_quote("9")
+}
+
+test "bullets and ruled lines between instructions aren't words of a sentence" {
+  between = each("\n\n", ",\n\n- ", "\n\n* ", ".\n_____\n\n", "\n\n2.\n\n")
+  expect changes("cut 5 from A (currently 9){between}add 5 to B (currently 1)")
+    == "a 900 -500, b 100 500"
+  expect changes("a)\nCut 5 from A (currently 9)\n\nb)\nAdd 5 to B (currently 1)")
+    == "a 900 -500, b 100 500"
 }
 
 test "a line's name may begin with the word reserves" {
