@@ -779,3 +779,24 @@ test "an instruction isn't taken from the end of a sentence that began above it"
     expect reasons() == ["800,000", "120,000", "80,000"].map(figure => quotes_in_prose(figure))
   })
 }
+
+fn loose(opening: Str) -> Text {
+  "as unclear. It says \"{opening}\", but not as an instruction that starts a line and quotes a figure."
+}
+
+test "an amendment isn't applied without an order that's worded another way" with scenarios {
+  with_tool(() => {
+    file = letters([
+      "{parks_move}\nCut 3,000 off Roads.",
+      "{roads_cut}.\nThen move 1,000 out of Parks and into Library.",
+      "Cut 2,000 from Parks (currently 120,000) to reserves.\n"
+        + "Cut 3,000 pro rata across Roads and Library.",
+      "Add 900 to Library (currently 80,000) from reserves.\nAdd 20 hours a week.",
+      "Cut 1,000 from Library (currently 80,000) to reserves.\n"
+        + "It had 3,000 fewer visitors, and nobody wants us to\nadd 20 hours a week.",
+    ])
+    expect town_summary(file) == summary_of(1, 4, "1,000,000.00", "26,000.00")
+    expect reasons()
+      == ["Cut 3,000", "move 1,000", "Cut 3,000", "Add 20"].map(words => loose(words))
+  })
+}
