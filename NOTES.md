@@ -51,11 +51,13 @@ None.
   Date is rejected.
 - A message whose MIME structure or transfer encoding is damaged is rejected as unreadable.
 - The whole amendment is rejected as unclear if an instruction is malformed or runs on, or if a
-  quote such as "(currently 500)" or "(now: $ 500)" stands outside one. So it is if another sentence
-  opens with an order and an amount, as "Then add the 500 to Parks" and "Transfer 500 to Parks" do.
-  Other sentences are ignored, but for README.md's rules on named lines and lead-ins.
+  quote such as "(currently 500)" or "(now: $ 500)" stands outside one. Other sentences are ignored,
+  but for README.md's rules on a letter that may not mean what it says.
+- For an order that isn't an instruction, a sentence also opens after a colon, a semicolon, a bullet
+  or a ruled line. So it does below a first line that begins "Dear", "Hello" or "Hi" and has no comma
+  before its end, even with a small letter. It doesn't after "e.g." or "i.e.".
 - "Pro rata" is two words, straight after a move's amount. "Pro-rata", or a cut or an addition that's
-  pro rata, is unclear. So is a sentence that opens as "Then move 500 pro rata from" does.
+  pro rata, is unclear.
 - A pro rata source such as "Reserves and grants (currently 500)" is a line if the budget has one of
   that name. Otherwise it's taken to list reserves as a source.
 - A source whose share is nothing isn't cut, so an amendment that leaves one unchanged is never a

@@ -108,7 +108,7 @@ const digits = ascii_set("0123456789")
 const list_marks = ascii_set("0123456789.()-")
 
 fn is_bullet(word: Str) -> Bool {
-  word is "•" | "·" | "–" | "—" | "|" or word.trim_chars(list_marks).is_empty()
+  word is "•" | "·" | "–" | "—" or word.trim_chars(list_marks).is_empty()
 }
 
 fn is_lettered_bullet(word: Str) -> Bool {
@@ -117,8 +117,7 @@ fn is_lettered_bullet(word: Str) -> Bool {
 }
 
 fn is_lead_in(word: Str) -> Bool {
-  is_bullet(word)
-    or word == "*"
+  is_ornament(word)
     or is_lettered_bullet(word)
     or bare(word) is "and" | "then" | "also" | "please" | "next" | "finally" | "instead" | "first"
       | "firstly" | "second" | "secondly" | "third" | "thirdly" | "lastly"
@@ -138,8 +137,6 @@ fn bare(word: Str) -> Text { word.trim_chars(ascii_set(".,;:*")).lower_ascii() }
 fn has_letter(word: Str) -> Bool { word.chars.any(c => unicode.is_letter(c)) }
 
 fn has_digit(word: Str) -> Bool { word.find_in(digits) is not none }
-
-fn is_lower_case(word: Str) -> Bool { word[0] is 'a'..='z' }
 
 // Whether a word begins with a small letter, after any bracket or other mark. If so, it carries on
 // the sentence before it, past any line breaks and blank lines.
@@ -230,7 +227,8 @@ fn Words.sees_verb(self, ahead: Size = 0) -> Bool {
 fn Words.sees_preposition(self, ahead: Size) -> Bool { @sees("from", ahead) or @sees("to", ahead) }
 
 // Returns the opening words of an order such as "Then add the 5,000 to Library". It has no quote to
-// give it away, and a cut beside it would balance without it.
+// give it away, and a cut beside it would balance without it. Any words may follow its figure, so
+// they only decide how much of it is read out.
 fn Words.loose_instruction(self) -> Text? {
   if not is_order(@peek()) { return none }
   figure = if @sees("the", 1) or @peek(1) is "$" | "£" | "€" { 2 } else { 1 }
@@ -241,8 +239,6 @@ fn Words.loose_instruction(self) -> Text? {
     figure + 2
   } else if @sees_pro_rata(figure + 1) and @sees_preposition(figure + 3) {
     figure + 3
-  } else if @counts_things(figure) {
-    return none
   } else {
     figure
   }
@@ -250,29 +246,36 @@ fn Words.loose_instruction(self) -> Text? {
   @all[@at..@at + last + 1].map(word => word.text).join(" ")
 }
 
-// Whether a figure is a number of things, as in "add 20 hours a week", and so isn't money.
-fn Words.counts_things(self, figure: Size) -> Bool {
-  next = @peek(figure + 1)
-  @peek(figure)[0].is_digit()
-    and not next.is_empty()
-    and is_lower_case(next)
-    and not is_unit(next)
-    and bare(next) is not "for" | "into" | "on" | "of" | "toward" | "towards"
-}
-
 // Whether nothing but a bullet, or words such as "and then", comes before this in its sentence.
 fn Words.opens_sentence(self) -> Bool {
   for at in reverse 1..@at + 1 {
-    (before, word) = (@all[at - 1].text, @all[at])
-    if word.starts is :paragraph or ends_clause(before) { return true }
-    if word.starts is :line and (is_lettered_bullet(word.text) or not is_lower_case(word.text)) {
-      return true
-    }
-
-    if not is_lead_in(before) { return false }
+    if @begins_sentence(at) { return true }
+    if not is_lead_in(@all[at - 1].text) { return false }
   }
 
   true
+}
+
+fn Words.begins_sentence(self, at: Size) -> Bool {
+  (before, word) = (@all[at - 1], @all[at])
+  if before.text.bytes.last() is some(';' | ':') { return true }
+
+  // Each line of an indented block has a | before it, even in the middle of a sentence.
+  starts_line =
+    word.starts is not :nothing or (before.text == "|" and before.starts is not :nothing)
+  is_after_stop = ends_sentence(before.text, word.text)
+  if not is_small(word.text) and word.text != "|" { return starts_line or is_after_stop }
+
+  (is_after_stop and ends_clause(before.text))
+    or (starts_line and (word.follows_star or is_lettered_bullet(word.text) or @is_greeting(at)))
+}
+
+// Whether the words before `end` are a first line such as "Dear Clerk,". An order below one would
+// otherwise be lost, as being in the middle of a sentence.
+fn Words.is_greeting(self, end: Size) -> Bool {
+  bare(@all[0].text) is "dear" | "hello" | "hi"
+    and @all[1..end].all(word => word.starts is :nothing)
+    and not @all[..end - 1].any(word => word.text.ends_with(","))
 }
 
 // Returns the figure if the next two words are a quote, such as "(currently 1,200)".

@@ -123,13 +123,21 @@ test "an explanation isn't taken for a missing half" {
     "\n--\nAnn Lee",
     "\n-Émile",
     "\n________________________________",
-    ".\nThis would:\n- cut 3 vacant posts\n- add 20 hours a week",
+    ".\nThis would cut 3 vacant posts, and\n\nadd 20 hours a week",
     ". It's little used (currently 20 hours a week).",
     ".\nPro rata cuts would be worse.",
-    ".\nCut 3 pro rata posts from the team, and it's paid for.",
     ". We could instead\nmove 5 pro rata from the others.",
   )
   expect changes("Cut 5 from A (currently 9){explanation}") == "a 900 -500"
+}
+
+test "an order fails the letter even if its figure counts things, and not money" {
+  order = each(
+    "This would:\n- Cut 3 vacant posts\n- add 20 hours a week",
+    "Cut 3 pro rata posts from the team, and it's paid for.",
+    "_____\n\n▪ Cut 3 posts",
+  )
+  expect parse("Cut 5 from A (currently 9).\n{order}") fails :loose_instruction("Cut 3")
 }
 
 test "a hedge is given as the reason, even on the instruction's own line" {
