@@ -800,3 +800,34 @@ test "an amendment isn't applied without an order that's worded another way" wit
       == ["Cut 3,000", "move 1,000", "Cut 3,000", "Add 20"].map(words => loose(words))
   })
 }
+
+// A stranger's cut, whose first line in the mailbox is `opening`.
+fn strangers_cut(opening: Str) -> Text {
+  "{opening}\nFrom: eve@else.example\nSubject: Roads\n\n{roads_cut}.\n\n"
+}
+
+test "a stranger's message isn't read as the end of a councillor's" with scenarios {
+  opening = each("From MAILER-DAEMON", "From eve@else.example Mon Jan  4 09:12:00 27")
+  with_tool(() => {
+    write_file("budget", town_budget)
+    write_file("week", mail(ann, "09:00", parks_move) + strangers_cut(opening))
+    expect run_command(arguments()) == CommandResult {
+      exit_code: 1,
+      stderr: "amend: week: line 6 may begin a message, but isn't in a form that can be read as one."
+        + " If it does, give it an address and a time. If not, put a > before it\n",
+    }
+
+    expect result_names.all(name => read_file("out/{name}") is none)
+  })
+}
+
+test "other lines that begin with From don't stop a mailbox from being read" with scenarios {
+  with_tool(() => {
+    file = mail(ann, "09:00", "{roads_cut}.\n\n>From my ward\nNote: the potholes can wait.")
+      + mail(bo, "10:00", "{small_cut}\n\nFrom what I hear, nobody will mind.\nBo")
+      + strangers_cut("From eve@else.example")
+    expect town_summary(file)
+      == "2 accepted, 0 rejected, 1 set aside unread."
+        + " Revenue and spending are each 1,000,000.00, and reserves hold 30,000.00."
+  })
+}
