@@ -117,3 +117,66 @@ test "only the end of the file has to end a line, and not each piece that's read
     expect load(listed, () => pieces.pop()) fails CutShort {}
   }
 }
+
+// The first line of a message, and whether extra/mbox knows it for one.
+table Opening | line: Str                                      | is_known: Bool {
+  usual       | "From mailer Mon Jan  4 09:00:00 2027"         | true
+  dash        | "From - Mon Jan  4 09:00:00 2027"              | true
+  address     | "From eve@else.example"                        | true
+  bare        | "From "                                        | true
+  daemon      | "From MAILER-DAEMON"                           | false
+  short_year  | "From eve@else.example Mon Jan  4 09:12:00 27" | false
+  no_time     | "From eve@else.example 4 January"              | false
+}
+
+table Field | line: Str {
+  subject   | "Subject: x"
+  tight     | "X-Spam-Score:0"
+  spaced    | "Received : by town"
+  folded    | "Return-Path:\n <>"
+}
+
+// Lines of a body that come near to beginning a message.
+table NearMiss | lines: Str {
+  nothing      | ""
+  escaped      | "\n>From MAILER-DAEMON\nSubject: x\n"
+  twice        | "\n>>From my ward\nNote: x\n"
+  no_blank     | "From my ward\nNote: x\n"
+  no_field     | "\nFrom my ward\nand one note: x\n"
+  no_name      | "\nFrom my ward\n: x\n"
+  field_apart  | "\nFrom my ward\n\nNote: x\n"
+  indented     | "\n From my ward\nNote: x\n"
+  label        | "\nFrom: my ward\nNote: x\n"
+  last         | "\nFrom my ward\n"
+}
+
+data Posting { opening: Opening, field: Field, is_stranger: Bool, body: NearMiss? }
+type Postings = List<Posting> where it.size <= 4
+type PieceSize = Int where 1 <= it <= 300
+
+test "each message is told from the one before, or else the mailbox is refused" (
+  postings: Postings,
+  has_crlf: Bool,
+  piece_size: PieceSize,
+) {
+  var file = mail(ann, "08:00", "Ours"), doubtful = List<Int>()
+  for at, posting in postings {
+    if not posting.opening.is_known { doubtful.push(file.count("\n") + 1) }
+    (from, word) = if posting.is_stranger { ("eve@else.example", "Theirs") } else { (ann, "Ours") }
+    file.add("{posting.opening.line}\n{posting.field.line}\nFrom: {from}\nMessage-ID: <{at}@t>\n\n")
+    if posting.body is some(rest) { file.add("{word}\n{rest.lines}\n") }
+  }
+
+  if has_crlf { file = file.replace("\n", "\r\n") }
+  var pieces = file.bytes.chunks(piece_size).map(piece => copy piece).reversed()
+  listed = councillors.parse(councillor_list)
+  if not doubtful.is_empty() {
+    expect load(listed, () => pieces.pop()) fails _
+    return
+  }
+
+  mailbox = load(listed, () => pieces.pop())
+  expect mailbox.set_aside.size == postings.count(posting => posting.is_stranger)
+  expect mailbox.letters.size + mailbox.set_aside.size == postings.size + 1
+  expect mailbox.letters.all(letter => not "{letter.body}".contains("Theirs"))
+}
