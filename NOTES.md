@@ -34,6 +34,8 @@ None.
 - Addresses match without regard to case. A message that names no sender, or several, is set aside.
 - The From address is taken on trust. The council's mail server has to keep forged mail out.
 - A mailbox has to escape "From " in bodies. One that doesn't can split a letter or hold a forged one.
+- For a line that may begin a message, a line of spaces is blank, and a header field is any word of
+  ASCII and then a colon, even "https:". Only the first such line is reported, whoever's mail it's in.
 - Every message from a councillor gets a number, so one with no instruction is read out as rejected,
   unless the clerk rules otherwise.
 - Copies of a message count once, at the earliest time. They have the same councillor, text and

@@ -7,6 +7,7 @@ import extra/mime
 import ./councillors { Councillors }
 import ./html_text
 import ./own_words
+import ./separators
 
 // `position` counts the messages in the file from 1, so that the clerk can find one.
 pub data Envelope { position: Int, address: Text?, received_at: Moment? }
@@ -44,12 +45,12 @@ pub fn load<E>(councillors: Councillors, source: fn() -> List<u8>? fails E) -> M
     every letter in result.letters { is_from_councillor(councillors, letter) }
   }
 
-  var reader = mbox.Reader.new(), mailbox = Mailbox {}, is_mid_line = false
+  var reader = mbox.Reader.new(), mailbox = Mailbox {}, search = separators.Search.new()
   reader.max_message_bytes = system.no_limit
 
   // With a false Content-Length, a sender could hide the next message inside their own.
   reader.trusts_content_length = false
-  while reader.next(() => checked(source(), edit is_mid_line)) is some(message) {
+  while reader.next(() => checked(source(), edit search)) is some(message) {
     if mailbox.message_count() == 0 and message.is_folder_data() { continue }
     mailbox.file(councillors, message)
   }
@@ -57,10 +58,11 @@ pub fn load<E>(councillors: Councillors, source: fn() -> List<u8>? fails E) -> M
   mailbox
 }
 
-// Passes on the next piece of the file, and fails if the file ends in the middle of a line.
-fn checked(take piece: List<u8>?, edit is_mid_line: Bool) -> List<u8>? {
-  if piece is none and is_mid_line { fail CutShort {} }
-  if piece is some([.., last]) { is_mid_line = last != '\n' }
+// Passes on the next piece of the file. It fails if the file ends in the middle of a line, or if a
+// message may be hidden in the one before it.
+fn checked(take piece: List<u8>?, edit search: separators.Search) -> List<u8>? {
+  if piece is none and search.is_mid_line() { fail CutShort {} }
+  if piece is some(bytes) { search.add(bytes) }
   piece
 }
 

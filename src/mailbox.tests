@@ -170,8 +170,8 @@ test "each message is told from the one before, or else the mailbox is refused" 
   if has_crlf { file = file.replace("\n", "\r\n") }
   var pieces = file.bytes.chunks(piece_size).map(piece => copy piece).reversed()
   listed = councillors.parse(councillor_list)
-  if not doubtful.is_empty() {
-    expect load(listed, () => pieces.pop()) fails _
+  if doubtful.first() is some(line) {
+    expect load(listed, () => pieces.pop()) fails separators.MayBeginMessage { line }
     return
   }
 

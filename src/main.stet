@@ -11,6 +11,7 @@ import ./ledger
 import ./mailbox { Mailbox }
 import ./report
 import ./rulings { Rulings }
+import ./separators
 import ./sheet
 
 // The only code that opens a message is that which first looks its sender up.
@@ -89,6 +90,11 @@ fn read_mailbox(file: cli.File, listed: Councillors) -> Mailbox {
     fail match e {
       io.Error(problem) => unreadable(problem)
       mailbox.CutShort(_) => invalid(file, "it doesn't end in a line break, so it may be cut short")
+      separators.MayBeginMessage(doubt) => invalid(
+        file,
+        "line {doubt.line} may begin a message, but isn't in a form that can be read as one."
+          + " If it does, give it an address and a time. If not, put a > before it",
+      )
       mbox.FormatError(problem) => invalid(file, "{problem}")
       mbox.TooLargeError(problem) => invalid(file, "{problem}")
     }
