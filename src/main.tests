@@ -831,3 +831,35 @@ test "other lines that begin with From don't stop a mailbox from being read" wit
         + " Revenue and spending are each 1,000,000.00, and reserves hold 30,000.00."
   })
 }
+
+const first_id = "Message-ID: <1@town.example>\n"
+const rewrapped_move = "Move 5,000 from Parks (currently 120,000)\nto  Library (currently 80,000)."
+
+test "a withdrawal covers a copy that's wrapped differently, or has a comment on its Message-ID"
+    with scenarios {
+  with_tool(() => {
+    file = mail(ann, "09:00", parks_move, first_id)
+      + mail(ann, "10:00", rewrapped_move, first_id)
+      + mail(ann, "11:00", parks_move, "Message-ID: <1@town.example> (added by postmaster)\n")
+      + mail(bo, "12:00", "Cut 2,000 from Parks (currently 120,000) to reserves.")
+    expect run_ruled(file, "1,Ann Lee,withdrawn,\n") == CommandResult {
+      stdout: "{summary_of(1, 0, "1,000,000.00", "27,000.00")}\n"
+        + "Rulings: 1 withdrawn, 0 out of order, 0 reworded, 0 correspondence. Also affected: 2.\n",
+    }
+  })
+}
+
+test "a rewrapped copy isn't applied again when its lines change back, but other words are"
+    with scenarios {
+  with_tool(() => {
+    file = mail(ann, "09:00", parks_move, first_id)
+      + mail(
+        bo,
+        "10:00",
+        "Move 5,000 from Library (currently 85,000) to Parks (currently 115,000).",
+      )
+      + mail(ann, "11:00", rewrapped_move, first_id)
+      + mail(ann, "12:00", "{roads_cut}.", first_id)
+    expect town_summary(file) == summary_of(3, 0, "1,000,000.00", "28,000.00")
+  })
+}
