@@ -1,6 +1,6 @@
 // A plain model of a week. It writes the mailbox, and the three files that the clerk should get
 // for it. It's written from SPEC.md, README.md and NOTES.md, and calls nothing of the program's.
-import ./samples { mail }
+import ./samples { mail, wrapped }
 
 // Letters that double a line soon take it past the largest amount that can be read.
 type Cents = i128
@@ -591,8 +591,16 @@ pub fn Week.expected(self, has_rulings: Bool) -> Expected {
 
   var mailbox = "", set_aside = List<Text>(), copies = List<Text>()
   for at, delivery in deliveries {
-    id = "Message-ID: <{delivery.index}@town.example>\n"
-    mailbox.add(mail(delivery.sender.address, delivery.time(), letters[delivery.index], id))
+    // A copy has been wrapped on its way, and has gained a comment.
+    letter = letters[delivery.index]
+    (text, comment) = if delivery.is_copy {
+      (wrapped(letter, 30), " (again)")
+    } else {
+      (letter, "")
+    }
+
+    id = "Message-ID: <{delivery.index}@town.example>{comment}\n"
+    mailbox.add(mail(delivery.sender.address, delivery.time(), text, id))
     if delivery.sender is :stranger {
       set_aside.push(delivery.log_line(at))
     } else if delivery.is_copy {
