@@ -24,6 +24,7 @@ None.
 11. What a source of a pro rata move gives is less than a cent from its exact proportion.
 12. Every source's quote is checked, even if its share is nothing. Such a line isn't changed, and
     isn't said to have been.
+13. A withdrawn amendment changes no figure, however its copies are wrapped.
 
 ## Other rules
 - The time of receipt is the one on the mbox file's "From " line, and never the Date header. The
@@ -41,6 +42,11 @@ None.
 - Copies of a message count once, at the earliest time. They have the same councillor, text and
   Message-ID, or if there's no Message-ID, the same time of receipt. In a tie, it's the earliest
   copy's place in the file that counts. A copy never replaces one if either has no time.
+- Letters have the same text if they have the same words in the same order, however those are spaced
+  and wrapped, and whatever > or | marks they have. It's enough that the sender's own words are the
+  same. A comment doesn't make another Message-ID. The earliest copy is the one that's read, even if
+  its wrapping makes it unclear.
+- A damaged letter has no words to compare, so it's a copy of one that's damaged in the same way.
 - The same Message-ID with other words in the body is a new amendment, even if a mailing list only
   added a footer. Another subject alone doesn't make one, and the earliest copy's is the one searched.
 - Attachments, struck-out or hidden HTML, and whatever a reply or a forward quotes aren't read. Nor

@@ -2,6 +2,7 @@
 part proofs/twice
 
 import system
+import unicode
 import extra/mbox
 import extra/mime
 import ./councillors { Councillors }
@@ -18,6 +19,7 @@ pub data Letter {
   message_id: Text?,
   subject: Text,
   body: Body,
+  words: Text,  // all that it has, whoever wrote them, as `in_one_line` gives them
 }
 
 pub type Body = text(Text) | damaged(reason: Text) | unclear_author(line: Text)
@@ -26,14 +28,21 @@ pub type Mailbox {
   pub readonly letters: List<Letter> = [],
   pub readonly set_aside: List<Envelope> = [],
   pub readonly copies: List<Envelope> = [],
-  seen: Map<Identity, Size> = Map(),  // where each letter is in `letters`
+  seen: Map<Identity, Size> = Map(),  // where each letter is in `letters`, by any copy's identity
 }
-  // `seen` has every letter and nothing else, so no two letters are copies of each other.
+  // `seen` has every letter, so no two letters are copies of each other.
   claim every at, letter in @letters { @seen.get(letter.identity()) == at }
-  claim every identity, at in @seen { at < @letters.size and @letters[at].identity() == identity }
+  claim every letter in @letters { @seen.has(letter.own_identity()) }
 
-// What all copies of one letter have in common. The time stands in for a missing Message-ID.
-data Identity { councillor: Text, message_id: Text?, received_at: Moment?, body: Body }
+  // No message is taken for a copy of one with another councillor or Message-ID.
+  claim every identity, at in @seen {
+    at < @letters.size and @letters[at].identity().origin == identity.origin
+  }
+
+// What copies of one letter have in common. The time stands in for a missing Message-ID.
+data Identity { origin: Origin, content: Content }
+data Origin { councillor: Text, message_id: Text?, received_at: Moment? }
+type Content = words(Text) | damage(reason: Text)
 
 // The file doesn't end in a line break, so messages, or a part of the last one, may be missing.
 pub data CutShort {}
@@ -92,15 +101,15 @@ fn Mailbox.file(edit self, councillors: Councillors, message: mbox.Message) {
   }
 
   // Each letter keeps the place in which it first appeared.
-  claim every at, held in old @letters { at < @letters.size and is_copy(@letters[at], held) }
+  claim every at, held in old @letters { @seen.get(held.identity()) == at }
 
   // A councillor's message is kept from now on, and filing it again changes no letter.
-  claim has_message(@letters, councillors, message)
+  claim has_message(self, councillors, message)
   claim every letter: Letter {
-    if has_letter(old @letters, letter) { has_letter(@letters, letter) }
+    if has_letter(old self, letter) { has_letter(self, letter) }
   }
 
-  claim if has_message(old @letters, councillors, message) { @letters == old @letters }
+  claim if has_message(old self, councillors, message) { @letters == old @letters }
 
   position = @message_count() + 1
   envelope = Envelope { position, address: sender(message), received_at: message.received_at }
@@ -111,16 +120,16 @@ fn Mailbox.file(edit self, councillors: Councillors, message: mbox.Message) {
   }
 }
 
-// Whether the letter in a message is among these, if it's from a councillor.
-spec fn has_message(letters: [Letter], councillors: Councillors, message: mbox.Message) -> Bool {
+// Whether the letter in a message has been filed, if it's from a councillor.
+spec fn has_message(mailbox: Mailbox, councillors: Councillors, message: mbox.Message) -> Bool {
   address = sender(message) else return true
   councillor = councillors.name_of(address) else return true
   envelope = Envelope { position: 0, address, received_at: message.received_at }
-  has_letter(letters, open_letter(envelope, councillor, message.bytes))
+  has_letter(mailbox, open_letter(envelope, councillor, message.bytes))
 }
 
-spec fn has_letter(letters: [Letter], letter: Letter) -> Bool {
-  any held in letters { is_copy(held, letter) and not came_before(letter, held) }
+spec fn has_letter(mailbox: Mailbox, letter: Letter) -> Bool {
+  mailbox.seen.get(letter.identity()) is some(at) and not came_before(letter, mailbox.letters[at])
 }
 
 // Only the first copy to arrive counts. Quotes alone wouldn't stop a second one, since its lines
@@ -128,19 +137,36 @@ spec fn has_letter(letters: [Letter], letter: Letter) -> Bool {
 fn Mailbox.add_letter(edit self, take letter: Letter) {
   spec before = old @letters
   spec added = old letter
+  spec original = (old @seen).get(added.identity()) else (old @seen).get(added.own_identity())
 
   // A new letter goes last. A copy takes its original's place if it came earlier, and else does
   // nothing.
-  claim if not before.any(held => is_copy(held, added)) { @letters == before + [added] }
-  claim every at, held in before {
-    if is_copy(held, added) {
-      @letters == if came_before(added, held) { before.with_item_at(at, added) } else { before }
-    }
+  claim @letters == match original {
+    none => before + [added]
+    some(at) => if came_before(added, before[at]) { before.with_item_at(at, added) } else { before }
   }
 
-  identity = letter.identity()
-  at = @seen.get(identity) else {
-    @seen[identity] = @letters.size
+  // It's a copy of any letter that has all of its words, and isn't new if one has its own words.
+  claim every at, held in before {
+    if is_copy(held, added) { original == at }
+  }
+
+  claim every held in before {
+    if held.own_identity() == added.own_identity() { original is not none }
+  }
+
+  // `seen` keeps all that it had, and gains this letter's identities and no other.
+  claim @seen.get(added.identity()) == (original else before.size)
+  claim every identity, at in old @seen { @seen.get(identity) == at }
+  claim every identity, _ in @seen {
+    (old @seen).has(identity) or identity == added.identity() or identity == added.own_identity()
+  }
+
+  (identity, own_identity) = (letter.identity(), letter.own_identity())
+  at = @seen.get(identity) else @seen.get(own_identity) else @letters.size
+  @seen[identity] = at
+  if not @seen.has(own_identity) { @seen[own_identity] = at }
+  if at == @letters.size {
     @letters.push(letter)
     return
   }
@@ -152,18 +178,42 @@ fn Mailbox.add_letter(edit self, take letter: Letter) {
   @copies.push(later.envelope)
 }
 
+// This goes by all of the words, since wrapping can change which are taken for the sender's own.
 fn Letter.identity(self) -> Identity {
   Identity {
-    councillor: @councillor,
-    message_id: @message_id,
-    received_at: if @message_id is none { @envelope.received_at } else { none },
-    body: @body,
+    origin: Origin {
+      councillor: @councillor,
+      message_id: @message_id,
+      received_at: if @message_id is none { @envelope.received_at } else { none },
+    },
+    content: if @body is :damaged(reason) { :damage(reason) } else { :words(@words) },
   }
 }
 
+// Copies may also differ in what isn't read, as when a list adds its footer below a forward.
+fn Letter.own_identity(self) -> Identity {
+  :text(own) = @body else return @identity()
+  Identity { ..@identity(), content: :words(in_one_line(own)) }
+}
+
+// Returns the words with one space between them. The marks that begin a quoted or indented line are
+// left out, since wrapping adds more of them.
+fn in_one_line(text: Str) -> Text {
+  var line = ""
+  for marked in unicode.words(text) {
+    word = marked.trim_chars(ascii_set(">|"))
+    if word.is_empty() { continue }
+    if not line.is_empty() { line.push(' ') }
+    line.add(word)
+  }
+
+  line
+}
+
 spec fn is_copy(a: Letter, b: Letter) -> Bool {
+  is_damaged = a.body is :damaged(_) or b.body is :damaged(_)
   a.councillor == b.councillor
-    and a.body == b.body
+    and (if is_damaged { a.body == b.body } else { a.words == b.words })
     and a.message_id == b.message_id
     and (a.message_id is not none or a.envelope.received_at == b.envelope.received_at)
 }
@@ -184,8 +234,8 @@ fn sender(message: mbox.Message) -> Text? {
 
 fn open_letter(envelope: Envelope, councillor: Str, bytes: [u8]) -> Letter {
   (message, problems) = mime.parse(bytes, mime.Limits {})
-  body = if problems.first() is some(problem) {
-    Body.damaged("{problem}")
+  (body, words) = if problems.first() is some(problem) {
+    (Body.damaged("{problem}"), Text(""))
   } else {
     read_body(message)
   }
@@ -193,31 +243,37 @@ fn open_letter(envelope: Envelope, councillor: Str, bytes: [u8]) -> Letter {
   Letter {
     envelope,
     councillor,
-    message_id: message.headers.get_text("message-id"),
+    message_id: message.headers.get_text("message-id").map(field => without_comments(field)),
     subject: message.headers.get_text("subject") else "",
     body,
+    words,
   }
 }
 
-fn read_body(message: mime.Part) -> Body {
+// Some programs leave out the < and > around a Message-ID.
+fn without_comments(field: Str) -> Text {
+  ids = mime.parse_message_ids(field)
+  if ids.is_empty() { field.cut('(').0.trim() } else { ids.map(id => "<{id}>").join("") }
+}
+
+// Returns a letter's `body` and its `words`.
+fn read_body(message: mime.Part) -> (Body, Text) {
   var text = ""
   for part in message.body_parts(version_to_read(message)) {
     // Damage to the transfer encoding could drop a digit unnoticed. A flaw in the charset leaves
     // a U+FFFD, which can't pass for part of an amount, so that's no reason to refuse a letter.
-    _ = part.decoded_body_strict() catch e { return :damaged(e.message) }
+    _ = part.decoded_body_strict() catch e { return (:damaged(e.message), "") }
     decoded = part.text_lossy()
     text.add(if is_html(part) { html_text.render(decoded).text } else { decoded })
     text.add("\n")
   }
 
   // A quoted message may run on past a picture, so the parts are put together first.
-  own_body(text)
+  (own_body(text), in_one_line(text))
 }
 
 pub fn own_body(text: Str) -> Body {
   own = own_words.without_quotations(text) catch e { return :unclear_author(e.line) }
-
-  // Copies are found by their text, and may have gained or lost a blank line on the way.
   :text(own.trim())
 }
 

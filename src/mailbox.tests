@@ -93,6 +93,14 @@ test "copies are one letter just when their words are the same" (
   expect mailbox.letters.size == if words_differ { 2 } else { 1 }
 }
 
+test "a Message-ID with no brackets may have a comment too, and another ID is another letter" {
+  (id, other, count) =
+    each(("1@t", "1@t (again)", 1), ("1@t", "2@t", 2), ("<1@t>", "<2@t> (1@t)", 2))
+  file =
+    mail(ann, "09:00", "a", "Message-ID: {id}\n") + mail(ann, "10:00", "a", "Message-ID: {other}\n")
+  expect loaded(file).letters.size == count
+}
+
 test "the file's order stands if a councillor's letter has no time" {
   timed = mail(ann, "10:00", "a") + mail(ann, "09:00", "b")
   expect order("{timed}From - \nFrom: {ann}\n\nc\n") == [1, 2, 3]

@@ -19,7 +19,7 @@ pub fn repeats_change_nothing(
 
   var mailbox = Mailbox {}
   for done, message in messages {
-    invariant every filed in messages[..done] { has_message(mailbox.letters, councillors, filed) }
+    invariant every filed in messages[..done] { has_message(mailbox, councillors, filed) }
 
     mailbox.file(councillors, message)
   }
@@ -28,6 +28,7 @@ pub fn repeats_change_nothing(
   once = ledger.apply(adopted, mailbox, given)
   for message in repeats {
     invariant mailbox.letters == letters
+    invariant every filed in messages { has_message(mailbox, councillors, filed) }
 
     mailbox.file(councillors, message)
   }
