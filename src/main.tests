@@ -687,6 +687,13 @@ test "a pro rata move balances even if its nearest cents don't add up" with scen
   })
 }
 
+const needs_pro_rata =
+  "A move has several sources, so the councillor should add \"pro rata\" straight after its amount."
+
+fn lacks_quote(name: Str) -> Text {
+  "It doesn't quote a figure for \"{name}\", as in \"(currently 1,200.50)\"."
+}
+
 test "a pro rata move that's unclear is read out with what's wrong" with scenarios {
   with_tool(() => {
     (roads, parks) = ("Roads (currently 800,000)", "Parks (currently 120,000)")
@@ -708,8 +715,8 @@ test "a pro rata move that's unclear is read out with what's wrong" with scenari
       "A pro rata move lists \"roads\" twice as a source.",
       "A pro rata move has \"Library\" as both a source and its destination.",
       "It repeats an instruction to move 920.00. The councillor should write it once, with the total.",
-      "An instruction lacks the word \"to\" before a line's name.",
-      "An instruction lacks the word \"to\" before a line's name.",
+      needs_pro_rata,
+      lacks_quote("Parks"),
     ]
   })
 }
@@ -861,5 +868,19 @@ test "a rewrapped copy isn't applied again when its lines change back, but other
       + mail(ann, "11:00", rewrapped_move, first_id)
       + mail(ann, "12:00", "{roads_cut}.", first_id)
     expect town_summary(file) == summary_of(3, 0, "1,000,000.00", "28,000.00")
+  })
+}
+
+test "a move that has the word to is told what it really lacks" with scenarios {
+  with_tool(() => {
+    file = letters([
+      "Move 5,000 from Parks {to_library}",
+      "Move 1,000 pro rata from Roads (currently 800,000) and Parks {to_library}",
+      "Move 1,000 from {roads_and_parks} {to_library}",
+      "Cut 2,000 from Parks (currently 120,000) to reserves.",
+    ])
+    expect town_summary(file) == summary_of(1, 3, "1,000,000.00", "27,000.00")
+    expect reasons().map(reason => Text(reason.trim_prefix("as unclear. ")))
+      == [lacks_quote("Parks"), lacks_quote("Parks"), needs_pro_rata]
   })
 }
