@@ -548,3 +548,21 @@ test "an instruction that runs on fails the letter, wherever it's wrapped" (
 ) {
   expect parse(wrapped(one.sentence().trim_suffix(".") + run_on.text, width)) fails _
 }
+
+// Returns the lines of a budget that has each Item, and Spare.
+fn known_lines() -> Map<Text, Line> {
+  (outcome("Cut 1 from Parks (currently 600).") else panic("it's a plain cut")).lines
+}
+
+test "a move whose last source has no quote is told which source that is" (
+  source: Item,
+  to: Item?,
+  is_pro_rata: Bool,
+  width: Width,
+) {
+  start = if is_pro_rata { "Move 5 pro rata from {spare} and" } else { "Move 5 from" }
+  target = to.map(item => item.quoted()) else "reserves"
+  ending = each(".", " to buy books.", ",\ncut 1 from {spare}.")
+  letter = wrapped("{start} {source.title} to {target}{ending}", width)
+  expect parse(letter, known_lines()) fails :no_quote(source.title)
+}
