@@ -25,6 +25,7 @@ None.
 12. Every source's quote is checked, even if its share is nothing. Such a line isn't changed, and
     isn't said to have been.
 13. A withdrawn amendment changes no figure, however its copies are wrapped.
+14. No reason says that an instruction lacks a word that it has.
 
 ## Other rules
 - The time of receipt is the one on the mbox file's "From " line, and never the Date header. The
@@ -64,6 +65,9 @@ None.
 - For an order that isn't an instruction, a sentence also opens after a colon, a semicolon, a bullet
   or a ruled line. So it does below a first line that begins "Dear", "Hello" or "Hi" and has no comma
   before its end, even with a small letter. It doesn't after "e.g." or "i.e.".
+- If a move's last source has no quote, the reason names it: as the longest line's name that has "to"
+  after it, or else as all before the first "to". Several sources without "pro rata" are told to add
+  those words. A "from" or "to" that's out of place is told where it belongs.
 - "Pro rata" is two words, straight after a move's amount. "Pro-rata", or a cut or an addition that's
   pro rata, is unclear.
 - A pro rata source such as "Reserves and grants (currently 500)" is a line if the budget has one of

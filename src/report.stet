@@ -196,12 +196,16 @@ fn unclear(problem: wording.Problem) -> Text {
     :loose_instruction(opening) =>
       "It says \"{opening}\", but not as an instruction that starts a line and quotes a figure."
     :missing_word(word) => "An instruction lacks the word \"{word}\" before a line's name."
+    :misplaced_word(word, after) =>
+      "After \"{after}\", an instruction should go straight on with \"{word}\" and a line's name."
     :extra_word(word) => "An instruction should have ended before \"{word}\"."
     :moves_nothing => "An instruction moves no money."
     :hedged(word) => "The sentence that leads into an instruction says \"{word}\","
       + " so the councillor may not be proposing it."
     :repeated(verb, amount) => "It repeats an instruction to {verb} {money.text(amount)}."
       + " The councillor should write it once, with the total."
+    :not_pro_rata => "A move has several sources, so the councillor should add \"pro rata\""
+      + " straight after its amount."
     :one_source(name) => "A pro rata move needs two or more sources, each with its quote,"
       + " but has only \"{name}\"."
     :reserves_as_source => "A pro rata move can't have reserves as a source."

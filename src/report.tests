@@ -78,6 +78,8 @@ test "each mistake in the wording is explained" {
     == `as unclear. It says "add 1 to", but not as an instruction that starts a line and quotes a figure.`
   expect announcement("Move 1 from Library (currently 400)")
     == `as unclear. An instruction lacks the word "to" before a line's name.`
+  expect announcement("Move 1 to Parks (currently 590) from Library (currently 400)")
+    == `as unclear. After "Move 1", an instruction should go straight on with "from" and a line's name.`
   expect announcement("{cut}\nEmail: {bo}\nPhone: 555\nWard: 3\nAdd 1 to Parks (currently 590)")
     == `as unclear. The figures at or below "Email: bo@town.example" may be part of it, or may be from an earlier message.`
   expect announcement("{cut} unless")

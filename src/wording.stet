@@ -21,17 +21,19 @@ pub type Problem =
   | stray_quote(figure: Text)
   | loose_instruction(opening: Text)
   | missing_word(Text)
+  | misplaced_word(word: Text, after: Text)
   | extra_word(Text)
   | moves_nothing
   | hedged(word: Text)
   | repeated(verb: Text, amount: Cents)
+  | not_pro_rata
   | one_source(name: Text)
   | reserves_as_source
   | source_twice(name: Text)
   | source_is_destination(name: Text)
   | sources_all_zero
 
-// `lines` only tell a line whose name begins "Reserves" from reserves, among pro rata sources.
+// `lines` only tell where a source's name ends, if it begins "Reserves" or has the word "to".
 pub fn parse(text: Str, lines: Map<Text, Line> = Map()) -> Amendment {
   // No quote is passed over: each figure that the letter quotes is one that the amendment quotes.
   claim if succeeds { keeps_quotes(split(text), split(text).size, result.changes) }
@@ -83,7 +85,9 @@ spec fn is_quote(first: Str, second: Str) -> Bool {
 // Mail programs wrap long lines, so an instruction is read by words, and may run over line breaks.
 data Word { text: Text, starts: Start, follows_star: Bool }
 type Start = nothing | line | paragraph
-type Words { all: List<Word>, at: Size = 0 }
+
+// `first` is where the latest instruction began.
+type Words { all: List<Word>, at: Size = 0, first: Size = 0 }
 
 fn split(text: Str) -> List<Word> {
   var words = List<Word>(), starts = Start.paragraph
@@ -175,10 +179,14 @@ fn Hedges.read(edit self, word: Word, next: Str) {
 }
 
 fn hedge_in(word: Str) -> Text? {
+  parts_of(word).first_where(part => part is "oppose" | "object" | "withdraw" | "option" | "either")
+}
+
+// Splits a word such as "*And/or*" at its marks, in lower case.
+fn parts_of(word: Str) -> List<Text> {
   unicode
     .split_where(word, c => not unicode.is_letter(c) and not unicode.is_digit(c))
     .map(part => part.lower_ascii())
-    .first_where(part => part is "oppose" | "object" | "withdraw" | "option" | "either")
 }
 
 // The full stops in "Cllr. Diaz's motion no. 3" don't end it.
@@ -325,6 +333,7 @@ fn Words.instruction(edit self, lines: Map<Text, Line>, edit amendment: Amendmen
   verb = @peek().trim_chars(punctuation).lower_ascii()
   amount = money.parse(@peek(1)) else fail Problem.bad_amount(@peek(1))
   if amount == 0 { fail Problem.moves_nothing }
+  @first = @at
   @at += 2
   var gist = Gist { verb, amount }
   if @sees_pro_rata() {
@@ -332,13 +341,14 @@ fn Words.instruction(edit self, lines: Map<Text, Line>, edit amendment: Amendmen
     sources = @sources(lines, edit amendment)
     gist.pro_rata_sources = sources.map(source => source.key).sorted()
     take_shares(amount, sources, edit amendment)
-    gist.target = @place("to", amount, edit amendment)
+    gist.target = @place("to", amount, lines, edit amendment)
     if sources.first_where(source => source.key == gist.target) is some(both) {
       fail Problem.source_is_destination(both.name)
     }
   } else if verb == "move" {
-    gist.source = @place("from", -amount, edit amendment)
-    gist.target = @place("to", amount, edit amendment)
+    gist.source = @place("from", -amount, lines, edit amendment)
+    if @has_second_source(lines) { fail Problem.not_pro_rata }
+    gist.target = @place("to", amount, lines, edit amendment)
     if gist.target == gist.source { fail Problem.moves_nothing }
   } else {
     if verb == "cut" {
@@ -367,13 +377,14 @@ fn Words.sources(edit self, lines: Map<Text, Line>, edit amendment: Amendment) -
 
   claim if succeeds { result.size >= 2 and are_distinct(result) }
 
-  if not @sees("from") { fail Problem.missing_word("from") }
+  if not @sees("from") { fail @lack_of("from") }
   @at += 1
   var sources = List<Change>(), keys = Set<Text>()
   loop {
     invariant are_distinct(sources) and every listed in sources { keys.has(listed.key) }
 
     if @lists_reserves(lines) { fail Problem.reserves_as_source }
+    if @unquoted_source(0, lines) is some(name) { fail Problem.no_quote(name) }
     source = @quoted_line(0, edit amendment)
     if not keys.add(source.key) { fail Problem.source_twice(source.name) }
     sources.push(source)
@@ -383,7 +394,7 @@ fn Words.sources(edit self, lines: Map<Text, Line>, edit amendment: Amendment) -
     if @sees("and") {
       @at += 1
     } else if not @all[@at - 1].text.ends_with(",") {
-      fail Problem.missing_word("to")
+      fail @lack_of("to")
     }
   }
 
@@ -403,8 +414,88 @@ fn Words.lists_reserves(self, lines: Map<Text, Line>) -> Bool {
   if not @sees("reserves") { return false }
   end = @end_of_name()
   may_stand_alone = end == 1 or ends_in_punctuation(@peek()) or bare(@peek(1)) is "" | "and" | "to"
-  name = @all[@at..@at + end].map(word => word.text).join(" ")
-  may_stand_alone and not lines.has(budget.key(name))
+  may_stand_alone and not lines.has(budget.key(@phrase(0, end)))
+}
+
+fn Words.phrase(self, ahead: Size, end: Size) -> Text {
+  @all[@at + ahead..@at + end].map(word => word.text).join(" ")
+}
+
+// Returns how far ahead each "to" is, from `ahead` up to `end`.
+fn Words.find_each_to(self, ahead: Size, end: Size) -> List<Size> {
+  var found = List<Size>()
+  for at in ahead..end {
+    if @sees("to", at) { found.push(at) }
+  }
+
+  found
+}
+
+// Returns a source whose name has no quote to end it, and so has run on into the destination's, as
+// Parks has in "Parks to Library (currently 500)".
+fn Words.unquoted_source(self, ahead: Size, lines: Map<Text, Line>) -> Text? {
+  is_reserves = @sees("reserves", ahead)
+  if is_reserves and @sees("to", ahead + 1) { return none }
+
+  end = @end_of_name(ahead)
+  first_to = try @find_each_to(ahead + 1, end).first()
+  if lines.has(budget.key(@phrase(ahead, end))) or @has_place_after_quote(end) { return none }
+  if @line_before_to(ahead, lines) is some(name) { return name }
+  if is_reserves or not @has_place(first_to) { return none }
+  @phrase(ahead, first_to).trim_chars(punctuation)
+}
+
+// Returns the longest name of a line that begins here and has "to" after it.
+fn Words.line_before_to(self, ahead: Size, lines: Map<Text, Line>) -> Text? {
+  var longest = 0
+  for key, _ in lines { longest = max(longest, key.size) }
+
+  // No name has more words than bytes, and a paragraph of prose may have "to" thousands of times.
+  @find_each_to(ahead + 1, min(@end_of_name(ahead), ahead + longest + 1))
+    .map(at => @phrase(ahead, at))
+    .last_where(name => lines.has(budget.key(name)))
+}
+
+// Whether there's a quote here, and then another source or a destination.
+fn Words.has_place_after_quote(self, ahead: Size) -> Bool {
+  @quoted_figure(ahead) is not none
+    and (@sees("to", ahead + 2) or @sees_separator(ahead + 2))
+    and @has_place(ahead + 2)
+}
+
+// Whether the words from here lead up to a quote, or to "to reserves".
+fn Words.has_place(self, ahead: Size) -> Bool {
+  end = @end_of_name(ahead)
+  @quoted_figure(end) is not none or @find_each_to(ahead, end).any(at => @sees("reserves", at + 1))
+}
+
+fn Words.sees_separator(self, ahead: Size = 0) -> Bool {
+  @peek(ahead) == "," or @sees("and", ahead) or @all[@at + ahead - 1].text.ends_with(",")
+}
+
+// Whether a move's source is followed by another, with its quote or without.
+fn Words.has_second_source(self, lines: Map<Text, Line>) -> Bool {
+  if @sees("to") or not @sees_separator() { return false }
+  comma = Int(@peek() == ",")
+  start = comma + Int(@sees("and", comma))
+  @has_place_after_quote(@end_of_name(start)) or @line_before_to(start, lines) is not none
+}
+
+// Returns what's wrong when a keyword isn't next. It's only said to be missing if it's nowhere in
+// what may be the instruction, which goes on until the next one, or a full stop and a blank line.
+fn Words.lack_of(self, keyword: Str) -> Problem {
+  var end = @at
+  while @all.get(end) is some(word) and not @is_at_instruction(end - @at) {
+    is_apart = word.starts is :paragraph and not is_small(word.text)
+    if is_apart and @all[end - 1].text.ends_with(".") { break }
+    end += 1
+  }
+
+  if not @all[@first..end].any(word => parts_of(word.text).has(keyword)) {
+    return :missing_word(keyword)
+  }
+
+  :misplaced_word(keyword, "{@all[@at - 2].text} {@all[@at - 1].text.trim_chars(punctuation)}")
 }
 
 fn take_shares(amount: Cents, sources: [Change], edit amendment: Amendment) {
@@ -435,11 +526,21 @@ fn take_shares(amount: Cents, sources: [Change], edit amendment: Amendment) {
 }
 
 // Reads one end of a move. Returns its line's key, or none for reserves.
-fn Words.place(edit self, preposition: Str, by: Cents, edit amendment: Amendment) -> Text? {
+fn Words.place(
+  edit self,
+  preposition: Str,
+  by: Cents,
+  lines: Map<Text, Line>,
+  edit amendment: Amendment,
+) -> Text? {
   proved require preposition is "from" | "to"
   claim @all == old @all
   claim if succeeds and keeps_quotes(@all, old @at, old amendment.changes) {
     keeps_quotes(@all, @at, amendment.changes)
+  }
+
+  if preposition == "from" and @sees("from") and @unquoted_source(1, lines) is some(name) {
+    fail Problem.no_quote(name)
   }
 
   if @sees(preposition) and not @has_longer_name() and @reserves(by.abs(), edit amendment) {
@@ -486,7 +587,7 @@ fn Words.line(edit self, preposition: Str, by: Cents, edit amendment: Amendment)
     keeps_quotes(@all, @at, amendment.changes)
   }
 
-  if not @sees(preposition) { fail Problem.missing_word(preposition) }
+  if not @sees(preposition) { fail @lack_of(preposition) }
   @at += 1
   @quoted_line(by, edit amendment).key
 }

@@ -207,8 +207,11 @@ test "a mistake in a pro rata move fails the whole message" {
   )
   expect parse(trim.replace("30", "0").replace("10", "0")) fails :sources_all_zero
   expect parse(trim.replace("4", "0")) fails :moves_nothing
-  expect parse(trim.replace(" and", each("", ";", "."))) fails :missing_word("to")
-  expect parse(trim.replace(" pro rata", "")) fails :missing_word("to")
+  expect parse(trim.replace(" and", each("", ";", "."))) fails :misplaced_word(
+    "to",
+    "(currently 30)",
+  )
+  expect parse(trim.replace(" pro rata", "")) fails :not_pro_rata
   expect parse(trim.replace("from", "to")) fails :missing_word("from")
   expect parse(trim.replace("pro rata", "pro-rata")) fails :stray_quote("30")
   expect parse(trim.replace("Move", each("Cut", "Add", "Don't move"))) fails :stray_quote("30")
@@ -565,4 +568,27 @@ test "a move whose last source has no quote is told which source that is" (
   ending = each(".", " to buy books.", ",\ncut 1 from {spare}.")
   letter = wrapped("{start} {source.title} to {target}{ending}", width)
   expect parse(letter, known_lines()) fails :no_quote(source.title)
+}
+
+test "a move from several sources is told to be pro rata, and no other is" {
+  start = "Move 5 from Parks (currently 600)"
+  second = each(spare, "Spare", "Aid to Schools", "{spare}, Aid to Schools (currently 300)")
+  target = each("reserves", "Reserves study (currently 100)")
+  expect parse(
+    "{start}{each(",", " and", ", and", " , and")} {second} to {target}.",
+    known_lines(),
+  ) fails :not_pro_rata
+  expect parse("{start}, {spare}.", known_lines()) fails :missing_word("to")
+  expect parse("{start} and give it to {target}.", known_lines()) fails :misplaced_word(..)
+}
+
+test "a word in the next instruction or paragraph isn't this instruction's" {
+  rest = each("\nAdd 5 to B (currently 1)", ".\n\nThanks to all.")
+  expect parse("Move 5 from A (currently 9){rest}") fails :missing_word("to")
+}
+
+test "a source that isn't a line is named too, if a destination follows it" {
+  target = each("reserves", "Parks (currently 600)")
+  expect parse("Move 5 from Zoo{each("", ",")} to {target}.", known_lines()) fails :no_quote("Zoo")
+  expect parse("Move 5 from Aid to Schools.", known_lines()) fails :no_quote("Aid to Schools.")
 }
