@@ -213,8 +213,10 @@ fn Words.is_at_fresh_line(self) -> Bool {
   if not is_small(word.text) { return true }
   before = @all[..@at].last_where(other => ends_clause(other.text) or not is_only_marks(other.text))
     else return true
+  has_bullet =
+    word.follows_star or (before.starts is not :nothing and is_lettered_bullet(before.text))
   ends_clause(before.text)
-    or (word.follows_star and (word.starts is :paragraph or before.text.ends_with(",")))
+    or (has_bullet and (word.starts is :paragraph or before.text.ends_with(",")))
 }
 
 // It takes three words to tell, since a wrapped line of prose may well begin "add 20 hours".

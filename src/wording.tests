@@ -56,8 +56,9 @@ test "bullets and ruled lines between instructions aren't words of a sentence" {
   between = each("\n\n", ",\n\n- ", "\n\n* ", ".\n_____\n\n", "\n\n2.\n\n")
   expect changes("cut 5 from A (currently 9){between}add 5 to B (currently 1)")
     == "a 900 -500, b 100 500"
-  expect changes("a)\nCut 5 from A (currently 9)\n\nb)\nAdd 5 to B (currently 1)")
-    == "a 900 -500, b 100 500"
+  expect changes(
+    "a)\nCut 5 from A (currently 9)\n\nb)\n{each("Add", "\nadd")} 5 to B (currently 1)"
+  ) == "a 900 -500, b 100 500"
 }
 
 test "a line's name may begin with the word reserves" {
