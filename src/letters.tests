@@ -409,6 +409,11 @@ test "an item of an HTML list follows a bullet" {
     == unchanged
 }
 
+test "an indented order isn't lost below an instruction that has no full stop" {
+  indented = "<blockquote>{each("", "<br>")}add 5 to Library.</blockquote>"
+  expect figures_in_html("Cut 5 from Parks (currently 600){each("", ",")}{indented}") == unchanged
+}
+
 test "a lead-in casts doubt across any break in its sentence" (gap: Break) {
   expect figures_with(gap, "I oppose¶the following:¶{cut}") == unchanged
 }

@@ -284,7 +284,7 @@ fn Words.begins_sentence(self, at: Size) -> Bool {
 // otherwise be lost, as being in the middle of a sentence.
 fn Words.is_greeting(self, end: Size) -> Bool {
   bare(@all[0].text) is "dear" | "hello" | "hi"
-    and @all[1..end].all(word => word.starts is :nothing)
+    and @all[..end].find_last_where(word => word.starts is not :nothing) == 0
     and not @all[..end - 1].any(word => word.text.ends_with(","))
 }
 
@@ -654,12 +654,13 @@ fn Words.end_of_instruction(self) {
   }
 }
 
-// Whether the next word after any bullets or ruled lines is a small one, and begins no instruction.
-// A bare number is a word here, as in "2 councillors agree".
+// Whether the next word after any bullets or ruled lines is a small one, and begins no instruction
+// that will be read. A bare number is a word here, as in "2 councillors agree".
 fn Words.goes_on(self) -> Bool {
   for ahead, word in @all[@at..] {
     if ends_in_digit(word.text) or not (is_ornament(word.text) or is_lettered_bullet(word.text)) {
-      return is_small(word.text) and not @is_at_instruction(ahead)
+      is_indented = @all[@at + ahead - 1].text == "|"
+      return is_small(word.text) and (is_indented or not @is_at_instruction(ahead))
     }
   }
 
