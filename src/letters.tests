@@ -491,6 +491,7 @@ table Clause | words: Str {
   plain      | "Nobody wants us to"
   comma      | "If the grant comes,"
   joined     | "It would end waste, and then"
+  numbered   | "It would save 500 and"
   example    | "We could do more, e.g."
   quoted     | "Bo would say \"No!\" and"
   greeted    | "Dear Clerk, nobody wants us to"
@@ -508,6 +509,9 @@ test "an order in the middle of a sentence is passed over, wherever the line is 
 
   // By README.md's rules, a line may begin an instruction with a capital, or after a full stop.
   if words[at] is "Clerk," | "\"No!\"" or words[at - 1] == "e.g." { return }
+
+  // Nor does a figure carry a sentence past a blank line.
+  if words[at] == "500" and gap is not :line | :tag | :block { return }
   broken = "{words[..at].join(" ")}¶{words[at..].join(" ")}"
   sentence = if is_indented and gap is :tag | :two_tags {
     "<blockquote>{broken}</blockquote>"

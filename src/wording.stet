@@ -274,7 +274,13 @@ fn Words.begins_sentence(self, at: Size) -> Bool {
   starts_line =
     word.starts is not :nothing or (before.text == "|" and before.starts is not :nothing)
   is_after_stop = ends_sentence(before.text, word.text)
-  if not is_small(word.text) and word.text != "|" { return starts_line or is_after_stop }
+
+  // The number in "It would save 500 and add 20 hours" is no bullet, even if it begins a line.
+  is_figure =
+    ends_in_digit(word.text) and word.starts is not :paragraph and is_small(@all[at + 1].text)
+  if not (is_small(word.text) or is_figure or word.text == "|") {
+    return starts_line or is_after_stop
+  }
 
   (is_after_stop and ends_clause(before.text))
     or (starts_line and (word.follows_star or is_lettered_bullet(word.text) or @is_greeting(at)))
