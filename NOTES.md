@@ -1,7 +1,10 @@
 # Notes
 
 ## Open questions
-None.
+- Should an order with no quote fail a letter if it begins a paragraph with a small letter, below
+  words with no full stop, as "cut 3,000 from Roads." does below "To pay for it,"? It's taken for the
+  middle of a sentence, and ignored as it is on one line, so the rest of the letter is applied. Only
+  a greeting is an exception. Rejecting it would be safer, but wrapping would then matter.
 
 ## Rules that must always hold
 1. After every accepted amendment, total revenue equals total spending, to the cent.
@@ -74,7 +77,8 @@ None.
   that name. Otherwise it's taken to list reserves as a source.
 - A source whose share is nothing isn't cut, so an amendment that leaves one unchanged is never a
   plain cut, and has to balance as it's written.
-- A condition is ignored if it's a sentence of its own, or begins a new line with a capital.
+- A condition is ignored if it's a sentence of its own, or begins a new line with a capital. After a
+  comma, it takes a blank line as well.
 - A word begins with a small letter if its first letter or digit is one, in any alphabet, so "(only"
   does. Bullets and ruled lines between an instruction and the word after it are passed over.
 - A star, or an item of an HTML list, only lets an instruction begin with a small letter if a comma

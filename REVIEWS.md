@@ -1,5 +1,8 @@
 # Reviews
 
+These have since been fixed: bugs 1, 2, 4 and 6 of the first review, and 1, 5 and 8 of the second,
+with its bug 4 for memos but not for damaged letters. The others stand.
+
 ## 2027-01-07, of bab6fa3
 I ran the built program on about 200 handwritten letters and mailboxes: wording, replies, HTML,
 charsets, attachments, senders and times. I also tried odd line names, damaged CSV files, rulings,
