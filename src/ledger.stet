@@ -93,6 +93,8 @@ fn decide_in_turn(adopted: Budget, letters: [Letter], given: Rulings) -> Ledger 
   for done, letter in letters {
     // The claims above hold of the week so far, after every letter.
     invariant ledger.entries.map(entry => entry.letter) == letters[..done]
+
+    // This is what ties the budget to the entries, so that each verdict can be judged by them.
     invariant follows_from(ledger.budget, adopted, ledger.entries)
     invariant every at in 0..ledger.entries.size {
       is_right_in_turn(adopted, ledger.entries[..at], ledger.entries[at])
