@@ -1,7 +1,10 @@
 // These tests run the real main on a simulated machine.
 import server/scenarios { CommandResult, check_concurrent, read_file, run_command, write_file }
 import ./model { Expected, Trims, Week, doubling_week, model_budget, trimming_week }
-import ./samples { adopted_budget, ann, bo, councillor_list, mail, rulings_heading }
+import ./samples {
+  adopted_budget, ann, as_html, bo, councillor_list, first_id, from_ann, mail, parks_cut,
+  parks_move, roads_and_parks, roads_cut, rulings_heading, small_cut, to_library, town_budget,
+}
 
 fn week() -> Text {
   mail(ann, "09:00", "Move 100 from Parks (currently 600) to Library (currently 400)")
@@ -31,12 +34,50 @@ fn results(folder: Str) -> List<Text> {
   result_names.map(name => read_file("{folder}/{name}") else panic("{name} wasn't written"))
 }
 
+fn has_no_results() -> Bool { result_names.all(name => read_file("out/{name}") is none) }
+
+// What's read out of each rejection, after the word "rejected".
+fn reasons() -> List<Text> {
+  results("out")[2].lines().filter_map(line => Text(try line.cut_text("is rejected ").1))
+}
+
+// Runs a mailbox against `town_budget`, with the rows of a rulings file if there is one.
+fn run_town(file: Str, ruling_rows: Str? = none) -> CommandResult {
+  write_file("budget", town_budget)
+  write_file("week", file)
+  rows = ruling_rows else return run_command(arguments())
+  write_file("rulings", rulings_heading + rows)
+  run_command("{arguments()} --rulings rulings")
+}
+
+// Returns what `run_town` prints, and expects it to succeed.
+fn town_summary(file: Str, ruling_rows: Str? = none) -> Text {
+  ran = run_town(file, ruling_rows)
+  expect ran == CommandResult { stdout: ran.stdout }
+  ran.stdout
+}
+
+fn summary_of(accepted: Int, rejected: Int, total: Str, reserves: Str, set_aside: Int = 0) -> Text {
+  "{accepted} accepted, {rejected} rejected, {set_aside} set aside unread."
+    + " Revenue and spending are each {total}, and reserves hold {reserves}.\n"
+}
+
+// The summary's second line.
+fn rulings_line(
+  withdrawn: Int = 0,
+  out_of_order: Int = 0,
+  reworded: Int = 0,
+  correspondence: Int = 0,
+  affected: Str = "none",
+) -> Text {
+  "Rulings: {withdrawn} withdrawn, {out_of_order} out of order, {reworded} reworded,"
+    + " {correspondence} correspondence. Also affected: {affected}.\n"
+}
+
 test "a week's mail gives a budget, a log and a list of rejections" with scenarios {
   with_tool(() => {
-    expect run_command(arguments()) == CommandResult {
-      stdout: "2 accepted, 1 rejected, 1 set aside unread."
-        + " Revenue and spending are each 1,000.00, and reserves hold 100.00.\n",
-    }
+    expect run_command(arguments())
+      == CommandResult { stdout: summary_of(2, 1, "1,000.00", "100.00", set_aside: 1) }
 
     expect results("out")[0] == """
       \u{feff}line,kind,adopted,amended,change,last amendment
@@ -175,34 +216,6 @@ test "two runs at once leave one run's results, and not a mixture" with scenario
   with_tool(() => check_concurrent(arguments(), arguments(mbox_file: "empty")))
 }
 
-const town_budget = """
-  line,kind,adopted
-  Property tax,revenue,900000.00
-  Fees and charges,revenue,100000.00
-  Roads,spending,800000.00
-  Parks,spending,120000.00
-  Library,spending,80000.00
-  Reserves,reserves,25000.00
-
-  """
-
-const parks_cut = "Cut 5,000 from Parks (currently 120,000)."
-const parks_move = "Move 5,000 from Parks (currently 120,000) to Library (currently 80,000)."
-
-// Runs a mailbox against `town_budget`, and returns the summary.
-fn town_summary(file: Str) -> Text {
-  write_file("budget", town_budget)
-  write_file("week", file)
-  ran = run_command(arguments())
-  expect ran.exit_code == 0
-  ran.stdout.trim_suffix("\n")
-}
-
-// What's read out of each rejection, after the word "rejected".
-fn reasons() -> List<Text> {
-  results("out")[2].lines().filter_map(line => Text(try line.cut_text("is rejected ").1))
-}
-
 fn names_uncut(line: Str) -> Text {
   "as unclear. It names {line}, but doesn't cut that line."
     + " The councillor should write a move, or end the cut with \"to reserves\"."
@@ -214,9 +227,7 @@ test "a cut isn't sent to reserves if its letter gives the money to another line
     expect town_summary(
       mail(ann, "09:00", "{parks_cut}\nGive it to the library.", "Subject: Budget\n")
         + mail(bo, "10:00", spare, "Subject: Budget\n")
-    )
-      == "1 accepted, 1 rejected, 0 set aside unread."
-        + " Revenue and spending are each 1,000,000.00, and reserves hold 27,000.00."
+    ) == summary_of(1, 1, "1,000,000.00", "27,000.00")
     expect reasons() == [names_uncut("Library")]
   })
 }
@@ -230,9 +241,7 @@ test "a line that's named in the subject, or across a line break, stops only a p
       mail(ann, "09:00", parks_cut, "Subject: Add 5,000 to Library\n")
         + mail(ann, "10:00", "{parks_cut}\nUse it to lower the property\ntax.", "Subject: Budget\n")
         + mail(bo, "11:00", to_reserves, "Subject: Library\n")
-    )
-      == "1 accepted, 2 rejected, 0 set aside unread."
-        + " Revenue and spending are each 1,000,000.00, and reserves hold 28,000.00."
+    ) == summary_of(1, 2, "1,000,000.00", "28,000.00")
     expect reasons() == [names_uncut("Library"), names_uncut("Property tax")]
   })
 }
@@ -250,9 +259,7 @@ test "what a councillor opposes, withdraws or offers as an option isn't carried 
     file = mail(ann, "09:00", opposed, "Subject: Budget\n")
       + mail(bo, "10:00", options, "Subject: Budget\n")
       + mail(ann, "11:00", "I withdraw:\n{parks_move}", "Subject: Budget\n")
-    expect town_summary(file)
-      == "0 accepted, 3 rejected, 0 set aside unread."
-        + " Revenue and spending are each 1,000,000.00, and reserves hold 25,000.00."
+    expect town_summary(file) == summary_of(0, 3, "1,000,000.00", "25,000.00")
     expect reasons() == [hedged("oppose"), hedged("option"), hedged("withdraw")]
   })
 }
@@ -261,8 +268,7 @@ test "opposing something else in an earlier sentence doesn't stop an amendment" 
   with_tool(() => {
     letter = "I oppose any rise in taxes. My objective is this:\n{parks_cut}"
     expect town_summary(mail(ann, "09:00", letter, "Subject: Budget\n"))
-      == "1 accepted, 0 rejected, 0 set aside unread."
-        + " Revenue and spending are each 1,000,000.00, and reserves hold 30,000.00."
+      == summary_of(1, 0, "1,000,000.00", "30,000.00")
   })
 }
 
@@ -272,9 +278,7 @@ test "a letter that sums itself up doesn't move the money twice" with scenarios 
     two_cuts = "{parks_cut}\nCut 2,000 from Parks (currently 120,000)."
     file = mail(ann, "09:00", "{parks_move}\n\nTo repeat:\n{again}", "Subject: Budget\n")
       + mail(bo, "10:00", two_cuts, "Subject: Budget\n")
-    expect town_summary(file)
-      == "1 accepted, 1 rejected, 0 set aside unread."
-        + " Revenue and spending are each 1,000,000.00, and reserves hold 32,000.00."
+    expect town_summary(file) == summary_of(1, 1, "1,000,000.00", "32,000.00")
     expect reasons() == [
       "as unclear. It repeats an instruction to move 5,000.00."
         + " The councillor should write it once, with the total.",
@@ -290,9 +294,7 @@ test "one amendment's draws and payments are set against each other, and two ame
     payment = "Move 4,000 from Parks (currently 120,000) to reserves."
     file = mail(ann, "09:00", both, "Subject: Budget\n")
       + mail(bo, "10:00", payment, "Subject: Budget\n")
-    expect town_summary(file)
-      == "2 accepted, 0 rejected, 0 set aside unread."
-        + " Revenue and spending are each 1,010,000.00, and reserves hold 19,000.00."
+    expect town_summary(file) == summary_of(2, 0, "1,010,000.00", "19,000.00")
 
     files = results("out")
     expect files[0].contains("from reserves,0.00,10000.00,")
@@ -312,9 +314,7 @@ test "a draw that's paid back doesn't swell the totals, and only the difference 
       + "Add 26,000.01 to Roads (currently 100,000) from reserves."
     file = mail(ann, "09:00", paid_back, "Subject: Budget\n")
       + mail(bo, "10:00", too_much, "Subject: Budget\n")
-    expect town_summary(file)
-      == "1 accepted, 1 rejected, 0 set aside unread."
-        + " Revenue and spending are each 1,000,000.00, and reserves hold 25,000.00."
+    expect town_summary(file) == summary_of(1, 1, "1,000,000.00", "25,000.00")
     expect results("out")[2]
       .contains("It draws 25,000.01 from reserves, which hold only 25,000.00.")
   })
@@ -338,10 +338,8 @@ const cut_short = CommandResult {
 
 test "a mailbox that stops in the middle of a letter is refused" with scenarios {
   with_tool(() => {
-    write_file("budget", town_budget)
-    write_file("week", mail(ann, "09:00", "{parks_cut}\nAd", "Subject: Budget\n").trim())
-    expect run_command(arguments()) == cut_short
-    expect result_names.all(name => read_file("out/{name}") is none)
+    expect run_town(mail(ann, "09:00", "{parks_cut}\nAd", "Subject: Budget\n").trim()) == cut_short
+    expect has_no_results()
   })
 }
 
@@ -362,16 +360,6 @@ test "wherever a mailbox is cut, it's refused unless a line ends there" with sce
     }
   })
 }
-
-// Runs a mailbox against `town_budget`, with these rows in the rulings file.
-fn run_ruled(file: Str, rows: Str) -> CommandResult {
-  write_file("budget", town_budget)
-  write_file("week", file)
-  write_file("rulings", rulings_heading + rows)
-  run_command("{arguments()} --rulings rulings")
-}
-
-const small_cut = "Cut 2,000 from Parks (currently 120,000)."
 
 fn second_thoughts() -> Text {
   mail(ann, "09:00", parks_move, "Subject: Sunday opening\n")
@@ -400,10 +388,9 @@ test "the clerk can record a withdrawal, set correspondence apart and mend wordi
       4,Bo Diaz,reworded,"Add 10,000 to Roads (currently 800,000) from reserves."
 
       """
-    summary = "2 accepted, 0 rejected, 0 set aside unread."
-      + " Revenue and spending are each 1,010,000.00, and reserves hold 17,000.00.\n"
-      + "Rulings: 1 withdrawn, 0 out of order, 1 reworded, 2 correspondence. Also affected: 2.\n"
-    expect run_ruled(second_thoughts(), rows) == CommandResult { stdout: summary }
+    summary = summary_of(2, 0, "1,010,000.00", "17,000.00")
+      + rulings_line(withdrawn: 1, reworded: 1, correspondence: 2, affected: "2")
+    expect run_town(second_thoughts(), rows) == CommandResult { stdout: summary }
 
     files = results("out")
     expect files[1].starts_with(summary)
@@ -423,11 +410,9 @@ test "the clerk can record a withdrawal, set correspondence apart and mend wordi
 
 test "a file with no rulings only adds a line to the summary" with scenarios {
   with_tool(() => {
-    first = "1 accepted, 4 rejected, 0 set aside unread."
-      + " Revenue and spending are each 1,000,000.00, and reserves hold 25,000.00.\n"
-    second =
-      "Rulings: 0 withdrawn, 0 out of order, 0 reworded, 0 correspondence. Also affected: none.\n"
-    expect run_ruled(second_thoughts(), "") == CommandResult { stdout: first + second }
+    first = summary_of(1, 4, "1,000,000.00", "25,000.00")
+    second = rulings_line()
+    expect run_town(second_thoughts(), "") == CommandResult { stdout: first + second }
     expect run_command(arguments(out: "plain")) == CommandResult { stdout: first }
     expect results("out").map(file => file.replace(second, "")) == results("plain")
   })
@@ -442,11 +427,9 @@ test "a letter that's only rejected for another reason isn't affected" with scen
       + mail(bo, "11:00", addition, "Subject: Budget\n")
       + mail(ann, "12:00", "Cut 900,000 from Roads (currently 800,000).", "Subject: Budget\n")
     rows = "1, ann  LEE,Out Of Order,The paving contract is already signed.\n"
-    expect run_ruled(file, rows) == CommandResult {
-      stdout: "0 accepted, 4 rejected, 0 set aside unread."
-        + " Revenue and spending are each 1,000,000.00, and reserves hold 25,000.00.\n"
-        + "Rulings: 0 withdrawn, 1 out of order, 0 reworded, 0 correspondence. Also affected: 2, 3.\n",
-    }
+    expect town_summary(file, rows)
+      == summary_of(0, 4, "1,000,000.00", "25,000.00")
+        + rulings_line(out_of_order: 1, affected: "2, 3")
 
     read_out = results("out")[2].split_text("\n\n")
     expect read_out.map(rejection => rejection.contains("accepted without the rulings."))
@@ -467,11 +450,8 @@ test "a rewording is read at its letter's turn, and without the subject" with sc
       4,Ann Lee,reworded,"Add 30,000 to Library (currently 85,000) from reserves."
 
       """
-    expect run_ruled(file, rows) == CommandResult {
-      stdout: "2 accepted, 2 rejected, 0 set aside unread."
-        + " Revenue and spending are each 1,000,000.00, and reserves hold 28,000.00.\n"
-        + "Rulings: 0 withdrawn, 0 out of order, 3 reworded, 0 correspondence. Also affected: 2.\n",
-    }
+    expect town_summary(file, rows)
+      == summary_of(2, 2, "1,000,000.00", "28,000.00") + rulings_line(reworded: 3, affected: "2")
   })
 }
 
@@ -482,11 +462,8 @@ test "a stale quote can be withdrawn, but not reworded" with scenarios {
       + mail(bo, "11:00", "Cut 1,000 from Library (currently 80,000).", "Subject: Budget\n")
     rows =
       "2,Bo Diaz,reworded,\"Cut 2,000 from Parks (currently 115,000).\"\n3,Bo Diaz,withdrawn,\n"
-    expect run_ruled(file, rows) == CommandResult {
-      stdout: "1 accepted, 1 rejected, 0 set aside unread."
-        + " Revenue and spending are each 1,000,000.00, and reserves hold 25,000.00.\n"
-        + "Rulings: 1 withdrawn, 0 out of order, 1 reworded, 0 correspondence. Also affected: none.\n",
-    }
+    expect town_summary(file, rows)
+      == summary_of(1, 1, "1,000,000.00", "25,000.00") + rulings_line(withdrawn: 1, reworded: 1)
   })
 }
 
@@ -498,29 +475,27 @@ test "a ruling goes by the number in the log, and covers the letter's copies" wi
       mail(from, time, body, "Message-ID: <{from}>\nSubject: Budget\n")
     })
 
-    expect run_ruled(file.join(""), "1,Ann Lee,withdrawn,\n") == CommandResult {
-      stdout: "1 accepted, 0 rejected, 1 set aside unread."
-        + " Revenue and spending are each 1,000,000.00, and reserves hold 27,000.00.\n"
-        + "Rulings: 1 withdrawn, 0 out of order, 0 reworded, 0 correspondence. Also affected: 2.\n",
-    }
+    expect town_summary(file.join(""), "1,Ann Lee,withdrawn,\n")
+      == summary_of(1, 0, "1,000,000.00", "27,000.00", set_aside: 1)
+        + rulings_line(withdrawn: 1, affected: "2")
   })
 }
 
 test "a mistake in the rulings is explained, and nothing is written" with scenarios {
   with_tool(() => {
-    expect run_ruled(second_thoughts(), "2,Ann Lee,withdrawn,\n") == CommandResult {
+    expect run_town(second_thoughts(), "2,Ann Lee,withdrawn,\n") == CommandResult {
       exit_code: 1,
       stderr: "amend: rulings: row 2, column councillor: amendment 2 is from Bo Diaz, not \"Ann Lee\"\n",
     }
 
-    expect run_ruled(second_thoughts(), "1,Ann Lee,out of order, \n") == CommandResult {
+    expect run_town(second_thoughts(), "1,Ann Lee,out of order, \n") == CommandResult {
       exit_code: 1,
       stderr: "amend: rulings: row 2, column text: it can't be blank when the ruling is \"out of order\"\n",
     }
 
     expect run_command("{arguments()} --rulings x")
       == CommandResult { exit_code: 2, stderr: "amend: x: no such file or folder\n" }
-    expect result_names.all(name => read_file("out/{name}") is none)
+    expect has_no_results()
   })
 }
 
@@ -535,7 +510,7 @@ test "the rulings are never overwritten" with scenarios {
 
 test "an amended budget has to match the figures with the rulings" with scenarios {
   with_tool(() => {
-    ruled = run_ruled(second_thoughts(), "1,Ann Lee,withdrawn,\n")
+    ruled = run_town(second_thoughts(), "1,Ann Lee,withdrawn,\n")
     again = arguments(budget: "out/amended-budget.csv", out: "again")
     expect run_command(again).exit_code == 1
     expect run_command("{again} --rulings rulings") == ruled
@@ -546,21 +521,6 @@ test "an amended budget has to match the figures with the rulings" with scenario
   })
 }
 
-const roads_and_parks = "Roads (currently 800,000) and Parks (currently 120,000)"
-const to_library = "to Library (currently 80,000)."
-
-// Ann's letters, an hour apart.
-fn letters(bodies: [Str]) -> Text {
-  var file = ""
-  for at, body in bodies { file.add(mail(ann, "{10 + at}:00", body)) }
-  file
-}
-
-fn summary_of(accepted: Int, rejected: Int, total: Str, reserves: Str) -> Text {
-  "{accepted} accepted, {rejected} rejected, 0 set aside unread."
-    + " Revenue and spending are each {total}, and reserves hold {reserves}."
-}
-
 test "a pro rata move takes each source's share, and the log shows it" with scenarios {
   with_tool(() => {
     savings = """
@@ -568,7 +528,7 @@ test "a pro rata move takes each source's share, and the log shows it" with scen
       Cut 200 from Parks (currently 119,869.57).
       Cut 300 from Library (currently 81,000).
       """
-    expect town_summary(letters([
+    expect town_summary(from_ann([
       "Move 1,000 pro rata from {roads_and_parks} {to_library}",
       savings,
     ])) == summary_of(2, 0, "1,000,000.00", "25,600.00")
@@ -594,13 +554,13 @@ test "a pro rata move to reserves may be in capitals, and wrapped" with scenario
       Add 45,000 to Roads (currently 784,000) from reserves.
       Move 400 from Library (currently 78,400) to Parks (currently 117,600).
       """
-    expect town_summary(letters([trim, potholes])) == summary_of(2, 0, "1,045,000.00", "0.00")
+    expect town_summary(from_ann([trim, potholes])) == summary_of(2, 0, "1,045,000.00", "0.00")
   })
 }
 
 test "a pro rata move can be superseded, and can stand beside other instructions" with scenarios {
   with_tool(() => {
-    file = letters([
+    file = from_ann([
       small_cut,
       "Move 9,200 pro rata from {roads_and_parks} {to_library}",
       "Move 9,180 pro rata from Roads (currently 800,000) and Parks (currently 118,000) {to_library}\n"
@@ -618,7 +578,7 @@ test "a pro rata move can be superseded, and can stand beside other instructions
 test "a pro rata move can take all that its sources hold, and no more" with scenarios {
   with_tool(() => {
     rest = "Parks (currently 120,000) and Library (currently 80,000) to Roads (currently 800,000)."
-    file = letters([
+    file = from_ann([
       "Move {each("200,001", "200,000.01")} pro rata from {rest}",
       "Move 200,000 pro rata from {rest}",
       "Move 100 pro rata from Parks (currently 0) and Library (currently 0) to Roads (currently 1,000,000).",
@@ -654,29 +614,28 @@ test "a source's name may have a comma or an and in it" with scenarios {
       Cut 3 from Parks (currently 69,923.91).
       Cut 4 from Library (currently 81,000).
       """
-    write_file("week", letters([trim, savings]))
-    expect run_command(arguments()).stdout == summary_of(2, 0, "1,000,000.00", "25,010.00") + "\n"
+    write_file("week", from_ann([trim, savings]))
+    expect run_command(arguments()).stdout == summary_of(2, 0, "1,000,000.00", "25,010.00")
   })
 }
 
 test "a pro rata move may be the clerk's rewording" with scenarios {
   with_tool(() => {
-    file = letters([
+    file = from_ann([
       "Please find 9,200 for the library by trimming roads and parks in proportion.",
       small_cut,
       "Cut 3,000 from Roads (currently 792,000).",
     ])
     row = "1,Ann Lee,reworded,\"Move 9,200 pro rata from {roads_and_parks} {to_library}\"\n"
-    expect run_ruled(file, row).stdout
-      == summary_of(2, 1, "1,000,000.00", "28,000.00")
-        + "\nRulings: 0 withdrawn, 0 out of order, 1 reworded, 0 correspondence. Also affected: 2, 3.\n"
+    expect town_summary(file, row)
+      == summary_of(2, 1, "1,000,000.00", "28,000.00") + rulings_line(reworded: 1, affected: "2, 3")
   })
 }
 
 test "a pro rata move balances even if its nearest cents don't add up" with scenarios {
   with_tool(() => {
     // The exact shares are 0.875 and 0.125, so both would go up.
-    file = letters([
+    file = from_ann([
       "Move 40,000 from Library (currently 80,000) to Roads (currently 800,000).",
       "Move 1 pro rata from Roads (currently 840,000) and Parks (currently 120,000) to reserves.",
     ])
@@ -697,7 +656,7 @@ fn lacks_quote(name: Str) -> Text {
 test "a pro rata move that's unclear is read out with what's wrong" with scenarios {
   with_tool(() => {
     (roads, parks) = ("Roads (currently 800,000)", "Parks (currently 120,000)")
-    file = letters([
+    file = from_ann([
       "Move 100 pro rata from {roads} {to_library}",
       "Move 100 pro rata from {roads} and reserves {to_library}",
       "Move 100 pro rata from {roads} and roads (currently 800,000) {to_library}",
@@ -726,15 +685,15 @@ test "a line whose name begins with the word reserves can be a pro rata source" 
   with_tool(() => {
     write_file("budget", adopted_budget.replace("Reserves", "Fund").replace("Parks", "\"{name}\""))
     trim = "Move 10 pro rata from {name} (currently 600) and Library (currently 400) to reserves."
-    write_file("week", letters([trim]))
-    expect run_command(arguments()).stdout == summary_of(1, 0, "1,000.00", "60.00") + "\n"
+    write_file("week", from_ann([trim]))
+    expect run_command(arguments()).stdout == summary_of(1, 0, "1,000.00", "60.00")
   })
 }
 
 test "a source whose share is nothing has its quote checked, and isn't said to have changed"
     with scenarios {
   with_tool(() => {
-    file = letters([
+    file = from_ann([
       "Move 0.01 pro rata from Roads (currently 800,000) and Parks (currently 119,000) {to_library}",
       "Move 0.01 pro rata from {roads_and_parks} {to_library}",
       "Cut 100 from Roads (currently 799,999.99).\nCut 100 from Parks (currently 120,000).\n"
@@ -743,14 +702,11 @@ test "a source whose share is nothing has its quote checked, and isn't said to h
     expect town_summary(file) == summary_of(2, 1, "1,000,000.00", "25,300.00")
     expect reasons()[0].starts_with("as superseded. It quotes 119,000.00 for Parks,")
 
-    _ = town_summary(letters(["Move 0.01 pro rata from {roads_and_parks} {to_library}"]))
+    _ = town_summary(from_ann(["Move 0.01 pro rata from {roads_and_parks} {to_library}"]))
     expect results("out")[0].contains("\nParks,spending,120000.00,120000.00,0.00,\n")
     expect not results("out")[1].contains("Parks")
   })
 }
-
-const roads_cut = "Cut 3,000 from Roads (currently 800,000) to reserves"
-const as_html = "Content-Type: text/html; charset=utf-8\n"
 
 fn runs_on(word: Str) -> Text {
   "as unclear. An instruction should have ended before \"{word}\"."
@@ -775,7 +731,7 @@ test "a condition isn't lost below a blank line, or in the next block of HTML" w
 
 test "an instruction isn't taken from the end of a sentence that began above it" with scenarios {
   with_tool(() => {
-    file = letters([
+    file = from_ann([
       "I cannot agree that we should, as Cllr Diaz proposed,\n{roads_cut.replace("Cut", "cut")}.",
       "I cannot agree that we should\n\ncut 2,000 from Parks (currently 120,000) to reserves.",
       "Dear Clerk,\n\ncut 1,000 from Library (currently 80,000) to reserves.",
@@ -793,7 +749,7 @@ fn loose(opening: Str) -> Text {
 
 test "an amendment isn't applied without an order that's worded another way" with scenarios {
   with_tool(() => {
-    file = letters([
+    file = from_ann([
       "{parks_move}\nCut 3,000 off Roads.",
       "{roads_cut}.\nThen move 1,000 out of Parks and into Library.",
       "Cut 2,000 from Parks (currently 120,000) to reserves.\n"
@@ -816,15 +772,13 @@ fn strangers_cut(opening: Str) -> Text {
 test "a stranger's message isn't read as the end of a councillor's" with scenarios {
   opening = each("From MAILER-DAEMON", "From eve@else.example Mon Jan  4 09:12:00 27")
   with_tool(() => {
-    write_file("budget", town_budget)
-    write_file("week", mail(ann, "09:00", parks_move) + strangers_cut(opening))
-    expect run_command(arguments()) == CommandResult {
+    expect run_town(mail(ann, "09:00", parks_move) + strangers_cut(opening)) == CommandResult {
       exit_code: 1,
       stderr: "amend: week: line 6 may begin a message, but isn't in a form that can be read as one."
         + " If it does, give it an address and a time. If not, put a > before it\n",
     }
 
-    expect result_names.all(name => read_file("out/{name}") is none)
+    expect has_no_results()
   })
 }
 
@@ -833,13 +787,10 @@ test "other lines that begin with From don't stop a mailbox from being read" wit
     file = mail(ann, "09:00", "{roads_cut}.\n\n>From my ward\nNote: the potholes can wait.")
       + mail(bo, "10:00", "{small_cut}\n\nFrom what I hear, nobody will mind.\nBo")
       + strangers_cut("From eve@else.example")
-    expect town_summary(file)
-      == "2 accepted, 0 rejected, 1 set aside unread."
-        + " Revenue and spending are each 1,000,000.00, and reserves hold 30,000.00."
+    expect town_summary(file) == summary_of(2, 0, "1,000,000.00", "30,000.00", set_aside: 1)
   })
 }
 
-const first_id = "Message-ID: <1@town.example>\n"
 const rewrapped_move = "Move 5,000 from Parks (currently 120,000)\nto  Library (currently 80,000)."
 
 test "a withdrawal covers a copy that's wrapped differently, or has a comment on its Message-ID"
@@ -849,10 +800,8 @@ test "a withdrawal covers a copy that's wrapped differently, or has a comment on
       + mail(ann, "10:00", rewrapped_move, first_id)
       + mail(ann, "11:00", parks_move, "Message-ID: <1@town.example> (added by postmaster)\n")
       + mail(bo, "12:00", "Cut 2,000 from Parks (currently 120,000) to reserves.")
-    expect run_ruled(file, "1,Ann Lee,withdrawn,\n") == CommandResult {
-      stdout: "{summary_of(1, 0, "1,000,000.00", "27,000.00")}\n"
-        + "Rulings: 1 withdrawn, 0 out of order, 0 reworded, 0 correspondence. Also affected: 2.\n",
-    }
+    expect town_summary(file, "1,Ann Lee,withdrawn,\n")
+      == summary_of(1, 0, "1,000,000.00", "27,000.00") + rulings_line(withdrawn: 1, affected: "2")
   })
 }
 
@@ -873,7 +822,7 @@ test "a rewrapped copy isn't applied again when its lines change back, but other
 
 test "a move that has the word to is told what it really lacks" with scenarios {
   with_tool(() => {
-    file = letters([
+    file = from_ann([
       "Move 5,000 from Parks {to_library}",
       "Move 1,000 pro rata from Roads (currently 800,000) and Parks {to_library}",
       "Move 1,000 from {roads_and_parks} {to_library}",

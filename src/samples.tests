@@ -8,11 +8,20 @@ import ./rulings
 pub const ann = "ann@town.example"
 pub const bo = "bo@town.example"
 pub const councillor_list = "name,address\nAnn Lee,ann@town.example\nBo Diaz,bo@town.example\n"
+pub const as_html = "Content-Type: text/html; charset=utf-8\n"
+pub const first_id = "Message-ID: <1@town.example>\n"
 pub const rulings_heading = "amendment,councillor,ruling,text\n"
 
 // One message of an mbox file, which arrived at `time` on 4 January 2027.
 pub fn mail(from: Str, time: Str, body: Str, headers: Str = "") -> Text {
   "From mailer Mon Jan  4 {time}:00 2027\nFrom: {from}\n{headers}\n{body}\n\n"
+}
+
+// Ann's letters, an hour apart.
+pub fn from_ann(bodies: [Str]) -> Text {
+  var file = ""
+  for at, body in bodies { file.add(mail(ann, "{10 + at}:00", body)) }
+  file
 }
 
 pub const adopted_budget = """
@@ -23,6 +32,25 @@ pub const adopted_budget = """
   Reserves,reserves,50
 
   """
+
+// A budget of a more likely size, and then some instructions that fit it.
+pub const town_budget = """
+  line,kind,adopted
+  Property tax,revenue,900000.00
+  Fees and charges,revenue,100000.00
+  Roads,spending,800000.00
+  Parks,spending,120000.00
+  Library,spending,80000.00
+  Reserves,reserves,25000.00
+
+  """
+
+pub const parks_cut = "Cut 5,000 from Parks (currently 120,000)."
+pub const small_cut = "Cut 2,000 from Parks (currently 120,000)."
+pub const roads_cut = "Cut 3,000 from Roads (currently 800,000) to reserves"
+pub const parks_move = "Move 5,000 from Parks (currently 120,000) to Library (currently 80,000)."
+pub const roads_and_parks = "Roads (currently 800,000) and Parks (currently 120,000)"
+pub const to_library = "to Library (currently 80,000)."
 
 // Runs a mailbox against `adopted_budget`, with the rows of a rulings file if there is one.
 pub fn ledger_of(file: Str, ruling_rows: Str? = none) -> ledger.Ledger {
