@@ -166,7 +166,17 @@ test "another mailbox can't undo an amended budget, but can build on it" with sc
 
 test "an empty mailbox amends nothing" with scenarios {
   with_tool(() => {
-    expect run_command(arguments(mbox_file: "empty")).stdout.starts_with("0 accepted, 0 rejected")
+    expect town_summary("") == summary_of(0, 0, "1,000,000.00", "25,000.00")
+  })
+}
+
+test "a budget that isn't balanced is refused" with scenarios {
+  with_tool(() => {
+    write_file("budget", town_budget.replace("800000.00", "800000.01"))
+    expect run_command(arguments()) == CommandResult {
+      exit_code: 1,
+      stderr: "amend: budget: it isn't balanced: revenue is 1,000,000.00 and spending is 1,000,000.01\n",
+    }
   })
 }
 
@@ -831,5 +841,67 @@ test "a move that has the word to is told what it really lacks" with scenarios {
     expect town_summary(file) == summary_of(1, 3, "1,000,000.00", "27,000.00")
     expect reasons().map(reason => Text(reason.trim_prefix("as unclear. ")))
       == [lacks_quote("Parks"), lacks_quote("Parks"), needs_pro_rata]
+  })
+}
+
+test "a time with a zone is compared in UTC, and the Date header isn't" with scenarios {
+  with_tool(() => {
+    backdated = "Date: Fri, 1 Jan 2027 08:00:00 +0000\n"
+    file = mail(ann, "09:00", "Cut 1,000 from Parks (currently 120,000).", backdated)
+      + mail(bo, "10:30", small_cut).replace(":00 2027", ":00 +0200 2027")
+    summary = summary_of(1, 1, "1,000,000.00", "27,000.00")
+    expect town_summary(file) == summary
+
+    // The result can be given the same mailbox again, but no other.
+    again = arguments(budget: "out/amended-budget.csv", out: "again")
+    expect run_command(again) == CommandResult { stdout: summary }
+    write_file("week", mail(ann, "09:00", "Cut 500 from Parks (currently 118,000)."))
+    refused = run_command(again)
+    expect refused.exit_code == 1 and refused.stderr.contains("it has amended figures")
+  })
+}
+
+test "a week's letters are each read in their own encoding, unless it's unknown" with scenarios {
+  with_tool(() => {
+    latin = "Content-Type: text/plain; charset=iso-8859-1\nContent-Transfer-Encoding: base64\n"
+    versions = "--b\nContent-Type: text/plain\n\nCut 52,000 from Parks (currently 120,000).\n"
+      + "--b\nContent-Type: text/html\n\n<p>Cut <s>5</s>2,000 from Parks (currently 120,000).</p>\n--b--"
+    list = "<p>Dear Clerk,</p><ul><li>cut 400 from Library (currently 80,000) to reserves</li>"
+      + "<li>add 100 to Roads (currently 799,000) from reserves</li></ul>"
+    unknown = "Content-Transfer-Encoding: rot13\n"
+
+    // The first says "Cut £1,000 from Roads (currently 800,000)."
+    file = mail(ann, "09:00", "Q3V0IKMxLDAwMCBmcm9tIFJvYWRzIChjdXJyZW50bHkgODAwLDAwMCkuCg==", latin)
+      + mail(bo, "10:00", versions, "Content-Type: multipart/alternative; boundary=b\n")
+      + mail(ann, "11:00", list, "Content-Type: text/html\n")
+      + mail(bo, "12:00", "Cut 8,000 from Roads (currently 799,100).", unknown)
+    expect town_summary(file) == summary_of(3, 1, "1,000,000.00", "28,300.00")
+  })
+}
+
+test "a copy that quotes more isn't applied once reserves have grown, but other words are"
+    with scenarios {
+  with_tool(() => {
+    roof = "Add 30,000 to Library (currently 80,000) from reserves.\n\n> The roof leaks."
+    file = mail(ann, "09:00", roof, first_id)
+      + mail(bo, "10:00", "Cut 10,000 from Roads (currently 800,000).")
+      + mail(ann, "11:00", "{roof}\n> Sent by the members' list.", first_id)
+      + mail(ann, "12:00", "Add 1,000 to Library (currently 80,000) from reserves.", first_id)
+      + mail(bo, "13:00", "I can't support this.\n\nOn Monday, Ann wrote:\n> {parks_cut}")
+    expect town_summary(file) == summary_of(2, 2, "1,001,000.00", "34,000.00")
+  })
+}
+
+test "each rule for prose has its own idea of where a sentence ends" with scenarios {
+  with_tool(() => {
+    file = from_ann([
+      "Dear Clerk,\nadd 20 hours a week.\nCut 2,000 from Roads (currently 800,000) to reserves.",
+      "Cut 1,000 from Parks (currently 120,000) to reserves.\nIt would save\n500 and add 20 hours a week.",
+      "I oppose Cllr. Diaz's motion no. 3:\nCut 4,000 from Library (currently 80,000) to reserves.",
+      "I propose that we\n- cut 8,000 from Roads (currently 800,000) to reserves\n--\nBo",
+      "Cut 16,000 from Library (currently 80,000)\n- Half of it to reserves.",
+    ])
+    expect town_summary(file) == summary_of(2, 3, "1,000,000.00", "34,000.00")
+    expect reasons() == [loose("add 20"), hedged("oppose"), runs_on("-")]
   })
 }
