@@ -3,6 +3,7 @@
 import html
 import unicode
 import html/appearance
+import ./layout { indent_mark, star_mark }
 
 // `has_deletions` says whether any words were left out as struck out or hidden. `is_at_item`
 // says whether an item of a list has begun, and has no words yet.
@@ -92,12 +93,12 @@ fn Page.add(edit self, words: Str, element: Element) {
     @text.add("^")
   }
 
-  mark = if element.is_indented { "| " } else { "" }
+  mark = if element.is_indented { "{indent_mark} " } else { "" }
   if @text.ends_with("\n") or @text.is_empty() { @text.add(mark) }
 
   // An item that begins with a small letter needs its bullet, or it would carry on a sentence.
   if @is_at_item and unicode.trim(words).chars.first() is some(first) {
-    if unicode.is_lower(first) { @text.add("* ") }
+    if unicode.is_lower(first) { @text.add("{star_mark} ") }
     @is_at_item = false
   }
 

@@ -1,6 +1,7 @@
 // Separates what a sender wrote from what they quoted. A councillor who replies to an amendment,
 // or forwards one, isn't proposing it.
 import unicode
+import ./layout { indent_mark }
 
 // What begins at `line` may be an earlier message, or may be the rest of the sender's amendment.
 pub data UnclearAuthor { line: Text }
@@ -22,7 +23,7 @@ pub fn without_quotations(text: Str) -> Text {
       break
     }
 
-    if line.starts_with("|") and has_quote(line) { fail UnclearAuthor { line } }
+    if line.starts_with(indent_mark) and has_quote(line) { fail UnclearAuthor { line } }
     if doubt is none and may_start_earlier_message(lines, at) { doubt = UnclearAuthor { line } }
     if doubt is some(unclear) and has_quote(line) { fail unclear }
     own.add("{line}\n")
@@ -75,7 +76,8 @@ fn has_bracketed_address(line: Str) -> Bool {
 
 // Whether the next text has > or | marks, which show where a quotation ends.
 fn has_marks(lines: [Str]) -> Bool {
-  lines.first_where(line => line != "") is some(next) and next[0] is '>' | '|'
+  lines.first_where(line => line != "") is some(next)
+    and (next.starts_with(">") or next.starts_with(indent_mark))
 }
 
 fn means_from(label: Str) -> Bool {

@@ -10,6 +10,7 @@
 // isn't proposing an instruction, or is only repeating one.
 import unicode
 import ./budget { Amendment, Change, Line }
+import ./layout { Word, has_digit, has_letter, split }
 import ./money { Cents }
 import ./pro_rata
 
@@ -56,7 +57,7 @@ pub fn parse(text: Str, lines: Map<Text, Line> = Map()) -> Amendment {
       fail Problem.stray_quote(figure)
     } else {
       if loose is none { loose = words.loose_instruction() }
-      may_start = may_start and is_bullet(word.text)
+      may_start = may_start and word.marker().is_plain_bullet
       hedges.read(word, words.peek(1))
       words.at += 1
     }
@@ -82,49 +83,16 @@ spec fn is_quote(first: Str, second: Str) -> Bool {
   opens_quote(first) and has_digit(second.cut(')').0) and second.cut(')').1 is not none
 }
 
-// Mail programs wrap long lines, so an instruction is read by words, and may run over line breaks.
-data Word { text: Text, starts: Start, follows_star: Bool }
-type Start = nothing | line | paragraph
-
 // `first` is where the latest instruction began.
 type Words { all: List<Word>, at: Size = 0, first: Size = 0 }
 
-fn split(text: Str) -> List<Word> {
-  var words = List<Word>(), starts = Start.paragraph
-  for line in text.lines() {
-    // Stars around a line are how plain text shows that it was bold. One on its own is a bullet.
-    trimmed = unicode.trim(line)
-    has_star = trimmed.strip_prefix("*")?.chars.first() is some(c) and c.is_space()
-    for at, word in unicode.words(trimmed.trim_chars("*")) {
-      words.push(Word { text: word, starts, follows_star: has_star and at == 0 })
-      starts = :nothing
-    }
-
-    starts = if starts is :nothing { :line } else { :paragraph }
-  }
-
-  words
-}
-
 const punctuation = ascii_set(".,;:")
 const sentence_ends = ascii_set(".;:!?")
-const digits = ascii_set("0123456789")
-const list_marks = ascii_set("0123456789.()-")
 
-fn is_bullet(word: Str) -> Bool {
-  word is "•" | "·" | "–" | "—" or word.trim_chars(list_marks).is_empty()
-}
-
-fn is_lettered_bullet(word: Str) -> Bool {
-  letters = word.trim_chars(list_marks)
-  word.ends_with(")") and (letters.size == 1 or letters.trim_chars(ascii_set("ivx")).is_empty())
-}
-
-fn is_lead_in(word: Str) -> Bool {
-  is_ornament(word)
-    or is_lettered_bullet(word)
-    or bare(word) is "and" | "then" | "also" | "please" | "next" | "finally" | "instead" | "first"
-      | "firstly" | "second" | "secondly" | "third" | "thirdly" | "lastly"
+fn is_lead_in(word: Word) -> Bool {
+  word.is_marker()
+    or bare(word.text) is "and" | "then" | "also" | "please" | "next" | "finally" | "instead"
+      | "first" | "firstly" | "second" | "secondly" | "third" | "thirdly" | "lastly"
 }
 
 fn is_order(word: Str) -> Bool {
@@ -137,10 +105,6 @@ fn is_unit(word: Str) -> Bool {
 
 // A word in lower case, without its punctuation or the stars that make it bold.
 fn bare(word: Str) -> Text { word.trim_chars(ascii_set(".,;:*")).lower_ascii() }
-
-fn has_letter(word: Str) -> Bool { word.chars.any(c => unicode.is_letter(c)) }
-
-fn has_digit(word: Str) -> Bool { word.find_in(digits) is not none }
 
 // Whether a word begins with a small letter, after any bracket or other mark. If so, it carries on
 // the sentence before it, past any line breaks and blank lines.
@@ -155,11 +119,6 @@ fn ends_in_punctuation(word: Str) -> Bool { punctuation.has(word[word.size - 1])
 
 fn ends_clause(word: Str) -> Bool { sentence_ends.has(word[word.size - 1]) }
 
-// A bullet, or a ruled line.
-fn is_ornament(word: Str) -> Bool { is_bullet(word) or is_only_marks(word) }
-
-fn is_only_marks(word: Str) -> Bool { not (has_letter(word) or has_digit(word)) }
-
 // A hedge is a word such as "oppose", which shows that the councillor may not be proposing what
 // follows. These are from the prose since the last instruction.
 data Hedges {
@@ -169,9 +128,7 @@ data Hedges {
 
 fn Hedges.read(edit self, word: Word, next: Str) {
   if word.starts is :paragraph and not is_small(word.text) { @in_sentence = none }
-  if @in_lead_in is not none and (is_ornament(word.text) or is_lettered_bullet(word.text)) {
-    return
-  }
+  if @in_lead_in is not none and word.is_marker() { return }
 
   if @in_sentence is none { @in_sentence = hedge_in(word.text) }
   @in_lead_in = if word.text.trim_chars("*").ends_with(":") { @in_sentence } else { none }
@@ -211,10 +168,11 @@ fn Words.is_at_fresh_line(self) -> Bool {
   word = @all[@at]
   if word.starts is :nothing { return false }
   if not is_small(word.text) { return true }
-  before = @all[..@at].last_where(other => ends_clause(other.text) or not is_only_marks(other.text))
-    else return true
-  has_bullet =
-    word.follows_star or (before.starts is not :nothing and is_lettered_bullet(before.text))
+  before = @all[..@at].last_where(
+    other => ends_clause(other.text) or not other.marker().is_only_marks
+  ) else return true
+  has_bullet = word.follows is :star
+    or (before.starts is not :nothing and before.marker() is :bracketed_number | :letter)
   ends_clause(before.text)
     or (has_bullet and (word.starts is :paragraph or before.text.ends_with(",")))
 }
@@ -260,7 +218,7 @@ fn Words.loose_instruction(self) -> Text? {
 fn Words.opens_sentence(self) -> Bool {
   for at in reverse 1..@at + 1 {
     if @begins_sentence(at) { return true }
-    if not is_lead_in(@all[at - 1].text) { return false }
+    if not is_lead_in(@all[at - 1]) { return false }
   }
 
   true
@@ -270,20 +228,18 @@ fn Words.begins_sentence(self, at: Size) -> Bool {
   (before, word) = (@all[at - 1], @all[at])
   if before.text.bytes.last() is some(';' | ':') { return true }
 
-  // Each line of an indented block has a | before it, even in the middle of a sentence.
-  starts_line =
-    word.starts is not :nothing or (before.text == "|" and before.starts is not :nothing)
+  starts_line = word.starts is not :nothing or word.follows is :indent
   is_after_stop = ends_sentence(before.text, word.text)
 
   // The number in "It would save 500 and add 20 hours" is no bullet, even if it begins a line.
   is_figure =
     ends_in_digit(word.text) and word.starts is not :paragraph and is_small(@all[at + 1].text)
-  if not (is_small(word.text) or is_figure or word.text == "|") {
+  if not (is_small(word.text) or is_figure or word.marker() is :indent) {
     return starts_line or is_after_stop
   }
 
   (is_after_stop and ends_clause(before.text))
-    or (starts_line and (word.follows_star or is_lettered_bullet(word.text) or @is_greeting(at)))
+    or (starts_line and (word.follows is :star or word.marker() is :letter or @is_greeting(at)))
 }
 
 // Whether the words before `end` are a first line such as "Dear Clerk,". An order below one would
@@ -664,8 +620,8 @@ fn Words.end_of_instruction(self) {
 // that will be read. A bare number is a word here, as in "2 councillors agree".
 fn Words.goes_on(self) -> Bool {
   for ahead, word in @all[@at..] {
-    if ends_in_digit(word.text) or not (is_ornament(word.text) or is_lettered_bullet(word.text)) {
-      is_indented = @all[@at + ahead - 1].text == "|"
+    if ends_in_digit(word.text) or not word.is_marker() {
+      is_indented = @all[@at + ahead - 1].marker() is :indent
       return is_small(word.text) and (is_indented or not @is_at_instruction(ahead))
     }
   }
@@ -677,7 +633,7 @@ fn Words.goes_on(self) -> Bool {
 fn Words.begins_afresh(self) -> Bool {
   for ahead, word in @all[@at..] {
     if word.starts is :paragraph or @is_at_instruction(ahead) { return true }
-    if is_ornament(word.text) { continue }
+    if word.marker() is not :nothing | :letter { continue }
     return is_capitalized(word.text) and not @all[@at - 1].text.ends_with(",")
   }
 

@@ -1,0 +1,69 @@
+// Splits a letter into words, and notes how each is laid out. Mail programs wrap long lines, so a
+// letter is read by words, and an instruction may run over line breaks.
+import unicode
+
+// `follows` is the marker that begins its line, if the word comes straight after that.
+pub data Word { text: Text, starts: Start, follows: Marker }
+pub type Start = nothing | line | paragraph
+
+// Bullets, and all else that lays a letter out and isn't a word of any sentence. An instruction may
+// follow a plain bullet whatever its case. The others may just as well be wrapped prose or
+// emphasis.
+pub table Marker   | is_plain_bullet: Bool | is_only_marks: Bool {
+  nothing          | false                 | false  // a word of a sentence
+  dash             | true                  | true   // - or •
+  number           | true                  | false  // 2. or any bare number
+  bracketed_number | true                  | false  // 2) or (2)
+  letter           | false                 | false  // b) or (ii)
+  star             | false                 | true   // only ever followed, since `split` drops it
+  indent           | false                 | true   // on each line of a block, even in mid-sentence
+  rule             | false                 | true   // a ruled line, or any other marks
+}
+
+// HTML's lists and indents are written out with these, so that they're read as plain text's are.
+pub const star_mark = "*"
+pub const indent_mark = "|"
+
+pub fn split(text: Str) -> List<Word> {
+  var words = List<Word>(), starts = Start.paragraph
+  for line in text.lines() {
+    // Stars around a line are how plain text shows that it was bold. One on its own is a bullet.
+    trimmed = unicode.trim(line)
+    has_star = trimmed.strip_prefix(star_mark)?.chars.first() is some(c) and c.is_space()
+    var follows = if has_star { Marker.star } else { Marker.nothing }
+    for at, written in unicode.words(trimmed.trim_chars("*")) {
+      word = Word { text: written, starts, follows }
+      follows = if at == 0 { word.marker() } else { :nothing }
+      starts = :nothing
+      words.push(word)
+    }
+
+    starts = if starts is :nothing { :line } else { :paragraph }
+  }
+
+  words
+}
+
+const digits = ascii_set("0123456789")
+const list_marks = ascii_set("0123456789.()-")
+const roman_digits = ascii_set("ivx")
+
+pub fn Word.marker(self) -> Marker {
+  rest = @text.trim_chars(list_marks)
+  is_bracketed = @text.ends_with(")")
+  if rest.is_empty() or @text is "•" | "·" | "–" | "—" {
+    if not has_digit(@text) { :dash } else if is_bracketed { :bracketed_number } else { :number }
+  } else if not (has_letter(@text) or has_digit(@text)) {
+    if @text == indent_mark { :indent } else { :rule }
+  } else if is_bracketed and (rest.size == 1 or rest.trim_chars(roman_digits).is_empty()) {
+    :letter
+  } else {
+    :nothing
+  }
+}
+
+pub fn Word.is_marker(self) -> Bool { @marker() is not :nothing }
+
+pub fn has_letter(word: Str) -> Bool { word.chars.any(c => unicode.is_letter(c)) }
+
+pub fn has_digit(word: Str) -> Bool { word.find_in(digits) is not none }
