@@ -64,6 +64,41 @@ pub fn Word.marker(self) -> Marker {
 
 pub fn Word.is_marker(self) -> Bool { @marker() is not :nothing }
 
+// What a word's last character is. A pause is a colon or a semicolon, and a tone is a ! or a ?.
+pub table Ending | ends_clause: Bool {
+  nothing        | false
+  comma          | false
+  pause          | true
+  full_stop      | true
+  dots           | true
+  tone           | true
+}
+
+pub fn Word.ending(self) -> Ending {
+  match @text[@text.size - 1] {
+    ',' => :comma
+    ':' | ';' => :pause
+    '.' => if @text.ends_with("..") { :dots } else { :full_stop }
+    '!' | '?' => :tone
+    else => :nothing
+  }
+}
+
+// Whether it begins with a small letter, after any bracket or other mark.
+pub fn Word.is_small(self) -> Bool {
+  @text.chars.first_where(c => unicode.is_letter(c) or c.is_digit()) is some(first)
+    and unicode.is_lower(first)
+}
+
+// A dash may come first, as it does before a name that signs a letter.
+pub fn Word.is_capitalized(self) -> Bool {
+  @text.trim_chars("-").chars.first() is some(c)
+    and unicode.is_letter(c)
+    and not unicode.is_lower(c)
+}
+
+pub fn Word.ends_in_digit(self) -> Bool { @text[@text.size - 1].is_digit() }
+
 pub fn has_letter(word: Str) -> Bool { word.chars.any(c => unicode.is_letter(c)) }
 
 pub fn has_digit(word: Str) -> Bool { word.find_in(digits) is not none }

@@ -8,9 +8,11 @@
 // The rest is prose, and is passed over. But whatever looks like a mistyped instruction fails the
 // whole message, so that an amendment isn't applied in part. So does a sign that the councillor
 // isn't proposing an instruction, or is only repeating one.
+part wording/sentences
+
 import unicode
 import ./budget { Amendment, Change, Line }
-import ./layout { Word, has_digit, has_letter, split }
+import ./layout { Start, Word, has_digit, has_letter, split }
 import ./money { Cents }
 import ./pro_rata
 
@@ -44,7 +46,7 @@ pub fn parse(text: Str, lines: Map<Text, Line> = Map()) -> Amendment {
   while words.all.get(words.at) is some(word) {
     invariant words.all == split(text) and keeps_quotes(words.all, words.at, amendment.changes)
 
-    if words.is_at_fresh_line() { may_start = true }
+    if words.instruction_may_begin() { may_start = true }
     if hedges.in_lead_in is some(hedge) and words.is_at_instruction() {
       fail Problem.hedged(hedge)
     } else if may_start and words.is_at_instruction() {
@@ -87,13 +89,6 @@ spec fn is_quote(first: Str, second: Str) -> Bool {
 type Words { all: List<Word>, at: Size = 0, first: Size = 0 }
 
 const punctuation = ascii_set(".,;:")
-const sentence_ends = ascii_set(".;:!?")
-
-fn is_lead_in(word: Word) -> Bool {
-  word.is_marker()
-    or bare(word.text) is "and" | "then" | "also" | "please" | "next" | "finally" | "instead"
-      | "first" | "firstly" | "second" | "secondly" | "third" | "thirdly" | "lastly"
-}
 
 fn is_order(word: Str) -> Bool {
   bare(word) is "move" | "cut" | "add" | "transfer" | "give" | "put" | "allocate" | "spend"
@@ -106,18 +101,7 @@ fn is_unit(word: Str) -> Bool {
 // A word in lower case, without its punctuation or the stars that make it bold.
 fn bare(word: Str) -> Text { word.trim_chars(ascii_set(".,;:*")).lower_ascii() }
 
-// Whether a word begins with a small letter, after any bracket or other mark. If so, it carries on
-// the sentence before it, past any line breaks and blank lines.
-fn is_small(word: Str) -> Bool {
-  word.chars.first_where(c => unicode.is_letter(c) or c.is_digit()) is some(first)
-    and unicode.is_lower(first)
-}
-
-fn ends_in_digit(word: Str) -> Bool { word[word.size - 1].is_digit() }
-
 fn ends_in_punctuation(word: Str) -> Bool { punctuation.has(word[word.size - 1]) }
-
-fn ends_clause(word: Str) -> Bool { sentence_ends.has(word[word.size - 1]) }
 
 // A hedge is a word such as "oppose", which shows that the councillor may not be proposing what
 // follows. These are from the prose since the last instruction.
@@ -127,12 +111,12 @@ data Hedges {
 }
 
 fn Hedges.read(edit self, word: Word, next: Str) {
-  if word.starts is :paragraph and not is_small(word.text) { @in_sentence = none }
+  if break_before(word) is :paragraph { @in_sentence = none }
   if @in_lead_in is not none and word.is_marker() { return }
 
   if @in_sentence is none { @in_sentence = hedge_in(word.text) }
   @in_lead_in = if word.text.trim_chars("*").ends_with(":") { @in_sentence } else { none }
-  if @in_sentence is not none and ends_sentence(word.text, next) { @in_sentence = none }
+  if @in_sentence is not none and has_stop(word, next) { @in_sentence = none }
 }
 
 fn hedge_in(word: Str) -> Text? {
@@ -146,14 +130,6 @@ fn parts_of(word: Str) -> List<Text> {
     .map(part => part.lower_ascii())
 }
 
-// The full stops in "Cllr. Diaz's motion no. 3" don't end it.
-fn ends_sentence(word: Str, next: Str) -> Bool {
-  text = unicode.trim_where(word, c => c is '"' | '\'' | '”' | '’' | '(' | ')' | '*').lower_ascii()
-  if text is "cllr." | "mr." | "mrs." | "ms." | "dr." | "e.g." | "i.e." { return false }
-  if text == "no." and has_digit(next) { return false }
-  text.bytes.last() is some('.' | '!' | '?')
-}
-
 // Returns a coming word, or "" past the end.
 fn Words.peek(self, ahead: Size = 0) -> Str {
   if @all.get(@at + ahead) is some(word) { word.text } else { "" }
@@ -161,20 +137,6 @@ fn Words.peek(self, ahead: Size = 0) -> Str {
 
 fn Words.sees(self, keyword: Str, ahead: Size = 0) -> Bool {
   @peek(ahead).trim_chars(punctuation).equals_no_case_ascii(keyword)
-}
-
-// A line that carries on a sentence, as after "I would never", isn't a fresh one.
-fn Words.is_at_fresh_line(self) -> Bool {
-  word = @all[@at]
-  if word.starts is :nothing { return false }
-  if not is_small(word.text) { return true }
-  before = @all[..@at].last_where(
-    other => ends_clause(other.text) or not other.marker().is_only_marks
-  ) else return true
-  has_bullet = word.follows is :star
-    or (before.starts is not :nothing and before.marker() is :bracketed_number | :letter)
-  ends_clause(before.text)
-    or (has_bullet and (word.starts is :paragraph or before.text.ends_with(",")))
 }
 
 // It takes three words to tell, since a wrapped line of prose may well begin "add 20 hours".
@@ -200,7 +162,7 @@ fn Words.sees_preposition(self, ahead: Size) -> Bool { @sees("from", ahead) or @
 fn Words.loose_instruction(self) -> Text? {
   if not is_order(@peek()) { return none }
   figure = if @sees("the", 1) or @peek(1) is "$" | "£" | "€" { 2 } else { 1 }
-  if not has_digit(@peek(figure)) or not @opens_sentence() { return none }
+  if not has_digit(@peek(figure)) or not @order_opens_sentence() { return none }
   last = if @sees_preposition(figure + 1) {
     figure + 1
   } else if @sees_preposition(figure + 2) {
@@ -212,42 +174,6 @@ fn Words.loose_instruction(self) -> Text? {
   }
 
   @all[@at..@at + last + 1].map(word => word.text).join(" ")
-}
-
-// Whether nothing but a bullet, or words such as "and then", comes before this in its sentence.
-fn Words.opens_sentence(self) -> Bool {
-  for at in reverse 1..@at + 1 {
-    if @begins_sentence(at) { return true }
-    if not is_lead_in(@all[at - 1]) { return false }
-  }
-
-  true
-}
-
-fn Words.begins_sentence(self, at: Size) -> Bool {
-  (before, word) = (@all[at - 1], @all[at])
-  if before.text.bytes.last() is some(';' | ':') { return true }
-
-  starts_line = word.starts is not :nothing or word.follows is :indent
-  is_after_stop = ends_sentence(before.text, word.text)
-
-  // The number in "It would save 500 and add 20 hours" is no bullet, even if it begins a line.
-  is_figure =
-    ends_in_digit(word.text) and word.starts is not :paragraph and is_small(@all[at + 1].text)
-  if not (is_small(word.text) or is_figure or word.marker() is :indent) {
-    return starts_line or is_after_stop
-  }
-
-  (is_after_stop and ends_clause(before.text))
-    or (starts_line and (word.follows is :star or word.marker() is :letter or @is_greeting(at)))
-}
-
-// Whether the words before `end` are a first line such as "Dear Clerk,". An order below one would
-// otherwise be lost, as being in the middle of a sentence.
-fn Words.is_greeting(self, end: Size) -> Bool {
-  bare(@all[0].text) is "dear" | "hello" | "hi"
-    and @all[..end].find_last_where(word => word.starts is not :nothing) == 0
-    and not @all[..end - 1].any(word => word.text.ends_with(","))
 }
 
 // Returns the figure if the next two words are a quote, such as "(currently 1,200)".
@@ -321,13 +247,13 @@ fn Words.instruction(edit self, lines: Map<Text, Line>, edit amendment: Amendmen
       gist.target = @line("to", amount, edit amendment)
     }
 
-    if not @is_after_stop() {
+    if not @is_after_full_stop() {
       if @sees("funded") and @sees("from", 1) and @sees("reserves", 2) { @at += 1 }
       _ = @reserves(amount, edit amendment)
     }
   }
 
-  @end_of_instruction()
+  if @instruction_runs_on() { fail Problem.extra_word(@peek()) }
   gist
 }
 
@@ -446,19 +372,10 @@ fn Words.has_second_source(self, lines: Map<Text, Line>) -> Bool {
 }
 
 // Returns what's wrong when a keyword isn't next. It's only said to be missing if it's nowhere in
-// what may be the instruction, which goes on until the next one, or a full stop and a blank line.
+// what may be the instruction.
 fn Words.lack_of(self, keyword: Str) -> Problem {
-  var end = @at
-  while @all.get(end) is some(word) and not @is_at_instruction(end - @at) {
-    is_apart = word.starts is :paragraph and not is_small(word.text)
-    if is_apart and @all[end - 1].text.ends_with(".") { break }
-    end += 1
-  }
-
-  if not @all[@first..end].any(word => parts_of(word.text).has(keyword)) {
-    return :missing_word(keyword)
-  }
-
+  written = @all[@first..@end_of_faulty_instruction()]
+  if not written.any(word => parts_of(word.text).has(keyword)) { return :missing_word(keyword) }
   :misplaced_word(keyword, "{@all[@at - 2].text} {@all[@at - 1].text.trim_chars(punctuation)}")
 }
 
@@ -592,55 +509,4 @@ fn Words.end_of_name(self, ahead: Size = 0) -> Size {
   }
 
   end
-}
-
-fn Words.is_after_stop(self) -> Bool {
-  last = @all[@at - 1].text
-  last.ends_with(".") and not last.ends_with("..")
-}
-
-// A sentence that goes on, as with "unless the grant arrives", may not mean what's been read. It
-// may have been wrapped just there, so a new line only ends it if that begins something new.
-fn Words.end_of_instruction(self) {
-  next = @all.get(@at) else return
-  if @is_after_stop() or @is_at_instruction() { return }
-  if @goes_on() { fail Problem.extra_word(next.text) }
-  if next.starts is :paragraph { return }
-  if next.starts is :nothing or not @begins_afresh() { fail Problem.extra_word(next.text) }
-
-  // Passing over "- Funded from reserves" would lose a transfer.
-  if next.text[0] is 'A'..='Z' { return }
-  for ahead in 0..@end_of_name() {
-    if @sees("reserves", ahead) { fail Problem.extra_word(next.text) }
-    if @peek(ahead).ends_with(".") { return }
-  }
-}
-
-// Whether the next word after any bullets or ruled lines is a small one, and begins no instruction
-// that will be read. A bare number is a word here, as in "2 councillors agree".
-fn Words.goes_on(self) -> Bool {
-  for ahead, word in @all[@at..] {
-    if ends_in_digit(word.text) or not word.is_marker() {
-      is_indented = @all[@at + ahead - 1].marker() is :indent
-      return is_small(word.text) and (is_indented or not @is_at_instruction(ahead))
-    }
-  }
-
-  false
-}
-
-// Whether what follows any bullets or ruled lines is an instruction, a paragraph or a new sentence.
-fn Words.begins_afresh(self) -> Bool {
-  for ahead, word in @all[@at..] {
-    if word.starts is :paragraph or @is_at_instruction(ahead) { return true }
-    if word.marker() is not :nothing | :letter { continue }
-    return is_capitalized(word.text) and not @all[@at - 1].text.ends_with(",")
-  }
-
-  true
-}
-
-// A dash may come first, as it does before a name that signs a letter.
-fn is_capitalized(word: Str) -> Bool {
-  word.trim_chars("-").chars.first() is some(c) and unicode.is_letter(c) and not unicode.is_lower(c)
 }
