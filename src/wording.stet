@@ -8,7 +8,7 @@
 // The rest is prose, and is passed over. But whatever looks like a mistyped instruction fails the
 // whole message, so that an amendment isn't applied in part. So does a sign that the councillor
 // isn't proposing an instruction, or is only repeating one.
-part wording/sentences
+part wording/sentences, wording/prose
 
 import unicode
 import ./budget { Amendment, Change, Line }
@@ -90,38 +90,10 @@ type Words { all: List<Word>, at: Size = 0, first: Size = 0 }
 
 const punctuation = ascii_set(".,;:")
 
-fn is_order(word: Str) -> Bool {
-  bare(word) is "move" | "cut" | "add" | "transfer" | "give" | "put" | "allocate" | "spend"
-}
-
-fn is_unit(word: Str) -> Bool {
-  bare(word) is "dollars" | "pounds" | "euros" | "thousand" | "million"
-}
-
 // A word in lower case, without its punctuation or the stars that make it bold.
 fn bare(word: Str) -> Text { word.trim_chars(ascii_set(".,;:*")).lower_ascii() }
 
 fn ends_in_punctuation(word: Str) -> Bool { punctuation.has(word[word.size - 1]) }
-
-// A hedge is a word such as "oppose", which shows that the councillor may not be proposing what
-// follows. These are from the prose since the last instruction.
-data Hedges {
-  in_sentence: Text? = none,  // the first in the sentence that's being read
-  in_lead_in: Text? = none,   // the same, if it has come to a colon and only bullets have followed
-}
-
-fn Hedges.read(edit self, word: Word, next: Str) {
-  if break_before(word) is :paragraph { @in_sentence = none }
-  if @in_lead_in is not none and word.is_marker() { return }
-
-  if @in_sentence is none { @in_sentence = hedge_in(word.text) }
-  @in_lead_in = if word.text.trim_chars("*").ends_with(":") { @in_sentence } else { none }
-  if @in_sentence is not none and has_stop(word, next) { @in_sentence = none }
-}
-
-fn hedge_in(word: Str) -> Text? {
-  parts_of(word).first_where(part => part is "oppose" | "object" | "withdraw" | "option" | "either")
-}
 
 // Splits a word such as "*And/or*" at its marks, in lower case.
 fn parts_of(word: Str) -> List<Text> {
@@ -133,6 +105,11 @@ fn parts_of(word: Str) -> List<Text> {
 // Returns a coming word, or "" past the end.
 fn Words.peek(self, ahead: Size = 0) -> Str {
   if @all.get(@at + ahead) is some(word) { word.text } else { "" }
+}
+
+// Returns the coming words from `ahead` up to `end`, as they were written.
+fn Words.phrase(self, ahead: Size, end: Size) -> Text {
+  @all[@at + ahead..@at + end].map(word => word.text).join(" ")
 }
 
 fn Words.sees(self, keyword: Str, ahead: Size = 0) -> Bool {
@@ -156,26 +133,6 @@ fn Words.sees_verb(self, ahead: Size = 0) -> Bool {
 
 fn Words.sees_preposition(self, ahead: Size) -> Bool { @sees("from", ahead) or @sees("to", ahead) }
 
-// Returns the opening words of an order such as "Then add the 5,000 to Library". It has no quote to
-// give it away, and a cut beside it would balance without it. Any words may follow its figure, so
-// they only decide how much of it is read out.
-fn Words.loose_instruction(self) -> Text? {
-  if not is_order(@peek()) { return none }
-  figure = if @sees("the", 1) or @peek(1) is "$" | "£" | "€" { 2 } else { 1 }
-  if not has_digit(@peek(figure)) or not @order_opens_sentence() { return none }
-  last = if @sees_preposition(figure + 1) {
-    figure + 1
-  } else if @sees_preposition(figure + 2) {
-    figure + 2
-  } else if @sees_pro_rata(figure + 1) and @sees_preposition(figure + 3) {
-    figure + 3
-  } else {
-    figure
-  }
-
-  @all[@at..@at + last + 1].map(word => word.text).join(" ")
-}
-
 // Returns the figure if the next two words are a quote, such as "(currently 1,200)".
 fn Words.quoted_figure(self, ahead: Size = 0) -> Text? {
   if not @peek(ahead).lower_ascii().ends_with("(currently") { return none }
@@ -183,25 +140,6 @@ fn Words.quoted_figure(self, ahead: Size = 0) -> Text? {
   if rest is none or not has_digit(figure) { return none }
   figure
 }
-
-// Returns the figure in a quote that's badly written, such as "(currently: $ 1,200)". Brackets that
-// say more, as in "(currently 20 hours a week)", are prose.
-fn Words.rough_quote(self) -> Text? {
-  bracket = try @peek().find_in(ascii_set("(["))
-  ahead = @all[@at..].first_items(max_quote_words).map(word => word.text).join(" ").lower_ascii()
-  inside = ahead[bracket + 1..].trim()
-  rest = try (inside.strip_prefix("currently") else inside.strip_prefix("now"))
-  end = rest.find_in(ascii_set(")]")) else rest.size
-  words = unicode.words(rest[..end].cut_text(". ").0)
-  if words.any(word => has_letter(word) and not is_unit(word) and word is not "about" | "the") {
-    return none
-  }
-
-  figure = try words.first_where(word => has_digit(word))
-  figure.trim_chars(punctuation)
-}
-
-const max_quote_words = 8  // as in "( currently about $ 1 200 dollars )"
 
 // What makes two instructions the same. `source` and `target` are the keys of the lines that give
 // and get the money, so a "to reserves" or "from reserves" leaves no trace.
@@ -305,10 +243,6 @@ fn Words.lists_reserves(self, lines: Map<Text, Line>) -> Bool {
   end = @end_of_name()
   may_stand_alone = end == 1 or ends_in_punctuation(@peek()) or bare(@peek(1)) is "" | "and" | "to"
   may_stand_alone and not lines.has(budget.key(@phrase(0, end)))
-}
-
-fn Words.phrase(self, ahead: Size, end: Size) -> Text {
-  @all[@at + ahead..@at + end].map(word => word.text).join(" ")
 }
 
 // Returns how far ahead each "to" is, from `ahead` up to `end`.
@@ -493,9 +427,10 @@ fn Words.quoted_line(edit self, by: Cents, edit amendment: Amendment) -> Change 
 }
 
 fn Words.name(edit self) -> Text {
-  first = @at
-  @at += @end_of_name()
-  @all[first..@at].map(word => word.text).join(" ")
+  end = @end_of_name()
+  name = @phrase(0, end)
+  @at += end
+  name
 }
 
 // Returns how far ahead a name stops, if it has got as far as `ahead`.
