@@ -2,7 +2,8 @@
 part verdicts, proofs/ledger, proofs/earlier
 
 import ./budget { Amendment, Budget, Change, Rejection, StaleQuote, Transfer }
-import ./mailbox { Letter, Mailbox }
+import ./email { Letter }
+import ./mailbox { Mailbox }
 import ./mentions
 import ./money { Cents }
 import ./rulings { Ruling, Rulings }
@@ -128,7 +129,7 @@ fn decide_as_ruled(edit current: Budget, number: Int, letter: Letter, ruling: Ru
     :reworded => {
       stale = stale_as_written(current, letter)
       if not stale.is_empty() { return :rejected(:superseded_as_written(stale)) }
-      reworded = Letter { ..letter, subject: "", body: mailbox.own_body(ruled.text) }
+      reworded = Letter { ..letter, subject: "", body: email.own_body(ruled.text) }
       decide(edit current, number, reworded)
     }
   }

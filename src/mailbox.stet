@@ -2,27 +2,11 @@
 part proofs/twice
 
 import system
-import unicode
 import extra/mbox
 import extra/mime
 import ./councillors { Councillors }
-import ./html_text
-import ./own_words
+import ./email { Envelope, Letter }
 import ./separators
-
-// `position` counts the messages in the file from 1, so that the clerk can find one.
-pub data Envelope { position: Int, address: Text?, received_at: Moment? }
-
-pub data Letter {
-  envelope: Envelope,
-  councillor: Text,
-  message_id: Text?,
-  subject: Text,
-  body: Body,
-  words: Text,  // all that it has, whoever wrote them, as `in_one_line` gives them
-}
-
-pub type Body = text(Text) | damaged(reason: Text) | unclear_author(line: Text)
 
 pub type Mailbox {
   pub readonly letters: List<Letter> = [],
@@ -31,12 +15,12 @@ pub type Mailbox {
   seen: Map<Identity, Size> = Map(),  // where each letter is in `letters`, by any copy's identity
 }
   // `seen` has every letter, so no two letters are copies of each other.
-  claim every at, letter in @letters { @seen.get(letter.identity()) == at }
-  claim every letter in @letters { @seen.has(letter.own_identity()) }
+  claim every at, letter in @letters { @seen.get(identity_of(letter)) == at }
+  claim every letter in @letters { @seen.has(own_identity_of(letter)) }
 
   // No message is taken for a copy of one with another councillor or Message-ID.
   claim every identity, at in @seen {
-    at < @letters.size and @letters[at].identity().origin == identity.origin
+    at < @letters.size and identity_of(@letters[at]).origin == identity.origin
   }
 
 // What copies of one letter have in common. The time stands in for a missing Message-ID.
@@ -59,7 +43,7 @@ pub fn load<E>(councillors: Councillors, source: fn() -> List<u8>? fails E) -> M
 
   // With a false Content-Length, a sender could hide the next message inside their own.
   reader.trusts_content_length = false
-  while reader.next(() => checked(source(), edit search)) is some(message) {
+  while reader.next(() => unless_cut_or_joined(source(), edit search)) is some(message) {
     if mailbox.message_count() == 0 and message.is_folder_data() { continue }
     mailbox.file(councillors, message)
   }
@@ -69,7 +53,7 @@ pub fn load<E>(councillors: Councillors, source: fn() -> List<u8>? fails E) -> M
 
 // Passes on the next piece of the file. It fails if the file ends in the middle of a line, or if a
 // message may be hidden in the one before it.
-fn checked(take piece: List<u8>?, edit search: separators.Search) -> List<u8>? {
+fn unless_cut_or_joined(take piece: List<u8>?, edit search: separators.Search) -> List<u8>? {
   if piece is none and search.is_mid_line() { fail CutShort {} }
   if piece is some(bytes) { search.add(bytes) }
   piece
@@ -86,7 +70,8 @@ fn Mailbox.file(edit self, councillors: Councillors, message: mbox.Message) {
   claim before mime.parse(_, _) { last Councillors.name_of returned some(_) }
 
   // A message is set aside just when its sender isn't listed, and then no letter changes.
-  spec is_listed = sender(message) is some(address) and councillors.name_of(address) is not none
+  spec is_listed =
+    email.sender(message) is some(address) and councillors.name_of(address) is not none
   claim @set_aside.size == old @set_aside.size + if is_listed { 0 } else { 1 }
   claim is_listed or @letters == old @letters
 
@@ -95,13 +80,13 @@ fn Mailbox.file(edit self, councillors: Councillors, message: mbox.Message) {
   claim every letter in @letters {
     (old @letters).has(letter)
       or (letter.envelope.position == @message_count()
-        and letter.envelope.address == sender(message)
+        and letter.envelope.address == email.sender(message)
         and letter.envelope.received_at == message.received_at
         and is_from_councillor(councillors, letter))
   }
 
   // Each letter keeps the place in which it first appeared.
-  claim every at, held in old @letters { @seen.get(held.identity()) == at }
+  claim every at, held in old @letters { @seen.get(identity_of(held)) == at }
 
   // A councillor's message is kept from now on, and filing it again changes no letter.
   claim has_message(self, councillors, message)
@@ -112,9 +97,9 @@ fn Mailbox.file(edit self, councillors: Councillors, message: mbox.Message) {
   claim if has_message(old self, councillors, message) { @letters == old @letters }
 
   position = @message_count() + 1
-  envelope = Envelope { position, address: sender(message), received_at: message.received_at }
+  envelope = Envelope { position, address: email.sender(message), received_at: message.received_at }
   if envelope.address is some(address) and councillors.name_of(address) is some(councillor) {
-    @add_letter(open_letter(envelope, councillor, message.bytes))
+    @add_letter(email.open_letter(envelope, councillor, message.bytes))
   } else {
     @set_aside.push(envelope)
   }
@@ -122,14 +107,14 @@ fn Mailbox.file(edit self, councillors: Councillors, message: mbox.Message) {
 
 // Whether the letter in a message has been filed, if it's from a councillor.
 spec fn has_message(mailbox: Mailbox, councillors: Councillors, message: mbox.Message) -> Bool {
-  address = sender(message) else return true
+  address = email.sender(message) else return true
   councillor = councillors.name_of(address) else return true
   envelope = Envelope { position: 0, address, received_at: message.received_at }
-  has_letter(mailbox, open_letter(envelope, councillor, message.bytes))
+  has_letter(mailbox, email.open_letter(envelope, councillor, message.bytes))
 }
 
 spec fn has_letter(mailbox: Mailbox, letter: Letter) -> Bool {
-  mailbox.seen.get(letter.identity()) is some(at) and not came_before(letter, mailbox.letters[at])
+  mailbox.seen.get(identity_of(letter)) is some(at) and not came_before(letter, mailbox.letters[at])
 }
 
 // Only the first copy to arrive counts. Quotes alone wouldn't stop a second one, since its lines
@@ -137,7 +122,7 @@ spec fn has_letter(mailbox: Mailbox, letter: Letter) -> Bool {
 fn Mailbox.add_letter(edit self, take letter: Letter) {
   spec before = old @letters
   spec added = old letter
-  spec original = (old @seen).get(added.identity()) else (old @seen).get(added.own_identity())
+  spec original = (old @seen).get(identity_of(added)) else (old @seen).get(own_identity_of(added))
 
   // A new letter goes last. A copy takes its original's place if it came earlier, and else does
   // nothing.
@@ -152,17 +137,19 @@ fn Mailbox.add_letter(edit self, take letter: Letter) {
   }
 
   claim every held in before {
-    if held.own_identity() == added.own_identity() { original is not none }
+    if own_identity_of(held) == own_identity_of(added) { original is not none }
   }
 
   // `seen` keeps all that it had, and gains this letter's identities and no other.
-  claim @seen.get(added.identity()) == (original else before.size)
+  claim @seen.get(identity_of(added)) == (original else before.size)
   claim every identity, at in old @seen { @seen.get(identity) == at }
   claim every identity, _ in @seen {
-    (old @seen).has(identity) or identity == added.identity() or identity == added.own_identity()
+    (old @seen).has(identity)
+      or identity == identity_of(added)
+      or identity == own_identity_of(added)
   }
 
-  (identity, own_identity) = (letter.identity(), letter.own_identity())
+  (identity, own_identity) = (identity_of(letter), own_identity_of(letter))
   at = @seen.get(identity) else @seen.get(own_identity) else @letters.size
   @seen[identity] = at
   if not @seen.has(own_identity) { @seen[own_identity] = at }
@@ -179,35 +166,21 @@ fn Mailbox.add_letter(edit self, take letter: Letter) {
 }
 
 // This goes by all of the words, since wrapping can change which are taken for the sender's own.
-fn Letter.identity(self) -> Identity {
+fn identity_of(letter: Letter) -> Identity {
   Identity {
     origin: Origin {
-      councillor: @councillor,
-      message_id: @message_id,
-      received_at: if @message_id is none { @envelope.received_at } else { none },
+      councillor: letter.councillor,
+      message_id: letter.message_id,
+      received_at: if letter.message_id is none { letter.envelope.received_at } else { none },
     },
-    content: if @body is :damaged(reason) { :damage(reason) } else { :words(@words) },
+    content: if letter.body is :damaged(reason) { :damage(reason) } else { :words(letter.words) },
   }
 }
 
 // Copies may also differ in what isn't read, as when a list adds its footer below a forward.
-fn Letter.own_identity(self) -> Identity {
-  :text(own) = @body else return @identity()
-  Identity { ..@identity(), content: :words(in_one_line(own)) }
-}
-
-// Returns the words with one space between them. The marks that begin a quoted or indented line are
-// left out, since wrapping adds more of them.
-fn in_one_line(text: Str) -> Text {
-  var line = ""
-  for marked in unicode.words(text) {
-    word = marked.trim_chars(ascii_set(">|"))
-    if word.is_empty() { continue }
-    if not line.is_empty() { line.push(' ') }
-    line.add(word)
-  }
-
-  line
+fn own_identity_of(letter: Letter) -> Identity {
+  :text(own) = letter.body else return identity_of(letter)
+  Identity { ..identity_of(letter), content: :words(email.in_one_line(own)) }
 }
 
 spec fn is_copy(a: Letter, b: Letter) -> Bool {
@@ -223,69 +196,6 @@ spec fn came_before(a: Letter, b: Letter) -> Bool {
     and b.envelope.received_at is some(second)
     and first < second
 }
-
-// Returns none unless there's exactly one, since mail programs disagree on which of two to show.
-fn sender(message: mbox.Message) -> Text? {
-  [field] = mime.Headers.parse(message.bytes).get_all("from") else return none
-  senders = mime.parse_mailboxes_strict(field) catch _ { return none }
-  [only] = senders else return none
-  only.address
-}
-
-fn open_letter(envelope: Envelope, councillor: Str, bytes: [u8]) -> Letter {
-  (message, problems) = mime.parse(bytes, mime.Limits {})
-  (body, words) = if problems.first() is some(problem) {
-    (Body.damaged("{problem}"), Text(""))
-  } else {
-    read_body(message)
-  }
-
-  Letter {
-    envelope,
-    councillor,
-    message_id: message.headers.get_text("message-id").map(field => without_comments(field)),
-    subject: message.headers.get_text("subject") else "",
-    body,
-    words,
-  }
-}
-
-// Some programs leave out the < and > around a Message-ID.
-fn without_comments(field: Str) -> Text {
-  ids = mime.parse_message_ids(field)
-  if ids.is_empty() { field.cut('(').0.trim() } else { ids.map(id => "<{id}>").join("") }
-}
-
-// Returns a letter's `body` and its `words`.
-fn read_body(message: mime.Part) -> (Body, Text) {
-  var text = ""
-  for part in message.body_parts(version_to_read(message)) {
-    // Damage to the transfer encoding could drop a digit unnoticed. A flaw in the charset leaves
-    // a U+FFFD, which can't pass for part of an amount, so that's no reason to refuse a letter.
-    _ = part.decoded_body_strict() catch e { return (:damaged(e.message), "") }
-    decoded = part.text_lossy()
-    text.add(if is_html(part) { html_text.render(decoded).text } else { decoded })
-    text.add("\n")
-  }
-
-  // A quoted message may run on past a picture, so the parts are put together first.
-  (own_body(text), in_one_line(text))
-}
-
-pub fn own_body(text: Str) -> Body {
-  own = own_words.without_quotations(text) catch e { return :unclear_author(e.line) }
-  :text(own.trim())
-}
-
-// Plain text needs less guessing, but a mail program puts struck-out words in it like any others.
-fn version_to_read(message: mime.Part) -> Str {
-  is_blank = message.body_parts("text/plain").all(part => part.text_lossy().is_blank())
-  has_deletions = message.body_parts("text/html")
-    .any(part => is_html(part) and html_text.render(part.text_lossy()).has_deletions)
-  if is_blank or has_deletions { "text/html" } else { "text/plain" }
-}
-
-fn is_html(part: mime.Part) -> Bool { part.headers.content_type() == "text/html" }
 
 // Whether the mailbox says when each letter arrived.
 pub fn Mailbox.is_timed(self) -> Bool {

@@ -1,10 +1,6 @@
 import ./councillors
 import ./samples { ann, councillor_list, loaded, mail }
 
-fn body_of(headers: Str, body: Str) -> Body {
-  loaded(mail(ann, "09:00", body, headers)).letters[0].body
-}
-
 fn order(file: Str) -> List<Int> {
   loaded(file).in_order_of_receipt().map(letter => letter.envelope.position)
 }
@@ -32,33 +28,6 @@ test "a stranger can't swallow the next message" {
   next = mail(ann, "09:01", "Hello")
   length = "Content-Length: {next.size + each(0..6)}\n"
   expect loaded(mail("eve@else.example", "09:00", "Hi", length) + next).letters.size == 1
-}
-
-test "bodies are decoded" {
-  latin =
-    "Content-Type: text/plain; charset=iso-8859-1\nContent-Transfer-Encoding: quoted-printable\n"
-  expect body_of(latin, "Caf=E9 =A31,0=\n00") == :text("Café £1,000")
-
-  utf16 = "Content-Type: text/plain; charset=utf-16le\nContent-Transfer-Encoding: base64\n"
-  expect body_of(utf16, "QwB1AHQA") == :text("Cut")
-}
-
-test "one version of the text is read, and no attachment" {
-  parts = "--b\nContent-Type: text/plain\n\nplain\n--b\nContent-Type: text/html\n\nrich\n--b--"
-  expect body_of("Content-Type: multipart/alternative; boundary=b\n", parts) == :text("plain")
-
-  attached = "--b\n\nown\n--b\nContent-Type: message/rfc822\n\nFrom: {ann}\n\nother\n--b--"
-  expect body_of("Content-Type: multipart/mixed; boundary=b\n", attached) == :text("own")
-}
-
-test "a reply in HTML alone is read, without what it quotes" {
-  page = "<p>Cut <b>5</b></p><blockquote type=cite>Add 5</blockquote>"
-  expect body_of("Content-Type: text/html\n", page) is :text(text) and text.trim() == "Cut 5"
-}
-
-test "a body that's cut short or garbled is reported" {
-  expect body_of("Content-Type: multipart/mixed; boundary=b\n", "--b\n\nCut 5") is :damaged(_)
-  expect body_of("Content-Transfer-Encoding: base64\n", "Q3V0!IDU") is :damaged(_)
 }
 
 test "letters go by when they arrived, and then by the file" {

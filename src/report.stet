@@ -3,8 +3,9 @@ import printf
 import time
 import unicode
 import ./budget { Change, Line, Rejection }
+import ./email { Envelope }
 import ./ledger { Entry, Ledger, Reason }
-import ./mailbox { Envelope, Mailbox }
+import ./mailbox { Mailbox }
 import ./money
 import ./rulings { Kind, Ruling }
 import ./wording

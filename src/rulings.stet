@@ -1,7 +1,7 @@
 // The clerk's rulings on the week's letters, as a CSV file.
 import csv
 import unicode
-import ./mailbox { Letter }
+import ./email { Letter }
 import ./sheet { Invalid }
 
 pub table Kind   | label: Str       | needs_text: Bool {

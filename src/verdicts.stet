@@ -96,7 +96,7 @@ spec fn is_right_as_reworded(current: Budget, letter: Letter, text: Str, outcome
     outcome is :rejected(:superseded_as_written(stale))
       and budget.lists_stale_quotes(stale, current.lines, amendment.changes)
   } else {
-    is_right(current, Letter { ..letter, subject: "", body: mailbox.own_body(text) }, outcome)
+    is_right(current, Letter { ..letter, subject: "", body: email.own_body(text) }, outcome)
   }
 }
 
