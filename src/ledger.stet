@@ -6,6 +6,7 @@ import ./email { Letter }
 import ./mailbox { Mailbox }
 import ./mentions
 import ./money { Cents }
+import ./receipt
 import ./rulings { Ruling, Rulings }
 import ./wording
 
@@ -35,9 +36,9 @@ pub type Reason =
 
 pub fn apply(adopted: Budget, mail: Mailbox, given: Rulings? = none) -> Ledger {
   // The letters, in order of receipt, are all of the mailbox that counts.
-  claim identical(result, decide_week(adopted, mail.in_order_of_receipt(), given))
+  claim identical(result, decide_week(adopted, receipt.in_order(mail.letters), given))
 
-  decide_week(adopted, mail.in_order_of_receipt(), given)
+  decide_week(adopted, receipt.in_order(mail.letters), given)
 }
 
 fn decide_week(adopted: Budget, letters: [Letter], given: Rulings?) -> Ledger {

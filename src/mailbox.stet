@@ -6,6 +6,7 @@ import extra/mbox
 import extra/mime
 import ./councillors { Councillors }
 import ./email { Envelope, Letter }
+import ./receipt { came_before }
 import ./separators
 
 pub type Mailbox {
@@ -189,47 +190,4 @@ spec fn is_copy(a: Letter, b: Letter) -> Bool {
     and (if is_damaged { a.body == b.body } else { a.words == b.words })
     and a.message_id == b.message_id
     and (a.message_id is not none or a.envelope.received_at == b.envelope.received_at)
-}
-
-spec fn came_before(a: Letter, b: Letter) -> Bool {
-  a.envelope.received_at is some(first)
-    and b.envelope.received_at is some(second)
-    and first < second
-}
-
-// Whether the mailbox says when each letter arrived.
-pub fn Mailbox.is_timed(self) -> Bool {
-  claim result != any letter in @letters { letter.envelope.received_at is none }
-
-  @letters.all(letter => letter.envelope.received_at is not none)
-}
-
-// The Date header is ignored, since its sender chooses it. Letters that arrived together stay in
-// the file's order, as they all do if any time is missing.
-pub fn Mailbox.in_order_of_receipt(self) -> List<Letter> {
-  claim is_permutation(result, @letters)
-  claim if not @is_timed() { result == @letters }
-  claim if @is_timed() {
-    every later in 0..result.size {
-      every earlier in 0..later {
-        may_precede(result[earlier].envelope, result[later].envelope)
-      }
-    }
-  }
-
-  if not @is_timed() { return @letters }
-
-  // A stable sort isn't enough, since a letter's earliest copy may come late in the file.
-  @letters.sorted_by(
-    letter => (
-      letter.envelope.received_at else panic("every letter has a time"),
-      letter.envelope.position,
-    )
-  )
-}
-
-spec fn may_precede(earlier: Envelope, later: Envelope) -> Bool {
-  earlier.received_at is some(first)
-    and later.received_at is some(second)
-    and (first < second or (first == second and earlier.position <= later.position))
 }

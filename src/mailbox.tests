@@ -1,10 +1,6 @@
 import ./councillors
 import ./samples { ann, councillor_list, loaded, mail }
 
-fn order(file: Str) -> List<Int> {
-  loaded(file).in_order_of_receipt().map(letter => letter.envelope.position)
-}
-
 test "a councillor is known by address, whatever the display name" {
   from = each(ann, "Bo Diaz <ANN@town.example>", "=?utf-8?Q?L=C3=A9e?= <ann@town.example>")
   expect loaded(mail(from, "09:00", "Hello")).letters.map(letter => letter.councillor)
@@ -28,17 +24,6 @@ test "a stranger can't swallow the next message" {
   next = mail(ann, "09:01", "Hello")
   length = "Content-Length: {next.size + each(0..6)}\n"
   expect loaded(mail("eve@else.example", "09:00", "Hi", length) + next).letters.size == 1
-}
-
-test "letters go by when they arrived, and then by the file" {
-  backdated = mail(ann, "10:00", "a", "Date: Fri, 1 Jan 2027 08:00:00 +0000\n")
-  expect order(backdated + mail(ann, "09:00", "b") + mail(ann, "10:00", "c")) == [2, 1, 3]
-}
-
-test "in a tie, a letter stands where its earliest copy does" {
-  id = "Message-ID: <1@town.example>\n"
-  late_copy = mail(ann, "11:00", "a", id)
-  expect order(late_copy + mail(ann, "10:00", "b") + mail(ann, "10:00", "a", id)) == [2, 3]
 }
 
 type Padding = List<Blank> where it.size <= 3
@@ -70,17 +55,12 @@ test "a Message-ID with no brackets may have a comment too, and another ID is an
   expect loaded(file).letters.size == count
 }
 
-test "the file's order stands if a councillor's letter has no time" {
-  timed = mail(ann, "10:00", "a") + mail(ann, "09:00", "b")
-  expect order("{timed}From - \nFrom: {ann}\n\nc\n") == [1, 2, 3]
-  expect order("{timed}From - \nFrom: eve@else.example\n\nc\n") == [2, 1]
-}
-
 test "a mail program's own first message is skipped, but not a letter that holds its data" {
   internal = mail("MAILER-DAEMON@town.example", "08:00", "Folder data", "X-IMAP: 1799000000 2\n")
   mailbox = loaded(internal + mail(ann, "09:00", "a"))
   expect mailbox.set_aside.is_empty() and mailbox.letters[0].envelope.position == 1
-  expect order(mail(ann, "09:00", "a", "X-IMAPbase: 1799000000 2\n")) == [1]
+  holder = mail(ann, "09:00", "a", "X-IMAPbase: 1799000000 2\n")
+  expect loaded(holder).letters.map(letter => letter.envelope.position) == [1]
 }
 
 test "only the end of the file has to end a line, and not each piece that's read" {

@@ -9,6 +9,7 @@ import ./budget_file
 import ./councillors { Councillors }
 import ./ledger
 import ./mailbox { Mailbox }
+import ./receipt
 import ./report
 import ./rulings { Rulings }
 import ./separators
@@ -102,7 +103,7 @@ fn read_mailbox(file: cli.File, listed: Councillors) -> Mailbox {
 }
 
 fn read_rulings(file: cli.File, mail: Mailbox) -> Rulings {
-  rulings.parse(read_text(file), mail.in_order_of_receipt()) catch sheet.Invalid(e) {
+  rulings.parse(read_text(file), receipt.in_order(mail.letters)) catch sheet.Invalid(e) {
     fail invalid(file, e.reason)
   }
 }

@@ -7,6 +7,7 @@ import ./email { Envelope }
 import ./ledger { Entry, Ledger, Reason }
 import ./mailbox { Mailbox }
 import ./money
+import ./receipt
 import ./rulings { Kind, Ruling }
 import ./wording
 
@@ -33,7 +34,7 @@ fn rulings_summary(week: Ledger) -> Text {
 
 pub fn log(week: Ledger, mail: Mailbox) -> Text {
   var lines = summary(week, mail)
-  if not mail.is_timed() {
+  if not receipt.is_timed(mail.letters) {
     lines.push("The mailbox doesn't say when every amendment arrived, so its own order was used.")
   }
 

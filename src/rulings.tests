@@ -1,8 +1,9 @@
+import ./receipt
 import ./samples { ann, bo, loaded, mail, rulings_heading }
 
 // Ann's letter is amendment 1, though Bo's comes first in the file.
 fn letters() -> List<Letter> {
-  loaded(mail(bo, "10:00", "Thanks!") + mail(ann, "09:00", "Hello")).in_order_of_receipt()
+  receipt.in_order(loaded(mail(bo, "10:00", "Thanks!") + mail(ann, "09:00", "Hello")).letters)
 }
 
 fn problem(rows: Str) -> Text {

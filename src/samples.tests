@@ -3,6 +3,7 @@ import ./budget_file
 import ./councillors
 import ./ledger
 import ./mailbox
+import ./receipt
 import ./rulings
 
 pub const ann = "ann@town.example"
@@ -55,7 +56,8 @@ pub const to_library = "to Library (currently 80,000)."
 // Runs a mailbox against `adopted_budget`, with the rows of a rulings file if there is one.
 pub fn ledger_of(file: Str, ruling_rows: Str? = none) -> ledger.Ledger {
   week = loaded(file)
-  given = ruling_rows.map(rows => rulings.parse(rulings_heading + rows, week.in_order_of_receipt()))
+  given =
+    ruling_rows.map(rows => rulings.parse(rulings_heading + rows, receipt.in_order(week.letters)))
   ledger.apply(budget_file.parse(adopted_budget), week, given)
 }
 
