@@ -1,5 +1,4 @@
 // Decodes one email: who sent it, and what it says.
-import unicode
 import extra/mbox
 import extra/mime
 import ./html_text
@@ -14,7 +13,7 @@ pub data Letter {
   message_id: Text?,
   subject: Text,
   body: Body,
-  words: Text,  // all that it has, whoever wrote them, as `in_one_line` gives them
+  whole_text: Frozen<Text>,  // all that it says, whoever wrote it, or nothing if it's damaged
 }
 
 pub type Body = text(Text) | damaged(reason: Text) | unclear_author(line: Text)
@@ -29,7 +28,7 @@ pub fn sender(message: mbox.Message) -> Text? {
 
 pub fn open_letter(envelope: Envelope, councillor: Str, bytes: [u8]) -> Letter {
   (message, problems) = mime.parse(bytes, mime.Limits {})
-  (body, words) = if problems.first() is some(problem) {
+  (body, whole_text) = if problems.first() is some(problem) {
     (Body.damaged("{problem}"), Text(""))
   } else {
     read_body(message)
@@ -41,7 +40,7 @@ pub fn open_letter(envelope: Envelope, councillor: Str, bytes: [u8]) -> Letter {
     message_id: message.headers.get_text("message-id").map(field => without_comments(field)),
     subject: message.headers.get_text("subject") else "",
     body,
-    words,
+    whole_text: Frozen.of(whole_text),
   }
 }
 
@@ -51,7 +50,7 @@ fn without_comments(field: Str) -> Text {
   if ids.is_empty() { field.cut('(').0.trim() } else { ids.map(id => "<{id}>").join("") }
 }
 
-// Returns a letter's `body` and its `words`.
+// Returns a letter's `body` and its `whole_text`.
 fn read_body(message: mime.Part) -> (Body, Text) {
   var text = ""
   for part in message.body_parts(version_to_read(message)) {
@@ -64,21 +63,7 @@ fn read_body(message: mime.Part) -> (Body, Text) {
   }
 
   // A quoted message may run on past a picture, so the parts are put together first.
-  (own_body(text), in_one_line(text))
-}
-
-// Returns the words with one space between them. The marks that begin a quoted or indented line are
-// left out, since wrapping adds more of them.
-pub fn in_one_line(text: Str) -> Text {
-  var line = ""
-  for marked in unicode.words(text) {
-    word = marked.trim_chars(ascii_set(">|"))
-    if word.is_empty() { continue }
-    if not line.is_empty() { line.push(' ') }
-    line.add(word)
-  }
-
-  line
+  (own_body(text), text)
 }
 
 pub fn own_body(text: Str) -> Body {

@@ -4,6 +4,7 @@ part proofs/twice
 import system
 import extra/mbox
 import extra/mime
+import ./copies { Placed, Places, has_same_origin, is_copy, is_full_copy }
 import ./councillors { Councillors }
 import ./email { Envelope, Letter }
 import ./receipt { came_before }
@@ -13,21 +14,23 @@ pub type Mailbox {
   pub readonly letters: List<Letter> = [],
   pub readonly set_aside: List<Envelope> = [],
   pub readonly copies: List<Envelope> = [],
-  seen: Map<Identity, Size> = Map(),  // where each letter is in `letters`, by any copy's identity
+  places: Places = Places.new(),  // where in `letters` each letter and its copies go
 }
-  // `seen` has every letter, so no two letters are copies of each other.
-  claim every at, letter in @letters { @seen.get(identity_of(letter)) == at }
-  claim every letter in @letters { @seen.has(own_identity_of(letter)) }
+  // Each place holds one of the letters that were given it.
+  claim @letters.size == @places.count
+  claim every place, letter in @letters { @places.history.has(Placed { letter, place }) }
 
-  // No message is taken for a copy of one with another councillor or Message-ID.
-  claim every identity, at in @seen {
-    at < @letters.size and identity_of(@letters[at]).origin == identity.origin
+  // None of the others came before it, or had another councillor or Message-ID.
+  claim every filed in @places.history {
+    filed.place < @letters.size
+      and not came_before(filed.letter, @letters[filed.place])
+      and has_same_origin(filed.letter, @letters[filed.place])
   }
 
-// What copies of one letter have in common. The time stands in for a missing Message-ID.
-data Identity { origin: Origin, content: Content }
-data Origin { councillor: Text, message_id: Text?, received_at: Moment? }
-type Content = words(Text) | damage(reason: Text)
+  // No two letters have all the same words.
+  claim every i in 0..@letters.size {
+    every j in 0..i { not is_full_copy(@letters[j], @letters[i]) }
+  }
 
 // The file doesn't end in a line break, so messages, or a part of the last one, may be missing.
 pub data CutShort {}
@@ -87,7 +90,16 @@ fn Mailbox.file(edit self, councillors: Councillors, message: mbox.Message) {
   }
 
   // Each letter keeps the place in which it first appeared.
-  claim every at, held in old @letters { @seen.get(identity_of(held)) == at }
+  claim every filed in old @places.history { @places.history.has(filed) }
+
+  // A councillor's letter is added last just when it's a copy of none that was filed before.
+  claim if letter_in(message, councillors, (old self).message_count() + 1) is some(letter) {
+    if has_copy(old self, letter) {
+      @letters.size == old @letters.size
+    } else {
+      @letters == old @letters + [letter]
+    }
+  }
 
   // A councillor's message is kept from now on, and filing it again changes no letter.
   claim has_message(self, councillors, message)
@@ -100,94 +112,83 @@ fn Mailbox.file(edit self, councillors: Councillors, message: mbox.Message) {
   position = @message_count() + 1
   envelope = Envelope { position, address: email.sender(message), received_at: message.received_at }
   if envelope.address is some(address) and councillors.name_of(address) is some(councillor) {
-    @add_letter(email.open_letter(envelope, councillor, message.bytes))
+    letter = email.open_letter(envelope, councillor, message.bytes)
+    prove letter_in(message, councillors, position) == letter
+    prove if has_message(self, councillors, message) { has_letter(self, letter) }
+    prove if has_letter(self, letter) { has_copy(self, letter) }
+    @add_letter(letter)
   } else {
     @set_aside.push(envelope)
   }
 }
 
+// The letter in a message, if it's from a councillor.
+spec fn letter_in(message: mbox.Message, councillors: Councillors, position: Int) -> Letter? {
+  address = try email.sender(message)
+  councillor = try councillors.name_of(address)
+  envelope = Envelope { position, address, received_at: message.received_at }
+  email.open_letter(envelope, councillor, message.bytes)
+}
+
 // Whether the letter in a message has been filed, if it's from a councillor.
 spec fn has_message(mailbox: Mailbox, councillors: Councillors, message: mbox.Message) -> Bool {
-  address = email.sender(message) else return true
-  councillor = councillors.name_of(address) else return true
-  envelope = Envelope { position: 0, address, received_at: message.received_at }
-  has_letter(mailbox, email.open_letter(envelope, councillor, message.bytes))
+  letter = letter_in(message, councillors, 0) else return true
+  has_letter(mailbox, letter)
 }
 
 spec fn has_letter(mailbox: Mailbox, letter: Letter) -> Bool {
-  mailbox.seen.get(identity_of(letter)) is some(at) and not came_before(letter, mailbox.letters[at])
+  opaque
+  any filed in mailbox.places.history {
+    is_full_copy(filed.letter, letter) and not came_before(letter, mailbox.letters[filed.place])
+  }
+}
+
+spec fn has_copy(mailbox: Mailbox, letter: Letter) -> Bool {
+  opaque
+  any filed in mailbox.places.history { is_copy(filed.letter, letter) }
 }
 
 // Only the first copy to arrive counts. Quotes alone wouldn't stop a second one, since its lines
 // may have gone back to their old figures, or reserves may have grown enough to pay for it.
 fn Mailbox.add_letter(edit self, take letter: Letter) {
-  spec before = old @letters
+  spec before = old self
   spec added = old letter
-  spec original = (old @seen).get(identity_of(added)) else (old @seen).get(own_identity_of(added))
 
-  // A new letter goes last. A copy takes its original's place if it came earlier, and else does
-  // nothing.
-  claim @letters == match original {
-    none => before + [added]
-    some(at) => if came_before(added, before[at]) { before.with_item_at(at, added) } else { before }
+  // A letter that isn't a copy is kept, and goes last.
+  claim if not has_copy(before, added) { is_filed_at(before, self, added, before.letters.size) }
+
+  // A copy goes with a letter that it's a copy of, and if one has all of its words, with that one.
+  claim if has_copy(before, added) {
+    any filed in before.places.history {
+      is_copy(filed.letter, added) and is_filed_at(before, self, added, filed.place)
+    }
   }
 
-  // It's a copy of any letter that has all of its words, and isn't new if one has its own words.
-  claim every at, held in before {
-    if is_copy(held, added) { original == at }
+  claim every filed in before.places.history {
+    if is_full_copy(filed.letter, added) { is_filed_at(before, self, added, filed.place) }
   }
 
-  claim every held in before {
-    if own_identity_of(held) == own_identity_of(added) { original is not none }
-  }
-
-  // `seen` keeps all that it had, and gains this letter's identities and no other.
-  claim @seen.get(identity_of(added)) == (original else before.size)
-  claim every identity, at in old @seen { @seen.get(identity) == at }
-  claim every identity, _ in @seen {
-    (old @seen).has(identity)
-      or identity == identity_of(added)
-      or identity == own_identity_of(added)
-  }
-
-  (identity, own_identity) = (identity_of(letter), own_identity_of(letter))
-  at = @seen.get(identity) else @seen.get(own_identity) else @letters.size
-  @seen[identity] = at
-  if not @seen.has(own_identity) { @seen[own_identity] = at }
-  if at == @letters.size {
+  place = @places.assign(letter)
+  if place == @letters.size {
     @letters.push(letter)
     return
   }
 
   is_earlier = letter.envelope.received_at is some(this)
-    and @letters[at].envelope.received_at is some(other)
+    and @letters[place].envelope.received_at is some(other)
     and this < other
-  later = if is_earlier { replace(edit @letters[at], letter) } else { letter }
+  later = if is_earlier { replace(edit @letters[place], letter) } else { letter }
   @copies.push(later.envelope)
 }
 
-// This goes by all of the words, since wrapping can change which are taken for the sender's own.
-fn identity_of(letter: Letter) -> Identity {
-  Identity {
-    origin: Origin {
-      councillor: letter.councillor,
-      message_id: letter.message_id,
-      received_at: if letter.message_id is none { letter.envelope.received_at } else { none },
-    },
-    content: if letter.body is :damaged(reason) { :damage(reason) } else { :words(letter.words) },
+// A copy takes its original's place if it came earlier, and else changes no letter.
+spec fn is_filed_at(before: Mailbox, after: Mailbox, letter: Letter, place: Size) -> Bool {
+  letters = match before.letters.get(place) {
+    none => before.letters + [letter]
+    some(held) if came_before(letter, held) => before.letters.with_item_at(place, letter)
+    some(_) => before.letters
   }
-}
 
-// Copies may also differ in what isn't read, as when a list adds its footer below a forward.
-fn own_identity_of(letter: Letter) -> Identity {
-  :text(own) = letter.body else return identity_of(letter)
-  Identity { ..identity_of(letter), content: :words(email.in_one_line(own)) }
-}
-
-spec fn is_copy(a: Letter, b: Letter) -> Bool {
-  is_damaged = a.body is :damaged(_) or b.body is :damaged(_)
-  a.councillor == b.councillor
-    and (if is_damaged { a.body == b.body } else { a.words == b.words })
-    and a.message_id == b.message_id
-    and (a.message_id is not none or a.envelope.received_at == b.envelope.received_at)
+  after.letters == letters
+    and after.places.history == before.places.history + [Placed { letter, place }]
 }
