@@ -30,12 +30,15 @@ pub fn split(text: Str) -> List<Word> {
     // Stars around a line are how plain text shows that it was bold. One on its own is a bullet.
     trimmed = unicode.trim(line)
     has_star = trimmed.strip_prefix(star_mark)?.chars.first() is some(c) and c.is_space()
-    var follows = if has_star { Marker.star } else { Marker.nothing }
-    for at, written in unicode.words(trimmed.trim_chars("*")) {
-      word = Word { text: written, starts, follows }
-      follows = if at == 0 { word.marker() } else { :nothing }
+    for at, word in unicode.words(trimmed.trim_chars("*")) {
+      follows: Marker = match at {
+        0 if has_star => :star
+        1 => words[words.size - 1].marker()
+        else => :nothing
+      }
+
+      words.push(Word { text: word, starts, follows })
       starts = :nothing
-      words.push(word)
     }
 
     starts = if starts is :nothing { :line } else { :paragraph }
@@ -49,8 +52,9 @@ const list_marks = ascii_set("0123456789.()-")
 const roman_digits = ascii_set("ivx")
 
 pub fn Word.marker(self) -> Marker {
-  rest = @text.trim_chars(list_marks)
   is_bracketed = @text.ends_with(")")
+  if @text[0].is_letter() and not is_bracketed { return :nothing }  // as most words are
+  rest = @text.trim_chars(list_marks)
   if rest.is_empty() or @text is "•" | "·" | "–" | "—" {
     if not has_digit(@text) { :dash } else if is_bracketed { :bracketed_number } else { :number }
   } else if not (has_letter(@text) or has_digit(@text)) {

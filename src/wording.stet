@@ -104,9 +104,9 @@ fn Words.sees(self, keyword: Str, ahead: Size = 0) -> Bool {
 
 // Returns the figure if the next two words are a quote, such as "(currently 1,200)".
 fn Words.quoted_figure(self, ahead: Size = 0) -> Text? {
-  if not @peek(ahead).lower_ascii().ends_with("(currently") { return none }
   (figure, rest) = @peek(ahead + 1).cut(')')
   if rest is none or not has_digit(figure) { return none }
+  if not @peek(ahead).lower_ascii().ends_with("(currently") { return none }
   figure
 }
 
