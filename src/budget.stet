@@ -3,6 +3,7 @@ part amending
 
 import unicode
 import ./money { Cents }
+import ./spaces
 
 pub type Side = revenue | spending
 
@@ -42,7 +43,7 @@ pub data Unbalanced { revenue: Cents, spending: Cents }
 // Names that differ only in case, spacing or the style of their punctuation mean the same line.
 pub fn key(name: Str) -> Text {
   var typed = ""
-  for c in unicode.words(name).join(" ").chars { typed.push_char(as_typed(c)) }
+  for c in spaces.squeeze(name).chars { typed.push_char(as_typed(c)) }
   unicode.name_key(typed)
 }
 
@@ -54,6 +55,13 @@ fn as_typed(c: Char) -> Char {
     '\u{2010}'..='\u{2015}' => '-'
     else => c
   }
+}
+
+// Returns the bytes in the longest key, which is as far as a search for a line's name has to reach.
+pub fn longest_key_size(lines: Map<Text, Line>) -> Size {
+  var longest: Size = 0
+  for key, _ in lines { longest = max(longest, key.size) }
+  longest
 }
 
 pub fn Budget.adopt(take lines: Map<Text, Line>, reserves: Reserves) -> Budget {

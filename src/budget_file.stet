@@ -1,9 +1,9 @@
 // The budget as a CSV file.
 import csv
-import unicode
 import ./budget { Budget, Line, Reserves, Side }
 import ./money { Cents }
 import ./sheet { Invalid }
+import ./spaces
 
 data Row { line: Text, kind: Text, adopted: Text }
 
@@ -56,7 +56,7 @@ fn add_line(edit lines: Map<Text, Line>, entry: Entry, side: Side) {
 }
 
 fn read_entry(row: Row, number: Int) -> Entry {
-  name = unicode.words(row.line).join(" ")
+  name = spaces.squeeze(row.line)
   if name.is_empty() {
     fail Invalid { reason: "row {number}: the line has no name" }
   }

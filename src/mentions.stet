@@ -17,9 +17,8 @@ pub fn other_line(subject: Str, body: Str, lines: Map<Text, Line>, changes: [Cha
 // A name that's only part of a longer one, as "Roads" is of "Roads - North", isn't a mention of its
 // own line. Otherwise the longer line could never have a plain cut.
 fn named_keys(text: Str, lines: Map<Text, Line>) -> List<Text> {
-  var keys = List<Text>(), longest = 0, named_until = 0
-  for key, _ in lines { longest = max(longest, key.size) }
-
+  var keys = List<Text>(), named_until = 0
+  longest = budget.longest_key_size(lines)
   (starts, ends) = word_edges(text)
   for start in starts {
     further = ends[ends.partition_point(end => end <= max(start, named_until))..]

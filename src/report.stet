@@ -1,7 +1,6 @@
 // The log, and the list of rejections that the clerk reads out.
 import printf
 import time
-import unicode
 import ./budget { Change, Line, Rejection }
 import ./email { Envelope }
 import ./ledger { Entry, Ledger, Reason }
@@ -9,6 +8,7 @@ import ./mailbox { Mailbox }
 import ./money
 import ./receipt
 import ./rulings { Kind, Ruling }
+import ./spaces
 import ./wording
 
 pub fn summary(week: Ledger, mail: Mailbox) -> List<Text> {
@@ -155,7 +155,7 @@ fn because(week: Ledger, reason: Reason) -> Text {
     :against_rules(rejection) => against_rules(week, rejection)
     :superseded_as_written(stale) => against_rules(week, :superseded(stale))
       + " It was reworded by the clerk, but that can't rescue a stale quote, so it's read as written."
-    :out_of_order(why) => " as out of order. The reason is: \"{unicode.words(why).join(" ")}\""
+    :out_of_order(why) => " as out of order. The reason is: \"{spaces.squeeze(why)}\""
   }
 }
 

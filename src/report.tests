@@ -1,3 +1,4 @@
+import unicode
 import ./samples { ann, bo, ledger_of, loaded, mail }
 
 fn log_of(file: Str, ruling_rows: Str? = none) -> Text {

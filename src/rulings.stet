@@ -3,6 +3,7 @@ import csv
 import unicode
 import ./email { Letter }
 import ./sheet { Invalid }
+import ./spaces
 
 pub table Kind   | label: Str       | needs_text: Bool {
   withdrawn      | "withdrawn"      | false
@@ -63,7 +64,7 @@ fn read_ruling(row: Row, row_number: Int) -> Ruling {
   Ruling { kind, text: unicode.trim(row.text) }
 }
 
-fn name_key(name: Str) -> Text { unicode.name_key(unicode.words(name).join(" ")) }
+fn name_key(name: Str) -> Text { unicode.name_key(spaces.squeeze(name)) }
 
 fn invalid(row_number: Int, column: Str, problem: Str) -> Invalid {
   Invalid { reason: "row {row_number}, column {column}: {problem}" }

@@ -43,11 +43,8 @@ fn Words.has_second_source(self, lines: Map<Text, Line>) -> Bool {
 
 // Returns the longest name of a line that begins here and has "to" after it.
 fn Words.line_before_to(self, ahead: Size, lines: Map<Text, Line>) -> Text? {
-  var longest = 0
-  for key, _ in lines { longest = max(longest, key.size) }
-
   // No name has more words than bytes, and a paragraph of prose may have "to" thousands of times.
-  @find_each_to(ahead + 1, min(@end_of_name(ahead), ahead + longest + 1))
+  @find_each_to(ahead + 1, min(@end_of_name(ahead), ahead + budget.longest_key_size(lines) + 1))
     .map(at => @phrase(ahead, at))
     .last_where(name => lines.has(budget.key(name)))
 }
