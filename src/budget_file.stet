@@ -2,7 +2,7 @@
 import csv
 import ./budget { Budget, Line, Reserves, Side }
 import ./money { Cents }
-import ./sheet { Invalid }
+import ./sheet { Invalid, Mistake }
 import ./spaces
 
 data Row { line: Text, kind: Text, adopted: Text }
@@ -21,8 +21,8 @@ data Entry { name: Text, kind: Kind, amount: Cents }
 
 pub fn parse(text: Str) -> Budget {
   var lines = Map<Text, Line>(), reserves = Reserves {}, seen = Set<Kind>()
-  for (number, row) in sheet.rows<Row>(text) {
-    entry = read_entry(row, number)
+  sheet.each_row<Row>(text, row => {
+    entry = read_entry(row)
     if not seen.add(entry.kind) and entry.kind is not :revenue | :spending {
       fail Invalid { reason: "only one row can be of the kind \"{entry.kind.label}\"" }
     }
@@ -34,7 +34,7 @@ pub fn parse(text: Str) -> Budget {
       :to_reserves => reserves.saved = entry.amount
       :reserves => reserves.balance = entry.amount
     }
-  }
+  })
 
   if lines.is_empty() {
     fail Invalid { reason: "it has no revenue or spending lines" }
@@ -55,19 +55,15 @@ fn add_line(edit lines: Map<Text, Line>, entry: Entry, side: Side) {
   lines[key] = Line { name: entry.name, side, adopted: entry.amount, amount: entry.amount }
 }
 
-fn read_entry(row: Row, number: Int) -> Entry {
+fn read_entry(row: Row) -> Entry {
   name = spaces.squeeze(row.line)
-  if name.is_empty() {
-    fail Invalid { reason: "row {number}: the line has no name" }
-  }
-
-  kind = Kind.all.first_where(kind => row.kind.equals_no_case_ascii(kind.label)) else {
-    kinds = Kind.all.map(kind => kind.label).join(", ")
-    fail Invalid { reason: "row {number}: the kind \"{row.kind}\" isn't one of {kinds}" }
+  if name.is_empty() { fail Mistake { problem: "the line has no name" } }
+  kind = sheet.choose(row.kind, Kind.all, kind => kind.label) catch e {
+    fail Mistake { problem: "the kind {e.problem}" }
   }
 
   amount = money.parse(row.adopted)
-    else fail Invalid { reason: "row {number}: \"{row.adopted}\" isn't an amount such as 1,200.50" }
+    else fail Mistake { problem: "\"{row.adopted}\" isn't an amount such as 1,200.50" }
 
   Entry { name, kind, amount }
 }

@@ -1,6 +1,6 @@
 // The list of who may send an amendment.
 import csv
-import ./sheet { Invalid }
+import ./sheet { Invalid, Mistake }
 
 pub type Councillors { names: Map<Text, Text> }  // by address, in lower case
 
@@ -11,22 +11,16 @@ Row is csv.Csv
 // A councillor who has several addresses has a row for each.
 pub fn parse(text: Str) -> Councillors {
   var names = Map<Text, Text>()
-  for (number, row) in sheet.rows<Row>(text) {
-    if row.name.is_empty() {
-      fail Invalid { reason: "row {number}: the councillor has no name" }
-    }
-
+  sheet.each_row<Row>(text, row => {
+    if row.name.is_empty() { fail Mistake { problem: "the councillor has no name" } }
     if not is_bare_address(row.address) {
-      fail Invalid { reason: "row {number}: \"{row.address}\" isn't one email address" }
+      fail Mistake { problem: "\"{row.address}\" isn't one email address" }
     }
 
     address = row.address.lower_ascii()
-    if names.has(address) {
-      fail Invalid { reason: "row {number}: {address} is listed twice" }
-    }
-
+    if names.has(address) { fail Mistake { problem: "{address} is listed twice" } }
     names[address] = row.name
-  }
+  })
 
   if names.is_empty() { fail Invalid { reason: "it lists nobody" } }
   Councillors { names }

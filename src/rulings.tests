@@ -1,5 +1,6 @@
 import ./receipt
 import ./samples { ann, bo, loaded, mail, rulings_heading }
+import ./sheet { Invalid }
 
 // Ann's letter is amendment 1, though Bo's comes first in the file.
 fn letters() -> List<Letter> {
