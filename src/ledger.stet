@@ -11,11 +11,11 @@ import ./rulings { Ruling, Rulings }
 import ./wording
 
 // Amendments are numbered from 1, so amendment n is `entries[n - 1]`.
-pub data Ledger {
-  budget: Budget,
-  entries: List<Entry> = [],
-  accepted_without_rulings: List<Bool>? = none,  // for each entry, if the clerk gave a rulings file
-}
+pub data Ledger { budget: Budget, entries: List<Entry> = [], rulings_file: RulingsFile = :absent }
+
+// A file is given even if it has no rows. It says for each entry if it's accepted without that
+// file.
+pub type RulingsFile = absent | given(accepted_without: List<Bool>)
 
 pub data Entry { letter: Letter, ruling: Ruling?, outcome: Outcome }
 
@@ -56,7 +56,7 @@ fn decide_week(adopted: Budget, letters: [Letter], given: Rulings?) -> Ledger {
   by_number = given else return unruled
   Ledger {
     ..decide_in_turn(adopted, letters, by_number),
-    accepted_without_rulings: unruled.entries.map(entry => entry.is_accepted()),
+    rulings_file: :given(unruled.entries.map(entry => entry.is_accepted())),
   }
 }
 
@@ -186,8 +186,8 @@ pub fn Ledger.rejected_count(self) -> Int { @entries.count(entry => entry.outcom
 
 // Whether the rulings changed whether this amendment is accepted.
 pub fn Ledger.is_reversed(self, number: Int) -> Bool {
-  without = @accepted_without_rulings else return false
-  without[number - 1] != @entries[number - 1].is_accepted()
+  :given(accepted_without) = @rulings_file else return false
+  accepted_without[number - 1] != @entries[number - 1].is_accepted()
 }
 
 pub fn Ledger.is_affected(self, number: Int) -> Bool {

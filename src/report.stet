@@ -13,7 +13,7 @@ import ./wording
 
 pub fn summary(week: Ledger, mail: Mailbox) -> List<Text> {
   var lines: List<Text> = [results_summary(week, mail)]
-  if week.accepted_without_rulings is not none { lines.push(rulings_summary(week)) }
+  if week.rulings_file is :given(_) { lines.push(rulings_summary(week)) }
   lines
 }
 
@@ -71,7 +71,7 @@ fn details(week: Ledger, entry: Entry) -> List<Text> {
   if entry.ruling is some(ruling) { lines.append(ruling_lines(ruling)) }
   match entry.outcome {
     :undecided => lines.push("Neither accepted nor rejected.")
-    :rejected(reason) => lines.push("Rejected{because(week, reason)}")
+    :rejected(reason) => lines.push(explain(week, reason).sentences("Rejected"))
     :accepted(changes, transfer, total) => {
       lines.push("Accepted.")
       for change in changes {
@@ -115,7 +115,7 @@ pub fn rejections(week: Ledger) -> Text {
   var paragraphs = List<Text>()
   for at, entry in week.entries {
     :rejected(reason) = entry.outcome else continue
-    var paragraph = "{title(at + 1, entry)}, is rejected{because(week, reason)}"
+    var paragraph = explain(week, reason).sentences("{title(at + 1, entry)}, is rejected")
     if entry.ruling?.kind == :reworded and reason is not :superseded_as_written(_) {
       paragraph.add(" It was reworded by the clerk.")
     }
@@ -144,40 +144,76 @@ fn page(lines: [Text]) -> Text {
   lines.map(line => "{printf.replace_control_chars(line)}\n").join("")
 }
 
-// Returns the words that follow "rejected".
-fn because(week: Ledger, reason: Reason) -> Text {
+// `why` is whole sentences.
+data Explanation { ground: Ground? = none, why: Text }
+
+// What an amendment is said to be rejected as.
+table Ground   | label: Str {
+  unreadable   | "unreadable"
+  unclear      | "unclear"
+  superseded   | "superseded"
+  unbalanced   | "unbalanced"
+  out_of_order | "out of order"
+}
+
+// `opening` is the words up to and including "rejected".
+fn Explanation.sentences(self, opening: Str) -> Text {
+  if @ground is some(ground) { "{opening} as {ground.label}. {@why}" } else { "{opening}. {@why}" }
+}
+
+fn explain(week: Ledger, reason: Reason) -> Explanation {
   match reason {
-    :damaged(why) => " as unreadable. The message is damaged: {why}."
-    :unclear_author(line) => " as unclear. The figures at or below \"{line}\" may be part of it, or may be from an earlier message."
-    :unclear(problem) => " as unclear. {unclear(problem)}"
-    :uncut_line(name) => " as unclear. It names {name}, but doesn't cut that line."
-      + " The councillor should write a move, or end the cut with \"to reserves\"."
-    :against_rules(rejection) => against_rules(week, rejection)
-    :superseded_as_written(stale) => against_rules(week, :superseded(stale))
-      + " It was reworded by the clerk, but that can't rescue a stale quote, so it's read as written."
-    :out_of_order(why) => " as out of order. The reason is: \"{spaces.squeeze(why)}\""
+    :damaged(how) => Explanation { ground: :unreadable, why: "The message is damaged: {how}." }
+    :unclear_author(line) => unclear(
+      "The figures at or below \"{line}\" may be part of it, or may be from an earlier message."
+    )
+    :unclear(problem) => unclear(explain_wording(problem))
+    :uncut_line(name) => unclear(
+      "It names {name}, but doesn't cut that line."
+        + " The councillor should write a move, or end the cut with \"to reserves\"."
+    )
+    :against_rules(rejection) => explain_rule(week, rejection)
+    :superseded_as_written(stale) => {
+      var explanation = explain_rule(week, :superseded(stale))
+      explanation.why.add(
+        " It was reworded by the clerk, but that can't rescue a stale quote, so it's read as written."
+      )
+      explanation
+    }
+    :out_of_order(text) => Explanation {
+      ground: :out_of_order,
+      why: "The reason is: \"{spaces.squeeze(text)}\"",
+    }
   }
 }
 
-fn against_rules(week: Ledger, rejection: Rejection) -> Text {
+fn unclear(take why: Text) -> Explanation { Explanation { ground: :unclear, why } }
+
+fn explain_rule(week: Ledger, rejection: Rejection) -> Explanation {
   match rejection {
-    :superseded(stale) =>
-      " as superseded. {stale.map(quote => superseded(week, quote.change, quote.line)).join(" ")}"
-    :unknown_line(name) => ". The budget has no revenue or spending line called \"{name}\"."
-    :below_zero(change, line) => {
-      ". It takes {money.text(-change.by)} from {line.name}, which holds only {money.text(line.amount)}."
+    :superseded(stale) => Explanation {
+      ground: :superseded,
+      why: stale.map(quote => explain_quote(week, quote.change, quote.line)).join(" "),
     }
-    :unbalanced(totals) => {
-      " as unbalanced. It would leave revenue at {money.text(totals.revenue)}"
-        + " and spending at {money.text(totals.spending)}."
+    :unknown_line(name) => Explanation {
+      why: "The budget has no revenue or spending line called \"{name}\".",
     }
-    :reserves_too_low(balance, needed) => {
-      ". It draws {money.text(needed)} from reserves, which hold only {money.text(balance)}."
+    :below_zero(change, line) => Explanation {
+      why: "It takes {money.text(-change.by)} from {line.name},"
+        + " which holds only {money.text(line.amount)}.",
+    }
+    :unbalanced(totals) => Explanation {
+      ground: :unbalanced,
+      why: "It would leave revenue at {money.text(totals.revenue)}"
+        + " and spending at {money.text(totals.spending)}.",
+    }
+    :reserves_too_low(balance, needed) => Explanation {
+      why: "It draws {money.text(needed)} from reserves, which hold only {money.text(balance)}.",
     }
   }
 }
 
-fn superseded(week: Ledger, change: Change, line: Line) -> Text {
+fn explain_quote(week: Ledger, change: Change, line: Line) -> Text {
   quote = "It quotes {money.text(change.quoted)} for {line.name}"
   figure = money.text(line.amount)
   number = line.changed_by
@@ -187,7 +223,7 @@ fn superseded(week: Ledger, change: Change, line: Line) -> Text {
   "{quote}, but amendment {number}, from {mover}, changed that line to {figure}."
 }
 
-fn unclear(problem: wording.Problem) -> Text {
+fn explain_wording(problem: wording.Problem) -> Text {
   match problem {
     :no_instruction => "It has no instruction to move, cut or add an amount."
     :bad_amount(word) => "\"{word}\" isn't an amount such as 1,200.50."
