@@ -1,24 +1,8 @@
 // Whole letters as mail programs send them, and what they do to the budget.
-import ./report
-import ./samples { ann, ledger_of, loaded, mail, wrapped }
-
-// Returns the figures of Parks and Library after one letter.
-fn figures(body: Str, headers: Str = "") -> (Int, Int) {
-  week = ledger_of(mail(ann, "09:00", body, headers))
-
-  // These letters name Library, and a rejection just for that would hide a half that was missed.
-  expect week.entries[0].outcome is not :rejected(:uncut_line(_))
-  lines = week.budget.lines
-  (Int(lines["parks"].amount / 100), Int(lines["library"].amount / 100))
+import ./samples {
+  Effect, Width, ann, announcement, effect_of, effect_of_html, half_addition, half_cut, ledger_of,
+  loaded, mail, wrapped,
 }
-
-fn announcement(body: Str, headers: Str = "") -> Text {
-  report.rejections(ledger_of(mail(ann, "09:00", body, headers)))
-}
-
-const unchanged = (600, 400)
-const cut = "Cut 5 from Parks (currently 600).\n"
-const addition = "Add 5 to Library (currently 400).\n"
 
 test "a councillor who answers a resident's proposal doesn't move it" {
   opening = each(
@@ -27,13 +11,13 @@ test "a councillor who answers a resident's proposal doesn't move it" {
     "From: Eve <eve@else.example> on behalf of Friends\n<f@else.example>\nSent: Monday\nTo: Ann",
     "Von: Eve Smith\nGesendet: Montag\nAn: Ann Lee\nBetreff: Parks",
   )
-  expect figures("I can't support this.\n\n{opening}\n\n{cut}") == unchanged
+  expect effect_of("I can't support this.\n\n{opening}\n\n{half_cut}") == :rejected
 }
 
 test "a sender's own headings don't hide the rest of the amendment" {
-  expect figures("{cut}From: Parks\nTo: Library\nAmount: 5\n{addition}") == unchanged
-  expect figures("{cut}Email: {ann}\nPhone: 555\nWard: 3\n\nAdd 5 to Library.") == unchanged
-  expect not announcement("From: Ann Lee\nTo: The Clerk\nDate: 4 January\n\n{cut}")
+  expect effect_of("{half_cut}From: Parks\nTo: Library\nAmount: 5\n{half_addition}") == :rejected
+  expect effect_of("{half_cut}Email: {ann}\nPhone: 555\nWard: 3\n\nAdd 5 to Library.") == :rejected
+  expect not announcement("From: Ann Lee\nTo: The Clerk\nDate: 4 January\n\n{half_cut}")
     .contains("It has no instruction")
 }
 
@@ -82,11 +66,12 @@ fn Header.text(self) -> Text {
     .join(if @is_double_spaced { "\n\n" } else { "\n" })
 }
 
-type Width = Int where 40 <= it <= 100
+// The widths that mail programs really use.
+type MailWidth = Int where 40 <= it <= 100
 
 test "an earlier message is never applied, however it's introduced" (
   opening: Opening,
-  width: Width,
+  width: MailWidth,
   has_own_cut: Bool,
 ) {
   introduction = match opening {
@@ -94,10 +79,10 @@ test "an earlier message is never applied, however it's introduced" (
     :line(line) => Text(line.text)
   }
 
-  own = if has_own_cut { cut } else { "I object.\n" }
+  own = if has_own_cut { half_cut } else { "I object.\n" }
   earlier = "Cut 7 from Library (currently 400)."
-  got = figures(wrapped("{own}\n{introduction}\n\n{earlier}", width))
-  expect got == unchanged or (has_own_cut and got == (595, 400))
+  got = effect_of(wrapped("{own}\n{introduction}\n\n{earlier}", width))
+  expect got == :rejected or (has_own_cut and got == :applied(595, 400))
 }
 
 table Heading | text: Str {
@@ -117,35 +102,39 @@ test "no heading of the sender's own lets half of a letter through" (
   is_quoted: Bool,
 ) {
   between = headings.map(heading => "{heading.text}\n").join("")
-  got = figures("{cut}{between}{if is_quoted { addition } else { "Add 5 to Library." }}")
-  expect got == unchanged or (is_quoted and got == (595, 405))
+  got = effect_of(
+    "{half_cut}{between}{if is_quoted { half_addition } else { "Add 5 to Library." }}"
+  )
+  expect got == :rejected or (is_quoted and got == :applied(595, 405))
 }
 
-fn figures_in_html(page: Str) -> (Int, Int) { figures(page, "Content-Type: text/html\n") }
-
 // Most mail has both versions, and the plain one has the same words with no formatting.
-fn figures_in_both(plain: Str, page: Str) -> (Int, Int) {
-  figures(
+fn effect_of_both(plain: Str, page: Str) -> Effect {
+  effect_of(
     "--b\n\n{plain}\n--b\nContent-Type: text/html\n\n{page}\n--b--",
     "Content-Type: multipart/alternative; boundary=b\n",
   )
 }
 
 test "what a councillor struck out isn't applied" {
-  expect figures_in_both(
+  expect effect_of_both(
     "Cut 56 from Parks (currently 600).",
     "Cut <s>5</s>6 from Parks (currently 600).",
-  ) == (594, 400)
-  expect figures_in_html("{cut}<br><span style='text-decoration: line-through'>{addition}</span>")
-    == (595, 400)
+  ) == :applied(594, 400)
+  expect effect_of_html(
+    "{half_cut}<br><span style='text-decoration: line-through'>{half_addition}</span>"
+  ) == :applied(595, 400)
 }
 
-test "HTML's layout doesn't change an amendment" {
-  expect figures_in_html("{cut}<blockquote style='margin:0 0 0 40px'>{addition}</blockquote>")
-    == unchanged
-  expect figures_in_html("Cut 5<sup>1</sup> from Parks (currently 600).") == unchanged
-  expect figures_in_html("<h4>{cut.trim()}</h4><h4>{addition}</h4>") == (595, 405)
-  expect figures_in_both("", cut) == (595, 400)
+test "an indented instruction, or a raised digit beside an amount, is rejected and not guessed at" {
+  indented = "<blockquote style='margin:0 0 0 40px'>{half_addition}</blockquote>"
+  expect effect_of_html(half_cut + indented) == :rejected
+  expect effect_of_html("Cut 5<sup>1</sup> from Parks (currently 600).") == :rejected
+}
+
+test "instructions in headings are read, and so is HTML whose plain version is blank" {
+  expect effect_of_html("<h4>{half_cut.trim()}</h4><h4>{half_addition}</h4>") == :applied(595, 405)
+  expect effect_of_both("", half_cut) == :applied(595, 400)
 }
 
 table Markup      | open: Str                               | close: Str                          | is_seen: Bool {
@@ -177,8 +166,9 @@ test "the instructions that are applied are those that the clerk sees as the sen
     if markup.is_seen { seen += 1 << at }
   }
 
-  got = if has_plain_version { figures_in_both(plain, page) } else { figures_in_html(page) }
-  expect got == (600 - seen, 400) or (markups.has(:indented) and got == unchanged)
+  got = if has_plain_version { effect_of_both(plain, page) } else { effect_of_html(page) }
+  expected: Effect = if seen == 0 { :rejected } else { :applied(600 - seen, 400) }
+  expect got == expected or (markups.has(:indented) and got == :rejected)
 }
 
 test "a cut isn't made without another half that's malformed" {
@@ -192,7 +182,7 @@ test "a cut isn't made without another half that's malformed" {
     "*Add* 5 to Library.",
     "Transfer 5 to Library.",
   )
-  expect figures("{cut}{half}") == unchanged
+  expect effect_of("{half_cut}{half}") == :rejected
 }
 
 test "a condition isn't lost where the mail program wrapped the line" {
@@ -202,7 +192,7 @@ test "a condition isn't lost where the mail program wrapped the line" {
     "\n- Half of it to reserves.",
     "... unless it's late.",
   )
-  expect figures("Cut 5 from Parks (currently 600){rest}") == unchanged
+  expect effect_of("Cut 5 from Parks (currently 600){rest}") == :rejected
 }
 
 table Keyword | word: Str   | casts_doubt: Bool {
@@ -261,7 +251,6 @@ data LeadIn {
 }
 
 type LeadIns = List<LeadIn?> where 1 <= it.size <= 3
-type AnyWidth = Int where 1 <= it <= 80
 
 fn LeadIn.text(self) -> Text {
   word = if @in_capitals { @keyword.word.upper_ascii() } else { Text(@keyword.word) }
@@ -270,7 +259,7 @@ fn LeadIn.text(self) -> Text {
 
 test "a letter is carried out just when no instruction's lead-in casts doubt on it" (
   lead_ins: LeadIns,
-  width: AnyWidth,
+  width: Width,
 ) {
   var letter = "", total = 0, doubts = List<Keyword>()
   for at, lead_in in lead_ins {
@@ -290,10 +279,10 @@ test "a letter is carried out just when no instruction's lead-in casts doubt on 
 
   sent = wrapped(letter, width)
   if doubts.first() is some(keyword) {
-    expect figures(sent) == unchanged
+    expect effect_of(sent) == :rejected
     expect announcement(sent).contains("leads into an instruction says \"{keyword.word}\"")
   } else {
-    expect figures(sent) == (600 - total, 400)
+    expect effect_of(sent) == :applied(600 - total, 400)
   }
 }
 
@@ -309,10 +298,10 @@ table Break    | text: Str                  | is_html: Bool {
   empty_block  | "</div><p>&nbsp;</p><div>" | true
 }
 
-// Returns the figures after a letter that has this break in place of each ¶.
-fn figures_with(gap: Break, letter: Str) -> (Int, Int) {
+// Returns the effect of a letter that has this break in place of each ¶.
+fn effect_with(gap: Break, letter: Str) -> Effect {
   text = letter.replace("¶", gap.text)
-  if gap.is_html { figures_in_html("<div>{text}</div>") } else { figures(text) }
+  if gap.is_html { effect_of_html("<div>{text}</div>") } else { effect_of(text) }
 }
 
 table Order | words: Str {
@@ -355,7 +344,7 @@ test "an instruction isn't carried out without the rest of its sentence, however
   condition: Condition,
   gap: Break,
 ) {
-  expect figures_with(gap, "{order.words}{pause.mark}¶{condition.words}") == unchanged
+  expect effect_with(gap, "{order.words}{pause.mark}¶{condition.words}") == :rejected
 }
 
 test "an instruction isn't carried out without the start of its sentence, either" (
@@ -363,7 +352,7 @@ test "an instruction isn't carried out without the start of its sentence, either
   order: Order,
   gap: Break,
 ) {
-  expect figures_with(gap, "{objection.words}¶{order.words.lower_ascii()}.") == unchanged
+  expect effect_with(gap, "{objection.words}¶{order.words.lower_ascii()}.") == :rejected
 }
 
 // What may stand above an instruction that begins with a small letter.
@@ -398,24 +387,24 @@ test "an instruction that's a whole sentence is carried out, however it's laid o
   apart = if gap is :block { "<br><br>" } else { "¶¶" }
   order = "{if is_small { "cut" } else { "Cut" }} 5 from Parks (currently 600)"
   letter = "{preamble.words}{order}{sequel.words.replace("¶¶", apart)}"
-  expect figures_with(gap, letter) == (595, 400)
+  expect effect_with(gap, letter) == :applied(595, 400)
 }
 
 test "an item of an HTML list follows a bullet" {
   (open, close) = each(("<li>", "</li>"), ("\n<li>\n<p>", "</p>"), ("<li><ul><li><b>", "</b></ul>"))
-  items = "{open}{cut.lower_ascii()}{close}{open}{addition.lower_ascii()}{close}"
-  expect figures_in_html("<p>Dear Clerk,</p><ul>{items}</ul>") == (595, 405)
-  expect figures_in_html("{cut}<blockquote>{open}add 5 to Library.{close}</blockquote>")
-    == unchanged
+  items = "{open}{half_cut.lower_ascii()}{close}{open}{half_addition.lower_ascii()}{close}"
+  expect effect_of_html("<p>Dear Clerk,</p><ul>{items}</ul>") == :applied(595, 405)
+  expect effect_of_html("{half_cut}<blockquote>{open}add 5 to Library.{close}</blockquote>")
+    == :rejected
 }
 
 test "an indented order isn't lost below an instruction that has no full stop" {
   indented = "<blockquote>{each("", "<br>")}add 5 to Library.</blockquote>"
-  expect figures_in_html("Cut 5 from Parks (currently 600){each("", ",")}{indented}") == unchanged
+  expect effect_of_html("Cut 5 from Parks (currently 600){each("", ",")}{indented}") == :rejected
 }
 
 test "a lead-in casts doubt across any break in its sentence" (gap: Break) {
-  expect figures_with(gap, "I oppose¶the following:¶{cut}") == unchanged
+  expect effect_with(gap, "I oppose¶the following:¶{half_cut}") == :rejected
 }
 
 table Verb | word: Str {
@@ -483,8 +472,8 @@ test "a sentence that opens with an order and a figure fails the letter, whateve
 
   // A greeting is only one at the top of a letter.
   is_first = comes_first or threshold is :greeting | :polite
-  letter = if is_first { "{other}¶{cut}" } else { "{cut}¶{other}" }
-  expect figures_with(gap, letter) == unchanged
+  letter = if is_first { "{other}¶{half_cut}" } else { "{half_cut}¶{other}" }
+  expect effect_with(gap, letter) == :rejected
 }
 
 table Clause | words: Str {
@@ -519,7 +508,7 @@ test "an order in the middle of a sentence is passed over, wherever the line is 
     broken
   }
 
-  expect figures_with(gap, "{sentence}¶{cut}") == (595, 400)
+  expect effect_with(gap, "{sentence}¶{half_cut}") == :applied(595, 400)
 }
 
 // What may stand beside an instruction. Wrapping changes which of these words are taken for the
@@ -548,7 +537,7 @@ table Id  | field: Str {
 }
 
 // `marks_quotes` says whether each piece of a quoted line gets a > when it's wrapped.
-data Delivery { width: AnyWidth, spacing: Spacing, marks_quotes: Bool, id: Id, is_early: Bool }
+data Delivery { width: Width, spacing: Spacing, marks_quotes: Bool, id: Id, is_early: Bool }
 type Deliveries = List<Delivery> where 1 <= it.size <= 4
 
 fn Delivery.body(self, text: Str) -> Text {
@@ -595,8 +584,8 @@ test "a letter with other words, or with its words in another order, isn't a cop
 test "a letter is a copy if only what it quotes is different" {
   quotation = each("> It's too much.", "-----Original Message-----\nIt's too much.")
   id = "Message-ID: <1@t>\n"
-  file = mail(ann, "09:00", "{cut}{quotation}", id)
-    + mail(ann, "10:00", "{cut}{quotation} Sent by the list.", id)
+  file = mail(ann, "09:00", "{half_cut}{quotation}", id)
+    + mail(ann, "10:00", "{half_cut}{quotation} Sent by the list.", id)
   expect loaded(file).letters.size == 1
 }
 

@@ -1,7 +1,4 @@
-import ./budget_file
-import ./ledger
-import ./report
-import ./samples { ann, loaded, mail, wrapped }
+import ./samples { Width, announcement, wrapped }
 
 table Item | title: Str        | as_mailed: Str {
   roads    | "Roads"           | "roads"
@@ -11,12 +8,11 @@ table Item | title: Str        | as_mailed: Str {
   tax      | "Property tax"    | "Property Tax"
 }
 
-// Returns what's read out after one letter. Each spending line holds 100.
-fn announcement(body: Str, subject: Str = "") -> Text {
+// Returns what's read out after one letter, when each spending line holds 100.
+fn read_out(body: Str, subject: Str = "") -> Text {
   rows = Item.all.filter(item => item is not :tax).map(item => "{item.title},spending,100\n")
-  adopted = budget_file.parse("line,kind,adopted\nProperty tax,revenue,400\n{rows.join("")}")
-  headers = "Subject: {subject}\nContent-Type: text/plain; charset=utf-8\n"
-  report.rejections(ledger.apply(adopted, loaded(mail(ann, "09:00", body, headers))))
+  adopted = "line,kind,adopted\nProperty tax,revenue,400\n{rows.join("")}"
+  announcement(body, "Subject: {subject}\nContent-Type: text/plain; charset=utf-8\n", adopted)
 }
 
 const accepted = "No amendment was rejected.\n"
@@ -54,7 +50,6 @@ fn Mention.named(self) -> Item? {
 
 type Mentions = List<Mention> where it.size <= 3
 type Cuts = List<Item> where 1 <= it.size <= 2, not it.has(:tax)
-type Width = Int where 1 <= it <= 80
 
 test "a plain cut is accepted just when its letter names no line that it doesn't cut" (
   cuts: Cuts,
@@ -78,7 +73,7 @@ test "a plain cut is accepted just when its letter names no line that it doesn't
   }
 
   uncut = mentions.filter_map(mention => mention.named()).filter(item => not cuts.has(item))
-  heard = announcement(body, subject)
+  heard = read_out(body, subject)
   if says_to_reserves or uncut.is_empty() {
     expect heard == accepted
   } else {
@@ -87,25 +82,25 @@ test "a plain cut is accepted just when its letter names no line that it doesn't
 }
 
 test "a name inside a longer one isn't a mention of its own line" {
-  expect announcement("Cut 1 from Roads - North (currently 100).") == accepted
-  expect announcement("Cut 1 from Aid (East) (currently 100).\nIt's for Roads - North")
+  expect read_out("Cut 1 from Roads - North (currently 100).") == accepted
+  expect read_out("Cut 1 from Aid (East) (currently 100).\nIt's for Roads - North")
     .contains("It names Roads - North, but")
-  expect announcement("Cut 1 from Roads - North (currently 100).\nRoads needs it.")
+  expect read_out("Cut 1 from Roads - North (currently 100).\nRoads needs it.")
     .contains("It names Roads, but")
 }
 
 test "a subject is decoded, and a name doesn't run on from it into the body" {
   cut = "Cut 1 from Roads (currently 100)."
-  expect announcement(cut, "=?utf-8?Q?Children=27s_caf=C3=A9?=").contains("It names Children's")
-  expect announcement("Tax is high.\n{cut}", "Property") == accepted
+  expect read_out(cut, "=?utf-8?Q?Children=27s_caf=C3=A9?=").contains("It names Children's")
+  expect read_out("Tax is high.\n{cut}", "Property") == accepted
 }
 
 test "a stale quote is still superseded, and what isn't a plain cut is decided as ever" {
   aside = "\nIt's for the children's café."
-  expect announcement("Cut 1 from Roads (currently 99).{aside}").contains("as superseded.")
-  expect announcement("Cut 1 from Zoo (currently 9).{aside}").contains("line called \"Zoo\"")
+  expect read_out("Cut 1 from Roads (currently 99).{aside}").contains("as superseded.")
+  expect read_out("Cut 1 from Zoo (currently 9).{aside}").contains("line called \"Zoo\"")
 
   tax_cut = "Cut 1 from Property tax (currently 400)."
-  expect announcement(tax_cut + aside).contains("as unbalanced.")
-  expect announcement("{tax_cut}\nCut 1 from Roads (currently 100).{aside}") == accepted
+  expect read_out(tax_cut + aside).contains("as unbalanced.")
+  expect read_out("{tax_cut}\nCut 1 from Roads (currently 100).{aside}") == accepted
 }

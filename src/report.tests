@@ -5,8 +5,8 @@ fn log_of(file: Str, ruling_rows: Str? = none) -> Text {
   log(ledger_of(file, ruling_rows), loaded(file))
 }
 
-// Bo's letter comes after one of Ann's, which is accepted.
-fn announcement(body: Str, headers: Str = "") -> Text {
+// Returns what follows "rejected" for Bo's letter, which comes after an accepted one of Ann's.
+fn second_reason(body: Str, headers: Str = "") -> Text {
   file = mail(ann, "09:00", "Cut 10 from Parks (currently 600)") + mail(bo, "10:00", body, headers)
   rejections(ledger_of(file)).trim_prefix("Amendment 2, from Bo Diaz, is rejected").trim()
 }
@@ -50,40 +50,40 @@ test "the log shows each amendment with its effect, and nothing that a stranger 
 }
 
 test "each rejection gives its reason" {
-  expect announcement("Cut 1 from Parks (currently 600)")
+  expect second_reason("Cut 1 from Parks (currently 600)")
     == "as superseded. It quotes 600.00 for Parks, but amendment 1, from Ann Lee, changed that line to 590.00."
-  expect announcement("Cut 1 from Library (currently 40)")
+  expect second_reason("Cut 1 from Library (currently 40)")
     == "as superseded. It quotes 40.00 for Library, but the adopted figure is 400.00, and no earlier amendment changed it."
-  expect announcement("Add 0.01 to Library (currently 400)")
+  expect second_reason("Add 0.01 to Library (currently 400)")
     == "as unbalanced. It would leave revenue at 1,000.00 and spending at 1,000.01."
-  expect announcement("Cut 400.01 from Library (currently 400)")
+  expect second_reason("Cut 400.01 from Library (currently 400)")
     == ". It takes 400.01 from Library, which holds only 400.00."
-  expect announcement("Add 60.01 to Library (currently 400) from reserves")
+  expect second_reason("Add 60.01 to Library (currently 400) from reserves")
     == ". It draws 60.01 from reserves, which hold only 60.00."
-  expect announcement("Cut 1 from Zoo (currently 5)")
+  expect second_reason("Cut 1 from Zoo (currently 5)")
     == `. The budget has no revenue or spending line called "Zoo".`
-  expect announcement("Cut 1 from Library")
+  expect second_reason("Cut 1 from Library")
     == `as unclear. It doesn't quote a figure for "Library", as in "(currently 1,200.50)".`
-  expect announcement("Q3V0", "Content-Transfer-Encoding: rot13\n")
+  expect second_reason("Q3V0", "Content-Transfer-Encoding: rot13\n")
     == "as unreadable. The message is damaged: a part's Content-Transfer-Encoding isn't known."
-  expect announcement("Cut 1 from Parks (currently 590)") == "No amendment was rejected."
+  expect second_reason("Cut 1 from Parks (currently 590)") == "No amendment was rejected."
 }
 
 test "each mistake in the wording is explained" {
   cut = "Cut 1 from Library (currently 400)"
-  expect announcement("Cut 1,0 from Library (currently 400)")
+  expect second_reason("Cut 1,0 from Library (currently 400)")
     == `as unclear. "1,0" isn't an amount such as 1,200.50.`
-  expect announcement("Do not {cut}")
+  expect second_reason("Do not {cut}")
     == "as unclear. It quotes 400 outside any instruction to move, cut or add an amount."
-  expect announcement("{cut}.\nThen add 1 to Parks.")
+  expect second_reason("{cut}.\nThen add 1 to Parks.")
     == `as unclear. It says "add 1 to", but not as an instruction that starts a line and quotes a figure.`
-  expect announcement("Move 1 from Library (currently 400)")
+  expect second_reason("Move 1 from Library (currently 400)")
     == `as unclear. An instruction lacks the word "to" before a line's name.`
-  expect announcement("Move 1 to Parks (currently 590) from Library (currently 400)")
+  expect second_reason("Move 1 to Parks (currently 590) from Library (currently 400)")
     == `as unclear. After "Move 1", an instruction should go straight on with "from" and a line's name.`
-  expect announcement("{cut}\nEmail: {bo}\nPhone: 555\nWard: 3\nAdd 1 to Parks (currently 590)")
+  expect second_reason("{cut}\nEmail: {bo}\nPhone: 555\nWard: 3\nAdd 1 to Parks (currently 590)")
     == `as unclear. The figures at or below "Email: bo@town.example" may be part of it, or may be from an earlier message.`
-  expect announcement("{cut} unless")
+  expect second_reason("{cut} unless")
     == `as unclear. An instruction should have ended before "unless".`
 }
 
@@ -120,7 +120,7 @@ test "copies are listed in the file's order" {
 }
 
 test "a rejection names the amendment that changed a line, though another quote is wrong too" {
-  expect announcement("Move 1 from Library (currently 40) to Parks (currently 600)")
+  expect second_reason("Move 1 from Library (currently 40) to Parks (currently 600)")
     == "as superseded. It quotes 40.00 for Library, but the adopted figure is 400.00, and no earlier amendment changed it."
       + " It quotes 600.00 for Parks, but amendment 1, from Ann Lee, changed that line to 590.00."
 }

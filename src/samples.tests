@@ -4,6 +4,7 @@ import ./councillors
 import ./ledger
 import ./mailbox
 import ./receipt
+import ./report
 import ./rulings
 
 pub const ann = "ann@town.example"
@@ -34,6 +35,10 @@ pub const adopted_budget = """
 
   """
 
+// The two halves of a move, which fit `adopted_budget`.
+pub const half_cut = "Cut 5 from Parks (currently 600).\n"
+pub const half_addition = "Add 5 to Library (currently 400).\n"
+
 // A budget of a more likely size, and then some instructions that fit it.
 pub const town_budget = """
   line,kind,adopted
@@ -53,18 +58,46 @@ pub const parks_move = "Move 5,000 from Parks (currently 120,000) to Library (cu
 pub const roads_and_parks = "Roads (currently 800,000) and Parks (currently 120,000)"
 pub const to_library = "to Library (currently 80,000)."
 
-// Runs a mailbox against `adopted_budget`, with the rows of a rulings file if there is one.
-pub fn ledger_of(file: Str, ruling_rows: Str? = none) -> ledger.Ledger {
+// Runs a mailbox against a budget, with the rows of a rulings file if there is one.
+pub fn ledger_of(
+  file: Str,
+  ruling_rows: Str? = none,
+  budget: Str = adopted_budget,
+) -> ledger.Ledger {
   week = loaded(file)
-  given =
-    ruling_rows.map(rows => rulings.parse(rulings_heading + rows, receipt.in_order(week.letters)))
-  ledger.apply(budget_file.parse(adopted_budget), week, given)
+  letters = receipt.in_order(week.letters)
+  given = ruling_rows.map(rows => rulings.parse(rulings_heading + rows, letters))
+  ledger.apply(budget_file.parse(budget), week, given)
 }
+
+// Returns all that's read out after one letter of Ann's.
+pub fn announcement(body: Str, headers: Str = "", budget: Str = adopted_budget) -> Text {
+  report.rejections(ledger_of(mail(ann, "09:00", body, headers), budget: budget))
+}
+
+// What one letter does to `adopted_budget`.
+pub type Effect = rejected | applied(parks: Int, library: Int)
+
+pub fn effect_of(body: Str, headers: Str = "") -> Effect {
+  week = ledger_of(mail(ann, "09:00", body, headers))
+  lines = week.budget.lines
+  (parks, library) = (Int(lines["parks"].amount / 100), Int(lines["library"].amount / 100))
+  :rejected(reason) = week.entries[0].outcome else return :applied(parks, library)
+  expect (parks, library) == (600, 400)
+
+  // These letters name Library, and a rejection just for that would hide a half that was missed.
+  expect reason is not :uncut_line(_)
+  :rejected
+}
+
+pub fn effect_of_html(page: Str) -> Effect { effect_of(page, "Content-Type: text/html\n") }
 
 pub fn loaded(file: Str) -> mailbox.Mailbox {
   var rest: List<u8>? = copy file.bytes
   mailbox.load(councillors.parse(councillor_list), () => rest.take())
 }
+
+pub type Width = Int where 1 <= it <= 80
 
 // Breaks long lines between words, as a mail program does.
 pub fn wrapped(text: Str, width: Int) -> Text {

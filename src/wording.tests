@@ -1,6 +1,6 @@
 import ./budget { Budget, Transfer }
 import ./budget_file
-import ./samples { wrapped }
+import ./samples { Width, wrapped }
 
 const parks_to_library = "Move 5 from Parks (currently 120) to Library (currently 80)"
 
@@ -283,7 +283,6 @@ data Instruction { form: Form, item: Item, dollars: Dollars, bullet: Bullet, bef
   where form != :move(item), form != :pro_rata(item)
 
 type Instructions = List<Instruction> where 1 <= it.size <= 4
-type Width = Int where 1 <= it <= 80
 
 // It holds nothing, so the other source gives the whole amount.
 const spare = "Spare (currently 0)"
