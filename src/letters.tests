@@ -1,7 +1,8 @@
 // Whole letters as mail programs send them, and what they do to the budget.
+import ./drawn { Break, Order, Width, effect_with }
 import ./samples {
-  Effect, Width, ann, announcement, effect_of, effect_of_html, half_addition, half_cut, ledger_of,
-  loaded, mail, wrapped,
+  Effect, ann, announcement, effect_of, effect_of_html, half_addition, half_cut, ledger_of, loaded,
+  mail, wrapped,
 }
 
 test "a councillor who answers a resident's proposal doesn't move it" {
@@ -284,33 +285,6 @@ test "a letter is carried out just when no instruction's lead-in casts doubt on 
   } else {
     expect effect_of(sent) == :applied(600 - total, 400)
   }
-}
-
-// The ways in which one line can be parted from the next.
-table Break    | text: Str                  | is_html: Bool {
-  line         | "\n"                       | false
-  blank_line   | "\n\n"                     | false
-  blank_lines  | "\r\n \r\n\r\n  "          | false
-  tag          | "<br>"                     | true
-  two_tags     | "<br><br>"                 | true
-  block        | "</div><div>"              | true
-  spaced_block | "</div>\n<div>"            | true
-  empty_block  | "</div><p>&nbsp;</p><div>" | true
-}
-
-// Returns the effect of a letter that has this break in place of each ¶.
-fn effect_with(gap: Break, letter: Str) -> Effect {
-  text = letter.replace("¶", gap.text)
-  if gap.is_html { effect_of_html("<div>{text}</div>") } else { effect_of(text) }
-}
-
-table Order | words: Str {
-  cut       | "Cut 5 from Parks (currently 600)"
-  saving    | "Cut 5 from Parks (currently 600) to reserves"
-  move      | "Move 5 from Parks (currently 600) to Library (currently 400)"
-  reserved  | "Move 5 from Parks (currently 600) to reserves"
-  addition  | "Add 5 to Library (currently 400) from reserves"
-  pro_rata  | "Move 5 pro rata from Parks (currently 600), Library (currently 400) to reserves"
 }
 
 table Pause | mark: Str {

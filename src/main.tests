@@ -1,9 +1,11 @@
-// These tests run the real main on a simulated machine.
+// These tests run the real main on a simulated machine. So do some in each rule's own file, with
+// the helpers that come first here.
 import server/scenarios { CommandResult, check_concurrent, read_file, run_command, write_file }
 import ./model { Expected, Trims, Week, doubling_week, model_budget, trimming_week }
 import ./samples {
-  adopted_budget, ann, as_html, bo, councillor_list, first_id, from_ann, mail, parks_cut,
-  parks_move, roads_and_parks, roads_cut, rulings_heading, small_cut, to_library, town_budget,
+  adopted_budget, ann, as_html, bo, councillor_list, first_id, from_ann, hedged, lacks_quote, loose,
+  mail, names_uncut, needs_pro_rata, parks_cut, parks_move, quotes_in_prose, repeats_move,
+  roads_and_parks, roads_cut, rulings_heading, runs_on, small_cut, to_library, town_budget,
 }
 
 fn week() -> Text {
@@ -13,7 +15,7 @@ fn week() -> Text {
     + mail(bo, "12:00", "Cut 50 from Parks (currently 500)")
 }
 
-fn with_tool(scene: fn()) {
+pub fn with_tool(scene: fn()) {
   mbox_file = week()
   files: [(Str, [u8])] = [
     ("budget", adopted_budget.bytes),
@@ -24,25 +26,25 @@ fn with_tool(scene: fn()) {
   scenarios.run(main, autostart: false, files: files, scene)
 }
 
-fn arguments(budget: Str = "budget", mbox_file: Str = "week", out: Str = "out") -> Text {
+pub fn arguments(budget: Str = "budget", mbox_file: Str = "week", out: Str = "out") -> Text {
   "--budget {budget} --councillors list --mailbox {mbox_file} --out {out}"
 }
 
-const result_names = ["amended-budget.csv", "log.txt", "rejections.txt"]
+pub const result_names = ["amended-budget.csv", "log.txt", "rejections.txt"]
 
-fn results(folder: Str) -> List<Text> {
+pub fn results(folder: Str) -> List<Text> {
   result_names.map(name => read_file("{folder}/{name}") else panic("{name} wasn't written"))
 }
 
-fn has_no_results() -> Bool { result_names.all(name => read_file("out/{name}") is none) }
+pub fn has_no_results() -> Bool { result_names.all(name => read_file("out/{name}") is none) }
 
 // What's read out of each rejection, after the word "rejected".
-fn reasons() -> List<Text> {
+pub fn reasons() -> List<Text> {
   results("out")[2].lines().filter_map(line => Text(try line.cut_text("is rejected ").1))
 }
 
 // Runs a mailbox against `town_budget`, with the rows of a rulings file if there is one.
-fn run_town(file: Str, ruling_rows: Str? = none) -> CommandResult {
+pub fn run_town(file: Str, ruling_rows: Str? = none) -> CommandResult {
   write_file("budget", town_budget)
   write_file("week", file)
   rows = ruling_rows else return run_command(arguments())
@@ -51,19 +53,25 @@ fn run_town(file: Str, ruling_rows: Str? = none) -> CommandResult {
 }
 
 // Returns what `run_town` prints, and expects it to succeed.
-fn town_summary(file: Str, ruling_rows: Str? = none) -> Text {
+pub fn town_summary(file: Str, ruling_rows: Str? = none) -> Text {
   ran = run_town(file, ruling_rows)
   expect ran == CommandResult { stdout: ran.stdout }
   ran.stdout
 }
 
-fn summary_of(accepted: Int, rejected: Int, total: Str, reserves: Str, set_aside: Int = 0) -> Text {
+pub fn summary_of(
+  accepted: Int,
+  rejected: Int,
+  total: Str,
+  reserves: Str,
+  set_aside: Int = 0,
+) -> Text {
   "{accepted} accepted, {rejected} rejected, {set_aside} set aside unread."
     + " Revenue and spending are each {total}, and reserves hold {reserves}.\n"
 }
 
 // The summary's second line.
-fn rulings_line(
+pub fn rulings_line(
   withdrawn: Int = 0,
   out_of_order: Int = 0,
   reworded: Int = 0,
@@ -226,11 +234,6 @@ test "two runs at once leave one run's results, and not a mixture" with scenario
   with_tool(() => check_concurrent(arguments(), arguments(mbox_file: "empty")))
 }
 
-fn names_uncut(line: Str) -> Text {
-  "as unclear. It names {line}, but doesn't cut that line."
-    + " The councillor should write a move, or end the cut with \"to reserves\"."
-}
-
 test "a cut isn't sent to reserves if its letter gives the money to another line" with scenarios {
   with_tool(() => {
     spare = "Cut 2,000 from Parks (currently 120,000).\nParks can spare it, and the town is at a crossroads."
@@ -254,11 +257,6 @@ test "a line that's named in the subject, or across a line break, stops only a p
     ) == summary_of(1, 2, "1,000,000.00", "28,000.00")
     expect reasons() == [names_uncut("Library"), names_uncut("Property tax")]
   })
-}
-
-fn hedged(word: Str) -> Text {
-  "as unclear. The sentence that leads into an instruction says \"{word}\","
-    + " so the councillor may not be proposing it."
 }
 
 test "what a councillor opposes, withdraws or offers as an option isn't carried out"
@@ -289,10 +287,7 @@ test "a letter that sums itself up doesn't move the money twice" with scenarios 
     file = mail(ann, "09:00", "{parks_move}\n\nTo repeat:\n{again}", "Subject: Budget\n")
       + mail(bo, "10:00", two_cuts, "Subject: Budget\n")
     expect town_summary(file) == summary_of(1, 1, "1,000,000.00", "32,000.00")
-    expect reasons() == [
-      "as unclear. It repeats an instruction to move 5,000.00."
-        + " The councillor should write it once, with the total.",
-    ]
+    expect reasons() == [repeats_move("5,000.00")]
   })
 }
 
@@ -656,13 +651,6 @@ test "a pro rata move balances even if its nearest cents don't add up" with scen
   })
 }
 
-const needs_pro_rata =
-  "A move has several sources, so the councillor should add \"pro rata\" straight after its amount."
-
-fn lacks_quote(name: Str) -> Text {
-  "It doesn't quote a figure for \"{name}\", as in \"(currently 1,200.50)\"."
-}
-
 test "a pro rata move that's unclear is read out with what's wrong" with scenarios {
   with_tool(() => {
     (roads, parks) = ("Roads (currently 800,000)", "Parks (currently 120,000)")
@@ -678,12 +666,12 @@ test "a pro rata move that's unclear is read out with what's wrong" with scenari
       "Move 920 pro rata from {roads_and_parks} to reserves.",
     ])
     expect town_summary(file) == summary_of(1, 7, "1,000,000.00", "25,920.00")
-    expect reasons().map(reason => Text(reason.trim_prefix("as unclear. "))) == [
-      "A pro rata move needs two or more sources, each with its quote, but has only \"Roads\".",
-      "A pro rata move can't have reserves as a source.",
-      "A pro rata move lists \"roads\" twice as a source.",
-      "A pro rata move has \"Library\" as both a source and its destination.",
-      "It repeats an instruction to move 920.00. The councillor should write it once, with the total.",
+    expect reasons() == [
+      "as unclear. A pro rata move needs two or more sources, each with its quote, but has only \"Roads\".",
+      "as unclear. A pro rata move can't have reserves as a source.",
+      "as unclear. A pro rata move lists \"roads\" twice as a source.",
+      "as unclear. A pro rata move has \"Library\" as both a source and its destination.",
+      repeats_move("920.00"),
       needs_pro_rata,
       lacks_quote("Parks"),
     ]
@@ -718,14 +706,6 @@ test "a source whose share is nothing has its quote checked, and isn't said to h
   })
 }
 
-fn runs_on(word: Str) -> Text {
-  "as unclear. An instruction should have ended before \"{word}\"."
-}
-
-fn quotes_in_prose(figure: Str) -> Text {
-  "as unclear. It quotes {figure} outside any instruction to move, cut or add an amount."
-}
-
 test "a condition isn't lost below a blank line, or in the next block of HTML" with scenarios {
   with_tool(() => {
     page = "<div>Cut 2,000 from Parks (currently 120,000) to reserves</div>\n"
@@ -751,10 +731,6 @@ test "an instruction isn't taken from the end of a sentence that began above it"
     expect town_summary(file) == summary_of(1, 3, "1,000,000.00", "25,700.00")
     expect reasons() == ["800,000", "120,000", "80,000"].map(figure => quotes_in_prose(figure))
   })
-}
-
-fn loose(opening: Str) -> Text {
-  "as unclear. It says \"{opening}\", but not as an instruction that starts a line and quotes a figure."
 }
 
 test "an amendment isn't applied without an order that's worded another way" with scenarios {
@@ -839,8 +815,7 @@ test "a move that has the word to is told what it really lacks" with scenarios {
       "Cut 2,000 from Parks (currently 120,000) to reserves.",
     ])
     expect town_summary(file) == summary_of(1, 3, "1,000,000.00", "27,000.00")
-    expect reasons().map(reason => Text(reason.trim_prefix("as unclear. ")))
-      == [lacks_quote("Parks"), lacks_quote("Parks"), needs_pro_rata]
+    expect reasons() == [lacks_quote("Parks"), lacks_quote("Parks"), needs_pro_rata]
   })
 }
 

@@ -1,4 +1,5 @@
-import ./samples { Width, announcement, wrapped }
+import ./drawn { Width }
+import ./samples { announcement, wrapped }
 
 table Item | title: Str        | as_mailed: Str {
   roads    | "Roads"           | "roads"

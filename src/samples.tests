@@ -1,4 +1,4 @@
-// Inputs that several modules' tests share.
+// The inputs, runs and expected reasons that the tests of several rules share.
 import ./budget_file
 import ./councillors
 import ./ledger
@@ -97,7 +97,39 @@ pub fn loaded(file: Str) -> mailbox.Mailbox {
   mailbox.load(councillors.parse(councillor_list), () => rest.take())
 }
 
-pub type Width = Int where 1 <= it <= 80
+pub fn names_uncut(line: Str) -> Text {
+  "as unclear. It names {line}, but doesn't cut that line."
+    + " The councillor should write a move, or end the cut with \"to reserves\"."
+}
+
+pub fn hedged(word: Str) -> Text {
+  "as unclear. The sentence that leads into an instruction says \"{word}\","
+    + " so the councillor may not be proposing it."
+}
+
+pub fn repeats_move(amount: Str) -> Text {
+  "as unclear. It repeats an instruction to move {amount}."
+    + " The councillor should write it once, with the total."
+}
+
+pub fn runs_on(word: Str) -> Text {
+  "as unclear. An instruction should have ended before \"{word}\"."
+}
+
+pub fn quotes_in_prose(figure: Str) -> Text {
+  "as unclear. It quotes {figure} outside any instruction to move, cut or add an amount."
+}
+
+pub fn loose(opening: Str) -> Text {
+  "as unclear. It says \"{opening}\", but not as an instruction that starts a line and quotes a figure."
+}
+
+pub fn lacks_quote(name: Str) -> Text {
+  "as unclear. It doesn't quote a figure for \"{name}\", as in \"(currently 1,200.50)\"."
+}
+
+pub const needs_pro_rata = "as unclear. A move has several sources,"
+  + " so the councillor should add \"pro rata\" straight after its amount."
 
 // Breaks long lines between words, as a mail program does.
 pub fn wrapped(text: Str, width: Int) -> Text {

@@ -1,10 +1,12 @@
-import ./budget { Budget, Transfer }
-import ./budget_file
-import ./samples { Width, wrapped }
+import ./budget { Transfer }
+import ./drawn {
+  Dollars, Figure, Form, Instruction, Item, Prose, Width, beside_a_cut, outcome, spare,
+}
+import ./samples { wrapped }
 
 const parks_to_library = "Move 5 from Parks (currently 120) to Library (currently 80)"
 
-fn changes(text: Str) -> Text {
+pub fn changes(text: Str) -> Text {
   parse(text).changes.map(change => "{change.key} {change.quoted} {change.by}").join(", ")
 }
 
@@ -244,83 +246,12 @@ test "no order of words makes it panic" (picks: List<u8>) {
   _ = parse(text) catch _ { return }
 }
 
-// The rest of this file draws whole letters, and knows what each of them asks.
-table Item | title: Str       | figure: Int {
-  parks    | "Parks"          | 600
-  aid      | "Aid to Schools" | 300
-  study    | "Reserves study" | 100
-  fund     | "Reserves Fund"  | 50
-}
-
-type Form =
-  | move(to: Item)
-  | move_from_reserves
-  | move_to_reserves
-  | pro_rata(to: Item?)  // with Spare as its other source, and to reserves if `to` is none
-  | cut
-  | cut_to_reserves
-  | add
-  | add_from_reserves
-
-type Dollars = Int where 1 <= it <= 9
-
-table Bullet | mark: Str {
-  plain      | ""
-  dash       | "- "
-  number     | "2. "
-  dot        | "• "
-}
-
-table Prose | words: Str {
-  nothing   | ""
-  greeting  | "Dear Clerk,\n\n"
-  reason    | "The library (currently shut) could cut waste, and add 20 hours to its week.\n"
-  request   | "Please add this to the agenda.\n"
-  name      | "Ann Lee\n"
-}
-
-data Instruction { form: Form, item: Item, dollars: Dollars, bullet: Bullet, before: Prose }
-  where form != :move(item), form != :pro_rata(item)
-
 type Instructions = List<Instruction> where 1 <= it.size <= 4
-
-// It holds nothing, so the other source gives the whole amount.
-const spare = "Spare (currently 0)"
-
-fn Item.quoted(self) -> Text { "{@title} (currently {@figure})" }
-
-fn Instruction.sentence(self) -> Text {
-  line = @item.quoted()
-  match @form {
-    :move(to) => "Move {@dollars} from {line} to {to.quoted()}."
-    :move_from_reserves => "Move {@dollars} from reserves to {line}."
-    :move_to_reserves => "Move {@dollars} from {line} to reserves."
-    :pro_rata(to) => "Move {@dollars} pro rata from {line}, and {spare}"
-      + " to {to.map(item => item.quoted()) else "reserves"}."
-    :cut => "Cut {@dollars} from {line}."
-    :cut_to_reserves => "Cut {@dollars} from {line} to reserves."
-    :add => "Add {@dollars} to {line}."
-    :add_from_reserves => "Add {@dollars} to {line} from reserves."
-  }
-}
 
 fn Instruction.rise(self, item: Item) -> Int {
   if @form == :move(item) or @form == :pro_rata(item) { return @dollars }
   if item != @item { return 0 }
   if @form is :add | :add_from_reserves | :move_from_reserves { @dollars } else { -@dollars }
-}
-
-fn Instruction.placed(self, sentence: Str) -> Text { "{@before.words}{@bullet.mark}{sentence}\n" }
-
-// Whether they differ at most in the "to reserves" or "from reserves" after a cut or an addition.
-fn Instruction.repeats(self, other: Instruction) -> Bool {
-  is_same_form = match @form {
-    :cut | :cut_to_reserves => other.form is :cut | :cut_to_reserves
-    :add | :add_from_reserves => other.form is :add | :add_from_reserves
-    else => other.form == @form
-  }
-
-  is_same_form and other.item == @item and other.dollars == @dollars
 }
 
 test "a well-formed letter is read in full, however it's wrapped, unless it repeats itself" (
@@ -390,22 +321,6 @@ test "two instructions fail a letter just when they're the same, however they're
   }
 }
 
-// Returns the budget that a letter leads to, or none if it's rejected.
-fn outcome(letter: Str) -> Budget? {
-  rows = Item.all.map(item => "{item.title},spending,{item.figure}\n").join("")
-  var amended =
-    budget_file.parse("line,kind,adopted\nTax,revenue,1050\n{rows}Spare,spending,0\nR,reserves,50")
-  amendment = parse(letter, amended.lines) catch _ { return none }
-  _ = amended.amend(1, amendment) catch _ { return none }
-  amended
-}
-
-// A cut stands beside the sentence, since it would still balance if the sentence were passed over.
-fn beside_a_cut(one: Instruction, sentence: Str, comes_first: Bool) -> Text {
-  cut = "Cut {one.dollars} from Parks (currently 600).\n"
-  if comes_first { one.placed(sentence) + cut } else { cut + one.placed(sentence) }
-}
-
 type Slip =
   | drop_word
   | double_word
@@ -457,14 +372,6 @@ table Lead    | words: Str {
   ordinal     | "Secondly, "
   word_bullet | "· "
   roman       | "(ii) "
-}
-
-table Figure       | prefix: Str | suffix: Str {
-  plain            | ""          | ""
-  with_the         | "the "      | ""
-  loose_sign       | "$ "        | ""
-  spaced_thousands | ""          | " 000"
-  with_unit        | ""          | " dollars"
 }
 
 test "an instruction that quotes nothing fails the letter, however it's put" (
