@@ -11,26 +11,6 @@ test "of two amendments to one line, the first to arrive stands" {
     and stale.line.changed_by == 1
 }
 
-test "a second copy isn't applied, even once its figures are back" {
-  id = "Message-ID: <1@town.example>\n"
-  there = "Move 10 from Parks (currently 600) to Library (currently 400)"
-  back = "Move 10 from Library (currently 410) to Parks (currently 590)"
-  history = mail(ann, "09:00", there, id) + mail(bo, "10:00", back)
-  again = mail(ann, "11:00", there, id)
-  expect ledger_of(each(history + again, again + history)).budget == ledger_of(history).budget
-
-  // The same words in a new message are a new amendment.
-  resent = mail(ann, "11:00", there, each("", "Message-ID: <2@town.example>\n"))
-  expect ledger_of(history + resent).accepted_count() == 3
-}
-
-test "a copy that has gained a blank line isn't a second amendment" {
-  id = "Message-ID: <1@town.example>\n"
-  too_much = "Add 55 to Library (currently 400) from reserves."
-  history = mail(ann, "09:00", too_much, id) + mail(bo, "10:00", "Cut 5 from Parks (currently 600)")
-  expect ledger_of(history + mail(ann, "11:00", "{too_much}\n", id)) == ledger_of(history)
-}
-
 test "a letter that's ruled out changes nothing, however it's written" {
   (body, headers) = each(
     ("Cut 10 from Library (currently 400)", ""),

@@ -1,8 +1,7 @@
 // Whole letters as mail programs send them, and what they do to the budget.
 import ./drawn { Break, Order, Width, effect_with }
 import ./samples {
-  Effect, ann, announcement, effect_of, effect_of_html, half_addition, half_cut, ledger_of, loaded,
-  mail, wrapped,
+  Effect, ann, announcement, effect_of, effect_of_html, half_addition, half_cut, wrapped,
 }
 
 test "a councillor who answers a resident's proposal doesn't move it" {
@@ -483,84 +482,6 @@ test "an order in the middle of a sentence is passed over, wherever the line is 
   }
 
   expect effect_with(gap, "{sentence}¶{half_cut}") == :applied(595, 400)
-}
-
-// What may stand beside an instruction. Wrapping changes which of these words are taken for the
-// sender's own, or whether that's clear.
-table Setting | above: Str                        | below: Str {
-  alone       | ""                                | ""
-  signed      | "Dear Clerk,\n\n"                 | "\nThanks,\nAnn Lee"
-  reply       | "On Monday, Bo wrote:\n> It's too much.\n\n" | ""
-  attribution | "As Bo wrote: we have to save.\n" | ""
-  memo        | "From: Ann Lee\nTo: Clerk\nDate: 4 January\n" | ""
-  forward     | ""                                | "----- Original Message -----\nHello"
-  header      | ""                                | "From: Bo Diaz\nSent: Monday\nTo: Ann"
-}
-
-table Spacing | text: Str {
-  single      | " "
-  double      | "  "
-  tab         | "\t"
-  no_break    | "\u{a0}"
-}
-
-table Id  | field: Str {
-  plain   | "<1@t>"
-  comment | "<1@t> (added by postmaster)"
-  folded  | "\n <1@t>\n\t(added by <postmaster@t>)"
-}
-
-// `marks_quotes` says whether each piece of a quoted line gets a > when it's wrapped.
-data Delivery { width: Width, spacing: Spacing, marks_quotes: Bool, id: Id, is_early: Bool }
-type Deliveries = List<Delivery> where 1 <= it.size <= 4
-
-fn Delivery.body(self, text: Str) -> Text {
-  lines = text.lines().map(line => if @marks_quotes and line.strip_prefix("> ") is some(quoted) {
-    wrapped(quoted, @width).lines().map(piece => "> {piece}\n").join("")
-  } else {
-    wrapped("{line}\n", @width)
-  })
-
-  lines.join("").replace(" ", @spacing.text)
-}
-
-fn Delivery.message(self, text: Str) -> Text {
-  headers = "Message-ID: {@id.field}\nContent-Type: text/plain; charset=utf-8\n"
-  mail(ann, if @is_early { "09:00" } else { "10:00" }, @body(text), headers)
-}
-
-test "a withdrawn amendment changes no figure, however its copies are wrapped" (
-  setting: Setting,
-  order: Order,
-  deliveries: Deliveries,
-) {
-  text = "{setting.above}{order.words}.\n{setting.below}"
-  file = deliveries.map(delivery => delivery.message(text)).join("")
-  week = ledger_of(file, "1,Ann Lee,withdrawn,\n")
-  expect week.budget == ledger_of("").budget
-  expect week.entries.size == 1
-
-  // The earliest copy is the one that's read.
-  earliest = deliveries.first_where(delivery => delivery.is_early) else deliveries[0]
-  expect week.entries[0].letter.body == loaded(earliest.message(text)).letters[0].body
-}
-
-test "a letter with other words, or with its words in another order, isn't a copy" (
-  setting: Setting,
-  first: Delivery,
-  second: Delivery,
-) {
-  text = "{setting.above}Cut 15 from Parks (currently 600).\n{setting.below}"
-  (part, other) = each(("15", "16"), ("15", "1 5"), ("from Parks", "Parks from"))
-  expect loaded(first.message(text) + second.message(text.replace(part, other))).letters.size == 2
-}
-
-test "a letter is a copy if only what it quotes is different" {
-  quotation = each("> It's too much.", "-----Original Message-----\nIt's too much.")
-  id = "Message-ID: <1@t>\n"
-  file = mail(ann, "09:00", "{half_cut}{quotation}", id)
-    + mail(ann, "10:00", "{half_cut}{quotation} Sent by the list.", id)
-  expect loaded(file).letters.size == 1
 }
 
 // The parts of an instruction, which a councillor may leave out, add or put in another order.

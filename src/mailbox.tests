@@ -26,35 +26,6 @@ test "a stranger can't swallow the next message" {
   expect loaded(mail("eve@else.example", "09:00", "Hi", length) + next).letters.size == 1
 }
 
-type Padding = List<Blank> where it.size <= 3
-
-table Blank    | text: Str {
-  line         | "\n"
-  windows_line | "\r\n"
-  space        | " "
-}
-
-test "copies are one letter just when their words are the same" (
-  before: Padding,
-  after: Padding,
-  words_differ: Bool,
-) {
-  id = "Message-ID: <1@town.example>\n"
-  (top, bottom) =
-    (before.map(blank => Text(blank.text)).join(""), after.map(blank => Text(blank.text)).join(""))
-  again = "{top}Cut 5\r\nAdd {if words_differ { 6 } else { 5 }}{bottom}"
-  mailbox = loaded(mail(ann, "09:00", "Cut 5\nAdd 5", id) + mail(ann, "10:00", again, id))
-  expect mailbox.letters.size == if words_differ { 2 } else { 1 }
-}
-
-test "a Message-ID with no brackets may have a comment too, and another ID is another letter" {
-  (id, other, count) =
-    each(("1@t", "1@t (again)", 1), ("1@t", "2@t", 2), ("<1@t>", "<2@t> (1@t)", 2))
-  file =
-    mail(ann, "09:00", "a", "Message-ID: {id}\n") + mail(ann, "10:00", "a", "Message-ID: {other}\n")
-  expect loaded(file).letters.size == count
-}
-
 test "a mail program's own first message is skipped, but not a letter that holds its data" {
   internal = mail("MAILER-DAEMON@town.example", "08:00", "Folder data", "X-IMAP: 1799000000 2\n")
   mailbox = loaded(internal + mail(ann, "09:00", "a"))

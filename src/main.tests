@@ -3,8 +3,8 @@
 import server/scenarios { CommandResult, check_concurrent, read_file, run_command, write_file }
 import ./model { Expected, Trims, Week, doubling_week, model_budget, trimming_week }
 import ./samples {
-  adopted_budget, ann, as_html, bo, councillor_list, first_id, from_ann, hedged, lacks_quote, loose,
-  mail, names_uncut, needs_pro_rata, parks_cut, parks_move, quotes_in_prose, repeats_move,
+  adopted_budget, ann, as_html, bo, councillor_list, from_ann, hedged, lacks_quote, loose, mail,
+  names_uncut, needs_pro_rata, parks_cut, parks_move, quotes_in_prose, repeats_move,
   roads_and_parks, roads_cut, rulings_heading, runs_on, small_cut, to_library, town_budget,
 }
 
@@ -472,20 +472,6 @@ test "a stale quote can be withdrawn, but not reworded" with scenarios {
   })
 }
 
-test "a ruling goes by the number in the log, and covers the letter's copies" with scenarios {
-  with_tool(() => {
-    eve = "eve@town.example"
-    file = [(eve, "08:00"), (bo, "11:00"), (ann, "09:00"), (ann, "10:00")].map(((from, time)) => {
-      body = if from == ann { parks_move } else { small_cut }
-      mail(from, time, body, "Message-ID: <{from}>\nSubject: Budget\n")
-    })
-
-    expect town_summary(file.join(""), "1,Ann Lee,withdrawn,\n")
-      == summary_of(1, 0, "1,000,000.00", "27,000.00", set_aside: 1)
-        + rulings_line(withdrawn: 1, affected: "2")
-  })
-}
-
 test "a mistake in the rulings is explained, and nothing is written" with scenarios {
   with_tool(() => {
     expect run_town(second_thoughts(), "2,Ann Lee,withdrawn,\n") == CommandResult {
@@ -777,35 +763,6 @@ test "other lines that begin with From don't stop a mailbox from being read" wit
   })
 }
 
-const rewrapped_move = "Move 5,000 from Parks (currently 120,000)\nto  Library (currently 80,000)."
-
-test "a withdrawal covers a copy that's wrapped differently, or has a comment on its Message-ID"
-    with scenarios {
-  with_tool(() => {
-    file = mail(ann, "09:00", parks_move, first_id)
-      + mail(ann, "10:00", rewrapped_move, first_id)
-      + mail(ann, "11:00", parks_move, "Message-ID: <1@town.example> (added by postmaster)\n")
-      + mail(bo, "12:00", "Cut 2,000 from Parks (currently 120,000) to reserves.")
-    expect town_summary(file, "1,Ann Lee,withdrawn,\n")
-      == summary_of(1, 0, "1,000,000.00", "27,000.00") + rulings_line(withdrawn: 1, affected: "2")
-  })
-}
-
-test "a rewrapped copy isn't applied again when its lines change back, but other words are"
-    with scenarios {
-  with_tool(() => {
-    file = mail(ann, "09:00", parks_move, first_id)
-      + mail(
-        bo,
-        "10:00",
-        "Move 5,000 from Library (currently 85,000) to Parks (currently 115,000).",
-      )
-      + mail(ann, "11:00", rewrapped_move, first_id)
-      + mail(ann, "12:00", "{roads_cut}.", first_id)
-    expect town_summary(file) == summary_of(3, 0, "1,000,000.00", "28,000.00")
-  })
-}
-
 test "a move that has the word to is told what it really lacks" with scenarios {
   with_tool(() => {
     file = from_ann([
@@ -851,19 +808,6 @@ test "a week's letters are each read in their own encoding, unless it's unknown"
       + mail(ann, "11:00", list, "Content-Type: text/html\n")
       + mail(bo, "12:00", "Cut 8,000 from Roads (currently 799,100).", unknown)
     expect town_summary(file) == summary_of(3, 1, "1,000,000.00", "28,300.00")
-  })
-}
-
-test "a copy that quotes more isn't applied once reserves have grown, but other words are"
-    with scenarios {
-  with_tool(() => {
-    roof = "Add 30,000 to Library (currently 80,000) from reserves.\n\n> The roof leaks."
-    file = mail(ann, "09:00", roof, first_id)
-      + mail(bo, "10:00", "Cut 10,000 from Roads (currently 800,000).")
-      + mail(ann, "11:00", "{roof}\n> Sent by the members' list.", first_id)
-      + mail(ann, "12:00", "Add 1,000 to Library (currently 80,000) from reserves.", first_id)
-      + mail(bo, "13:00", "I can't support this.\n\nOn Monday, Ann wrote:\n> {parks_cut}")
-    expect town_summary(file) == summary_of(2, 2, "1,001,000.00", "34,000.00")
   })
 }
 

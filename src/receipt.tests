@@ -1,18 +1,12 @@
 import ./samples { ann, loaded, mail }
 
-fn order(file: Str) -> List<Int> {
+pub fn order(file: Str) -> List<Int> {
   in_order(loaded(file).letters).map(letter => letter.envelope.position)
 }
 
 test "letters go by when they arrived, and then by the file" {
   backdated = mail(ann, "10:00", "a", "Date: Fri, 1 Jan 2027 08:00:00 +0000\n")
   expect order(backdated + mail(ann, "09:00", "b") + mail(ann, "10:00", "c")) == [2, 1, 3]
-}
-
-test "in a tie, a letter stands where its earliest copy does" {
-  id = "Message-ID: <1@town.example>\n"
-  late_copy = mail(ann, "11:00", "a", id)
-  expect order(late_copy + mail(ann, "10:00", "b") + mail(ann, "10:00", "a", id)) == [2, 3]
 }
 
 test "the file's order stands if a councillor's letter has no time" {

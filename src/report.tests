@@ -1,7 +1,7 @@
 import unicode
 import ./samples { ann, bo, ledger_of, loaded, mail }
 
-fn log_of(file: Str, ruling_rows: Str? = none) -> Text {
+pub fn log_of(file: Str, ruling_rows: Str? = none) -> Text {
   log(ledger_of(file, ruling_rows), loaded(file))
 }
 
@@ -101,22 +101,6 @@ test "a subject can't forge a line of the log" {
 
 test "the log says when it had to go by the file's order" {
   expect log_of("From - \nFrom: {ann}\n\nHello\n").contains("its own order was used")
-}
-
-test "the log lists copies" {
-  expect log_of(mail(ann, "09:00", "Hello").repeat(2)).ends_with(
-    "copies of amendments above\n  Message 2, from {ann}, received 2027-01-04 09:00:00\n"
-  )
-}
-
-test "copies are listed in the file's order" {
-  (one, two) = ("Message-ID: <1@town.example>\n", "Message-ID: <2@town.example>\n")
-  file = mail(ann, "10:00", "b", two)
-    + mail(ann, "09:00", "a", one)
-    + mail(ann, "10:00", "a", one)
-    + mail(ann, "09:00", "b", two)
-  expect log_of(file).lines().last_items(2).map(line => line.cut(',').0)
-    == ["  Message 1", "  Message 3"]
 }
 
 test "a rejection names the amendment that changed a line, though another quote is wrong too" {
