@@ -113,15 +113,15 @@ pub table Order | words: Str {
 }
 
 // The ways in which one line can be parted from the next.
-pub table Break | text: Str                  | is_html: Bool {
-  line          | "\n"                       | false
-  blank_line    | "\n\n"                     | false
-  blank_lines   | "\r\n \r\n\r\n  "          | false
-  tag           | "<br>"                     | true
-  two_tags      | "<br><br>"                 | true
-  block         | "</div><div>"              | true
-  spaced_block  | "</div>\n<div>"            | true
-  empty_block   | "</div><p>&nbsp;</p><div>" | true
+pub table Break | text: Str                  | is_html: Bool | is_blank: Bool {
+  line          | "\n"                       | false         | false
+  blank_line    | "\n\n"                     | false         | true
+  blank_lines   | "\r\n \r\n\r\n  "          | false         | true
+  tag           | "<br>"                     | true          | false
+  two_tags      | "<br><br>"                 | true          | true
+  block         | "</div><div>"              | true          | false
+  spaced_block  | "</div>\n<div>"            | true          | true
+  empty_block   | "</div><p>&nbsp;</p><div>" | true          | true
 }
 
 // Returns the effect of a letter that has this break in place of each ¶.

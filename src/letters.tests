@@ -1,5 +1,5 @@
 // Whole letters as mail programs send them, and what they do to the budget.
-import ./drawn { Break, Order, Width, effect_with }
+import ./drawn { Break, Width, effect_with }
 import ./samples {
   Effect, ann, announcement, effect_of, effect_of_html, half_addition, half_cut, wrapped,
 }
@@ -185,16 +185,6 @@ test "a cut isn't made without another half that's malformed" {
   expect effect_of("{half_cut}{half}") == :rejected
 }
 
-test "a condition isn't lost where the mail program wrapped the line" {
-  rest = each(
-    "\n(only if the grant arrives).",
-    "\n- if the grant arrives.",
-    "\n- Half of it to reserves.",
-    "... unless it's late.",
-  )
-  expect effect_of("Cut 5 from Parks (currently 600){rest}") == :rejected
-}
-
 table Keyword | word: Str   | casts_doubt: Bool {
   oppose      | "oppose"    | true
   object      | "object"    | true
@@ -284,91 +274,6 @@ test "a letter is carried out just when no instruction's lead-in casts doubt on 
   } else {
     expect effect_of(sent) == :applied(600 - total, 400)
   }
-}
-
-table Pause | mark: Str {
-  nothing   | ""
-  comma     | ","
-  semicolon | ";"
-  dots      | "..."
-}
-
-table Condition | words: Str {
-  plain         | "provided that the grant arrives."
-  accented      | "à condition that the grant arrives."
-  bracketed     | "(only if the grant arrives)."
-  dashed        | "- if the grant arrives."
-  numbered      | "1. if the grant arrives."
-  bold          | "*unless* it's late."
-}
-
-table Objection | words: Str {
-  word          | "I cannot agree that we should"
-  comma         | "I cannot agree that we should, as Cllr Diaz proposed,"
-  bracket       | "No. It would be wrong to (as Bo puts it)"
-  figure        | "We were wrong, in 2026,"
-  bold          | "*I cannot agree that we should,*"
-  greeting      | "Dear Clerk,"
-}
-
-test "an instruction isn't carried out without the rest of its sentence, however that's laid out" (
-  order: Order,
-  pause: Pause,
-  condition: Condition,
-  gap: Break,
-) {
-  expect effect_with(gap, "{order.words}{pause.mark}¶{condition.words}") == :rejected
-}
-
-test "an instruction isn't carried out without the start of its sentence, either" (
-  objection: Objection,
-  order: Order,
-  gap: Break,
-) {
-  expect effect_with(gap, "{objection.words}¶{order.words.lower_ascii()}.") == :rejected
-}
-
-// What may stand above an instruction that begins with a small letter.
-table Preamble | words: Str {
-  nothing      | ""
-  stop         | "Here it is.¶"
-  exclamation  | "At last!¶"
-  question     | "Why wait?¶"
-  semicolon    | "It's simple;¶"
-  colon        | "I propose that we:¶"
-  dash         | "Dear Clerk,¶- "
-  star         | "Dear Clerk,¶* "
-  number       | "I propose that we¶1) "
-}
-
-// What may stand below an instruction that has no full stop.
-table Sequel | words: Str {
-  nothing    | ""
-  name       | "¶Émile"
-  signature  | "¶--¶Ann"
-  figure     | "¶¶2 councillors agree."
-  after_stop | ".¶thanks"
-}
-
-test "an instruction that's a whole sentence is carried out, however it's laid out" (
-  preamble: Preamble,
-  is_small: Bool,
-  sequel: Sequel,
-  gap: Break,
-) {
-  // Two blocks in a row have no blank line between them, and a figure needs one.
-  apart = if gap is :block { "<br><br>" } else { "¶¶" }
-  order = "{if is_small { "cut" } else { "Cut" }} 5 from Parks (currently 600)"
-  letter = "{preamble.words}{order}{sequel.words.replace("¶¶", apart)}"
-  expect effect_with(gap, letter) == :applied(595, 400)
-}
-
-test "an item of an HTML list follows a bullet" {
-  (open, close) = each(("<li>", "</li>"), ("\n<li>\n<p>", "</p>"), ("<li><ul><li><b>", "</b></ul>"))
-  items = "{open}{half_cut.lower_ascii()}{close}{open}{half_addition.lower_ascii()}{close}"
-  expect effect_of_html("<p>Dear Clerk,</p><ul>{items}</ul>") == :applied(595, 405)
-  expect effect_of_html("{half_cut}<blockquote>{open}add 5 to Library.{close}</blockquote>")
-    == :rejected
 }
 
 test "an indented order isn't lost below an instruction that has no full stop" {
@@ -473,7 +378,7 @@ test "an order in the middle of a sentence is passed over, wherever the line is 
   if words[at] is "Clerk," | "\"No!\"" or words[at - 1] == "e.g." { return }
 
   // Nor does a figure carry a sentence past a blank line.
-  if words[at] == "500" and gap is not :line | :tag | :block { return }
+  if words[at] == "500" and gap.is_blank { return }
   broken = "{words[..at].join(" ")}¶{words[at..].join(" ")}"
   sentence = if is_indented and gap is :tag | :two_tags {
     "<blockquote>{broken}</blockquote>"

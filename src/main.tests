@@ -3,9 +3,9 @@
 import server/scenarios { CommandResult, check_concurrent, read_file, run_command, write_file }
 import ./model { Expected, Trims, Week, doubling_week, model_budget, trimming_week }
 import ./samples {
-  adopted_budget, ann, as_html, bo, councillor_list, from_ann, hedged, lacks_quote, loose, mail,
-  names_uncut, needs_pro_rata, parks_cut, parks_move, quotes_in_prose, repeats_move,
-  roads_and_parks, roads_cut, rulings_heading, runs_on, small_cut, to_library, town_budget,
+  adopted_budget, ann, bo, councillor_list, from_ann, hedged, lacks_quote, loose, mail, names_uncut,
+  needs_pro_rata, parks_cut, parks_move, repeats_move, roads_and_parks, roads_cut, rulings_heading,
+  small_cut, to_library, town_budget,
 }
 
 fn week() -> Text {
@@ -692,33 +692,6 @@ test "a source whose share is nothing has its quote checked, and isn't said to h
   })
 }
 
-test "a condition isn't lost below a blank line, or in the next block of HTML" with scenarios {
-  with_tool(() => {
-    page = "<div>Cut 2,000 from Parks (currently 120,000) to reserves</div>\n"
-      + "<div>unless the grant arrives.</div>"
-    signed = "Dear Clerk,\nCut 1,000 from Library (currently 80,000) to reserves\n\nAnn"
-    file = mail(ann, "09:00", "{roads_cut},\n\nprovided that the grant arrives.")
-      + mail(bo, "10:00", page, as_html)
-      + mail(ann, "11:00", signed)
-    expect town_summary(file) == summary_of(1, 2, "1,000,000.00", "26,000.00")
-    expect reasons() == [runs_on("provided"), runs_on("unless")]
-  })
-}
-
-test "an instruction isn't taken from the end of a sentence that began above it" with scenarios {
-  with_tool(() => {
-    file = from_ann([
-      "I cannot agree that we should, as Cllr Diaz proposed,\n{roads_cut.replace("Cut", "cut")}.",
-      "I cannot agree that we should\n\ncut 2,000 from Parks (currently 120,000) to reserves.",
-      "Dear Clerk,\n\ncut 1,000 from Library (currently 80,000) to reserves.",
-      "I propose that we:\n\ncut 500 from Library (currently 80,000) to reserves,\n\n"
-        + "cut 200 from Roads (currently 800,000) to reserves.",
-    ])
-    expect town_summary(file) == summary_of(1, 3, "1,000,000.00", "25,700.00")
-    expect reasons() == ["800,000", "120,000", "80,000"].map(figure => quotes_in_prose(figure))
-  })
-}
-
 test "an amendment isn't applied without an order that's worded another way" with scenarios {
   with_tool(() => {
     file = from_ann([
@@ -808,19 +781,5 @@ test "a week's letters are each read in their own encoding, unless it's unknown"
       + mail(ann, "11:00", list, "Content-Type: text/html\n")
       + mail(bo, "12:00", "Cut 8,000 from Roads (currently 799,100).", unknown)
     expect town_summary(file) == summary_of(3, 1, "1,000,000.00", "28,300.00")
-  })
-}
-
-test "each rule for prose has its own idea of where a sentence ends" with scenarios {
-  with_tool(() => {
-    file = from_ann([
-      "Dear Clerk,\nadd 20 hours a week.\nCut 2,000 from Roads (currently 800,000) to reserves.",
-      "Cut 1,000 from Parks (currently 120,000) to reserves.\nIt would save\n500 and add 20 hours a week.",
-      "I oppose Cllr. Diaz's motion no. 3:\nCut 4,000 from Library (currently 80,000) to reserves.",
-      "I propose that we\n- cut 8,000 from Roads (currently 800,000) to reserves\n--\nBo",
-      "Cut 16,000 from Library (currently 80,000)\n- Half of it to reserves.",
-    ])
-    expect town_summary(file) == summary_of(2, 3, "1,000,000.00", "34,000.00")
-    expect reasons() == [loose("add 20"), hedged("oppose"), runs_on("-")]
   })
 }

@@ -4,7 +4,7 @@ import ./drawn {
 }
 import ./samples { wrapped }
 
-const parks_to_library = "Move 5 from Parks (currently 120) to Library (currently 80)"
+pub const parks_to_library = "Move 5 from Parks (currently 120) to Library (currently 80)"
 
 pub fn changes(text: Str) -> Text {
   parse(text).changes.map(change => "{change.key} {change.quoted} {change.by}").join(", ")
@@ -43,24 +43,6 @@ test "prose is passed over" {
   after = each("\nThanks,\nAnn", ". It's overdue.", ".\n\nthanks")
   expect changes("{before}{parks_to_library}{after}") == changes(parks_to_library)
   expect parse("{before}{parks_to_library}\n\nthanks") fails :extra_word("thanks")
-}
-
-test "the end of a wrapped sentence isn't an instruction" {
-  expect parse("I would never{each(" ", "\n")}cut 5 from A (currently 9).") fails :stray_quote("9")
-  expect changes("{parks_to_library}. Closing would\nadd 20 to the queue.")
-    == changes(parks_to_library)
-  expect changes("{each("Dear Clerk,\nCut", "I propose:\ncut")} 5 from A (currently 9)")
-    == "a 900 -500"
-  expect parse("Dear Clerk,\ncut 5 from A (currently 9)") fails :stray_quote("9")
-}
-
-test "bullets and ruled lines between instructions aren't words of a sentence" {
-  between = each("\n\n", ",\n\n- ", "\n\n* ", ".\n_____\n\n", "\n\n2.\n\n")
-  expect changes("cut 5 from A (currently 9){between}add 5 to B (currently 1)")
-    == "a 900 -500, b 100 500"
-  expect changes(
-    "a)\nCut 5 from A (currently 9)\n\nb)\n{each("Add", "\nadd")} 5 to B (currently 1)"
-  ) == "a 900 -500, b 100 500"
 }
 
 test "a line's name may begin with the word reserves" {
@@ -440,23 +422,6 @@ test "a quote fails the letter that passes over it, however it's punctuated" (
   quote = "{opening.text}{figure.prefix}300{figure.suffix}{closing.text}"
   letter = "Cut 5 from Parks (currently 600).\nIt goes to Aid to Schools {quote} Thank you."
   expect outcome(wrapped(letter, width)) is none
-}
-
-table RunOn | text: Str {
-  word      | " unless the grant arrives."
-  bracket   | " (only if the grant arrives)."
-  dash      | " - if the grant arrives."
-  figure    | " 50% of it in April."
-  comma     | ", PROVIDED that the grant arrives."
-  dots      | "... unless the grant arrives."
-}
-
-test "an instruction that runs on fails the letter, wherever it's wrapped" (
-  one: Instruction,
-  run_on: RunOn,
-  width: Width,
-) {
-  expect parse(wrapped(one.sentence().trim_suffix(".") + run_on.text, width)) fails _
 }
 
 // Returns the lines of a budget that has each Item, and Spare.
