@@ -96,11 +96,16 @@ pub fn beside_a_cut(one: Instruction, sentence: Str, comes_first: Bool) -> Text 
 // The ways in which an amount is put.
 pub table Figure   | prefix: Str | suffix: Str {
   plain            | ""          | ""
+  large            | ""          | ",000"
+  signed           | "£"         | ",000.50"
   with_the         | "the "      | ""
+  large_with_the   | "the "      | ",000"
   loose_sign       | "$ "        | ""
   spaced_thousands | ""          | " 000"
   with_unit        | ""          | " dollars"
 }
+
+pub fn Figure.text(self, number: Int) -> Text { "{@prefix}{number}{@suffix}" }
 
 // An instruction that fits `adopted_budget`, without its full stop.
 pub table Order | words: Str {

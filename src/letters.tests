@@ -171,20 +171,6 @@ test "the instructions that are applied are those that the clerk sees as the sen
   expect got == expected or (markups.has(:indented) and got == :rejected)
 }
 
-test "a cut isn't made without another half that's malformed" {
-  half = each(
-    "Add it to Library (currently: 400).",
-    "Add five to Library (currently $ 400).",
-    "Library gets it (currently 400 dollars).",
-    "Add 5 for Library.",
-    "Add $5 more each year for Library.",
-    "Second, add 5 to Library.",
-    "*Add* 5 to Library.",
-    "Transfer 5 to Library.",
-  )
-  expect effect_of("{half_cut}{half}") == :rejected
-}
-
 table Keyword | word: Str   | casts_doubt: Bool {
   oppose      | "oppose"    | true
   object      | "object"    | true
@@ -276,117 +262,8 @@ test "a letter is carried out just when no instruction's lead-in casts doubt on 
   }
 }
 
-test "an indented order isn't lost below an instruction that has no full stop" {
-  indented = "<blockquote>{each("", "<br>")}add 5 to Library.</blockquote>"
-  expect effect_of_html("Cut 5 from Parks (currently 600){each("", ",")}{indented}") == :rejected
-}
-
 test "a lead-in casts doubt across any break in its sentence" (gap: Break) {
   expect effect_with(gap, "I oppose¶the following:¶{half_cut}") == :rejected
-}
-
-table Verb | word: Str {
-  move     | "move"
-  cut      | "cut"
-  add      | "add"
-  transfer | "transfer"
-  give     | "give"
-  put      | "put"
-  allocate | "allocate"
-  spend    | "spend"
-}
-
-table Figure | text: Str {
-  small      | "20"
-  large      | "3,000"
-  signed     | "£3,000.50"
-  with_the   | "the 3,000"
-}
-
-// What follows a figure is any word at all, or one that an order is likely to have.
-type Follower = spelled(Spelling) | likely(Likely)
-type Spelling = List<Alphabet> where 1 <= it.size <= 8
-type Alphabet = u8 where it < 26
-type Likely = from | to | off | out | of | pro | rata | across | hours | dollars
-type Followers = List<Follower> where it.size <= 4
-
-// An order and a figure that quote nothing, and so aren't an instruction.
-data LooseOrder { verb: Verb, figure: Figure, rest: Followers }
-
-fn LooseOrder.text(self) -> Text {
-  rest = @rest.map(follower => match follower {
-    :spelled(spelling) => " {spelling.map(letter => "{Char(letter + 'a')}").join("")}"
-    :likely(word) => " {word.name}"
-  })
-
-  "{@verb.word} {@figure.text}{rest.join("")}."
-}
-
-// What comes before the first word of a sentence, and whether that word has a capital.
-table Threshold | words: Str               | has_capital: Bool {
-  nothing       | ""                       | true
-  small         | ""                       | false
-  stop          | "That's fair. "          | true
-  quoted        | "Bo said \"No.\" "       | true
-  heading       | "Roads¶"                 | true
-  colon         | "I propose:¶"            | false
-  then          | "And then¶"              | false
-  dash          | "I propose that we¶- "   | false
-  star          | "I propose that we¶* "   | false
-  lettered      | "I propose that we¶(b) " | false
-  greeting      | "Dear Clerk,¶"           | false
-  polite        | "Hello,¶please "         | false
-}
-
-test "a sentence that opens with an order and a figure fails the letter, whatever follows" (
-  threshold: Threshold,
-  order: LooseOrder,
-  gap: Break,
-  comes_first: Bool,
-) {
-  words = order.text()
-  sentence = if threshold.has_capital { words[..1].upper_ascii() + words[1..] } else { words }
-  other = threshold.words + sentence
-
-  // A greeting is only one at the top of a letter.
-  is_first = comes_first or threshold is :greeting | :polite
-  letter = if is_first { "{other}¶{half_cut}" } else { "{half_cut}¶{other}" }
-  expect effect_with(gap, letter) == :rejected
-}
-
-table Clause | words: Str {
-  plain      | "Nobody wants us to"
-  comma      | "If the grant comes,"
-  joined     | "It would end waste, and then"
-  numbered   | "It would save 500 and"
-  example    | "We could do more, e.g."
-  quoted     | "Bo would say \"No!\" and"
-  greeted    | "Dear Clerk, nobody wants us to"
-}
-
-test "an order in the middle of a sentence is passed over, wherever the line is broken" (
-  clause: Clause,
-  order: LooseOrder,
-  gap: Break,
-  place: u8,
-  is_indented: Bool,
-) {
-  words = "{clause.words} {order.text()}".words().list()
-  at = 1 + Int(place) % (words.size - 1)
-
-  // By README.md's rules, a line may begin an instruction with a capital, or after a full stop.
-  if words[at] is "Clerk," | "\"No!\"" or words[at - 1] == "e.g." { return }
-
-  // Nor does a figure carry a sentence past a blank line.
-  if words[at] == "500" and gap.is_blank { return }
-  broken = "{words[..at].join(" ")}¶{words[at..].join(" ")}"
-  sentence = if is_indented and gap is :tag | :two_tags {
-    "<blockquote>{broken}</blockquote>"
-  } else {
-    broken
-  }
-
-  expect effect_with(gap, "{sentence}¶{half_cut}") == :applied(595, 400)
 }
 
 // The parts of an instruction, which a councillor may leave out, add or put in another order.

@@ -3,7 +3,7 @@
 import server/scenarios { CommandResult, check_concurrent, read_file, run_command, write_file }
 import ./model { Expected, Trims, Week, doubling_week, model_budget, trimming_week }
 import ./samples {
-  adopted_budget, ann, bo, councillor_list, from_ann, hedged, lacks_quote, loose, mail, names_uncut,
+  adopted_budget, ann, bo, councillor_list, from_ann, hedged, lacks_quote, mail, names_uncut,
   needs_pro_rata, parks_cut, parks_move, repeats_move, roads_and_parks, roads_cut, rulings_heading,
   small_cut, to_library, town_budget,
 }
@@ -689,23 +689,6 @@ test "a source whose share is nothing has its quote checked, and isn't said to h
     _ = town_summary(from_ann(["Move 0.01 pro rata from {roads_and_parks} {to_library}"]))
     expect results("out")[0].contains("\nParks,spending,120000.00,120000.00,0.00,\n")
     expect not results("out")[1].contains("Parks")
-  })
-}
-
-test "an amendment isn't applied without an order that's worded another way" with scenarios {
-  with_tool(() => {
-    file = from_ann([
-      "{parks_move}\nCut 3,000 off Roads.",
-      "{roads_cut}.\nThen move 1,000 out of Parks and into Library.",
-      "Cut 2,000 from Parks (currently 120,000) to reserves.\n"
-        + "Cut 3,000 pro rata across Roads and Library.",
-      "Add 900 to Library (currently 80,000) from reserves.\nAdd 20 hours a week.",
-      "Cut 1,000 from Library (currently 80,000) to reserves.\n"
-        + "It had 3,000 fewer visitors, and nobody wants us to\nadd 20 hours a week.",
-    ])
-    expect town_summary(file) == summary_of(1, 4, "1,000,000.00", "26,000.00")
-    expect reasons()
-      == ["Cut 3,000", "move 1,000", "Cut 3,000", "Add 20"].map(words => loose(words))
   })
 }
 

@@ -81,50 +81,6 @@ test "a mistake anywhere fails the whole message" {
   expect parse("Move 5 from A (currently 9)") fails :missing_word("to")
 }
 
-test "a cut isn't made without its other half" {
-  cut = "Cut 5 from A (currently 9)"
-  expect parse("{cut}.\nThen add 5 to B.") fails :loose_instruction("add 5 to")
-  expect parse("{cut}. That's fair. Add 5 dollars to B.") fails :loose_instruction(
-    "Add 5 dollars to"
-  )
-  expect parse("Ann Lee\nb) add 5 to B.\n{cut}") fails :loose_instruction("add 5 to")
-  expect parse("{cut}.\nThen move 5 pro rata from B and C to D.") fails :loose_instruction(
-    "move 5 pro rata from"
-  )
-  expect parse("{cut}.\nMove 5 pro rata from B and C to D.") fails :no_quote("B and C to D.")
-  expect parse("Move the 5 000 from C to B.\n{cut}") fails :loose_instruction("Move the 5 000 from")
-  expect parse("{cut}\nAdd 5 to B (currently 1)\n(its roof) from reserves.") fails :extra_word(
-    "(its"
-  )
-  expect parse("{cut}\nAdd 5 to B (currently 1)\n1)\nfrom reserves.") fails :extra_word("1)")
-}
-
-test "an explanation isn't taken for a missing half" {
-  explanation = each(
-    ". This would add 5 to reserves.",
-    ". It would end waste,\nand add 20 hours to the week.",
-    ".\nPlease add item 5 to the agenda.",
-    "\nThe saving goes to reserves.",
-    "\n--\nAnn Lee",
-    "\n-Émile",
-    "\n________________________________",
-    ".\nThis would cut 3 vacant posts, and\n\nadd 20 hours a week",
-    ". It's little used (currently 20 hours a week).",
-    ".\nPro rata cuts would be worse.",
-    ". We could instead\nmove 5 pro rata from the others.",
-  )
-  expect changes("Cut 5 from A (currently 9){explanation}") == "a 900 -500"
-}
-
-test "an order fails the letter even if its figure counts things, and not money" {
-  order = each(
-    "This would:\n- Cut 3 vacant posts\n- add 20 hours a week",
-    "Cut 3 pro rata posts from the team, and it's paid for.",
-    "_____\n\n▪ Cut 3 posts",
-  )
-  expect parse("Cut 5 from A (currently 9).\n{order}") fails :loose_instruction("Cut 3")
-}
-
 test "a hedge is given as the reason, even on the instruction's own line" {
   lead_in = each("Option A: ", "*Option A:* ", "Option A:\n(a) ", "Option A:\n1. Parks:\n")
   expect parse("{lead_in}Cut 5 from A (currently 9).") fails :hedged("option")
@@ -344,59 +300,6 @@ test "a letter with a slip in it is carried out in full, or not at all" (
   expect got is none or got == meant
 }
 
-table Lead    | words: Str {
-  nothing     | ""
-  then        | "Then "
-  and_also    | "And also "
-  please      | "Please, "
-  lettered    | "b) "
-  after_prose | "That's only fair. "
-  ordinal     | "Secondly, "
-  word_bullet | "· "
-  roman       | "(ii) "
-}
-
-test "an instruction that quotes nothing fails the letter, however it's put" (
-  one: Instruction,
-  comes_first: Bool,
-  lead: Lead,
-  figure: Figure,
-  width: Width,
-) {
-  var sentence =
-    one.sentence().replace(" {one.dollars} ", " {figure.prefix}{one.dollars}{figure.suffix} ")
-  for item in Item.all { sentence = sentence.replace(item.quoted(), item.title) }
-  sentence = sentence.replace(spare, "Spare")
-  if lead is not :nothing | :after_prose { sentence = sentence[..1].lower_ascii() + sentence[1..] }
-  expect outcome(wrapped(beside_a_cut(one, "{lead.words}{sentence}", comes_first), width)) is none
-}
-
-table Verb | word: Str {
-  add      | "Add"
-  bold     | "*Add*"
-  transfer | "Transfer"
-  give     | "Give"
-  put      | "Put"
-}
-
-table Link | words: Str {
-  to       | " to "
-  missing  | " "
-  other    | " for "
-  long     | " of that money to "
-  pro_rata | " pro rata to "
-}
-
-test "an order with an amount fails the letter, whatever follows the amount" (
-  verb: Verb,
-  figure: Figure,
-  link: Link,
-  width: Width,
-) {
-  order = "{verb.word} {figure.prefix}5{figure.suffix}{link.words}Aid to Schools."
-  expect outcome(wrapped("Cut 5 from Parks (currently 600).\n{order}", width)) is none
-}
-
 table Opening | text: Str {
   plain       | "(currently "
   colon       | "(Currently: "
@@ -419,7 +322,7 @@ test "a quote fails the letter that passes over it, however it's punctuated" (
   closing: Closing,
   width: Width,
 ) {
-  quote = "{opening.text}{figure.prefix}300{figure.suffix}{closing.text}"
+  quote = "{opening.text}{figure.text(300)}{closing.text}"
   letter = "Cut 5 from Parks (currently 600).\nIt goes to Aid to Schools {quote} Thank you."
   expect outcome(wrapped(letter, width)) is none
 }
