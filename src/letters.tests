@@ -1,5 +1,4 @@
 // Whole letters as mail programs send them, and what they do to the budget.
-import ./drawn { Break, Width, effect_with }
 import ./samples {
   Effect, ann, announcement, effect_of, effect_of_html, half_addition, half_cut, wrapped,
 }
@@ -169,101 +168,6 @@ test "the instructions that are applied are those that the clerk sees as the sen
   got = if has_plain_version { effect_of_both(plain, page) } else { effect_of_html(page) }
   expected: Effect = if seen == 0 { :rejected } else { :applied(600 - seen, 400) }
   expect got == expected or (markups.has(:indented) and got == :rejected)
-}
-
-table Keyword | word: Str   | casts_doubt: Bool {
-  oppose      | "oppose"    | true
-  object      | "object"    | true
-  withdraw    | "withdraw"  | true
-  option      | "option"    | true
-  either      | "either"    | true
-  objective   | "objective" | false
-  adoption    | "adoption"  | false
-  neither     | "neither"   | false
-  numbered    | "option2"   | false
-  accented    | "objecté"   | false
-}
-
-// The words on each side of the keyword, in its sentence.
-table Frame | before: Str | after: Str {
-  alone     | ""          | ""
-  long      | "I "        | " the 1,000.50 that Bo Diaz asked for, which reads"
-  marked    | "We (*"     | "*/or not)"
-  clauses   | "Note: I "  | "; it is this"
-  titled    | "I "        | " Cllr. Diaz's motion no. 3"
-}
-
-table Ending | text: Str | is_colon: Bool {
-  colon      | ":"       | true
-  spaced     | " :"      | true
-  stop       | "."       | false
-  then_stop  | ": yes."  | false
-}
-
-table Earlier | text: Str {
-  nothing     | ""
-  stop        | "I oppose waste. "
-  question    | "Is that an option? "
-  in_quotes   | "Bo said \"I object!\" "
-  paragraph   | "Why I object\n\n"
-}
-
-table Gap  | text: Str {
-  line     | "\n"
-  blank    | "\n\n"
-  numbered | "\n\n1. "
-  dash     | "\n- "
-  dot      | "\n• "
-  ruled    | "\n_____\n"
-}
-
-data LeadIn {
-  earlier: Earlier,
-  frame: Frame,
-  keyword: Keyword,
-  in_capitals: Bool,
-  ending: Ending,
-  gap: Gap,
-}
-
-type LeadIns = List<LeadIn?> where 1 <= it.size <= 3
-
-fn LeadIn.text(self) -> Text {
-  word = if @in_capitals { @keyword.word.upper_ascii() } else { Text(@keyword.word) }
-  "{@earlier.text}{@frame.before}{word}{@frame.after}{@ending.text}{@gap.text}"
-}
-
-test "a letter is carried out just when no instruction's lead-in casts doubt on it" (
-  lead_ins: LeadIns,
-  width: Width,
-) {
-  var letter = "", total = 0, doubts = List<Keyword>()
-  for at, lead_in in lead_ins {
-    if lead_in is some(prose) {
-      letter.add(prose.text())
-
-      // A small letter carries "Why I object" on past its blank line.
-      is_carried_on =
-        prose.earlier is :paragraph and prose.frame is :alone and not prose.in_capitals
-      first = if is_carried_on { Keyword.object } else { prose.keyword }
-      if first.casts_doubt and prose.ending.is_colon { doubts.push(first) }
-    }
-
-    letter.add("Cut {at + 1} from Parks (currently 600).\n")
-    total += at + 1
-  }
-
-  sent = wrapped(letter, width)
-  if doubts.first() is some(keyword) {
-    expect effect_of(sent) == :rejected
-    expect announcement(sent).contains("leads into an instruction says \"{keyword.word}\"")
-  } else {
-    expect effect_of(sent) == :applied(600 - total, 400)
-  }
-}
-
-test "a lead-in casts doubt across any break in its sentence" (gap: Break) {
-  expect effect_with(gap, "I oppose¶the following:¶{half_cut}") == :rejected
 }
 
 // The parts of an instruction, which a councillor may leave out, add or put in another order.

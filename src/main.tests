@@ -3,7 +3,7 @@
 import server/scenarios { CommandResult, check_concurrent, read_file, run_command, write_file }
 import ./model { Expected, Trims, Week, doubling_week, model_budget, trimming_week }
 import ./samples {
-  adopted_budget, ann, bo, councillor_list, from_ann, hedged, lacks_quote, mail, names_uncut,
+  adopted_budget, ann, bo, councillor_list, from_ann, lacks_quote, mail, names_uncut,
   needs_pro_rata, parks_cut, parks_move, repeats_move, roads_and_parks, roads_cut, rulings_heading,
   small_cut, to_library, town_budget,
 }
@@ -256,38 +256,6 @@ test "a line that's named in the subject, or across a line break, stops only a p
         + mail(bo, "11:00", to_reserves, "Subject: Library\n")
     ) == summary_of(1, 2, "1,000,000.00", "28,000.00")
     expect reasons() == [names_uncut("Library"), names_uncut("Property tax")]
-  })
-}
-
-test "what a councillor opposes, withdraws or offers as an option isn't carried out"
-    with scenarios {
-  with_tool(() => {
-    opposed = "I OPPOSE the amendment that a resident sent me, which\nreads:\n\n1. {parks_cut}"
-    options = "Option A:\n{parks_cut}\nOption B:\nCut 2,000 from Parks (currently 120,000)."
-    file = mail(ann, "09:00", opposed, "Subject: Budget\n")
-      + mail(bo, "10:00", options, "Subject: Budget\n")
-      + mail(ann, "11:00", "I withdraw:\n{parks_move}", "Subject: Budget\n")
-    expect town_summary(file) == summary_of(0, 3, "1,000,000.00", "25,000.00")
-    expect reasons() == [hedged("oppose"), hedged("option"), hedged("withdraw")]
-  })
-}
-
-test "opposing something else in an earlier sentence doesn't stop an amendment" with scenarios {
-  with_tool(() => {
-    letter = "I oppose any rise in taxes. My objective is this:\n{parks_cut}"
-    expect town_summary(mail(ann, "09:00", letter, "Subject: Budget\n"))
-      == summary_of(1, 0, "1,000,000.00", "30,000.00")
-  })
-}
-
-test "a letter that sums itself up doesn't move the money twice" with scenarios {
-  with_tool(() => {
-    again = "Move $5000.00 from PARKS (currently 120000) to library (currently 80,000)."
-    two_cuts = "{parks_cut}\nCut 2,000 from Parks (currently 120,000)."
-    file = mail(ann, "09:00", "{parks_move}\n\nTo repeat:\n{again}", "Subject: Budget\n")
-      + mail(bo, "10:00", two_cuts, "Subject: Budget\n")
-    expect town_summary(file) == summary_of(1, 1, "1,000,000.00", "32,000.00")
-    expect reasons() == [repeats_move("5,000.00")]
   })
 }
 

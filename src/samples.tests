@@ -39,6 +39,10 @@ pub const adopted_budget = """
 pub const half_cut = "Cut 5 from Parks (currently 600).\n"
 pub const half_addition = "Add 5 to Library (currently 400).\n"
 
+// A pro rata move among lines that no budget has.
+pub const small_trim =
+  "Move 4 pro rata from A (currently 30) and B (currently 10) to C (currently 1)"
+
 // A budget of a more likely size, and then some instructions that fit it.
 pub const town_budget = """
   line,kind,adopted

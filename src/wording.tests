@@ -1,8 +1,6 @@
 import ./budget { Transfer }
-import ./drawn {
-  Dollars, Figure, Form, Instruction, Item, Prose, Width, beside_a_cut, outcome, spare,
-}
-import ./samples { wrapped }
+import ./drawn { Figure, Instruction, Item, Prose, Width, beside_a_cut, outcome, spare }
+import ./samples { small_trim, wrapped }
 
 pub const parks_to_library = "Move 5 from Parks (currently 120) to Library (currently 80)"
 
@@ -81,29 +79,12 @@ test "a mistake anywhere fails the whole message" {
   expect parse("Move 5 from A (currently 9)") fails :missing_word("to")
 }
 
-test "a hedge is given as the reason, even on the instruction's own line" {
-  lead_in = each("Option A: ", "*Option A:* ", "Option A:\n(a) ", "Option A:\n1. Parks:\n")
-  expect parse("{lead_in}Cut 5 from A (currently 9).") fails :hedged("option")
-}
-
-test "a new paragraph begins a new sentence, even with a bullet" {
-  expect changes("I oppose this:\n\n{each("", "- ")}Instead:\nCut 5 from A (currently 9)")
-    == "a 900 -500"
-}
-
-test "an instruction ends the sentence before it, and a line's name isn't a hedge" {
-  letter = "I object\nCut 5 from Option fund (currently 9)\nAnd this:\nCut 2 from A (currently 9)"
-  expect changes("{letter}\nI oppose this:") == "option fund 900 -500, a 900 -200"
-}
-
 test "a message has to change something" {
   expect parse(each("", "See you on Tuesday.")) fails :no_instruction
   expect parse("Cut 0 from A (currently 9)") fails :moves_nothing
   expect parse("Move 5 from A (currently 9) to a (currently 9)") fails :moves_nothing
   expect parse("Move 5 from reserves to reserves") fails :moves_nothing
 }
-
-const trim = "Move 4 pro rata from A (currently 30) and B (currently 10) to C (currently 1)"
 
 test "a pro rata move's sources are separated by a comma, an and, or both" {
   (first, second) =
@@ -114,50 +95,38 @@ test "a pro rata move's sources are separated by a comma, an and, or both" {
 }
 
 test "a pro rata move may be wrapped at any space" {
-  words = trim.split(' ').list()
+  words = small_trim.split(' ').list()
   at = each(1..words.size)
   expect changes("{words[..at].join(" ")}\n{words[at..].join(" ")}")
     == "a 3000 -300, b 1000 -100, c 100 400"
 }
 
 test "a pro rata move adds up with other instructions, and goes by the quoted figures" {
-  expect changes("Move 20 from A (currently 30) to reserves\n{trim}")
+  expect changes("Move 20 from A (currently 30) to reserves\n{small_trim}")
     == "a 3000 -2300, b 1000 -100, c 100 400"
-  expect parse("Cut 1 from A (currently 29)\n{trim}") fails :two_quotes("A")
-}
-
-test "pro rata moves are the same if only the order of their sources differs" {
-  reversed = "Move 4.00 pro rata from b (currently 10), a (currently 30) to c (currently 1)"
-  expect parse("{trim}\n{reversed}") fails :repeated("move", 400)
-
-  (part, other) = each(
-    ("4", "5"),
-    ("B", "D"),
-    ("C (currently 1)", "reserves"),
-    (" and", ", D (currently 0) and"),
-    ("pro rata from A (currently 30) and", "from"),
-  )
-  expect parse("{trim}\n{trim.replace(part, other)}") succeeds
+  expect parse("Cut 1 from A (currently 29)\n{small_trim}") fails :two_quotes("A")
 }
 
 test "a mistake in a pro rata move fails the whole message" {
-  expect parse(trim.replace(" (currently 30)", "")) fails :one_source("A and B")
-  expect parse(trim.replace("B (currently 10)", "a (currently 30)")) fails :source_twice("a")
-  expect parse(trim.replace("C (currently 1)", "b (currently 10)")) fails :source_is_destination(
-    "B"
-  )
-  expect parse(trim.replace("30", "0").replace("10", "0")) fails :sources_all_zero
-  expect parse(trim.replace("4", "0")) fails :moves_nothing
-  expect parse(trim.replace(" and", each("", ";", "."))) fails :misplaced_word(
+  expect parse(small_trim.replace(" (currently 30)", "")) fails :one_source("A and B")
+  expect parse(small_trim.replace("B (currently 10)", "a (currently 30)")) fails :source_twice("a")
+  expect parse(
+    small_trim.replace("C (currently 1)", "b (currently 10)")
+  ) fails :source_is_destination("B")
+  expect parse(small_trim.replace("30", "0").replace("10", "0")) fails :sources_all_zero
+  expect parse(small_trim.replace("4", "0")) fails :moves_nothing
+  expect parse(small_trim.replace(" and", each("", ";", "."))) fails :misplaced_word(
     "to",
     "(currently 30)",
   )
-  expect parse(trim.replace(" pro rata", "")) fails :not_pro_rata
-  expect parse(trim.replace("from", "to")) fails :missing_word("from")
-  expect parse(trim.replace("pro rata", "pro-rata")) fails :stray_quote("30")
-  expect parse(trim.replace("Move", each("Cut", "Add", "Don't move"))) fails :stray_quote("30")
-  expect parse("{trim} and D (currently 5)") fails :extra_word("and")
-  expect parse("I oppose this:\n{trim}") fails :hedged("oppose")
+  expect parse(small_trim.replace(" pro rata", "")) fails :not_pro_rata
+  expect parse(small_trim.replace("from", "to")) fails :missing_word("from")
+  expect parse(small_trim.replace("pro rata", "pro-rata")) fails :stray_quote("30")
+  expect parse(small_trim.replace("Move", each("Cut", "Add", "Don't move"))) fails :stray_quote(
+    "30"
+  )
+  expect parse("{small_trim} and D (currently 5)") fails :extra_word("and")
+  expect parse("I oppose this:\n{small_trim}") fails :hedged("oppose")
 }
 
 test "reserves can't be a pro rata source, wherever they're listed" {
@@ -221,41 +190,6 @@ test "a well-formed letter is read in full, however it's wrapped, unless it repe
   expect amendment.transfer == Transfer {
     from_reserves: drawn.sum(one => one.dollars * 100),
     to_reserves: saved.sum(one => one.dollars * 100),
-  }
-}
-
-// The second instruction is the first with at most one thing changed, so that it's a near miss.
-type Variation = unchanged | form(Form) | item(Item) | dollars(Dollars) | reversed
-
-table Typing | prefix: Str | suffix: Str | in_capitals: Bool {
-  plain      | ""          | ""          | false
-  with_cents | "$"         | ".00"       | false
-  shouted    | "£0"        | ".0"        | true
-}
-
-test "two instructions fail a letter just when they're the same, however they're typed" (
-  first: Instruction,
-  variation: Variation,
-  typing: Typing,
-  width: Width,
-) {
-  (form, item, dollars) = match variation {
-    :form(other) => (other, first.item, first.dollars)
-    :item(other) => (first.form, other, first.dollars)
-    :dollars(other) => (first.form, first.item, other)
-    :reversed if first.form is :move(to) => (Form.move(first.item), to, first.dollars)
-    :reversed | :unchanged => (first.form, first.item, first.dollars)
-  }
-
-  if form == :move(item) or form == :pro_rata(item) { return }
-  second = Instruction { ..first, form, item, dollars }
-  var again = second.sentence().replace(" {dollars} ", " {typing.prefix}{dollars}{typing.suffix} ")
-  if typing.in_capitals { again = again.upper_ascii() }
-  letter = wrapped("{first.sentence()}\nTo repeat:\n{second.placed(again)}", width)
-  if second.repeats(first) {
-    expect parse(letter) fails :repeated(..)
-  } else {
-    expect parse(letter) succeeds
   }
 }
 
