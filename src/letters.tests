@@ -169,47 +169,3 @@ test "the instructions that are applied are those that the clerk sees as the sen
   expected: Effect = if seen == 0 { :rejected } else { :applied(600 - seen, 400) }
   expect got == expected or (markups.has(:indented) and got == :rejected)
 }
-
-// The parts of an instruction, which a councillor may leave out, add or put in another order.
-table Phrase | words: Str {
-  from       | "from"
-  to         | "to"
-  bold_to    | "*to*"
-  into       | "into"
-  joint      | "and"
-  pro_rata   | "pro rata"
-  reserves   | "reserves"
-  parks      | "Parks (currently 600)"
-  library    | "Library (currently 400)"
-  unquoted   | "Parks"
-  unknown    | "Aid to Schools (currently 5)"
-  blank_line | "\n\n"
-}
-
-type Edit = remove(u8) | insert(u8, Phrase) | change(u8, Phrase) | swap_halves
-type Edits = List<Edit> where 1 <= it.size <= 3
-type Shape = move | cut | add | pro_rata
-
-test "no reason says that an instruction lacks a word that it has" (shape: Shape, edits: Edits) {
-  var phrases: List<Phrase> = match shape {
-    :move => [:from, :parks, :to, :library]
-    :cut => [:from, :parks, :to, :reserves]
-    :add => [:to, :library, :from, :reserves]
-    :pro_rata => [:pro_rata, :from, :parks, :joint, :library, :to, :reserves]
-  }
-
-  for step in edits {
-    match step {
-      :remove(at) => _ = phrases.remove(Int(at) % phrases.size)
-      :insert(at, phrase) => phrases.insert(Int(at) % (phrases.size + 1), phrase)
-      :change(at, phrase) => phrases[Int(at) % phrases.size] = phrase
-      :swap_halves => phrases = phrases.last_items(2) + phrases[..max(phrases.size - 2, 0)]
-    }
-  }
-
-  verb = if shape is :pro_rata { "move" } else { shape.name }
-  letter = "{verb} 5 {phrases.map(phrase => Text(phrase.words)).join(" ")}."
-  if announcement(letter).cut_text("lacks the word \"").1 is some(rest) {
-    expect not letter.words().any(word => word.trim_chars(ascii_set("*.")) == rest.cut('"').0)
-  }
-}

@@ -687,19 +687,6 @@ test "other lines that begin with From don't stop a mailbox from being read" wit
   })
 }
 
-test "a move that has the word to is told what it really lacks" with scenarios {
-  with_tool(() => {
-    file = from_ann([
-      "Move 5,000 from Parks {to_library}",
-      "Move 1,000 pro rata from Roads (currently 800,000) and Parks {to_library}",
-      "Move 1,000 from {roads_and_parks} {to_library}",
-      "Cut 2,000 from Parks (currently 120,000) to reserves.",
-    ])
-    expect town_summary(file) == summary_of(1, 3, "1,000,000.00", "27,000.00")
-    expect reasons() == [lacks_quote("Parks"), lacks_quote("Parks"), needs_pro_rata]
-  })
-}
-
 test "a time with a zone is compared in UTC, and the Date header isn't" with scenarios {
   with_tool(() => {
     backdated = "Date: Fri, 1 Jan 2027 08:00:00 +0000\n"

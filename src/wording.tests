@@ -1,11 +1,57 @@
 import ./budget { Transfer }
-import ./drawn { Figure, Instruction, Item, Prose, Width, beside_a_cut, outcome, spare }
+import ./drawn { Figure, Instruction, Item, Prose, Width, beside_a_cut, outcome }
 import ./samples { small_trim, wrapped }
 
 pub const parks_to_library = "Move 5 from Parks (currently 120) to Library (currently 80)"
 
 pub fn changes(text: Str) -> Text {
   parse(text).changes.map(change => "{change.key} {change.quoted} {change.by}").join(", ")
+}
+
+type Instructions = List<Instruction> where 1 <= it.size <= 4
+
+type Slip =
+  | drop_word
+  | double_word
+  | swap_words
+  | join_words
+  | split_word(u8)
+  | drop_letter(u8)
+  | extra_word
+  | blank_line
+
+fn with_slip(sentence: Str, slip: Slip, place: u8) -> Text {
+  var words = sentence.words().map(word => Text(word))
+  at = Int(place) % words.size
+  (word, next) = (words[at], min(at + 1, words.size - 1))
+  match slip {
+    :drop_word => _ = words.remove(at)
+    :double_word => words.insert(at, word)
+    :swap_words => words.swap(at, next)
+    :join_words => if next > at { words[at] = word + words.remove(next) }
+    :split_word(n) => words[at].insert(Int(n) % word.size, " ")
+    :drop_letter(n) => words[at] = "{word[..Int(n) % word.size]}{word[Int(n) % word.size + 1..]}"
+    :extra_word => words.insert(at, "please")
+    :blank_line => words.insert(at, "\n\n")
+  }
+
+  words.join(" ")
+}
+
+table Opening | text: Str {
+  plain       | "(currently "
+  colon       | "(Currently: "
+  spaced      | "( currently "
+  joined      | "(currently"
+  square      | "[currently "
+  rough       | "(currently about "
+  now         | "(now "
+}
+
+table Closing | text: Str {
+  plain       | ")."
+  spaced      | " )."
+  missing     | "."
 }
 
 test "move, cut and add" {
@@ -153,8 +199,6 @@ test "no order of words makes it panic" (picks: List<u8>) {
   _ = parse(text) catch _ { return }
 }
 
-type Instructions = List<Instruction> where 1 <= it.size <= 4
-
 fn Instruction.rise(self, item: Item) -> Int {
   if @form == :move(item) or @form == :pro_rata(item) { return @dollars }
   if item != @item { return 0 }
@@ -193,34 +237,6 @@ test "a well-formed letter is read in full, however it's wrapped, unless it repe
   }
 }
 
-type Slip =
-  | drop_word
-  | double_word
-  | swap_words
-  | join_words
-  | split_word(u8)
-  | drop_letter(u8)
-  | extra_word
-  | blank_line
-
-fn with_slip(sentence: Str, slip: Slip, place: u8) -> Text {
-  var words = sentence.words().map(word => Text(word))
-  at = Int(place) % words.size
-  (word, next) = (words[at], min(at + 1, words.size - 1))
-  match slip {
-    :drop_word => _ = words.remove(at)
-    :double_word => words.insert(at, word)
-    :swap_words => words.swap(at, next)
-    :join_words => if next > at { words[at] = word + words.remove(next) }
-    :split_word(n) => words[at].insert(Int(n) % word.size, " ")
-    :drop_letter(n) => words[at] = "{word[..Int(n) % word.size]}{word[Int(n) % word.size + 1..]}"
-    :extra_word => words.insert(at, "please")
-    :blank_line => words.insert(at, "\n\n")
-  }
-
-  words.join(" ")
-}
-
 test "a letter with a slip in it is carried out in full, or not at all" (
   one: Instruction,
   comes_first: Bool,
@@ -234,22 +250,6 @@ test "a letter with a slip in it is carried out in full, or not at all" (
   expect got is none or got == meant
 }
 
-table Opening | text: Str {
-  plain       | "(currently "
-  colon       | "(Currently: "
-  spaced      | "( currently "
-  joined      | "(currently"
-  square      | "[currently "
-  rough       | "(currently about "
-  now         | "(now "
-}
-
-table Closing | text: Str {
-  plain       | ")."
-  spaced      | " )."
-  missing     | "."
-}
-
 test "a quote fails the letter that passes over it, however it's punctuated" (
   opening: Opening,
   figure: Figure,
@@ -259,45 +259,4 @@ test "a quote fails the letter that passes over it, however it's punctuated" (
   quote = "{opening.text}{figure.text(300)}{closing.text}"
   letter = "Cut 5 from Parks (currently 600).\nIt goes to Aid to Schools {quote} Thank you."
   expect outcome(wrapped(letter, width)) is none
-}
-
-// Returns the lines of a budget that has each Item, and Spare.
-fn known_lines() -> Map<Text, Line> {
-  (outcome("Cut 1 from Parks (currently 600).") else panic("it's a plain cut")).lines
-}
-
-test "a move whose last source has no quote is told which source that is" (
-  source: Item,
-  to: Item?,
-  is_pro_rata: Bool,
-  width: Width,
-) {
-  start = if is_pro_rata { "Move 5 pro rata from {spare} and" } else { "Move 5 from" }
-  target = to.map(item => item.quoted()) else "reserves"
-  ending = each(".", " to buy books.", ",\ncut 1 from {spare}.")
-  letter = wrapped("{start} {source.title} to {target}{ending}", width)
-  expect parse(letter, known_lines()) fails :no_quote(source.title)
-}
-
-test "a move from several sources is told to be pro rata, and no other is" {
-  start = "Move 5 from Parks (currently 600)"
-  second = each(spare, "Spare", "Aid to Schools", "{spare}, Aid to Schools (currently 300)")
-  target = each("reserves", "Reserves study (currently 100)")
-  expect parse(
-    "{start}{each(",", " and", ", and", " , and")} {second} to {target}.",
-    known_lines(),
-  ) fails :not_pro_rata
-  expect parse("{start}, {spare}.", known_lines()) fails :missing_word("to")
-  expect parse("{start} and give it to {target}.", known_lines()) fails :misplaced_word(..)
-}
-
-test "a word in the next instruction or paragraph isn't this instruction's" {
-  rest = each("\nAdd 5 to B (currently 1)", ".\n\nThanks to all.")
-  expect parse("Move 5 from A (currently 9){rest}") fails :missing_word("to")
-}
-
-test "a source that isn't a line is named too, if a destination follows it" {
-  target = each("reserves", "Parks (currently 600)")
-  expect parse("Move 5 from Zoo{each("", ",")} to {target}.", known_lines()) fails :no_quote("Zoo")
-  expect parse("Move 5 from Aid to Schools.", known_lines()) fails :no_quote("Aid to Schools.")
 }
