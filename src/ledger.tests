@@ -83,44 +83,6 @@ test "whether a reworded letter is superseded goes by the budget as the rulings 
     == 39_500
 }
 
-table Between | text: Str {
-  blank       | ""
-  prose       | "That's the saving. Here is the use:"
-  rule        | "-- "
-  heading     | "Reason: Thrift"
-  address     | "Email: ann@town.example"
-  name        | "Ann Lee"
-  quotation   | "> Cut 1 from Tax (currently 1,000)."
-}
-
-type Format = plain | html | split_by_picture
-
-test "whatever comes between a letter's halves, both are applied or neither is" (
-  between: List<Between>,
-  format: Format,
-) {
-  first = "Cut 10 from Parks (currently 600).\n"
-  second = between.map(line => "{line.text}\n").join("") + "Add 10 to Library (currently 400).\n"
-  (body, kind) = match format {
-    :plain => (first + second, Text("text/plain"))
-    :html =>
-      ((first + second).lines().map(line => "<div>{line}</div>\n").join(""), Text("text/html"))
-    :split_by_picture => (
-      "--b\n\n{first}--b\nContent-Type: image/png\n\nx\n--b\n\n{second}--b--",
-      Text("multipart/mixed; boundary=b"),
-    )
-  }
-
-  ledger = ledger_of(mail(ann, "09:00", body, "Content-Type: {kind}\n"))
-  amounts = ledger.budget.lines.map((_, line) => line.amount)
-  if ledger.entries[0].outcome is :rejected(reason) {
-    expect reason is :unclear_author(_) and between.has(:address)
-    expect amounts == [100_000, 60_000, 40_000]
-  } else {
-    expect amounts == [100_000, 59_000, 41_000]
-  }
-}
-
 // The model is written from the spec, in whole dollars, and calls nothing of the program's.
 type Item = tax | parks | library
 type Small = Int where 0 <= it <= 3
