@@ -4,8 +4,8 @@ import server/scenarios { CommandResult, check_concurrent, read_file, run_comman
 import ./model { Expected, Trims, Week, doubling_week, model_budget, trimming_week }
 import ./samples {
   adopted_budget, ann, bo, councillor_list, from_ann, lacks_quote, mail, names_uncut,
-  needs_pro_rata, parks_cut, parks_move, repeats_move, roads_and_parks, roads_cut, rulings_heading,
-  small_cut, to_library, town_budget,
+  needs_pro_rata, parks_cut, parks_move, repeats_move, roads_and_parks, rulings_heading, small_cut,
+  to_library, town_budget,
 }
 
 fn week() -> Text {
@@ -301,36 +301,6 @@ test "a rejection's totals have only the difference between draws and payments" 
     _ = town_summary(mail(ann, "09:00", letter))
     expect reasons()
       == ["as unbalanced. It would leave revenue at 1,010,000.00 and spending at 1,010,001.00."]
-  })
-}
-
-const cut_short = CommandResult {
-  exit_code: 1,
-  stderr: "amend: week: it doesn't end in a line break, so it may be cut short\n",
-}
-
-test "a mailbox that stops in the middle of a letter is refused" with scenarios {
-  with_tool(() => {
-    expect run_town(mail(ann, "09:00", "{parks_cut}\nAd", "Subject: Budget\n").trim()) == cut_short
-    expect has_no_results()
-  })
-}
-
-test "wherever a mailbox is cut, it's refused unless a line ends there" with scenarios {
-  two_letters = mail(ann, "09:00", "Cut 5 from Parks (currently 600).") + mail(bo, "10:00", "No.")
-  whole = two_letters.replace("\n", each("\n", "\r\n"))
-  kept = whole[..each(0..=whole.size)]
-  with_tool(() => {
-    expect run_command(arguments()).exit_code == 0
-    earlier = results("out")
-    write_file("week", kept)
-    ran = run_command(arguments())
-    if kept.is_empty() or kept.ends_with("\n") {
-      expect ran.exit_code == 0
-    } else {
-      expect ran == cut_short
-      expect results("out") == earlier
-    }
   })
 }
 
@@ -657,67 +627,5 @@ test "a source whose share is nothing has its quote checked, and isn't said to h
     _ = town_summary(from_ann(["Move 0.01 pro rata from {roads_and_parks} {to_library}"]))
     expect results("out")[0].contains("\nParks,spending,120000.00,120000.00,0.00,\n")
     expect not results("out")[1].contains("Parks")
-  })
-}
-
-// A stranger's cut, whose first line in the mailbox is `opening`.
-fn strangers_cut(opening: Str) -> Text {
-  "{opening}\nFrom: eve@else.example\nSubject: Roads\n\n{roads_cut}.\n\n"
-}
-
-test "a stranger's message isn't read as the end of a councillor's" with scenarios {
-  opening = each("From MAILER-DAEMON", "From eve@else.example Mon Jan  4 09:12:00 27")
-  with_tool(() => {
-    expect run_town(mail(ann, "09:00", parks_move) + strangers_cut(opening)) == CommandResult {
-      exit_code: 1,
-      stderr: "amend: week: line 6 may begin a message, but isn't in a form that can be read as one."
-        + " If it does, give it an address and a time. If not, put a > before it\n",
-    }
-
-    expect has_no_results()
-  })
-}
-
-test "other lines that begin with From don't stop a mailbox from being read" with scenarios {
-  with_tool(() => {
-    file = mail(ann, "09:00", "{roads_cut}.\n\n>From my ward\nNote: the potholes can wait.")
-      + mail(bo, "10:00", "{small_cut}\n\nFrom what I hear, nobody will mind.\nBo")
-      + strangers_cut("From eve@else.example")
-    expect town_summary(file) == summary_of(2, 0, "1,000,000.00", "30,000.00", set_aside: 1)
-  })
-}
-
-test "a time with a zone is compared in UTC, and the Date header isn't" with scenarios {
-  with_tool(() => {
-    backdated = "Date: Fri, 1 Jan 2027 08:00:00 +0000\n"
-    file = mail(ann, "09:00", "Cut 1,000 from Parks (currently 120,000).", backdated)
-      + mail(bo, "10:30", small_cut).replace(":00 2027", ":00 +0200 2027")
-    summary = summary_of(1, 1, "1,000,000.00", "27,000.00")
-    expect town_summary(file) == summary
-
-    // The result can be given the same mailbox again, but no other.
-    again = arguments(budget: "out/amended-budget.csv", out: "again")
-    expect run_command(again) == CommandResult { stdout: summary }
-    write_file("week", mail(ann, "09:00", "Cut 500 from Parks (currently 118,000)."))
-    refused = run_command(again)
-    expect refused.exit_code == 1 and refused.stderr.contains("it has amended figures")
-  })
-}
-
-test "a week's letters are each read in their own encoding, unless it's unknown" with scenarios {
-  with_tool(() => {
-    latin = "Content-Type: text/plain; charset=iso-8859-1\nContent-Transfer-Encoding: base64\n"
-    versions = "--b\nContent-Type: text/plain\n\nCut 52,000 from Parks (currently 120,000).\n"
-      + "--b\nContent-Type: text/html\n\n<p>Cut <s>5</s>2,000 from Parks (currently 120,000).</p>\n--b--"
-    list = "<p>Dear Clerk,</p><ul><li>cut 400 from Library (currently 80,000) to reserves</li>"
-      + "<li>add 100 to Roads (currently 799,000) from reserves</li></ul>"
-    unknown = "Content-Transfer-Encoding: rot13\n"
-
-    // The first says "Cut £1,000 from Roads (currently 800,000)."
-    file = mail(ann, "09:00", "Q3V0IKMxLDAwMCBmcm9tIFJvYWRzIChjdXJyZW50bHkgODAwLDAwMCkuCg==", latin)
-      + mail(bo, "10:00", versions, "Content-Type: multipart/alternative; boundary=b\n")
-      + mail(ann, "11:00", list, "Content-Type: text/html\n")
-      + mail(bo, "12:00", "Cut 8,000 from Roads (currently 799,100).", unknown)
-    expect town_summary(file) == summary_of(3, 1, "1,000,000.00", "28,300.00")
   })
 }

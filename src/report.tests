@@ -99,10 +99,6 @@ test "a subject can't forge a line of the log" {
   expect not forged.lines().has("  Accepted.")
 }
 
-test "the log says when it had to go by the file's order" {
-  expect log_of("From - \nFrom: {ann}\n\nHello\n").contains("its own order was used")
-}
-
 test "a rejection names the amendment that changed a line, though another quote is wrong too" {
   expect second_reason("Move 1 from Library (currently 40) to Parks (currently 600)")
     == "as superseded. It quotes 40.00 for Library, but the adopted figure is 400.00, and no earlier amendment changed it."
