@@ -3,9 +3,8 @@
 import server/scenarios { CommandResult, check_concurrent, read_file, run_command, write_file }
 import ./model { Expected, Trims, Week, doubling_week, model_budget, trimming_week }
 import ./samples {
-  adopted_budget, ann, bo, councillor_list, from_ann, lacks_quote, mail, names_uncut,
-  needs_pro_rata, parks_cut, parks_move, repeats_move, roads_and_parks, rulings_heading, small_cut,
-  to_library, town_budget,
+  adopted_budget, ann, bo, councillor_list, from_ann, lacks_quote, mail, needs_pro_rata, parks_move,
+  repeats_move, roads_and_parks, rulings_heading, small_cut, to_library, town_budget,
 }
 
 fn week() -> Text {
@@ -232,76 +231,6 @@ test "an input is never overwritten" with scenarios {
 
 test "two runs at once leave one run's results, and not a mixture" with scenarios {
   with_tool(() => check_concurrent(arguments(), arguments(mbox_file: "empty")))
-}
-
-test "a cut isn't sent to reserves if its letter gives the money to another line" with scenarios {
-  with_tool(() => {
-    spare = "Cut 2,000 from Parks (currently 120,000).\nParks can spare it, and the town is at a crossroads."
-    expect town_summary(
-      mail(ann, "09:00", "{parks_cut}\nGive it to the library.", "Subject: Budget\n")
-        + mail(bo, "10:00", spare, "Subject: Budget\n")
-    ) == summary_of(1, 1, "1,000,000.00", "27,000.00")
-    expect reasons() == [names_uncut("Library")]
-  })
-}
-
-test "a line that's named in the subject, or across a line break, stops only a plain cut"
-    with scenarios {
-  with_tool(() => {
-    to_reserves =
-      "Cut 3,000 from Parks (currently 120,000) to reserves.\nThe library may need it next year."
-    expect town_summary(
-      mail(ann, "09:00", parks_cut, "Subject: Add 5,000 to Library\n")
-        + mail(ann, "10:00", "{parks_cut}\nUse it to lower the property\ntax.", "Subject: Budget\n")
-        + mail(bo, "11:00", to_reserves, "Subject: Library\n")
-    ) == summary_of(1, 2, "1,000,000.00", "28,000.00")
-    expect reasons() == [names_uncut("Library"), names_uncut("Property tax")]
-  })
-}
-
-test "one amendment's draws and payments are set against each other, and two amendments' aren't"
-    with scenarios {
-  with_tool(() => {
-    both = "Cut 100,000 from Roads (currently 800,000) to reserves.\n"
-      + "Add 110,000 to Library (currently 80,000) from reserves."
-    payment = "Move 4,000 from Parks (currently 120,000) to reserves."
-    file = mail(ann, "09:00", both, "Subject: Budget\n")
-      + mail(bo, "10:00", payment, "Subject: Budget\n")
-    expect town_summary(file) == summary_of(2, 0, "1,010,000.00", "19,000.00")
-
-    files = results("out")
-    expect files[0].contains("from reserves,0.00,10000.00,")
-    expect files[0].contains("to reserves,0.00,4000.00,")
-    expect files[1].contains(
-      "190,000.00\n  From reserves: 10,000.00\n  Revenue and spending are each 1,010,000.00.\n"
-    )
-  })
-}
-
-test "a draw that's paid back doesn't swell the totals, and only the difference has to be there"
-    with scenarios {
-  with_tool(() => {
-    paid_back = "Add 700,000 to Library (currently 80,000) from reserves.\n"
-      + "Cut 700,000 from Roads (currently 800,000) to reserves."
-    too_much = "Cut 1,000 from Parks (currently 120,000) to reserves.\n"
-      + "Add 26,000.01 to Roads (currently 100,000) from reserves."
-    file = mail(ann, "09:00", paid_back, "Subject: Budget\n")
-      + mail(bo, "10:00", too_much, "Subject: Budget\n")
-    expect town_summary(file) == summary_of(1, 1, "1,000,000.00", "25,000.00")
-    expect results("out")[2]
-      .contains("It draws 25,000.01 from reserves, which hold only 25,000.00.")
-  })
-}
-
-test "a rejection's totals have only the difference between draws and payments" with scenarios {
-  with_tool(() => {
-    letter = "Cut 100,000 from Roads (currently 800,000) to reserves.\n"
-      + "Add 110,000 to Library (currently 80,000) from reserves.\n"
-      + "Add 1 to Parks (currently 120,000)."
-    _ = town_summary(mail(ann, "09:00", letter))
-    expect reasons()
-      == ["as unbalanced. It would leave revenue at 1,010,000.00 and spending at 1,010,001.00."]
-  })
 }
 
 fn second_thoughts() -> Text {

@@ -1,5 +1,7 @@
+import server/scenarios
 import ./drawn { Width }
-import ./samples { announcement, wrapped }
+import ./main { reasons, summary_of, town_summary, with_tool }
+import ./samples { ann, announcement, bo, mail, parks_cut, wrapped }
 
 table Item | title: Str        | as_mailed: Str {
   roads    | "Roads"           | "roads"
@@ -17,6 +19,11 @@ fn read_out(body: Str, subject: Str = "") -> Text {
 }
 
 const accepted = "No amendment was rejected.\n"
+
+fn names_uncut(line: Str) -> Text {
+  "as unclear. It names {line}, but doesn't cut that line."
+    + " The councillor should write a move, or end the cut with \"to reserves\"."
+}
 
 table Neighbor | text: Str   | touches: Bool {
   space        | " "         | false
@@ -104,4 +111,29 @@ test "a stale quote is still superseded, and what isn't a plain cut is decided a
   tax_cut = "Cut 1 from Property tax (currently 400)."
   expect read_out(tax_cut + aside).contains("as unbalanced.")
   expect read_out("{tax_cut}\nCut 1 from Roads (currently 100).{aside}") == accepted
+}
+
+test "a cut isn't sent to reserves if its letter gives the money to another line" with scenarios {
+  with_tool(() => {
+    harmless = "Cut 2,000 from Parks (currently 120,000).\nParks can spare it, and the town is at a crossroads."
+    expect town_summary(
+      mail(ann, "09:00", "{parks_cut}\nGive it to the library.", "Subject: Budget\n")
+        + mail(bo, "10:00", harmless, "Subject: Budget\n")
+    ) == summary_of(1, 1, "1,000,000.00", "27,000.00")
+    expect reasons() == [names_uncut("Library")]
+  })
+}
+
+test "a line that's named in the subject, or across a line break, stops only a plain cut"
+    with scenarios {
+  with_tool(() => {
+    to_reserves =
+      "Cut 3,000 from Parks (currently 120,000) to reserves.\nThe library may need it next year."
+    expect town_summary(
+      mail(ann, "09:00", parks_cut, "Subject: Add 5,000 to Library\n")
+        + mail(ann, "10:00", "{parks_cut}\nUse it to lower the property\ntax.", "Subject: Budget\n")
+        + mail(bo, "11:00", to_reserves, "Subject: Library\n")
+    ) == summary_of(1, 2, "1,000,000.00", "28,000.00")
+    expect reasons() == [names_uncut("Library"), names_uncut("Property tax")]
+  })
 }

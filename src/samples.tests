@@ -101,11 +101,6 @@ pub fn loaded(file: Str) -> mailbox.Mailbox {
   mailbox.load(councillors.parse(councillor_list), () => rest.take())
 }
 
-pub fn names_uncut(line: Str) -> Text {
-  "as unclear. It names {line}, but doesn't cut that line."
-    + " The councillor should write a move, or end the cut with \"to reserves\"."
-}
-
 pub fn hedged(word: Str) -> Text {
   "as unclear. The sentence that leads into an instruction says \"{word}\","
     + " so the councillor may not be proposing it."
