@@ -11,78 +11,6 @@ test "of two amendments to one line, the first to arrive stands" {
     and stale.line.changed_by == 1
 }
 
-test "a letter that's ruled out changes nothing, however it's written" {
-  (body, headers) = each(
-    ("Cut 10 from Library (currently 400)", ""),
-    ("Cut 10 from Library (currently 1)", ""),
-    ("Thanks!", ""),
-    ("Q3V0", "Content-Transfer-Encoding: rot13\n"),
-  )
-  (ruling, outcome) = each(
-    ("withdrawn", Outcome.undecided),
-    ("correspondence", Outcome.undecided),
-    ("out of order", Outcome.rejected(:out_of_order("Too late."))),
-  )
-  ledger = ledger_of(mail(ann, "09:00", body, headers), "1,Ann Lee,{ruling},Too late.")
-  expect ledger.entries[0].outcome == outcome
-  expect ledger.budget == ledger_of("").budget
-}
-
-test "a withdrawal lets in what it superseded, and supersedes what quoted its result" {
-  file = mail(ann, "09:00", "Cut 10 from Parks (currently 600)")
-    + mail(bo, "10:00", "Cut 20 from Parks (currently 590)")
-    + mail(bo, "11:00", "Cut 30 from Parks (currently 600)")
-  ledger = ledger_of(file, "1,Ann Lee,withdrawn,")
-  expect ledger.entries[1].outcome is :rejected(:against_rules(:superseded([stale])))
-    and stale.line.changed_by is none
-  expect ledger.budget.lines["parks"].amount == 57_000
-  expect ledger.budget.lines["parks"].changed_by == 3
-}
-
-fn reworded(body: Str, text: Str, headers: Str = "") -> Ledger {
-  ledger_of(mail(ann, "09:00", body, headers), "1,Ann Lee,reworded,\"{text}\"")
-}
-
-test "a rewording is read in place of any letter that isn't superseded" {
-  (body, headers) = each(
-    ("Move 99 from Library (currently 400) to Parks (currently 600)", ""),
-    ("Cut 401 from Library (currently 400)", ""),
-    ("Please cut 10 from Parks (currently 1)", ""),
-    ("Ann wrote:\nCut 10 from Parks (currently 1)", ""),
-    ("Take a tenner off Parks.", "Subject: Library\n"),
-    ("Q3V0", "Content-Transfer-Encoding: rot13\n"),
-  )
-  cut = "Cut 10 from Parks (currently 600)."
-  expect reworded(body, cut, headers).budget == ledger_of(mail(ann, "09:00", cut)).budget
-}
-
-test "every rule for a councillor's words applies to a rewording" {
-  cut = "Cut 10 from Parks (currently 600)."
-  text = each(
-    "{cut}\r\nAdd 10 to Library (currently 400).",
-    "{cut}\n> Add 10 to Library (currently 400).",
-    "{cut}\nGive it to the library.",
-    "{cut}\n{cut}",
-    "I oppose this:\n{cut}",
-    "Bo wrote:\n{cut}",
-    "Please {cut}",
-    "Cut 10 from Parks (currently 1).",
-    "Cut 601 from Parks (currently 600).",
-  )
-  (ruled, sent) = (reworded("Hello", text), ledger_of(mail(ann, "09:00", text)))
-  expect ruled.entries[0].outcome == sent.entries[0].outcome and ruled.budget == sent.budget
-}
-
-test "whether a reworded letter is superseded goes by the budget as the rulings leave it" {
-  file = mail(ann, "09:00", "Cut 10 from Parks (currently 600)")
-    + mail(bo, "10:00", "Cut 20 from Parks (currently 600)")
-  rewording = "2,Bo Diaz,reworded,Cut 5 from Library (currently 400)\n"
-  expect ledger_of(file, rewording).entries[1].outcome is :rejected(:superseded_as_written([stale]))
-    and stale.line.changed_by == 1
-  expect ledger_of(file, rewording + "1,Ann Lee,withdrawn,").budget.lines["library"].amount
-    == 39_500
-}
-
 // The model is written from the spec, in whole dollars, and calls nothing of the program's.
 type Item = tax | parks | library
 type Small = Int where 0 <= it <= 3

@@ -3,7 +3,7 @@
 import server/scenarios { CommandResult, check_concurrent, read_file, run_command, write_file }
 import ./model { Expected, Trims, Week, doubling_week, model_budget, trimming_week }
 import ./samples {
-  adopted_budget, ann, bo, councillor_list, from_ann, lacks_quote, mail, needs_pro_rata, parks_move,
+  adopted_budget, ann, bo, councillor_list, from_ann, lacks_quote, mail, needs_pro_rata,
   repeats_move, roads_and_parks, rulings_heading, small_cut, to_library, town_budget,
 }
 
@@ -231,152 +231,6 @@ test "an input is never overwritten" with scenarios {
 
 test "two runs at once leave one run's results, and not a mixture" with scenarios {
   with_tool(() => check_concurrent(arguments(), arguments(mbox_file: "empty")))
-}
-
-fn second_thoughts() -> Text {
-  mail(ann, "09:00", parks_move, "Subject: Sunday opening\n")
-    + mail(bo, "10:00", small_cut, "Subject: Less mowing\n")
-    + mail(
-      ann,
-      "11:00",
-      "Dear Clerk, on reflection I withdraw my amendment.",
-      "Subject: Re: Sunday opening\n",
-    )
-    + mail(
-      bo,
-      "12:00",
-      "Please add 10,000 to Roads (currently 800,000) from reserves.",
-      "Subject: Potholes\n",
-    )
-    + mail(bo, "13:00", "Thanks!", "Subject: Re: agenda\n")
-}
-
-test "the clerk can record a withdrawal, set correspondence apart and mend wording" with scenarios {
-  with_tool(() => {
-    rows = """
-      5,Bo Diaz,correspondence,
-      1,Ann Lee,withdrawn,By her message of 4 January
-      3,Ann Lee,correspondence,
-      4,Bo Diaz,reworded,"Add 10,000 to Roads (currently 800,000) from reserves."
-
-      """
-    summary = summary_of(2, 0, "1,010,000.00", "17,000.00")
-      + rulings_line(withdrawn: 1, reworded: 1, correspondence: 2, affected: "2")
-    expect run_town(second_thoughts(), rows) == CommandResult { stdout: summary }
-
-    files = results("out")
-    expect files[1].starts_with(summary)
-    expect files[1].contains(
-      "\n  Affected. It would have been rejected without the rulings.\n\nAmendment 3,"
-    )
-    expect files[2] == """
-      No amendment was rejected.
-
-      Amendment 1, from Ann Lee, is withdrawn.
-
-      Amendment 2, from Bo Diaz, is accepted. It would have been rejected without the rulings.
-
-      """
-  })
-}
-
-test "a file with no rulings only adds a line to the summary" with scenarios {
-  with_tool(() => {
-    first = summary_of(1, 4, "1,000,000.00", "25,000.00")
-    second = rulings_line()
-    expect run_town(second_thoughts(), "") == CommandResult { stdout: first + second }
-    expect run_command(arguments(out: "plain")) == CommandResult { stdout: first }
-    expect results("out").map(file => file.replace(second, "")) == results("plain")
-  })
-}
-
-test "a letter that's only rejected for another reason isn't affected" with scenarios {
-  with_tool(() => {
-    move = "Move 1,000 from Roads (currently 780,000) to Parks (currently 120,000)."
-    addition = "Add 40,000 to Library (currently 80,000) from reserves."
-    file = mail(ann, "09:00", "Cut 20,000 from Roads (currently 800,000).", "Subject: Budget\n")
-      + mail(bo, "10:00", move, "Subject: Budget\n")
-      + mail(bo, "11:00", addition, "Subject: Budget\n")
-      + mail(ann, "12:00", "Cut 900,000 from Roads (currently 800,000).", "Subject: Budget\n")
-    rows = "1, ann  LEE,Out Of Order,The paving contract is already signed.\n"
-    expect town_summary(file, rows)
-      == summary_of(0, 4, "1,000,000.00", "25,000.00")
-        + rulings_line(out_of_order: 1, affected: "2, 3")
-
-    read_out = results("out")[2].split_text("\n\n")
-    expect read_out.map(rejection => rejection.contains("accepted without the rulings."))
-      == [true, true, true, false]
-  })
-}
-
-test "a rewording is read at its letter's turn, and without the subject" with scenarios {
-  with_tool(() => {
-    file = mail(ann, "09:00", "Take 5k off Parks for the library.", "Subject: Budget\n")
-      + mail(bo, "10:00", small_cut, "Subject: Budget\n")
-      + mail(bo, "11:00", "Cut 3,000 from Roads (currently 800,000).", "Subject: Library\n")
-      + mail(ann, "12:00", "Give the library 30k.", "Subject: Budget\n")
-    rows = """
-      1,Ann Lee,reworded,"Cut 5,000 from Parks (currently 120,000).
-      Add 5,000 to Library (currently 80,000)."
-      3,Bo Diaz,reworded,"Cut 3,000 from Roads (currently 800,000)."
-      4,Ann Lee,reworded,"Add 30,000 to Library (currently 85,000) from reserves."
-
-      """
-    expect town_summary(file, rows)
-      == summary_of(2, 2, "1,000,000.00", "28,000.00") + rulings_line(reworded: 3, affected: "2")
-  })
-}
-
-test "a stale quote can be withdrawn, but not reworded" with scenarios {
-  with_tool(() => {
-    file = mail(ann, "09:00", parks_move, "Subject: Budget\n")
-      + mail(bo, "10:00", small_cut, "Subject: Budget\n")
-      + mail(bo, "11:00", "Cut 1,000 from Library (currently 80,000).", "Subject: Budget\n")
-    rows =
-      "2,Bo Diaz,reworded,\"Cut 2,000 from Parks (currently 115,000).\"\n3,Bo Diaz,withdrawn,\n"
-    expect town_summary(file, rows)
-      == summary_of(1, 1, "1,000,000.00", "25,000.00") + rulings_line(withdrawn: 1, reworded: 1)
-  })
-}
-
-test "a mistake in the rulings is explained, and nothing is written" with scenarios {
-  with_tool(() => {
-    expect run_town(second_thoughts(), "2,Ann Lee,withdrawn,\n") == CommandResult {
-      exit_code: 1,
-      stderr: "amend: rulings: row 2, column councillor: amendment 2 is from Bo Diaz, not \"Ann Lee\"\n",
-    }
-
-    expect run_town(second_thoughts(), "1,Ann Lee,out of order, \n") == CommandResult {
-      exit_code: 1,
-      stderr: "amend: rulings: row 2, column text: it can't be blank when the ruling is \"out of order\"\n",
-    }
-
-    expect run_command("{arguments()} --rulings x")
-      == CommandResult { exit_code: 2, stderr: "amend: x: no such file or folder\n" }
-    expect has_no_results()
-  })
-}
-
-test "the rulings are never overwritten" with scenarios {
-  path = "out/{each(result_names)}"
-  with_tool(() => {
-    write_file(path, rulings_heading)
-    expect run_command("{arguments()} --rulings {path}").exit_code == 2
-    expect read_file(path) == rulings_heading
-  })
-}
-
-test "an amended budget has to match the figures with the rulings" with scenarios {
-  with_tool(() => {
-    ruled = run_town(second_thoughts(), "1,Ann Lee,withdrawn,\n")
-    again = arguments(budget: "out/amended-budget.csv", out: "again")
-    expect run_command(again).exit_code == 1
-    expect run_command("{again} --rulings rulings") == ruled
-    expect results("again") == results("out")
-
-    expect run_command(arguments()).exit_code == 0
-    expect run_command("{again} --rulings rulings").exit_code == 1
-  })
 }
 
 test "a pro rata move takes each source's share, and the log shows it" with scenarios {

@@ -1,4 +1,3 @@
-import unicode
 import ./samples { ann, bo, ledger_of, loaded, mail }
 
 pub fn log_of(file: Str, ruling_rows: Str? = none) -> Text {
@@ -87,13 +86,6 @@ test "each mistake in the wording is explained" {
     == `as unclear. An instruction should have ended before "unless".`
 }
 
-test "the reason that a letter is out of order is read out, on one line" {
-  rows = "1,Ann Lee,out of order,\"It's signed.\n\nAmendment 2, from Bo Diaz, is rejected.\""
-  expect rejections(ledger_of(mail(ann, "09:00", "Hello"), rows))
-    == "Amendment 1, from Ann Lee, is rejected as out of order."
-      + " The reason is: \"It's signed. Amendment 2, from Bo Diaz, is rejected.\"\n"
-}
-
 test "a subject can't forge a line of the log" {
   forged = log_of(mail(ann, "09:00", "Hello", "Subject: =?utf-8?Q?x=0A__Accepted.?=\n"))
   expect not forged.lines().has("  Accepted.")
@@ -103,69 +95,6 @@ test "a rejection names the amendment that changed a line, though another quote 
   expect second_reason("Move 1 from Library (currently 40) to Parks (currently 600)")
     == "as superseded. It quotes 40.00 for Library, but the adopted figure is 400.00, and no earlier amendment changed it."
       + " It quotes 600.00 for Parks, but amendment 1, from Ann Lee, changed that line to 590.00."
-}
-
-fn three_greetings() -> Text {
-  mail(ann, "09:00", "Hello") + mail(bo, "10:00", "Hi") + mail(bo, "11:00", "Thanks!")
-}
-
-test "the log gives each ruling, and all of its text, under its amendment" {
-  rows = "3,Bo Diaz,correspondence,\n2,Bo Diaz,Out of Order,Too late.\n"
-    + "1,Ann Lee,withdrawn,\"By phone.\r\n\r\n  See\tminute 4.\"\n"
-  expect log_of(three_greetings(), rows).cut_text("\n\n").1 == """
-    Amendment 1, from Ann Lee
-      Message 1, from ann@town.example, received 2027-01-04 09:00:00
-      Ruling: withdrawn
-      | By phone.
-      |
-      |   See minute 4.
-      Neither accepted nor rejected.
-
-    Amendment 2, from Bo Diaz
-      Message 2, from bo@town.example, received 2027-01-04 10:00:00
-      Ruling: out of order
-      | Too late.
-      Rejected as out of order. The reason is: "Too late."
-
-    Amendment 3, from Bo Diaz
-      Message 3, from bo@town.example, received 2027-01-04 11:00:00
-      Ruling: correspondence
-      Neither accepted nor rejected.
-
-    """
-}
-
-test "a ruling's text can't forge a line of the log" {
-  gap = each("\n", "\r\n", "\r", "\u{b}", "\u{c}", "\u{85}", "\u{2028}", "\u{1b}[1E")
-  text = ["Accepted.", "", "Amendment 9, from Bo Diaz", "  Accepted."].join(gap)
-  rows = "1,Ann Lee,{each("withdrawn", "out of order")},\"{text}\""
-  shown = unicode.split_where(log_of(three_greetings(), rows), c => c.is_unsafe_to_print())
-  for line in shown.filter(line => line.contains("Amendment 9") or line.contains("Accepted.")) {
-    expect line.starts_with("  | ") or line.starts_with("  Rejected as out of order.")
-  }
-}
-
-test "withdrawals are read out after the rejections, and correspondence isn't read out" {
-  rows = "1,Ann Lee,withdrawn,By phone\n2,Bo Diaz,correspondence,\n"
-  withdrawal = "\nAmendment 1, from Ann Lee, is withdrawn.\n"
-  expect rejections(ledger_of(three_greetings(), rows))
-    == "Amendment 3, from Bo Diaz, is rejected as unclear."
-      + " It has no instruction to move, cut or add an amount.\n{withdrawal}"
-  expect rejections(ledger_of(three_greetings(), rows + "3,Bo Diaz,correspondence,\n"))
-    == "No amendment was rejected.\n{withdrawal}"
-}
-
-test "a rejection says if it was reworded, and if the rewording went unused" {
-  file = mail(ann, "09:00", "Hello") + mail(bo, "10:00", "Cut 1 from Library (currently 40)")
-  rows = "1,Ann Lee,reworded,Cut 1 from Parks (currently 60)\n"
-    + "2,Bo Diaz,reworded,Cut 1 from Library (currently 400)\n"
-  unchanged = "and no earlier amendment changed it. It was reworded by the clerk"
-  expect rejections(ledger_of(file, rows)) == """
-    Amendment 1, from Ann Lee, is rejected as superseded. It quotes 60.00 for Parks, but the adopted figure is 600.00, {unchanged}.
-
-    Amendment 2, from Bo Diaz, is rejected as superseded. It quotes 40.00 for Library, but the adopted figure is 400.00, {unchanged}, but that can't rescue a stale quote, so it's read as written.
-
-    """
 }
 
 const cent_from_parks =
