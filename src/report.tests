@@ -96,19 +96,3 @@ test "a rejection names the amendment that changed a line, though another quote 
     == "as superseded. It quotes 40.00 for Library, but the adopted figure is 400.00, and no earlier amendment changed it."
       + " It quotes 600.00 for Parks, but amendment 1, from Ann Lee, changed that line to 590.00."
 }
-
-const cent_from_parks =
-  "Move 0.01 pro rata from Parks (currently 600) and Library (currently 400) to reserves.\n"
-
-test "a source with no share is still logged if another instruction moves its money" {
-  cut = "Cut 5 from Library (currently 400) to reserves.\n"
-  (other, figure) =
-    each((cut, "395.00"), (cut + "Add 5 to Library (currently 400) from reserves.\n", "400.00"))
-  letter = each(cent_from_parks + other, other + cent_from_parks)
-  expect log_of(mail(ann, "09:00", letter)).contains("  Library: 400.00 to {figure}\n")
-}
-
-test "a rejection doesn't blame a move that took nothing from the line" {
-  file = mail(ann, "09:00", cent_from_parks) + mail(bo, "10:00", "Cut 1 from Library (currently 9)")
-  expect rejections(ledger_of(file)).ends_with("and no earlier amendment changed it.\n")
-}

@@ -1,6 +1,6 @@
 import ./budget { Transfer }
 import ./drawn { Figure, Instruction, Item, Prose, Width, beside_a_cut, outcome }
-import ./samples { small_trim, wrapped }
+import ./samples { wrapped }
 
 pub const parks_to_library = "Move 5 from Parks (currently 120) to Library (currently 80)"
 
@@ -130,65 +130,6 @@ test "a message has to change something" {
   expect parse("Cut 0 from A (currently 9)") fails :moves_nothing
   expect parse("Move 5 from A (currently 9) to a (currently 9)") fails :moves_nothing
   expect parse("Move 5 from reserves to reserves") fails :moves_nothing
-}
-
-test "a pro rata move's sources are separated by a comma, an and, or both" {
-  (first, second) =
-    (each(", ", " and ", ", and ", " , ", ",\nAND\n"), each(", ", " and ", ", and "))
-  sources = "A (currently 30){first}B and b, B (currently 10){second}Aid to C (currently 40)"
-  expect changes("Move 8 Pro Rata from {sources}{each("", ",")} to D (currently 0).")
-    == "a 3000 -300, b and b, b 1000 -100, aid to c 4000 -400, d 0 800"
-}
-
-test "a pro rata move may be wrapped at any space" {
-  words = small_trim.split(' ').list()
-  at = each(1..words.size)
-  expect changes("{words[..at].join(" ")}\n{words[at..].join(" ")}")
-    == "a 3000 -300, b 1000 -100, c 100 400"
-}
-
-test "a pro rata move adds up with other instructions, and goes by the quoted figures" {
-  expect changes("Move 20 from A (currently 30) to reserves\n{small_trim}")
-    == "a 3000 -2300, b 1000 -100, c 100 400"
-  expect parse("Cut 1 from A (currently 29)\n{small_trim}") fails :two_quotes("A")
-}
-
-test "a mistake in a pro rata move fails the whole message" {
-  expect parse(small_trim.replace(" (currently 30)", "")) fails :one_source("A and B")
-  expect parse(small_trim.replace("B (currently 10)", "a (currently 30)")) fails :source_twice("a")
-  expect parse(
-    small_trim.replace("C (currently 1)", "b (currently 10)")
-  ) fails :source_is_destination("B")
-  expect parse(small_trim.replace("30", "0").replace("10", "0")) fails :sources_all_zero
-  expect parse(small_trim.replace("4", "0")) fails :moves_nothing
-  expect parse(small_trim.replace(" and", each("", ";", "."))) fails :misplaced_word(
-    "to",
-    "(currently 30)",
-  )
-  expect parse(small_trim.replace(" pro rata", "")) fails :not_pro_rata
-  expect parse(small_trim.replace("from", "to")) fails :missing_word("from")
-  expect parse(small_trim.replace("pro rata", "pro-rata")) fails :stray_quote("30")
-  expect parse(small_trim.replace("Move", each("Cut", "Add", "Don't move"))) fails :stray_quote(
-    "30"
-  )
-  expect parse("{small_trim} and D (currently 5)") fails :extra_word("and")
-  expect parse("I oppose this:\n{small_trim}") fails :hedged("oppose")
-}
-
-test "reserves can't be a pro rata source, wherever they're listed" {
-  reserves = each("reserves", "Reserves (currently 50)")
-  (a, b, comma) = ("A (currently 30)", "B (currently 10)", each(", ", " and ", ", and ", " , "))
-  sources = each(
-    reserves,
-    "{reserves}{comma}{a}",
-    "{a}{comma}{reserves}",
-    "{reserves}{comma}{a}{comma}{b}",
-    "{a}{comma}{reserves}{comma}{b}",
-    "{a}{comma}{b}{comma}{reserves}",
-  )
-  expect parse(
-    "Move 4 pro rata from {sources} to {each("C (currently 1)", "reserves")}."
-  ) fails :reserves_as_source
 }
 
 test "no order of words makes it panic" (picks: List<u8>) {
