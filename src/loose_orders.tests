@@ -22,9 +22,9 @@ table Verb | word: Str  | with_capital: Str {
 }
 
 // What follows a figure is any word at all, or one that an order is likely to have.
-type Follower = spelled(Spelling) | likely(Likely) | line(Link)
+type Follower = spelled(Letters) | likely(Likely) | line(Link)
 
-type Spelling = List<Alphabet> where 1 <= it.size <= 8
+type Letters = List<Alphabet> where 1 <= it.size <= 8
 type Alphabet = u8 where it < 26
 type Likely = from | to | off | out | of | pro | rata | across | hours | dollars
 type Followers = List<Follower> where it.size <= 4

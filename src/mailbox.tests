@@ -6,14 +6,14 @@ import ./samples {
 }
 
 // The first line of a message, and whether extra/mbox knows it for one.
-table Opening | line: Str                                      | is_known: Bool {
-  usual       | "From mailer Mon Jan  4 09:00:00 2027"         | true
-  dash        | "From - Mon Jan  4 09:00:00 2027"              | true
-  address     | "From eve@else.example"                        | true
-  bare        | "From "                                        | true
-  daemon      | "From MAILER-DAEMON"                           | false
-  short_year  | "From eve@else.example Mon Jan  4 09:12:00 27" | false
-  no_time     | "From eve@else.example 4 January"              | false
+table FirstLine | line: Str                                      | is_known: Bool {
+  usual         | "From mailer Mon Jan  4 09:00:00 2027"         | true
+  dash          | "From - Mon Jan  4 09:00:00 2027"              | true
+  address       | "From eve@else.example"                        | true
+  bare          | "From "                                        | true
+  daemon        | "From MAILER-DAEMON"                           | false
+  short_year    | "From eve@else.example Mon Jan  4 09:12:00 27" | false
+  no_time       | "From eve@else.example 4 January"              | false
 }
 
 table Field | line: Str {
@@ -37,7 +37,7 @@ table NearMiss | lines: Str {
   last         | "\nFrom my ward\n"
 }
 
-data Posting { opening: Opening, field: Field, is_stranger: Bool, body: NearMiss? }
+data Posting { opening: FirstLine, field: Field, is_stranger: Bool, body: NearMiss? }
 
 type Postings = List<Posting> where it.size <= 4
 type PieceSize = Int where 1 <= it <= 300

@@ -39,7 +39,9 @@ pub const adopted_budget = """
 pub const half_cut = "Cut 5 from Parks (currently 600).\n"
 pub const half_addition = "Add 5 to Library (currently 400).\n"
 
-// A pro rata move among lines that no budget has.
+// These two are only read, so their figures fit no budget.
+pub const parks_to_library = "Move 5 from Parks (currently 120) to Library (currently 80)"
+
 pub const small_trim =
   "Move 4 pro rata from A (currently 30) and B (currently 10) to C (currently 1)"
 

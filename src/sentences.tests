@@ -4,9 +4,9 @@ import ./drawn { Break, Instruction, Order, Width, effect_with }
 import ./main { reasons, summary_of, town_summary, with_tool }
 import ./samples {
   ann, as_html, bo, effect_of, effect_of_html, from_ann, half_addition, half_cut, hedged, loose,
-  mail, quotes_in_prose, roads_cut, runs_on, wrapped,
+  mail, parks_to_library, quotes_in_prose, roads_cut, runs_on, wrapped,
 }
-import ./wording { changes, parks_to_library, parse }
+import ./wording { changes, parse }
 
 table Pause | mark: Str {
   nothing   | ""

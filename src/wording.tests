@@ -1,8 +1,6 @@
 import ./budget { Transfer }
 import ./drawn { Figure, Instruction, Item, Prose, Width, beside_a_cut, outcome }
-import ./samples { wrapped }
-
-pub const parks_to_library = "Move 5 from Parks (currently 120) to Library (currently 80)"
+import ./samples { parks_to_library, wrapped }
 
 pub fn changes(text: Str) -> Text {
   parse(text).changes.map(change => "{change.key} {change.quoted} {change.by}").join(", ")
@@ -38,20 +36,20 @@ fn with_slip(sentence: Str, slip: Slip, place: u8) -> Text {
   words.join(" ")
 }
 
-table Opening | text: Str {
-  plain       | "(currently "
-  colon       | "(Currently: "
-  spaced      | "( currently "
-  joined      | "(currently"
-  square      | "[currently "
-  rough       | "(currently about "
-  now         | "(now "
+table QuoteStart | text: Str {
+  plain          | "(currently "
+  colon          | "(Currently: "
+  spaced         | "( currently "
+  joined         | "(currently"
+  square         | "[currently "
+  rough          | "(currently about "
+  now            | "(now "
 }
 
-table Closing | text: Str {
-  plain       | ")."
-  spaced      | " )."
-  missing     | "."
+table QuoteEnd | text: Str {
+  plain        | ")."
+  spaced       | " )."
+  missing      | "."
 }
 
 test "move, cut and add" {
@@ -192,9 +190,9 @@ test "a letter with a slip in it is carried out in full, or not at all" (
 }
 
 test "a quote fails the letter that passes over it, however it's punctuated" (
-  opening: Opening,
+  opening: QuoteStart,
   figure: Figure,
-  closing: Closing,
+  closing: QuoteEnd,
   width: Width,
 ) {
   quote = "{opening.text}{figure.text(300)}{closing.text}"
