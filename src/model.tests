@@ -74,11 +74,12 @@ pub data Week { messages: Messages, flaw_every: Interval, ruling_every: Interval
 type Interval = Int where 1 <= it <= 6
 type Messages = List<Message> where it.size <= 60
 
-// Each letter moves all of the tax to Parks, and adds twice as much back.
-pub fn doubling_week() -> Week {
-  message = Message {
+// A week of Ann's letters, each with one instruction and then whatever balances it on the tax. They
+// arrive together, and every sixth quotes the adopted figures, so that some are superseded.
+fn week_of(instructions: [Instruction]) -> Week {
+  messages = instructions.map(instruction => Message {
     sender: :ann,
-    instructions: [Instruction { action: :move(:parks), item: :tax, amount: :whole_line(false) }],
+    instructions: [instruction],
     settled_on: :tax,
     aside: none,
     flaw: :adopted_quotes,
@@ -86,25 +87,31 @@ pub fn doubling_week() -> Week {
     late_copy: none,
     ruling: :withdrawn,
     knows_rulings: true,
-  }
+  })
 
-  Week { messages: List.filled(60, message), flaw_every: 6, ruling_every: 6 }
+  Week { messages, flaw_every: 6, ruling_every: 6 }
+}
+
+// Each letter moves all of the tax to Parks, and adds twice as much back.
+pub fn doubling_week() -> Week {
+  week_of(List.filled(60, Instruction {
+    action: :move(:parks),
+    item: :tax,
+    amount: :whole_line(false),
+  }))
 }
 
 // A drawn week seldom has a pro rata move that's accepted, so these are drawn apart.
 pub data Trim { first: Item, to: Item?, amount: Amount }
 pub type Trims = List<Trim> where it.size <= 20
 
-// Each letter takes from all the lines but its destination, and is balanced on the tax.
+// Each letter takes from all the lines but its destination.
 pub fn trimming_week(trims: Trims) -> Week {
-  messages = trims.map(trim => Message {
-    ..doubling_week().messages[0],
-    instructions: [
-      Instruction { action: :pro_rata(:the_rest, trim.to), item: trim.first, amount: trim.amount },
-    ],
-  })
-
-  Week { messages, flaw_every: 6, ruling_every: 6 }
+  week_of(trims.map(trim => Instruction {
+    action: :pro_rata(:the_rest, trim.to),
+    item: trim.first,
+    amount: trim.amount,
+  }))
 }
 
 // What a letter asks, of one line or of all. `item` is none for a line that the budget lacks.
@@ -256,95 +263,122 @@ fn Draft.pro_rata(
   @text.add("Move {shown(cents)} pro rata from {listed.join(", and ")} to {target}.\n")
 }
 
+// Writes an instruction that isn't pro rata. `flaw` is in how it quotes its first line, and
+// `general` is in any other.
+fn Draft.simple(
+  edit self,
+  books: Books,
+  instruction: Instruction,
+  cents: Cents,
+  flaw: Flaw?,
+  general: Flaw?,
+) {
+  (action, item) = (instruction.action, instruction.item)
+  line =
+    @mention(books, item, if action is :add | :add_from_reserves { cents } else { -cents }, flaw)
+  written = action.written(cents)
+  sentence = match action {
+    :move(to) => {
+      target = @mention(books, to, cents, general)
+      if to == item and flaw != :unknown_line { @note("An instruction moves no money.") }
+      "Move {written} from {line} to {target}"
+    }
+    :pro_rata(..) => panic("`pro_rata` writes those")
+    :cut => "Cut {written} from {line}"
+    :cut_to_reserves => "Cut {written} from {line} to reserves"
+    :add => "Add {written} to {line}"
+    :add_from_reserves => "Add {written} to {line} from reserves"
+  }
+
+  @say(Gist {
+    verb: sentence.cut(' ').0.lower_ascii(),
+    cents,
+    item: if flaw == :unknown_line { none } else { item },
+    target: if action is :move(to) { to } else { none },
+  })
+
+  if action is :cut_to_reserves { @saved += cents }
+  if action is :add_from_reserves { @drawn += cents }
+  @text.add("{sentence}.\n")
+}
+
+// Each action has its own way of writing an amount, so that all of them are read.
+fn Action.written(self, cents: Cents) -> Text {
+  match self {
+    :move(_) | :pro_rata(..) | :cut => shown(cents)
+    :cut_to_reserves | :add => plain(cents)
+    :add_from_reserves => "${shown(cents)}"
+  }
+}
+
+fn Draft.instruction(
+  edit self,
+  books: Books,
+  instruction: Instruction,
+  cents: Cents,
+  flaw: Flaw?,
+  general: Flaw?,
+) {
+  @check_amount(cents, instruction.action.written(cents))
+  if cents == 0 { @note("An instruction moves no money.") }
+  :pro_rata(others, to) =
+    instruction.action else return @simple(books, instruction, cents, flaw, general)
+  rest: List<Item> = match others {
+    :nobody => []
+    :one(other) => [other]
+    :the_rest => Item.all.filter(other => other != instruction.item and other != to)
+  }
+
+  sources = [(instruction.item, flaw)] + rest.map(other => (other, general))
+  @pro_rata(books, cents, sources, to, general)
+}
+
+// Writes the instruction on `item` that makes the letter balance, if it needs one.
+fn Draft.settle(edit self, books: Books, item: Item, flaw: Flaw?) {
+  spent =
+    @changes.sum(change => if change.item?.is_revenue == true { -change.by } else { change.by })
+  surplus = @drawn - @saved - spent
+  if surplus == 0 { return }
+
+  by = if item.is_revenue { -surplus } else { surplus }
+  @check_amount(by.abs(), shown(by.abs()))
+  line = @mention(books, item, by, flaw)
+  @say(Gist { verb: if by > 0 { "add" } else { "cut" }, cents: by.abs(), item })
+  @text.add(if by > 0 { "Add {shown(by)} to {line}.\n" } else { "Cut {shown(-by)} from {line}.\n" })
+}
+
+fn Draft.oppose(edit self) {
+  @text.add("I oppose this:\n")
+  @note(
+    "The sentence that leads into an instruction says \"oppose\", so the councillor may not be proposing it."
+  )
+}
+
+// `before` is the amount of the instruction before this one.
+fn Books.cents_for(self, instruction: Instruction, before: Cents) -> Cents {
+  match instruction.amount {
+    :cent => 1
+    :small => 1205
+    :large => 123_450
+    :as_before => before
+    :whole_line(over) => @figures[Int(instruction.item)] + Int(over)
+    :all_reserves(over) => @reserves() + Int(over)
+  }
+}
+
+// Writes a message's letter, from the figures in these books.
 fn Books.draft(self, message: Message, is_flawed: Bool) -> Draft {
   var draft = Draft { aside: message.aside }, cents: Cents = 500
   own: Flaw? = if is_flawed { message.flaw } else { none }
-  general = if own == :adopted_quotes { own } else { none }
-  if own == :opposed {
-    draft.text.add("I oppose this:\n")
-    draft.note(
-      "The sentence that leads into an instruction says \"oppose\", so the councillor may not be proposing it."
-    )
-  }
-
+  general = if own == :adopted_quotes { own } else { none }  // the flaw that's in every quote
+  if own == :opposed { draft.oppose() }
   for at, instruction in message.instructions {
-    cents = match instruction.amount {
-      :cent => 1
-      :small => 1205
-      :large => 123_450
-      :as_before => cents
-      :whole_line(over) => @figures[Int(instruction.item)] + Int(over)
-      :all_reserves(over) => @reserves() + Int(over)
-    }
-
-    written = match instruction.action {
-      :move(_) | :pro_rata(..) | :cut => shown(cents)
-      :cut_to_reserves | :add => plain(cents)
-      :add_from_reserves => "${shown(cents)}"
-    }
-
-    draft.check_amount(cents, written)
-    if cents == 0 { draft.note("An instruction moves no money.") }
+    cents = @cents_for(instruction, cents)
     flaw = if at == message.instructions.size - 1 { own } else { general }
-    if instruction.action is :pro_rata(others, to) {
-      rest: List<Item> = match others {
-        :nobody => []
-        :one(other) => [other]
-        :the_rest => Item.all.filter(other => other != instruction.item and other != to)
-      }
-
-      sources = [(instruction.item, flaw)] + rest.map(other => (other, general))
-      draft.pro_rata(self, cents, sources, to, general)
-      continue
-    }
-
-    is_addition = instruction.action is :add | :add_from_reserves
-    line = draft.mention(self, instruction.item, if is_addition { cents } else { -cents }, flaw)
-    sentence = match instruction.action {
-      :move(to) => {
-        target = draft.mention(self, to, cents, general)
-        if to == instruction.item and flaw != :unknown_line {
-          draft.note("An instruction moves no money.")
-        }
-
-        "Move {written} from {line} to {target}"
-      }
-      :pro_rata(..) => panic("it's written above")
-      :cut => "Cut {written} from {line}"
-      :cut_to_reserves => "Cut {written} from {line} to reserves"
-      :add => "Add {written} to {line}"
-      :add_from_reserves => "Add {written} to {line} from reserves"
-    }
-
-    draft.say(Gist {
-      verb: sentence.cut(' ').0.lower_ascii(),
-      cents,
-      item: if flaw == :unknown_line { none } else { instruction.item },
-      target: if instruction.action is :move(to) { to } else { none },
-    })
-
-    if instruction.action is :cut_to_reserves { draft.saved += cents }
-    if instruction.action is :add_from_reserves { draft.drawn += cents }
-    draft.text.add("{sentence}.\n")
+    draft.instruction(self, instruction, cents, flaw, general)
   }
 
-  spent = draft.changes.sum(change => if change.item?.is_revenue == true {
-    -change.by
-  } else {
-    change.by
-  })
-
-  surplus = draft.drawn - draft.saved - spent
-  if message.settled_on is some(item) and surplus != 0 {
-    by = if item.is_revenue { -surplus } else { surplus }
-    draft.check_amount(by.abs(), shown(by.abs()))
-    line = draft.mention(self, item, by, general)
-    draft.say(Gist { verb: if by > 0 { "add" } else { "cut" }, cents: by.abs(), item })
-    draft.text.add(
-      if by > 0 { "Add {shown(by)} to {line}.\n" } else { "Cut {shown(-by)} from {line}.\n" }
-    )
-  }
-
+  if message.settled_on is some(item) { draft.settle(self, item, general) }
   if message.aside is some(item) { draft.text.add("Think of {item.title}.\n") }
   draft
 }
