@@ -11,7 +11,13 @@ test "of two amendments to one line, the first to arrive stands" {
     and stale.line.changed_by == 1
 }
 
-// The model is written from the spec, in whole dollars, and calls nothing of the program's.
+// This model is written from the spec, in whole dollars, and calls nothing of the program's. It's
+// narrower than the one in model.tests, and adds three things:
+// - Its messages have no Message-ID, so their copies have to be found by their time.
+// - It expects a mailbox that's given twice to leave the whole ledger as it was, with each letter's
+//   place and time, which only the log would show.
+// - Its weeks may have far more than 60 messages.
+
 type Item = tax | parks | library
 type Small = Int where 0 <= it <= 3
 type Action = move(to: Item) | cut | add | add_from_reserves

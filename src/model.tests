@@ -503,14 +503,119 @@ fn Books.take_turn(edit self, written: Draft, ruling: Ruling?, clerks: Draft) ->
   }
 }
 
-// What the clerk's file and the second line of the summary are made from.
-data Docket { rows: List<Text> = [], titles: List<Text> = [], affected: List<Text> = [] }
+// What became of one councillor's letter, which is `messages[index]`.
+data Turn {
+  index: Int,
+  number: Int,
+  sender: Sender,
+  ruling: Ruling?,
+  clerks_text: Text,
+  would_pass: Bool,         // with no rulings at all
+  effect: List<Text> = [],  // the lines of the log that give the verdict
+  refusal: Text? = none,    // the words that follow "rejected"
+}
 
-fn Docket.summary(self) -> Text {
+// `letters` has the text of every message, even a stranger's.
+data Sitting { books: Books, letters: List<Text>, turns: List<Turn> }
+
+// Writes each letter and decides it, with one set of books for the rulings and one without.
+fn Week.sit(self, has_rulings: Bool) -> Sitting {
+  var books = Books { figures: Item.all.map(item => item.adopted) }
+  var unruled = copy books, letters = List<Text>(), turns = List<Turn>()
+  for index, message in @messages {
+    known = if message.knows_rulings { books } else { unruled }
+    draft = known.draft(message, (index + 1) % @flaw_every == 0)
+    letters.push("Dear Clerk,\n\n{draft.text}\nThanks")
+    if message.sender is :stranger { continue }
+
+    books.movers.push(message.sender)
+    unruled.movers.push(message.sender)
+    clerks = books.clerks_draft(message)
+    var turn = Turn {
+      index,
+      number: books.movers.size,
+      sender: message.sender,
+      ruling: if has_rulings and index % @ruling_every == 0 { message.ruling } else { none },
+      clerks_text: clerks.text,
+      would_pass: unruled.accepts(draft),
+    }
+
+    turn.effect = books.take_turn(draft, turn.ruling, clerks) catch refusal {
+      turn.refusal = refusal.words
+      ["Rejected{refusal.words}"]
+    }
+
+    turns.push(turn)
+  }
+
+  Sitting { books, letters, turns }
+}
+
+fn Turn.passes(self) -> Bool { @effect[0] == "Accepted." }
+
+fn Turn.is_affected(self) -> Bool { @ruling is none and @passes() != @would_pass }
+
+fn Turn.heading(self) -> Text { "Amendment {@number}, from {@sender.title}" }
+
+fn Turn.otherwise(self) -> Text {
+  "It would have been {if @would_pass { "accepted" } else { "rejected" }} without the rulings."
+}
+
+fn Turn.ruling_row(self) -> Text? {
+  "{@number},{@sender.title},{(try @ruling).title()},\"{@clerks_text}\"\n"
+}
+
+fn Turn.log_lines(self) -> List<Text> {
+  var lines = List<Text>()
+  if @ruling is some(given) {
+    lines.push("Ruling: {given.title()}")
+    for line in @clerks_text.lines() { lines.push("| {line}") }
+  }
+
+  lines.extend(@effect)
+  if @passes() != @would_pass {
+    lines.push(if @is_affected() { "Affected. {@otherwise()}" } else { @otherwise() })
+  }
+
+  lines
+}
+
+fn Turn.rejection(self) -> Text? {
+  var words = try @refusal
+  if @ruling is some(:reworded(_)) and not words.ends_with(unused_rewording) {
+    words.add(" It was reworded by the clerk.")
+  }
+
+  if @would_pass { words.add(" {@otherwise()}") }
+  "{@heading()}, is rejected{words}\n"
+}
+
+fn Sitting.read_out(self) -> Text {
+  var rejections = @turns.filter_map(turn => turn.rejection())
+  if rejections.is_empty() { rejections.push("No amendment was rejected.\n") }
+  withdrawals = @turns
+    .filter(turn => turn.ruling is some(:withdrawn))
+    .map(turn => "{turn.heading()}, is withdrawn.\n")
+  admissions = @turns
+    .filter(turn => turn.is_affected() and turn.passes())
+    .map(turn => "{turn.heading()}, is accepted. {turn.otherwise()}\n")
+  (rejections + withdrawals + admissions).join("\n")
+}
+
+fn Sitting.first_line(self, set_aside: Int) -> Text {
+  accepted = @turns.count(turn => turn.passes())
+  rejected = @turns.count(turn => turn.refusal is not none)
+  "{accepted} accepted, {rejected} rejected, {set_aside} set aside unread."
+    + " Revenue and spending are each {shown(@books.spending())},"
+    + " and reserves hold {shown(@books.reserves())}.\n"
+}
+
+fn Sitting.second_line(self) -> Text {
   counts = ["withdrawn", "out of order", "reworded", "correspondence"].map(
-    kind => "{@titles.count(title => title == kind)} {kind}"
+    kind => "{@turns.count(turn => turn.ruling is some(given) and given.title() == kind)} {kind}"
   )
-  affected = if @affected.is_empty() { Text("none") } else { @affected.join(", ") }
+  numbers = @turns.filter(turn => turn.is_affected()).map(turn => "{turn.number}")
+  affected = if numbers.is_empty() { Text("none") } else { numbers.join(", ") }
   "Rulings: {counts.join(", ")}. Also affected: {affected}.\n"
 }
 
@@ -554,8 +659,41 @@ fn Week.deliveries(self) -> List<Delivery> {
 
 fn Delivery.time(self) -> Text { "{(@minute / 60).zero_pad(2)}:{(@minute % 60).zero_pad(2)}" }
 
-fn Delivery.log_line(self, at: Int) -> Text {
-  "  Message {at + 1}, from {@sender.address}, received 2027-01-04 {@time()}:00\n"
+// A copy has been wrapped on its way, and has gained a comment.
+fn Delivery.message(self, letter: Str) -> Text {
+  (text, comment) = if @is_copy { (wrapped(letter, 30), " (again)") } else { (Text(letter), "") }
+  mail(@sender.address, @time(), text, "Message-ID: <{@index}@town.example>{comment}\n")
+}
+
+// Returns the log's line for each message that's wanted, in the file's order.
+fn message_lines(deliveries: [Delivery], is_wanted: fn(Delivery) -> Bool) -> Text {
+  var lines = ""
+  for at, delivery in deliveries {
+    if not is_wanted(delivery) { continue }
+    from = delivery.sender.address
+    lines.add("  Message {at + 1}, from {from}, received 2027-01-04 {delivery.time()}:00\n")
+  }
+
+  lines
+}
+
+// All of the log that's below its summary.
+fn Sitting.log(self, deliveries: [Delivery]) -> Text {
+  var log = ""
+  for turn in @turns {
+    log.add("\n{turn.heading()}\n")
+    log.add(message_lines(deliveries, one => one.index == turn.index and not one.is_copy))
+    for line in turn.log_lines() { log.add("  {line}\n") }
+  }
+
+  set_aside = message_lines(deliveries, one => one.sender is :stranger)
+  if not set_aside.is_empty() { log.add("\nSet aside unread\n{set_aside}") }
+  copies = message_lines(deliveries, one => one.sender is not :stranger and one.is_copy)
+  if not copies.is_empty() {
+    log.add("\nPassed over as copies of amendments above\n{copies}")
+  }
+
+  log
 }
 
 // `sheet` has no quotation marks, since which cells get them is up to the CSV writer.
@@ -569,95 +707,15 @@ pub data Expected {
 }
 
 pub fn Week.expected(self, has_rulings: Bool) -> Expected {
-  deliveries = @deliveries()
-  var books = Books { figures: Item.all.map(item => item.adopted) }
-  var unruled = copy books, docket = Docket {}, accepted = 0
-  var letters = List<Text>(), log = "", rejections = List<Text>()
-  var withdrawals = List<Text>(), admissions = List<Text>()
-  for index, message in @messages {
-    known = if message.knows_rulings { books } else { unruled }
-    draft = known.draft(message, (index + 1) % @flaw_every == 0)
-    letters.push("Dear Clerk,\n\n{draft.text}\nThanks")
-    if message.sender is :stranger { continue }
-
-    books.movers.push(message.sender)
-    unruled.movers.push(message.sender)
-    number = books.movers.size
-    heading = "Amendment {number}, from {message.sender.title}"
-    ruling: Ruling? = if has_rulings and index % @ruling_every == 0 { message.ruling } else { none }
-    clerks = books.clerks_draft(message)
-    would_pass = unruled.accepts(draft)
-    otherwise =
-      "It would have been {if would_pass { "accepted" } else { "rejected" }} without the rulings."
-    var effect = books.take_turn(draft, ruling, clerks) catch refusal {
-      var words = copy refusal.words
-      if ruling is some(:reworded(_)) and not words.ends_with(unused_rewording) {
-        words.add(" It was reworded by the clerk.")
-      }
-
-      if would_pass { words.add(" {otherwise}") }
-      rejections.push("{heading}, is rejected{words}\n")
-      ["Rejected{refusal.words}"]
-    }
-
-    passes = effect[0] == "Accepted."
-    if passes { accepted += 1 }
-    if ruling is some(given) {
-      docket.rows.push("{number},{message.sender.title},{given.title()},\"{clerks.text}\"\n")
-      docket.titles.push(given.title())
-      effect.insert(0, "Ruling: {given.title()}")
-      for at, line in clerks.text.lines() { effect.insert(at + 1, "| {line}") }
-      if passes != would_pass { effect.push(otherwise) }
-      if given is :withdrawn { withdrawals.push("{heading}, is withdrawn.\n") }
-    } else if passes != would_pass {
-      docket.affected.push("{number}")
-      effect.push("Affected. {otherwise}")
-      if passes { admissions.push("{heading}, is accepted. {otherwise}\n") }
-    }
-
-    log.add("\n{heading}\n")
-    for at, delivery in deliveries {
-      if delivery.index == index and not delivery.is_copy { log.add(delivery.log_line(at)) }
-    }
-
-    for line in effect { log.add("  {line}\n") }
-  }
-
-  var mailbox = "", set_aside = List<Text>(), copies = List<Text>()
-  for at, delivery in deliveries {
-    // A copy has been wrapped on its way, and has gained a comment.
-    letter = letters[delivery.index]
-    (text, comment) = if delivery.is_copy {
-      (wrapped(letter, 30), " (again)")
-    } else {
-      (letter, "")
-    }
-
-    id = "Message-ID: <{delivery.index}@town.example>{comment}\n"
-    mailbox.add(mail(delivery.sender.address, delivery.time(), text, id))
-    if delivery.sender is :stranger {
-      set_aside.push(delivery.log_line(at))
-    } else if delivery.is_copy {
-      copies.push(delivery.log_line(at))
-    }
-  }
-
-  if not set_aside.is_empty() { log.add("\nSet aside unread\n{set_aside.join("")}") }
-  if not copies.is_empty() {
-    log.add("\nPassed over as copies of amendments above\n{copies.join("")}")
-  }
-
-  summary = "{accepted} accepted, {rejections.size} rejected,"
-    + " {set_aside.size} set aside unread. Revenue and spending are each {shown(books.spending())},"
-    + " and reserves hold {shown(books.reserves())}.\n"
-    + if has_rulings { docket.summary() } else { "" }
-  if rejections.is_empty() { rejections.push("No amendment was rejected.\n") }
+  (sitting, deliveries) = (@sit(has_rulings), @deliveries())
+  var summary = sitting.first_line(deliveries.count(delivery => delivery.sender is :stranger))
+  if has_rulings { summary.add(sitting.second_line()) }
   Expected {
-    mailbox,
-    ruling_rows: docket.rows.reversed().join(""),
+    mailbox: deliveries.map(delivery => delivery.message(sitting.letters[delivery.index])).join(""),
+    ruling_rows: sitting.turns.filter_map(turn => turn.ruling_row()).reversed().join(""),
     summary,
-    sheet: books.sheet(),
-    log: summary + log,
-    rejections: (rejections + withdrawals + admissions).join("\n"),
+    sheet: sitting.books.sheet(),
+    log: summary + sitting.log(deliveries),
+    rejections: sitting.read_out(),
   }
 }
