@@ -27,14 +27,15 @@ These are the ones that neither SPEC.md nor README.md gives.
 
 ### The mailbox
 - The time of receipt is the one on the mbox file's "From " line, and never the Date header. The
-  log shows it as written, or in UTC if it has a zone, and says if any amendment has no time.
+  log shows it as written, or in UTC if it has an offset such as +0200.
 - Every message in the file counts, even one that a mail program has only marked as deleted.
   Only a first message with an X-IMAP field is skipped, as the mail program's own data.
 - Addresses match without regard to case, and a message that names no sender, or several, is set
   aside. The From address is taken on trust, so the council's mail server has to keep forged mail
   out. A mailbox that doesn't escape "From " in bodies can split a letter or hold a forged one.
 - For a line that may begin a message, a line of spaces is blank, and a header field is any word of
-  ASCII and then a colon, even "https:". Only the first such line is reported, whoever's mail it's in.
+  ASCII and then a colon, even "https:". So a letter's own "From my ward" above "Note: …" is one, if
+  it isn't escaped. Only the first such line is reported, whoever's mail it's in.
 - Every message from a councillor gets a number, so one with no instruction is read out as rejected,
   unless the clerk rules otherwise.
 - Copies of a message count once. They have the same councillor and Message-ID, whatever comment
@@ -45,10 +46,10 @@ These are the ones that neither SPEC.md nor README.md gives.
   wrapping makes it unclear, but a copy never replaces one if either has no time.
 
 ### Which words are read
-- Attachments, struck-out or hidden HTML, and whatever a reply or a forward quotes aren't read. Nor
-  is anything below a forward's banner or header, even if the sender wrote it. What's pasted or
-  quoted with no mark that the tool knows counts as the sender's own. A subject is only searched for
-  the names of lines.
+- Attachments, struck-out or hidden HTML, and whatever a reply or a forward quotes aren't read, within
+  README.md's limits. Nor is anything below a forward's banner or header, even if the sender wrote
+  it. What's pasted or quoted with no mark that the tool knows counts as the sender's own. A subject
+  is only searched for the names of lines.
 - A message's plain version is read, unless it's blank, or the HTML one strikes out or hides words.
 - An amendment is rejected as unclear if it quotes a figure where the words may be someone else's:
   below "… wrote:" with no > marks, below three labeled lines that include a "From" or begin with an
@@ -68,6 +69,11 @@ These are the ones that neither SPEC.md nor README.md gives.
 - For an order that isn't an instruction, a sentence also opens after a colon, a semicolon, a bullet
   or a ruled line. So it does below a first line that begins "Dear", "Hello" or "Hi" and has no comma
   before its end, even with a small letter. It doesn't after "e.g." or "i.e.".
+- The sentence that leads into an instruction begins after another instruction, or a `.`, `!` or `?`,
+  but not after Cllr., Mr., Mrs., Ms., Dr., e.g., i.e., or the No. before a number. It also begins
+  after a blank line, unless the next word begins with a small letter.
+- In telling a repeat, a move's direction counts. `to reserves` or `from reserves` after a cut or an
+  addition doesn't, and nor does the order of pro rata sources.
 - Amounts have a decimal point, and commas only between thousands. A leading $, £ or € is ignored.
   One above 92,233,720,368,547,758.07 can't be read.
 - A line's name matches without regard to case, spacing, or the style of its quotation marks and
@@ -97,8 +103,9 @@ These are the ones that neither SPEC.md nor README.md gives.
   columns aren't carried over.
 - A result is never written over an input. Each result file is replaced whole, but a crash can
   leave some new and some old, until the command is run again.
-- A rulings file needs its row of headings even if it has no rulings. Only its first mistake is
-  reported, by the row's number in a spreadsheet. An amendment's number is written in digits alone.
+- A rulings file needs its row of headings even if it has no rulings. Its rows come in any order, a
+  ruling is in any case, and an amendment's number is in digits alone. Only its first mistake is
+  reported, by the row's number in a spreadsheet.
 - In a ruling, the councillor's name may differ from the list's in case and in the amount of space
   around its words, but not in an accent or the style of an apostrophe.
 - A letter with a ruling of its own isn't called affected. But the log still says if the rulings
