@@ -76,6 +76,8 @@ pub fn Places.assign(edit self, letter: Letter) -> Size {
   }
 
   keys = keys_of(letter)
+
+  // This ties the rule to the keys, so that the rest is only about `by_key`.
   prove every earlier in before {
     is_full_copy(earlier.letter, letter) == (keys_of(earlier.letter).all == keys.all)
       and is_copy(earlier.letter, letter)
@@ -92,6 +94,7 @@ pub fn Places.assign(edit self, letter: Letter) -> Size {
   place
 }
 
+// A letter has a key for all of its words, and one for the sender's own.
 data Keys { all: Key, own: Key }
 data Key { councillor: Text, message_id: Text?, received_at: Moment?, content: Content }
 type Content = words(Text) | damage(reason: Text)
